@@ -1,0 +1,124 @@
+// One agent's advertisement of a home, as the editor recorded it.
+import ./days { Day }
+
+pub type AgentId = distinct Int
+pub type ApartmentId = distinct Int
+pub type ListingId = distinct Int
+
+// Prices are in whole dollars.
+pub type Price = Int where 1 <= it <= 999_999_999_999
+
+// What a listing offers: the whole home, or one of the apartments that it's divided into.
+pub type Part = whole | apartment(ApartmentId)
+
+pub data Asking { day: Day, price: Price }
+
+// An offer can outlast its listing, since agents often take a listing down once it's under offer.
+pub data FallenOffer { accepted: Day, fell: Day, reason: Text = "" }
+
+// A listing that ended with no price was withdrawn.
+pub data Ending { day: Day, sold_for: Price? = none }
+
+pub data Listing {
+  key id: ListingId,
+  agent: AgentId,
+  part: Part,
+  opening: Asking,
+  changes: List<Asking> = [],
+  offers: List<FallenOffer> = [],
+  ending: Ending? = none,
+}
+
+// The ways in which a listing's dates can contradict each other.
+pub table Flaw        | message: Str {
+  ends_too_soon       | "A listing can't end before it's posted."
+  sold_too_soon       | "A sale has to complete after the day the listing is posted."
+  change_too_soon     | "A price change has to come after the day the listing is posted."
+  changes_out_of_turn | "A listing's price can change only once in a day."
+  change_too_late     | "A price change can't come after the listing has ended."
+  offer_outside       | "An offer has to be accepted while the listing is up."
+  offer_backward      | "An offer can't fall through before it's accepted."
+  offer_outlasts_sale | "An offer can't fall through after the listing has sold."
+}
+
+pub fn Listing.posted(self) -> Day { @opening.day }
+
+// Every price that it has asked, in order.
+pub fn Listing.prices(self) -> List<Asking> { [@opening] + @changes }
+
+pub fn Listing.prices_until(self, day: Day) -> List<Asking> {
+  @prices().filter(asking => asking.day <= day)
+}
+
+pub fn Listing.sale_day(self) -> Day? {
+  ending = try @ending
+  if ending.sold_for is none { none } else { ending.day }
+}
+
+// Whether it was on the site at the end of that day.
+pub fn Listing.is_up(self, day: Day) -> Bool {
+  @posted() <= day and not (@ending is some(ending) and ending.day <= day)
+}
+
+pub fn Listing.flaw(self) -> Flaw? {
+  posted = @posted()
+  if @changes.any(change => change.day <= posted) { return :change_too_soon }
+  if not are_in_turn(@changes) { return :changes_out_of_turn }
+  if @offers.any(offer => offer.accepted < posted) { return :offer_outside }
+  if @offers.any(offer => offer.fell < offer.accepted) { return :offer_backward }
+
+  ending = try @ending
+  is_sale = ending.sold_for is not none
+  if ending.day < posted { return :ends_too_soon }
+  if is_sale and ending.day == posted { return :sold_too_soon }
+  if @changes.any(change => change.day > ending.day) { return :change_too_late }
+  if @offers.any(offer => offer.accepted > ending.day) { return :offer_outside }
+  if is_sale and @offers.any(offer => offer.fell > ending.day) { return :offer_outlasts_sale }
+  none
+}
+
+fn are_in_turn(changes: [Asking]) -> Bool {
+  for at in 1..changes.size {
+    if changes[at - 1].day >= changes[at].day { return false }
+  }
+
+  true
+}
+
+// Something that happens to a listing after it's posted.
+pub type Event = price(Asking) | offer(FallenOffer) | end(Ending)
+
+pub fn Event.day(self) -> Day {
+  match self {
+    :price(asking) => asking.day
+    :offer(offer) => offer.accepted
+    :end(ending) => ending.day
+  }
+}
+
+pub fn Listing.events(self) -> List<Event> {
+  var events = @changes.map(change => Event.price(change))
+  for offer in @offers { events.push(:offer(offer)) }
+  if @ending is some(ending) { events.push(:end(ending)) }
+  events.sorted_by(event => event.day())
+}
+
+// Events can be recorded in any order. This may leave a flaw, which the register looks for.
+pub fn Listing.record(edit self, event: Event) {
+  match event {
+    :price(asking) => {
+      @changes.push(asking)
+      @changes.sort_by(change => change.day)
+    }
+    :offer(offer) => @offers.push(offer)
+    :end(ending) => @ending = ending
+  }
+}
+
+pub fn Listing.erase(edit self, event: Event) {
+  match event {
+    :price(asking) => @changes.retain(change => change != asking)
+    :offer(offer) => if @offers.find(offer) is some(at) { _ = @offers.remove(at) }
+    :end(ending) => if @ending == ending { @ending = none }
+  }
+}
