@@ -1,0 +1,99 @@
+// How much of a listing counts, once the day of viewing and the home's sales are known.
+import ./days { Day, Span }
+import ./listing { Asking, Listing, Part, Price }
+
+pub type State =
+  | live
+  | withdrawn
+  | sold(Price)
+  // Another listing's sale ended it, whatever its own agent did afterward.
+  | overtaken
+
+// The part of a listing that counts toward a selling effort.
+pub data Stint {
+  listing: Listing,
+  span: Span,
+  state: State,
+  // The gap to a relisting is measured from here, which is later than the span's end if an offer
+  // was still standing then.
+  active_until: Day,
+}
+
+pub fn Stint.prices(self) -> List<Asking> { @listing.prices_until(@span.end) }
+
+// The last price that it asked.
+pub fn Stint.asking(self) -> Asking { @prices().last() else @listing.opening }
+
+// Selling the whole house sells its apartments, and once an apartment is sold the house can't be
+// sold whole. Two apartments have nothing to do with each other.
+pub fn overlap(a: Part, b: Part) -> Bool { a == b or a == :whole or b == :whole }
+
+// Whether this listing has completed a sale of some or all of `part` on this day.
+pub spec fn sells(listing: Listing, part: Part, day: Int) -> Bool {
+  listing.ending is some(ending)
+    and ending.sold_for is not none
+    and ending.day == day
+    and (listing.part == part or listing.part == :whole or part == :whole)
+}
+
+// The days of the sales that end an effort to sell this part, up to today.
+pub fn sale_days(listings: [Listing], part: Part, today: Day) -> List<Day> {
+  claim every day: Day {
+    result.has(day) == (day <= today and any it in listings { sells(it, part, day) })
+  }
+
+  var days = List<Day>()
+  for it in listings {
+    if overlap(it.part, part) and it.sale_day() is some(day) and day <= today { days.push(day) }
+  }
+
+  days
+}
+
+// The last day that a listing can count toward: its own end, or today if that hasn't come.
+pub fn own_end(listing: Listing, today: Day) -> Day {
+  if listing.ending is some(ending) and ending.day <= today {
+    max(ending.day, listing.posted())
+  } else {
+    today
+  }
+}
+
+// A listing counts until it ends, or until the first sale after it was posted.
+pub fn stint_of(listing: Listing, sales: [Day], today: Day) -> Stint {
+  require listing.posted() <= today
+  claim result.listing == listing and result.span.start == listing.posted()
+  claim result.span.end <= own_end(listing, today)
+  claim result.span.end == own_end(listing, today) or sales.has(result.span.end)
+  claim every sale in sales { not (result.span.start < sale < result.span.end) }
+  claim if result.state == :live {
+    listing.is_up(today) and every sale in sales { not (listing.posted() < sale <= today) }
+  }
+
+  start = listing.posted()
+  last_day = own_end(listing, today)
+  sale = sales.filter(day => start < day <= last_day).min()
+  end = sale else last_day
+  state = match listing.ending {
+    some(ending) if ending.day <= end =>
+      ending.sold_for.map(price => State.sold(price)) else :withdrawn
+    else => if sale is none { State.live } else { :overtaken }
+  }
+
+  Stint {
+    listing,
+    span: Span { start, end },
+    state,
+    active_until: active_until(listing, end, today),
+  }
+}
+
+fn active_until(listing: Listing, end: Day, today: Day) -> Day {
+  claim result >= end
+  claim every offer in listing.offers { result >= min(offer.fell, today) }
+  claim result == end or any offer in listing.offers { result == min(offer.fell, today) }
+
+  var until = end
+  for offer in listing.offers { until = max(until, min(offer.fell, today)) }
+  until
+}
