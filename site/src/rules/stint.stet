@@ -88,6 +88,27 @@ pub fn stint_of(listing: Listing, sales: [Day], today: Day) -> Stint {
   }
 }
 
+// A stint for each of a part's listings that had been posted by today, in the order of posting.
+pub fn stints_of(listings: [Listing], part: Part, today: Day) -> List<Stint> {
+  claim is_permutation(
+    result.map(it => it.listing),
+    listings.filter(it => it.part == part and it.posted() <= today),
+  )
+  claim result.is_sorted_by(it => it.span.start)
+  claim every it in result {
+    every sale in sale_days(listings, part, today) {
+      sale <= it.span.start or (it.span.end <= sale and it.state != :live)
+    }
+  }
+
+  sales = sale_days(listings, part, today)
+  posted = listings.filter(it => it.part == part and it.posted() <= today)
+  in_order = posted.sorted_by(it => it.posted())
+  stints = in_order.map(it => stint_of(it, sales, today))
+  prove stints.map(it => it.listing) == in_order
+  stints
+}
+
 fn active_until(listing: Listing, end: Day, today: Day) -> Day {
   claim result >= end
   claim every offer in listing.offers { result >= min(offer.fell, today) }

@@ -1,0 +1,159 @@
+// A selling effort: all the listings by which one owner tried to sell one home or apartment.
+import ./days { Day, Span, count_once, days_covered, end_of_calendar }
+import ./listing { Asking, Listing, Part, Price }
+import ./stint { Stint }
+
+// The stints are in the order that they were posted.
+pub data Effort { stints: List<Stint> } where stints.size > 0
+
+pub type Outcome =
+  | on_market
+  | sold(by: Stint, price: Price)
+  // It was ended by a sale that none of its own listings made, such as that of the whole house.
+  | overtaken
+  | withdrawn
+
+pub fn Effort.start(self) -> Day { @stints[0].span.start }
+
+pub fn Effort.end(self) -> Day { @stints.map(it => it.span.end).max() else @start() }
+
+pub fn Effort.active_until(self) -> Day { @stints.map(it => it.active_until).max() else @start() }
+
+pub fn Effort.first_price(self) -> Price { @stints[0].listing.opening.price }
+
+pub fn Effort.spans(self) -> List<Span> { @stints.map(it => it.span) }
+
+pub fn Effort.prices(self) -> List<Asking> { @stints.flat_map(it => it.prices()) }
+
+pub fn Effort.days_on_market(self) -> Int {
+  claim result == days_covered(@spans(), end_of_calendar)
+
+  // Joining listings never makes a home look fresher than one of them does by itself.
+  claim every it in @stints { it.span.days() <= result }
+
+  count_once(@spans())
+}
+
+// If two agents both record the sale, it goes to the one who listed the home first.
+pub fn Effort.outcome(self) -> Outcome {
+  for it in @stints {
+    if it.state is :sold(price) { return :sold(it, price) }
+  }
+
+  if @stints.any(it => it.state == :live) { return :on_market }
+  if @stints.any(it => it.state == :overtaken) { :overtaken } else { :withdrawn }
+}
+
+// The gap rule: a listing continues an earlier one if it's posted at most `gap` days after that.
+pub spec fn follows(later: Stint, earlier: Stint, gap: Int) -> Bool {
+  later.span.start <= earlier.active_until + gap
+}
+
+pub spec fn is_sold_between(earlier: Stint, later: Stint, sales: [Day]) -> Bool {
+  any sale in sales { earlier.span.start < sale <= later.span.start }
+}
+
+// Each listing after the first follows an earlier one, and no sale comes between any two.
+pub spec fn holds_together(effort: Effort, sales: [Day], gap: Int) -> Bool {
+  stints = effort.stints
+  (every at in 1..stints.size {
+    any before in 0..at { follows(stints[at], stints[before], gap) }
+  })
+    and (every a in stints {
+      every b in stints { not is_sold_between(a, b, sales) }
+    })
+}
+
+// No listing of the later effort could have continued the earlier one.
+pub spec fn are_apart(earlier: Effort, later: Effort, sales: [Day], gap: Int) -> Bool {
+  every a in earlier.stints {
+    every b in later.stints { not follows(b, a, gap) or is_sold_between(a, b, sales) }
+  }
+}
+
+fn Effort.is_continued_by(self, next: Stint, sales: [Day], gap: Size) -> Bool {
+  @stints.any(it => next.span.start - it.active_until <= gap)
+    and not sales.any(sale => @start() < sale <= next.span.start)
+}
+
+fn join(stints: [Stint], sales: [Day], gap: Size) -> List<Effort> {
+  proved require stints.is_sorted_by(it => it.span.start)
+  claim result.flat_map(effort => effort.stints) == stints
+  claim every effort in result {
+    every it in effort.stints { stints.has(it) }
+  }
+
+  claim every effort in result { holds_together(effort, sales, gap) }
+  claim every effort in result {
+    every it in effort.stints { effort.start() <= it.span.start }
+  }
+
+  claim every later in 0..result.size {
+    every earlier in 0..later { are_apart(result[earlier], result[later], sales, gap) }
+  }
+
+  var efforts = List<Effort>()
+  for at, next in stints {
+    invariant efforts.flat_map(effort => effort.stints) == stints[..at]
+    invariant every effort in efforts {
+      every it in effort.stints {
+        effort.start() <= it.span.start
+          and every rest in stints[at..] { it.span.start <= rest.span.start }
+      }
+    }
+
+    invariant every effort in efforts {
+      every it in effort.stints { stints.has(it) }
+    }
+
+    invariant every effort in efforts { holds_together(effort, sales, gap) }
+    invariant every later in 0..efforts.size {
+      every earlier in 0..later { are_apart(efforts[earlier], efforts[later], sales, gap) }
+    }
+
+    spec before = efforts
+    if edit efforts.last() is some(current) and current.is_continued_by(next, sales, gap) {
+      current.stints.push(next)
+      proof grew_at_end(before, efforts, next)
+    } else {
+      efforts.push(Effort { stints: [next] })
+    }
+  }
+
+  efforts
+}
+
+proof fn grew_at_end(before: [Effort], after: [Effort], next: Stint) {
+  spec last = before.size - 1
+
+  require after.size == before.size > 0 and after[..last] == before[..last]
+  require after[last].stints == before[last].stints + [next]
+
+  claim after.flat_map(it => it.stints) == before.flat_map(it => it.stints) + [next]
+
+  flat_map_join(before[..last], [before[last]], it => it.stints)
+  flat_map_join(after[..last], [after[last]], it => it.stints)
+}
+
+// The efforts to sell one part of a home as they stood on `today`, from the oldest to the newest.
+pub fn efforts_of(listings: [Listing], part: Part, gap: Size, today: Day) -> List<Effort> {
+  spec sales = stint.sale_days(listings, part, today)
+
+  // Every listing of this part is in just one effort, and no other part's is in any.
+  claim result.flat_map(effort => effort.stints) == stint.stints_of(listings, part, today)
+  claim every effort in result { holds_together(effort, sales, gap) }
+  claim every later in 0..result.size {
+    every earlier in 0..later { are_apart(result[earlier], result[later], sales, gap) }
+  }
+
+  // A buyer never inherits the last owner's listings, and no day after a sale is counted.
+  claim every effort in result {
+    every sale in sales {
+      sale <= effort.start() or every it in effort.stints {
+        it.span.start < sale and it.span.end <= sale and it.state != :live
+      }
+    }
+  }
+
+  join(stint.stints_of(listings, part, today), stint.sale_days(listings, part, today), gap)
+}

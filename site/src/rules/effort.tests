@@ -1,0 +1,116 @@
+import ./builders { in_apartment, offered, posted, sold, withdrawn }
+import ./listing { ApartmentId, Event }
+
+fn days_by_effort(listings: [Listing], gap: Size = 60, part: Part = :whole) -> List<Int> {
+  efforts_of(listings, part, gap, 1000).map(effort => effort.days_on_market())
+}
+
+test "a relisting joins its effort up to the last day of the gap" {
+  first = posted(0, 500, [withdrawn(100)])
+  expect days_by_effort([first, posted(160, 500, [sold(170)])]) == [110]
+  expect days_by_effort([first, posted(161, 500, [sold(171)])]) == [100, 10]
+  expect days_by_effort([posted(100, 500, [sold(110)]), first], gap: 0) == [110]
+}
+
+test "the gap is measured from the last listing to end, and not the last to be posted" {
+  listings = [
+    posted(0, 500, [withdrawn(300)]),
+    posted(10, 500, [withdrawn(20)]),
+    posted(350, 500, [withdrawn(360)]),
+  ]
+  expect days_by_effort(listings) == [310]
+}
+
+test "an offer that fell through holds the effort open" {
+  listings = [posted(0, 500, [offered(30, 120), withdrawn(30)]), posted(150, 500, [sold(155)])]
+  expect days_by_effort(listings) == [35]
+  expect days_by_effort(listings, gap: 29) == [30, 5]
+}
+
+test "a sale ends the effort, whatever the gap, though a second agent's listing is still up" {
+  listings = [posted(0, 500, [sold(50)]), posted(20, 500, []), posted(50, 600, [])]
+  efforts = efforts_of(listings, :whole, 365, 1000)
+  expect efforts.map(effort => effort.days_on_market()) == [50, 950]
+  expect efforts[0].outcome() is :sold(_, 450) and efforts[1].outcome() == :on_market
+}
+
+test "each apartment has efforts of its own" {
+  listings = [
+    posted(0, 900, [withdrawn(100)]),
+    in_apartment(1, posted(110, 400, [sold(130)])),
+    in_apartment(2, posted(110, 400, [withdrawn(140)])),
+    in_apartment(2, posted(150, 400, [withdrawn(155)])),
+  ]
+  expect days_by_effort(listings) == [100]
+  expect days_by_effort(listings, part: :apartment(ApartmentId(1))) == [20]
+  expect days_by_effort(listings, part: :apartment(ApartmentId(2))) == [35]
+}
+
+test "selling the whole house ends the effort to sell an apartment" {
+  listings = [posted(0, 900, [sold(40)]), in_apartment(1, posted(10, 400, []))]
+  [effort] = efforts_of(listings, :apartment(ApartmentId(1)), 60, 1000) else panic("there's one")
+  expect effort.days_on_market() == 30 and effort.outcome() == :overtaken
+}
+
+type Few = Int where 0 <= it <= 12
+type Fate = stays_up | is_withdrawn | is_sold
+type Place = house | upstairs | downstairs
+data Plan { place: Place, start: Few, length: Few, fate: Fate, offer_lasts: Few? }
+
+fn Plan.first_day(self) -> Day { @start * 3 }
+
+fn Plan.last_day(self) -> Day { @first_day() + @length + 1 }
+
+fn Plan.listing(self) -> Listing {
+  var events = List<Event>()
+  if @fate == :is_sold { events.push(sold(@last_day())) }
+  if @fate == :is_withdrawn {
+    events.push(withdrawn(@last_day()))
+    if @offer_lasts is some(days) { events.push(offered(@last_day(), @last_day() + days)) }
+  }
+
+  whole = posted(@first_day(), 500, events)
+  if @place == :house { whole } else { in_apartment(Int(@place), whole) }
+}
+
+// Lives through the calendar a day at a time, and gives each effort's listings and days.
+fn live_through(plans: [Plan], place: Place, gap: Int, today: Int) -> List<(Int, Int)> {
+  var efforts = List<(Int, Int)>(), current = List<Plan>()
+  for day in 0..=today {
+    is_sale = plans.any(it => {
+      is_related = it.place == place or it.place == :house or place == :house
+      is_related and it.fate == :is_sold and it.last_day() == day
+    })
+
+    is_lapsed = current.all(it => {
+      held_for = if it.fate == :is_withdrawn { it.offer_lasts else 0 } else { 0 }
+      it.fate != :stays_up and day > it.last_day() + held_for + gap
+    })
+
+    if is_sale or is_lapsed { current.clear() }
+
+    for plan in plans {
+      if plan.place != place or plan.first_day() != day { continue }
+      if current.is_empty() { efforts.push((0, 0)) }
+      current.push(plan)
+      efforts[efforts.size - 1].0 += 1
+    }
+
+    is_up = current.any(it => it.fate == :stays_up or day < it.last_day())
+    if is_up and day < today { efforts[efforts.size - 1].1 += 1 }
+  }
+
+  efforts
+}
+
+test "efforts agree with living through the calendar" (plans: List<Plan>, gap: Few, weeks: Few) {
+  listings = plans.map(plan => plan.listing())
+  for place in Place.all {
+    part: Part = if place == :house { :whole } else { :apartment(ApartmentId(Int(place))) }
+    for today in [weeks * 7, 60] {
+      found = efforts_of(listings, part, gap, today)
+      expect found.map(it => (it.stints.size, it.days_on_market()))
+        == live_through(plans, place, gap, today)
+    }
+  }
+}
