@@ -4,7 +4,8 @@ import ./listing { Asking, Listing, Part, Price }
 import ./stint { Stint }
 
 // The stints are in the order that they were posted.
-pub data Effort { stints: List<Stint> } where stints.size > 0
+pub type Effort { pub readonly stints: List<Stint> }
+  claim @stints.size > 0 and every it in @stints { @stints[0].span.start <= it.span.start }
 
 pub type Outcome =
   | on_market
@@ -23,7 +24,20 @@ pub fn Effort.first_price(self) -> Price { @stints[0].listing.opening.price }
 
 pub fn Effort.spans(self) -> List<Span> { @stints.map(it => it.span) }
 
-pub fn Effort.prices(self) -> List<Asking> { @stints.flat_map(it => it.prices()) }
+// Every price that any of its listings asked while the effort lasted.
+pub fn Effort.prices(self) -> List<Asking> {
+  claim every it in @stints {
+    every asked in it.listing.prices() { asked.day > it.span.end or result.has(asked) }
+  }
+
+  claim every asked in result {
+    any it in @stints { it.listing.prices().has(asked) and asked.day <= it.span.end }
+  }
+
+  var prices = List<Asking>()
+  for it in @stints { prices.append(it.prices()) }
+  prices
+}
 
 pub fn Effort.days_on_market(self) -> Int {
   claim result == days_covered(@spans(), end_of_calendar)
@@ -84,10 +98,6 @@ fn join(stints: [Stint], sales: [Day], gap: Size) -> List<Effort> {
   }
 
   claim every effort in result { holds_together(effort, sales, gap) }
-  claim every effort in result {
-    every it in effort.stints { effort.start() <= it.span.start }
-  }
-
   claim every later in 0..result.size {
     every earlier in 0..later { are_apart(result[earlier], result[later], sales, gap) }
   }
@@ -97,8 +107,7 @@ fn join(stints: [Stint], sales: [Day], gap: Size) -> List<Effort> {
     invariant efforts.flat_map(effort => effort.stints) == stints[..at]
     invariant every effort in efforts {
       every it in effort.stints {
-        effort.start() <= it.span.start
-          and every rest in stints[at..] { it.span.start <= rest.span.start }
+        every rest in stints[at..] { it.span.start <= rest.span.start }
       }
     }
 

@@ -50,6 +50,16 @@ pub fn Listing.prices_until(self, day: Day) -> List<Asking> {
   @prices().filter(asking => asking.day <= day)
 }
 
+// The price that it was asking on that day, and when that was set.
+pub fn Listing.asking_on(self, day: Day) -> Asking {
+  claim @prices().has(result)
+  claim if @posted() <= day {
+    result.day <= day and every other in @prices() { other.day > day or other.day <= result.day }
+  }
+
+  @prices_until(day).max_by(asking => asking.day) else @opening
+}
+
 pub fn Listing.sale_day(self) -> Day? {
   ending = try @ending
   if ending.sold_for is none { none } else { ending.day }

@@ -22,7 +22,7 @@ pub data Stint {
 pub fn Stint.prices(self) -> List<Asking> { @listing.prices_until(@span.end) }
 
 // The last price that it asked.
-pub fn Stint.asking(self) -> Asking { @prices().last() else @listing.opening }
+pub fn Stint.asking(self) -> Asking { @listing.asking_on(@span.end) }
 
 // Selling the whole house sells its apartments, and once an apartment is sold the house can't be
 // sold whole. Two apartments have nothing to do with each other.

@@ -1,0 +1,140 @@
+// Which badges a listing would wear by itself, and which its effort's whole history supports.
+import ./days { Day }
+import ./effort { Effort }
+import ./listing { Asking, Listing }
+import ./policy { Policy }
+import ./stint { Stint }
+
+pub type Verdict = absent | deserved | undeserved | missed
+
+pub table verdict(is_shown: Bool, is_deserved: Bool) -> Verdict {
+  true  | true  => :deserved
+  true  | false => :undeserved
+  false | true  => :missed
+  false | false => :absent
+}
+
+pub fn looks_new(listing: Listing, policy: Policy, today: Day) -> Bool {
+  today - listing.posted() < policy.new_days
+}
+
+// How much the listing's latest change took off its price, if that was a recent cut.
+pub fn advertised_cut(listing: Listing, policy: Policy, today: Day) -> Int? {
+  [.., before, now] = listing.prices_until(today)[..] else return none
+  is_recent = today - now.day < policy.reduced_days
+  if is_recent and now.price < before.price { before.price - now.price } else { none }
+}
+
+pub fn deserves_new(stint: Stint, effort: Effort, policy: Policy, today: Day) -> Bool {
+  // Posting a home again can't make it new, however briefly the old listing was up.
+  claim result
+    == (stint.state == :live
+      and every it in effort.stints { today - it.span.start < policy.new_days })
+
+  stint.state == :live and today - effort.start() < policy.new_days
+}
+
+// How an asking price compares with the others in its effort.
+pub type Standing =
+  | first_price
+  | not_lower(lowest_earlier: Asking)
+  // It was the lowest when it was set, but a lower price has been asked on that day or since.
+  | undercut(by: Asking)
+  | true_cut(lowest_earlier: Asking)
+
+pub fn standing(asking: Asking, prices: [Asking]) -> Standing {
+  claim (result is :true_cut(_)) == is_true_cut(asking, prices)
+  claim if result is :true_cut(lowest) {
+    prices.has(lowest)
+      and lowest.day < asking.day
+      and every other in prices { other.day >= asking.day or lowest.price <= other.price }
+  }
+
+  earlier = prices.filter(it => it.day < asking.day)
+  lowest = earlier.min_by(it => it.price) else return :first_price
+  if asking.price >= lowest.price { return :not_lower(lowest) }
+  if prices.min_by(it => it.price) is some(least) and least.price < asking.price {
+    return :undercut(least)
+  }
+
+  :true_cut(lowest)
+}
+
+pub spec fn is_true_cut(asking: Asking, prices: [Asking]) -> Bool {
+  (any other in prices { other.day < asking.day }) and every other in prices {
+    if other.day < asking.day { asking.price < other.price } else { asking.price <= other.price }
+  }
+}
+
+pub fn deserves_reduced(stint: Stint, effort: Effort, policy: Policy, today: Day) -> Bool {
+  spec now = stint.asking()
+  claim result
+    == (stint.state == :live
+      and today - now.day < policy.reduced_days
+      and is_true_cut(now, effort.prices()))
+
+  // Nobody is told of a bargain that costs more than any agent has asked during this effort.
+  claim if result {
+    every other in effort.stints {
+      every asked in other.listing.prices() {
+        asked.day > other.span.end or now.price <= asked.price
+      }
+    }
+  }
+
+  asking = stint.asking()
+  stint.state == :live
+    and today - asking.day < policy.reduced_days
+    and standing(asking, effort.prices()) is :true_cut(_)
+}
+
+// A listing that's on the site today, as it presents itself and as its effort shows it to be.
+pub data Audit {
+  stint: Stint,
+  effort: Effort,
+  asking: Asking,
+  advertised_days: Int,
+  true_days: Int,
+  advertised_cut: Int?,
+  standing: Standing,
+  new: Verdict,
+  reduced: Verdict,
+}
+
+pub fn audit(stint: Stint, effort: Effort, policy: Policy, today: Day) -> Audit {
+  claim (result.new is :deserved | :missed) == deserves_new(stint, effort, policy, today)
+  claim (result.reduced is :deserved | :missed) == deserves_reduced(stint, effort, policy, today)
+  claim result.true_days == effort.days_on_market()
+
+  listing = stint.listing
+  cut = advertised_cut(listing, policy, today)
+  Audit {
+    stint,
+    effort,
+    asking: listing.asking_on(today),
+    advertised_days: today - listing.posted(),
+    true_days: effort.days_on_market(),
+    advertised_cut: cut,
+    standing: standing(stint.asking(), effort.prices()),
+    new: verdict(looks_new(listing, policy, today), deserves_new(stint, effort, policy, today)),
+    reduced: verdict(cut is not none, deserves_reduced(stint, effort, policy, today)),
+  }
+}
+
+pub fn audits(effort: Effort, policy: Policy, today: Day) -> List<Audit> {
+  effort.stints.filter(it => it.listing.is_up(today)).map(it => audit(it, effort, policy, today))
+}
+
+// Whether it's still advertised although a sale has ended its effort.
+pub fn Audit.is_left_up(self) -> Bool { @stint.state != :live }
+
+pub fn Audit.hidden_days(self) -> Int { max(@true_days - @advertised_days, 0) }
+
+pub fn Audit.false_badges(self) -> Int { [@new, @reduced].count(it => it == :undeserved) }
+
+pub fn Audit.is_misleading(self) -> Bool {
+  @is_left_up() or @false_badges() > 0 or @hidden_days() > 0
+}
+
+// How far the price has come down since the effort began. It's negative if the price has risen.
+pub fn Audit.total_cut(self) -> Int { @effort.first_price() - @asking.price }

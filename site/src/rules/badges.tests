@@ -1,0 +1,71 @@
+import ./builders { in_apartment, posted, repriced, sold, withdrawn }
+import ./effort { efforts_of }
+import ./listing { Part }
+
+// Audits the listings that are up on day 100, under the usual policy.
+fn audited(listings: [Listing], part: Part = :whole) -> List<Audit> {
+  efforts_of(listings, part, 90, 100).flat_map(it => audits(it, Policy {}, 100))
+}
+
+fn new_verdicts(listings: [Listing]) -> List<Verdict> { audited(listings).map(it => it.new) }
+
+fn reduced_verdicts(listings: [Listing]) -> List<Verdict> {
+  audited(listings).map(it => it.reduced)
+}
+
+test "a home is new for the first fourteen days of its effort" {
+  expect new_verdicts([posted(87, 500, [])]) == [:deserved]
+  expect new_verdicts([posted(86, 500, [])]) == [:absent]
+}
+
+test "neither a relisting nor a second agent makes a home new, but a sale does" {
+  expect new_verdicts([posted(20, 500, [withdrawn(21)]), posted(98, 500, [])]) == [:undeserved]
+  expect new_verdicts([posted(20, 500, []), posted(98, 500, [])]) == [:absent, :undeserved]
+  expect new_verdicts([posted(20, 500, [sold(97)]), posted(98, 500, [])]) == [:deserved]
+}
+
+test "a cut has to go below the lowest earlier price, and not just reach it" {
+  first = posted(0, 500, [repriced(20, 470), withdrawn(40)])
+  expect reduced_verdicts([first, posted(50, 520, [repriced(90, 480)])]) == [:undeserved]
+  expect reduced_verdicts([first, posted(50, 520, [repriced(90, 470)])]) == [:undeserved]
+  expect reduced_verdicts([first, posted(50, 520, [repriced(90, 469)])]) == [:deserved]
+}
+
+test "raising a price in order to cut it earns nothing" {
+  expect reduced_verdicts([posted(0, 500, [repriced(80, 550), repriced(90, 500)])]) == [:undeserved]
+  expect reduced_verdicts([posted(0, 500, [repriced(90, 550)])]) == [:absent]
+}
+
+test "a cut earns its badge for thirty days" {
+  expect reduced_verdicts([posted(0, 500, [repriced(71, 490)])]) == [:deserved]
+  expect reduced_verdicts([posted(0, 500, [repriced(70, 490)])]) == [:absent]
+  expect reduced_verdicts([posted(0, 500, [repriced(101, 490)])]) == [:absent]
+}
+
+test "a relisting at a lower price has missed a badge that it earned" {
+  [found] = audited([posted(0, 500, [withdrawn(60)]), posted(95, 480, [])]) else panic("one is up")
+  expect (found.new, found.reduced) == (:undeserved, :missed)
+  expect (found.advertised_days, found.true_days, found.total_cut()) == (5, 65, 20)
+}
+
+test "two agents' prices are compared with each other" {
+  first = posted(0, 500, [repriced(80, 480)])
+  expect reduced_verdicts([first, posted(1, 500, [repriced(80, 480)])]) == [:deserved, :deserved]
+  expect reduced_verdicts([first, posted(1, 500, [repriced(81, 480)])]) == [:deserved, :undeserved]
+  expect reduced_verdicts([first, posted(1, 500, [repriced(81, 470)])]) == [:undeserved, :deserved]
+}
+
+test "the last owner's prices and the whole house's aren't earlier prices" {
+  expect reduced_verdicts([posted(0, 400, [sold(50)]), posted(60, 600, [repriced(90, 550)])])
+    == [:deserved]
+  flat = in_apartment(1, posted(95, 300, []))
+  [found] =
+    audited([posted(0, 900, [withdrawn(90)]), flat], part: flat.part) else panic("one is up")
+  expect (found.new, found.reduced, found.standing) == (:deserved, :absent, :first_price)
+}
+
+test "a listing that's left up after the sale deserves no badge" {
+  listings = [posted(90, 500, [sold(95)]), posted(91, 500, [repriced(93, 400)])]
+  [found] = audited(listings) else panic("one is up")
+  expect found.is_left_up() and found.false_badges() == 2 and found.true_days == 5
+}
