@@ -1,0 +1,42 @@
+// Compares the names that people type. A home that got into the register twice would have its
+// history split between the two, which is just what a relisting seller hopes for.
+import unicode
+
+pub type Name = Text where not it.is_blank(), "can't be blank"
+
+// Trims a name and closes up its spaces. It's none if nothing is left.
+pub fn tidy(typed: Str) -> Name? {
+  Name.of(unicode.trim(typed).words().list().map(it => it.text()).join(" "))
+}
+
+pub fn are_same(a: Str, b: Str) -> Bool { unicode.name_key(a) == unicode.name_key(b) }
+
+// Two spellings of an address have the same key, as "12 Elm St." and "12 elm street" do.
+pub fn address_key(address: Str) -> Text {
+  bare = unicode.name_key(address).replace(".", " ").replace(",", " ")
+  bare.words().list().map(word => abbreviation(word)).join(" ")
+}
+
+fn abbreviation(word: Str) -> Text {
+  match word {
+    "street" => "st"
+    "avenue" => "ave"
+    "road" => "rd"
+    "lane" => "ln"
+    "drive" => "dr"
+    "court" => "ct"
+    "place" => "pl"
+    "terrace" => "ter"
+    "boulevard" => "blvd"
+    "north" => "n"
+    "south" => "s"
+    "east" => "e"
+    "west" => "w"
+    else => word
+  }
+}
+
+expect tidy("  12   Elm Street ") == "12 Elm Street" and tidy(" \u{a0} ") is none
+expect address_key("12 N. Elm St.") == address_key("12 north elm  STREET")
+expect address_key("12 Elm Street") != address_key("12 Elm Road")
+expect address_key("12 Elm Street") != address_key("1 2 Elm Street")

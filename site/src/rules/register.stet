@@ -1,0 +1,180 @@
+// All that the editor has recorded. A change that would leave it inconsistent is refused.
+import json { Json }
+import ./home { Home, HomeId }
+import ./listing { AgentId, ApartmentId, Asking, Event, Flaw, Listing, ListingId, Part }
+import ./names { Name }
+
+pub data Agent { key id: AgentId, name: Name, agency: Text }
+
+pub type Register {
+  pub readonly agents: Map<AgentId, Agent>,
+  pub readonly homes: Map<HomeId, Home>,
+  next_id: Int,
+}
+  claim every id, agent in @agents { agent.id == id and Int(id) < @next_id }
+  claim every id, home in @homes { home.id == id and Int(id) < @next_id }
+  claim every _, home in @homes {
+    every id, _ in home.apartments { Int(id) < @next_id }
+  }
+  claim every _, home in @homes {
+    every id, it in home.listings { it.id == id and Int(id) < @next_id }
+  }
+  // Every listing has an agent, is for a part of its home, and has dates that agree.
+  claim every _, home in @homes {
+    every _, it in home.listings {
+      @agents.has(it.agent) and home.has_part(it.part) and it.flaw() is none
+    }
+  }
+
+pub Register is Json
+
+pub type Refusal =
+  | gone
+  | address_taken(Text)
+  | name_taken(Text)
+  | has_listings
+  | already_ended
+  | same_price
+  | flawed(Flaw)
+
+pub fn Refusal.message(self) -> Text {
+  match self {
+    :gone => "Something that this needs is no longer in the register."
+    :address_taken(address) => "{address} is already in the register. Add the listing there, so that its history stays in one place."
+    :name_taken(name) => "{name} is already in the register."
+    :has_listings => "It can't be removed while it has listings."
+    :already_ended => "This listing has already ended."
+    :same_price => "The listing was already asking that price."
+    :flawed(flaw) => flaw.message
+  }
+}
+
+pub fn Register.new() -> Register { Register { agents: Map(), homes: Map(), next_id: 1 } }
+
+fn Register.fresh_id(edit self) -> Int {
+  @next_id += 1
+  @next_id - 1
+}
+
+// Adds an agent, or changes the one that has this id.
+pub fn Register.put_agent(edit self, id: AgentId?, name: Name, agency: Str) -> AgentId {
+  if id is some(known) and not @agents.has(known) { fail Refusal.gone }
+  for _, other in @agents {
+    is_same = names.are_same(other.name, name) and names.are_same(other.agency, agency)
+    if is_same and id != other.id { fail Refusal.name_taken(other.name) }
+  }
+
+  chosen = id else AgentId(@fresh_id())
+  @agents[chosen] = Agent { id: chosen, name, agency }
+  chosen
+}
+
+pub fn Register.remove_agent(edit self, id: AgentId) {
+  if @homes.any((_, home) => home.listings.any((_, it) => it.agent == id)) {
+    fail Refusal.has_listings
+  }
+
+  @agents.retain((other, _) => other != id)
+}
+
+// Adds a home, or changes the address of the one that has this id. A neighborhood keeps the
+// spelling that other homes give it, so that it's compared as one.
+pub fn Register.put_home(edit self, id: HomeId?, address: Name, typed_area: Name) -> HomeId {
+  wanted = names.address_key(address)
+  var neighborhood = typed_area
+  for _, other in @homes {
+    if id == other.id { continue }
+    if names.address_key(other.address) == wanted { fail Refusal.address_taken(other.address) }
+    if names.are_same(other.neighborhood, typed_area) { neighborhood = other.neighborhood }
+  }
+
+  if id is some(known) {
+    edit home = @homes.get(known) else fail Refusal.gone
+    (home.address, home.neighborhood) = (address, neighborhood)
+    return known
+  }
+
+  added = HomeId(@fresh_id())
+  @homes[added] = Home { id: added, address, neighborhood }
+  added
+}
+
+pub fn Register.remove_home(edit self, id: HomeId) { @homes.retain((other, _) => other != id) }
+
+// Adds an apartment to a home, or renames the one that has this id.
+pub fn Register.put_apartment(
+  edit self,
+  home_id: HomeId,
+  id: ApartmentId?,
+  name: Name,
+) -> ApartmentId {
+  home = @homes.get(home_id) else fail Refusal.gone
+  if id is some(known) and not home.apartments.has(known) { fail Refusal.gone }
+  for other, taken in home.apartments {
+    if id != other and names.are_same(taken, name) { fail Refusal.name_taken(taken) }
+  }
+
+  chosen = id else ApartmentId(@fresh_id())
+  @homes[home_id].apartments[chosen] = name
+  chosen
+}
+
+pub fn Register.remove_apartment(edit self, home_id: HomeId, id: ApartmentId) {
+  edit home = @homes.get(home_id) else fail Refusal.gone
+  if home.listings.any((_, it) => it.part == :apartment(id)) { fail Refusal.has_listings }
+  home.apartments.retain((other, _) => other != id)
+}
+
+// What's known of a listing when it's posted.
+pub data Terms { agent: AgentId, part: Part, opening: Asking }
+
+// Adds a listing to a home, or corrects the terms of the one that has this id.
+pub fn Register.put_listing(edit self, home_id: HomeId, id: ListingId?, terms: Terms) -> ListingId {
+  claim if fails { identical(self, old self) }
+
+  Terms { agent, part, opening } = terms
+  if id is some(known) {
+    @store(home_id, Listing { ..@listing(home_id, known), agent, part, opening })
+    return known
+  }
+
+  added = ListingId(@next_id)
+  @store(home_id, Listing { id: added, agent, part, opening })
+  added
+}
+
+pub fn Register.remove_listing(edit self, home_id: HomeId, id: ListingId) {
+  edit home = @homes.get(home_id) else fail Refusal.gone
+  home.listings.retain((other, _) => other != id)
+}
+
+pub fn Register.record(edit self, home_id: HomeId, id: ListingId, event: Event) {
+  claim if fails { identical(self, old self) }
+
+  var changed = @listing(home_id, id)
+  if event is :end(_) and changed.ending is not none { fail Refusal.already_ended }
+  if event is :price(asking) and changed.asking_on(asking.day).price == asking.price {
+    fail Refusal.same_price
+  }
+
+  changed.record(event)
+  @store(home_id, changed)
+}
+
+pub fn Register.erase(edit self, home_id: HomeId, id: ListingId, event: Event) {
+  var changed = @listing(home_id, id)
+  changed.erase(event)
+  @store(home_id, changed)
+}
+
+fn Register.listing(self, home_id: HomeId, id: ListingId) -> Listing {
+  @homes.get(home_id)?.listings.get(id) else fail Refusal.gone
+}
+
+fn Register.store(edit self, home_id: HomeId, listing: Listing) {
+  home = @homes.get(home_id) else fail Refusal.gone
+  if not @agents.has(listing.agent) or not home.has_part(listing.part) { fail Refusal.gone }
+  if listing.flaw() is some(flaw) { fail Refusal.flawed(flaw) }
+  @next_id = max(@next_id, Int(listing.id) + 1)
+  @homes[home_id].listings[listing.id] = listing
+}

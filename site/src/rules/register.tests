@@ -1,0 +1,73 @@
+import ./builders { repriced, sold, withdrawn }
+import ./days
+
+data Started { register: Register, home: HomeId, agent: AgentId, listing: ListingId }
+
+fn terms(agent: AgentId, day: days.Day, part: Part = :whole) -> Terms {
+  Terms { agent, part, opening: Asking { day, price: 500 } }
+}
+
+fn one_listing() -> Started {
+  var register = Register()
+  agent = register.put_agent(none, "Ann Lee", "Lee Homes")
+  home = register.put_home(none, "12 Elm Street", "Old Town")
+  listing = register.put_listing(home, none, terms(agent, 10))
+  Started { register, home, agent, listing }
+}
+
+test "a home can't be entered twice under another spelling" {
+  var it = one_listing()
+  expect it.register.put_home(none, "12 elm st.", "Harbor") fails Refusal.address_taken(
+    "12 Elm Street"
+  )
+  expect it.register.put_home(it.home, "12 Elm St", "Old Town") == it.home
+  expect it.register.homes[it.home].listings.size == 1
+}
+
+test "a neighborhood keeps its first spelling" {
+  var it = one_listing()
+  other = it.register.put_home(none, "14 Elm Street", "old town")
+  expect it.register.homes[other].neighborhood == "Old Town"
+}
+
+test "two agents may share a name only at different agencies" {
+  var it = one_listing()
+  expect it.register.put_agent(none, "ann lee", "lee homes") fails Refusal.name_taken("Ann Lee")
+  expect it.register.put_agent(none, "Ann Lee", "Key Realty") != it.agent
+}
+
+test "an agent or an apartment stays while it has listings" {
+  var it = one_listing()
+  flat = it.register.put_apartment(it.home, none, "Flat 1")
+  expect it.register.put_apartment(it.home, none, "flat 1") fails Refusal.name_taken("Flat 1")
+  _ = it.register.put_listing(it.home, it.listing, terms(it.agent, 10, part: :apartment(flat)))
+  expect it.register.remove_agent(it.agent) fails Refusal.has_listings
+  expect it.register.remove_apartment(it.home, flat) fails Refusal.has_listings
+
+  it.register.remove_listing(it.home, it.listing)
+  it.register.remove_agent(it.agent)
+  it.register.remove_apartment(it.home, flat)
+  expect it.register.agents.is_empty() and it.register.homes[it.home].parts() == [:whole]
+}
+
+test "an event or a correction that contradicts the record is refused" {
+  var it = one_listing()
+  it.register.record(it.home, it.listing, withdrawn(30))
+  expect it.register.record(it.home, it.listing, sold(40)) fails Refusal.already_ended
+  expect it.register.record(it.home, it.listing, repriced(20, 500)) fails Refusal.same_price
+  expect it.register.record(it.home, it.listing, repriced(31, 400)) fails Refusal.flawed(
+    :change_too_late
+  )
+  expect it.register.put_listing(it.home, it.listing, terms(it.agent, 31)) fails Refusal.flawed(
+    :ends_too_soon
+  )
+}
+
+test "a register reads back from JSON, unless it has been made inconsistent" {
+  var it = one_listing()
+  it.register.record(it.home, it.listing, withdrawn(30))
+  saved = json.encode(it.register)
+  expect json.try_decode<Register>(saved) == it.register
+  expect json.try_decode<Register>(saved.replace(`"day":30`, `"day":3`)) is none
+  expect json.try_decode<Register>(saved.replace(`"agent":1`, `"agent":2`)) is none
+}
