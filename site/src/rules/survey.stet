@@ -6,13 +6,17 @@ import ./home { Home, HomeId }
 import ./listing { Part }
 import ./policy { Policy }
 import ./register { Register }
+import ./stint
 
 // A home or an apartment, with the names that it's shown by.
 pub data Place { home: HomeId, part: Part, address: Text, neighborhood: Text }
 
-pub data PlacedEffort { place: Place, effort: Effort }
+// Why an effort isn't part of the one before it.
+pub type Origin = first | after_sale(Day) | after_gap(days: Int)
 
-pub data PlacedAudit { place: Place, audit: Audit }
+pub data PlacedEffort { place: Place, origin: Origin, effort: Effort }
+
+pub data PlacedAudit { place: Place, origin: Origin, audit: Audit }
 
 pub fn efforts_at(home: Home, gap: Size, today: Day) -> List<PlacedEffort> {
   home.parts().flat_map(part => {
@@ -23,8 +27,25 @@ pub fn efforts_at(home: Home, gap: Size, today: Day) -> List<PlacedEffort> {
       neighborhood: home.neighborhood,
     }
 
-    home.efforts(part, gap, today).map(effort => PlacedEffort { place, effort })
+    efforts = home.efforts(part, gap, today)
+    sales = stint.sale_days(home.listings.values(), part, today)
+    List.filled_by(efforts.size, at => {
+      PlacedEffort {
+        place,
+        origin: origin_of(efforts[at], efforts[..at], sales),
+        effort: efforts[at],
+      }
+    })
   })
+}
+
+fn origin_of(effort: Effort, earlier: [Effort], sales: [Day]) -> Origin {
+  last = earlier.last() else return :first
+  if sales.filter(day => last.start() < day <= effort.start()).max() is some(day) {
+    return :after_sale(day)
+  }
+
+  :after_gap(effort.start() - last.active_until())
 }
 
 pub fn all_efforts(register: Register, gap: Size, today: Day) -> List<PlacedEffort> {
@@ -35,7 +56,8 @@ pub fn all_efforts(register: Register, gap: Size, today: Day) -> List<PlacedEffo
 // those that hide the most days.
 pub fn on_site(efforts: [PlacedEffort], policy: Policy, today: Day) -> List<PlacedAudit> {
   audits = efforts.flat_map(it => {
-    badges.audits(it.effort, policy, today).map(audit => PlacedAudit { place: it.place, audit })
+    badges.audits(it.effort, policy, today)
+      .map(audit => PlacedAudit { place: it.place, origin: it.origin, audit })
   })
 
   audits.sorted_by(it => {

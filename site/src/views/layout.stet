@@ -1,0 +1,19 @@
+// The frame around every screen.
+import icons { Icon }
+import router
+
+pub view Layout(children: view()) {
+  live section = router.segments().first() else ""
+
+  <div class="shell">
+    <header>
+      <a class="brand" href="/"><Icon name={icons.house}/>"Listing Register"</a>
+      <nav>
+        <a href="/" aria-current={if @section == "" { "page" }}>
+          <Icon name={icons.signpost}/>"For sale"
+        </a>
+      </nav>
+    </header>
+    <main class="flow">children()</main>
+  </div>
+}

@@ -1,0 +1,68 @@
+// Puts the reasons for an audit's verdicts into sentences.
+import ../rules/badges { Audit }
+import ../rules/survey { Origin }
+import ./format { date, day_count, dollars }
+
+pub type Tone = good | bad | plain
+
+pub data Finding { tone: Tone, text: Text }
+
+fn good(text: Str) -> Finding { Finding { tone: :good, text } }
+
+fn bad(text: Str) -> Finding { Finding { tone: :bad, text } }
+
+pub fn findings(audit: Audit, origin: Origin) -> List<Finding> {
+  if audit.is_left_up() {
+    return [
+      bad("A sale on {date(audit.stint.span.end)} ended this effort, but the listing is still up."),
+    ]
+  }
+
+  found = [about_new(audit, origin), about_reduced(audit), about_days(audit)].filter_map(it => it)
+  if found.is_empty() {
+    [Finding { tone: :plain, text: "This listing is what it seems." }]
+  } else {
+    found
+  }
+}
+
+fn about_new(audit: Audit, origin: Origin) -> Finding? {
+  if audit.new == :undeserved {
+    return bad("Not new: it was first listed on {date(audit.effort.start())}.")
+  }
+
+  if audit.new != :deserved { return none }
+  match origin {
+    :first => good("New: this is the first effort to sell it.")
+    :after_sale(day) => good("New: a sale on {date(day)} ended the last effort.")
+    :after_gap(days) =>
+      good("New: it came back after {day_count(days)}, which is more than the gap.")
+  }
+}
+
+fn about_reduced(audit: Audit) -> Finding? {
+  if audit.reduced == :absent { return none }
+  match audit.standing {
+    :first_price => none
+    :not_lower(lowest) =>
+      bad("Not reduced: it was already offered at {dollars(lowest.price)} on {date(lowest.day)}.")
+    :undercut(lower) => bad(
+      "Not reduced: another listing went lower, to {dollars(lower.price)}, on {date(lower.day)}."
+    )
+    :true_cut(lowest) => {
+      cut = "{dollars(lowest.price - audit.asking.price)} below its lowest earlier price"
+      good(
+        if audit.reduced == :missed {
+          "Reduced, though it doesn't say so: {cut}."
+        } else {
+          "Reduced: {cut}."
+        }
+      )
+    }
+  }
+}
+
+fn about_days(audit: Audit) -> Finding? {
+  if audit.hidden_days() == 0 { return none }
+  bad("Its count leaves out {day_count(audit.hidden_days())} on the market.")
+}

@@ -1,0 +1,20 @@
+// How days, dates and prices are written on the page.
+import locale
+import ../rules/days { Day, date_of }
+
+pub fn dollars(amount: Int) -> Text { "${amount.with_commas()}" }
+
+pub fn date(day: Day) -> Text { locale.date(date_of(day)) }
+
+pub fn day_count(days: Int) -> Text { days.with_noun("day", "days") }
+
+pub fn listing_count(listings: Int) -> Text { listings.with_noun("listing", "listings") }
+
+// Where something lies between two others, as a percentage for a style.
+pub fn percent_along(value: Int, from: Int, to: Int) -> F64 {
+  if to <= from { return 0.0 }
+  (F64(value - from) * 10_000.0 / F64(to - from)).round() / 100.0
+}
+
+expect dollars(1_250_000) == "$1,250,000" and day_count(1) == "1 day"
+expect percent_along(15, 10, 30) == 25.0 and percent_along(3, 3, 3) == 0.0
