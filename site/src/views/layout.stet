@@ -1,6 +1,7 @@
 // The frame around every screen.
 import icons { Icon }
 import router
+import ./rule_bar { RuleBar }
 
 pub view Layout(children: view()) {
   live section = router.segments().first() else ""
@@ -14,6 +15,9 @@ pub view Layout(children: view()) {
         </a>
       </nav>
     </header>
-    <main class="flow">children()</main>
+    <main class="flow">
+      <RuleBar/>
+      children()
+    </main>
   </div>
 }

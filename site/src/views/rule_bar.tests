@@ -1,0 +1,58 @@
+import test_tabs { BrowserTab, css, open_tab, wait }
+
+with test_tabs
+
+fn figures(tab: BrowserTab) -> List<Text> { tab.texts(css("main .figures dd")) }
+
+test "widening the gap joins the home that was off the market for 120 days, and is remembered" {
+  tab = open_tab("/")
+  tab.type("Gap in days", "119")
+  expect figures(tab)[0] == "3 of 7"
+  tab.type("Gap in days", "120")
+  expect figures(tab)[0] == "2 of 7"
+  tab.reload()
+  expect tab.value("Gap in days") == "120" and figures(tab)[0] == "2 of 7"
+}
+
+test "with no gap, only listings that overlap are joined" {
+  tab = open_tab("/?show=misleading")
+  tab.type("Gap in days", "0")
+  expect tab.texts(css(".listing h2")) == ["31 Furnace Lane", "40 Chandler Street"]
+}
+
+test "each badge can be made to last longer or shorter, and reset" {
+  tab = open_tab("/")
+  tab.click("Badge rules")
+  tab.type("Days for New", "7")
+  expect figures(tab)[..2] == ["1 of 2", "1 of 3"]
+  tab.type("Days for Reduced", "12")
+  expect figures(tab)[..2] == ["1 of 2", "0 of 2"]
+  tab.click("Reset these and the gap")
+  expect figures(tab)[..2] == ["3 of 7", "1 of 3"]
+}
+
+test "the register can be seen as it stood on an earlier day" {
+  tab = open_tab("/")
+  expect tab.value("As of") == "2027-03-01"
+  tab.type("As of", "2027-02-07")
+  tab.press("tab")
+  expect tab.texts(css(".listing h2")).count(it => it == "40 Chandler Street") == 2
+  expect not tab.is_visible("Already sold")
+  tab.click("Back to today")
+  expect tab.is_visible("Already sold") and tab.value("As of") == "2027-03-01"
+}
+
+test "a day that hasn't come, or a half-typed year, leaves the page on today" {
+  tab = open_tab("/")
+  for typed in ["2031-01-01", "0020-03-01", ""] {
+    tab.type("As of", typed)
+    tab.focus("Gap in days")
+    expect tab.value("As of") == "2027-03-01" and figures(tab)[2] == "163 days"
+  }
+}
+
+test "a page that's left open moves on at midnight" {
+  tab = open_tab("/")
+  wait(24h)
+  expect tab.value("As of") == "2027-03-02"
+}
