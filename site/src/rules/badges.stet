@@ -66,6 +66,11 @@ pub spec fn is_true_cut(asking: Asking, prices: [Asking]) -> Bool {
   }
 }
 
+// Whether one of an effort's prices was a true cut on the day that it was set.
+pub fn was_true_cut(asking: Asking, prices: [Asking]) -> Bool {
+  prices.has(asking) and standing(asking, prices.filter(it => it.day <= asking.day)) is :true_cut(_)
+}
+
 pub fn deserves_reduced(stint: Stint, effort: Effort, policy: Policy, today: Day) -> Bool {
   spec now = stint.asking()
   claim result

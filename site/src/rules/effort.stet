@@ -58,6 +58,13 @@ pub fn Effort.outcome(self) -> Outcome {
   if @stints.any(it => it.state == :overtaken) { :overtaken } else { :withdrawn }
 }
 
+// What it sold for, or else the lowest price that it's asking, or else the last that it asked.
+pub fn Effort.latest_price(self) -> Price {
+  if @outcome() is :sold(_, price) { return price }
+  live_prices = @stints.filter(it => it.state == :live).map(it => it.asking().price)
+  live_prices.min() else @stints.max_by(it => it.span.end)?.asking().price else @first_price()
+}
+
 // The gap rule: a listing continues an earlier one if it's posted at most `gap` days after that.
 pub spec fn follows(later: Stint, earlier: Stint, gap: Int) -> Bool {
   later.span.start <= earlier.active_until + gap

@@ -1,6 +1,7 @@
 // How days, dates and prices are written on the page.
 import locale
 import ../rules/days { Day, date_of }
+import ../rules/listing { Price }
 
 pub fn dollars(amount: Int) -> Text { "${amount.with_commas()}" }
 
@@ -10,6 +11,13 @@ pub fn day_count(days: Int) -> Text { days.with_noun("day", "days") }
 
 pub fn listing_count(listings: Int) -> Text { listings.with_noun("listing", "listings") }
 
+// A change in price, such as "−$40,000 (5.8%)".
+pub fn price_change(from: Price, to: Price) -> Text {
+  if from == to { return "None" }
+  share = F64((to - from).abs()) * 100.0 / F64(from)
+  "{if to < from { "−" } else { "+" }}{dollars((to - from).abs())} ({share.to_fixed(1)}%)"
+}
+
 // Where something lies between two others, as a percentage for a style.
 pub fn percent_along(value: Int, from: Int, to: Int) -> F64 {
   if to <= from { return 0.0 }
@@ -18,3 +26,4 @@ pub fn percent_along(value: Int, from: Int, to: Int) -> F64 {
 
 expect dollars(1_250_000) == "$1,250,000" and day_count(1) == "1 day"
 expect percent_along(15, 10, 30) == 25.0 and percent_along(3, 3, 3) == 0.0
+expect price_change(400, 390) == "−$10 (2.5%)" and price_change(400, 500) == "+$100 (25.0%)"

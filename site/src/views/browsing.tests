@@ -1,0 +1,14 @@
+// Steps that the page tests share. A test's clock starts on March 1, 2027, and the sample's dates
+// count back from there.
+import test_tabs { BrowserTab, css, open_tab }
+
+pub fn open_home(address: Str) -> BrowserTab {
+  tab = open_tab("/")
+  tab.click(css(".listing h2 a", text: address))
+  tab
+}
+
+pub fn look_back_to(tab: BrowserTab, date: Str) {
+  tab.type("As of", date)
+  tab.focus("Gap in days")
+}
