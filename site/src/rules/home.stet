@@ -37,6 +37,10 @@ pub fn Home.full_address(self, part: Part) -> Text {
   if part == :whole { @address } else { "{@address}, {@part_name(part)}" }
 }
 
+pub fn Home.listings_of(self, part: Part) -> List<Listing> {
+  @listings.values().filter(it => it.part == part).sorted_by(it => it.posted())
+}
+
 pub fn Home.efforts(self, part: Part, gap: Size, today: Day) -> List<Effort> {
   effort.efforts_of(@listings.values(), part, gap, today)
 }

@@ -24,6 +24,18 @@ pub fn Stint.prices(self) -> List<Asking> { @listing.prices_until(@span.end) }
 // The last price that it asked.
 pub fn Stint.asking(self) -> Asking { @listing.asking_on(@span.end) }
 
+// Whether it's the kind of listing whose days get advertised: one that's live, or made the sale.
+pub fn Stint.is_current(self) -> Bool { @state is :live | :sold(_) }
+
+// The days after it was withdrawn on which a relisting would continue it, if there are any.
+pub fn Stint.gap_after(self, gap: Size, sales: [Day]) -> Span? {
+  if @state != :withdrawn { return none }
+  by_gap = min(@active_until + gap, days.end_of_calendar)
+  before_sale = sales.filter(day => day > @span.start).min().map(day => day - 1)
+  last = min(by_gap, before_sale else by_gap)
+  if last > @active_until { Span { start: @active_until, end: last } } else { none }
+}
+
 // Selling the whole house sells its apartments, and once an apartment is sold the house can't be
 // sold whole. Two apartments have nothing to do with each other.
 pub fn overlap(a: Part, b: Part) -> Bool { a == b or a == :whole or b == :whole }

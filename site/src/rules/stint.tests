@@ -40,3 +40,11 @@ test "an apartment is ended by its own sale and the whole house's, but not by a 
   expect sale_days(listings, :whole, 100) == [10, 30, 40]
   expect sale_days(listings, :whole, 39) == [10, 30]
 }
+
+test "the gap after a listing starts once its offer has fallen, and stops short of a sale" {
+  stint = stint_of(posted(10, 500, [offered(20, 40), withdrawn(20)]), [], 100)
+  expect stint.gap_after(30, [5]) == Span { start: 40, end: 70 }
+  expect stint.gap_after(30, [60]) == Span { start: 40, end: 59 }
+  expect stint.gap_after(30, [25]) is none
+  expect stint_of(posted(10, 500, [sold(20)]), [20], 100).gap_after(30, [20]) is none
+}

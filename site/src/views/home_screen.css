@@ -2,7 +2,7 @@
 .heading hgroup { flex: 1 1 12rem; }
 .heading :global(.facade) { width: 8rem; height: 5rem; border-radius: var(--radius); }
 
-.part { margin-top: 1rem; }
+.part { --gap: 0.7rem; padding-top: 1.25rem; }
 .part h2 { margin: 0; overflow-wrap: anywhere; }
 
 .not-yet { display: block; border: 1px dashed var(--input); border-radius: var(--radius); }

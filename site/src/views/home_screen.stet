@@ -9,6 +9,7 @@ import ./effort_card { EffortCard }
 import ./facade { Facade }
 import ./layout { Layout }
 import ./listing_record { ListingRecord }
+import ./timeline { Timeline }
 
 pub view HomeScreen(id: Int) at "/homes/{id}" in Layout {
   if desk.register.homes.get(HomeId(id)) is some(home) {
@@ -33,6 +34,7 @@ view History(home: Home) {
       <p>{description(home)}</p>
     </hgroup>
   </div>
+  <Timeline home={home} efforts={@efforts}/>
   for part in home.parts() key part {
     <PartHistory home={home} part={part} efforts={@efforts.filter(it => it.place.part == part)}/>
   }
@@ -44,8 +46,7 @@ fn description(home: Home) -> Text {
 }
 
 view PartHistory(home: Home, part: Part, efforts: List<PlacedEffort>) {
-  live later =
-    home.listings.values().filter(it => it.part == part and it.posted() > calendar.viewed_day)
+  live later = home.listings_of(part).filter(it => it.posted() > calendar.viewed_day)
 
   <div class="part stack">
     <div class="row">

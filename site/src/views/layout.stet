@@ -1,6 +1,7 @@
 // The frame around every screen.
 import icons { Icon }
 import router
+import widgets/tooltips
 import ./rule_bar { RuleBar }
 
 pub view Layout(children: view()) {
@@ -19,5 +20,6 @@ pub view Layout(children: view()) {
       <RuleBar/>
       children()
     </main>
+    <tooltips.Tooltips/>
   </div>
 }

@@ -5,6 +5,13 @@ import ../rules/listing { Price }
 
 pub fn dollars(amount: Int) -> Text { "${amount.with_commas()}" }
 
+// Such as "$649k", for a label in a drawing.
+pub fn short_dollars(amount: Int) -> Text {
+  if amount < 10_000 { return dollars(amount) }
+  if amount < 999_500 { return "${(amount + 500) / 1000}k" }
+  "${(F64(amount) / 1_000_000.0).to_fixed(2)}M"
+}
+
 pub fn date(day: Day) -> Text { locale.date(date_of(day)) }
 
 pub fn day_count(days: Int) -> Text { days.with_noun("day", "days") }
@@ -27,3 +34,4 @@ pub fn percent_along(value: Int, from: Int, to: Int) -> F64 {
 expect dollars(1_250_000) == "$1,250,000" and day_count(1) == "1 day"
 expect percent_along(15, 10, 30) == 25.0 and percent_along(3, 3, 3) == 0.0
 expect price_change(400, 390) == "−$10 (2.5%)" and price_change(400, 500) == "+$100 (25.0%)"
+expect short_dollars(648_500) == "$649k" and short_dollars(1_080_000) == "$1.08M"
