@@ -3,7 +3,7 @@ import ../rules/effort { Outcome }
 import ../rules/survey { PlacedEffort }
 import ../state/desk
 import ../words/format { day_count, dollars, listing_count, price_change }
-import ../words/history { origin_note, outcome_name, overlap_note, period }
+import ../words/history { Status, origin_note, overlap_note, period, status_of }
 import ./listing_record { StintRecord }
 
 pub view EffortCard(placed: PlacedEffort) {
@@ -15,7 +15,7 @@ pub view EffortCard(placed: PlacedEffort) {
   <article class="effort">
     <header>
       <div>
-        <OutcomeBadge outcome={@outcome}/>
+        <StatusBadge status={status_of(@effort)}/>
         <h3>{period(@effort)}</h3>
       </div>
       <dl class="figures">
@@ -47,12 +47,8 @@ fn price_name(outcome: Outcome) -> Str {
   }
 }
 
-view OutcomeBadge(outcome: Outcome) {
-  <span
-    class="badge outcome"
-    class.primary={outcome == :on_market}
-    class.success={outcome is :sold(_, _)}
-  >
-    {outcome_name(outcome)}
+pub view StatusBadge(status: Status) {
+  <span class="badge outcome" class.primary={status == :on_market} class.success={status == :sold}>
+    {status.label}
   </span>
 }

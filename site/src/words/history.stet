@@ -1,15 +1,23 @@
 // Describes an effort, and the events of its listings.
-import ../rules/effort { Effort, Outcome }
+import ../rules/effort { Effort }
 import ../rules/listing { Event }
 import ../rules/survey { Origin }
 import ./format { date, day_count, dollars }
 
-pub fn outcome_name(outcome: Outcome) -> Str {
-  match outcome {
-    :on_market => "On the market"
-    :sold(_, _) => "Sold"
-    :overtaken => "Ended by another sale"
-    :withdrawn => "Withdrawn"
+pub table Status | label: Str {
+  on_market      | "On the market"
+  sold           | "Sold"
+  overtaken      | "Ended by another sale"
+  withdrawn      | "Withdrawn"
+  unlisted       | "Not listed"
+}
+
+pub fn status_of(effort: Effort) -> Status {
+  match effort.outcome() {
+    :on_market => :on_market
+    :sold(_, _) => :sold
+    :overtaken => :overtaken
+    :withdrawn => :withdrawn
   }
 }
 

@@ -1,0 +1,25 @@
+import test_tabs { css, open_tab }
+
+with test_tabs
+
+test "a divided house has a row for the whole and for each apartment" {
+  tab = open_tab("/homes?search=orchard")
+  expect tab.texts(css("tbody td")).chunks(7).map(row => row.join(" | ")) == [
+    "2 Orchard Row | Maple Heights | Withdrawn | 1 | 110 | $1,080,000 | $70,000",
+    "2 Orchard Row, Garden flat | Maple Heights | Sold | 1 | 60 | $410,000 | $10,000",
+    "2 Orchard Row, Upper flat | Maple Heights | On the market | 2 | 102 | $449,000 | $16,000",
+    "2 Orchard Row, Attic studio | Maple Heights | On the market | 1 | 6 | $289,000 | None",
+  ]
+}
+
+test "a row shows only the latest effort, and leads to its home" {
+  tab = open_tab("/homes?search=heron")
+  expect tab.texts(css("tbody td"))[2..] == ["On the market", "1", "10", "$489,000", "None"]
+  tab.click("5 Heron Walk")
+  expect tab.count(css(".effort")) == 2
+}
+
+test "with two agents, the latest price is the lower of theirs" {
+  tab = open_tab("/homes?search=furnace")
+  expect tab.texts(css("tbody td"))[3..] == ["2", "120", "$415,000", "$20,000"]
+}
