@@ -16,6 +16,7 @@
 body { background: var(--paper); }
 h1 { font-size: clamp(1.75rem, 4vw, 2.6rem); line-height: 1.1; letter-spacing: -0.015em; overflow-wrap: anywhere; }
 h2 { font-family: var(--font-heading); font-size: 1.4rem; font-weight: 700; }
+.tools { --gap: 0.1rem; flex-wrap: nowrap; }
 .brand { font-family: var(--font-heading); font-size: 1.15rem; }
 
 /* A screen's heading, with its main figures beside it. */

@@ -51,6 +51,12 @@ pub fn Refusal.message(self) -> Text {
 
 pub fn Register.new() -> Register { Register { agents: Map(), homes: Map(), next_id: 1 } }
 
+pub fn Register.neighborhoods(self) -> List<Text> {
+  var found = Set<Text>()
+  for _, home in @homes { found.add(home.neighborhood) }
+  found.keys().sorted()
+}
+
 fn Register.fresh_id(edit self) -> Int {
   @next_id += 1
   @next_id - 1

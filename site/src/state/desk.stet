@@ -1,19 +1,54 @@
 // The register and the policy, which are saved in the browser, and what follows from them.
 import storage
+import extra/undo
 import ../rules/listing { AgentId }
 import ../rules/policy { Policy }
+import ../rules/register { Refusal, Register }
 import ../rules/survey
 import ../sample/town
 import ./calendar
 
-live saved_register = storage.slot("register", town.sample(calendar.today))
+var history = undo.History<Register>.new(max_steps: 100)
+
+// The sample stands in until something is saved. The area `:unsent` survives a browser's crash.
+// After another tab's change, Undo would erase that tab's work, so the history is dropped.
+live saved_register = storage.slot(
+  "register",
+  town.sample(calendar.today),
+  area: :unsent,
+  on.outside_change: @history.clear(),
+)
+
 live saved_policy = storage.slot("policy", Policy {})
 
 pub live register = @saved_register.value
 pub live policy = @saved_policy.value
 pub live efforts = survey.all_efforts(@register, @policy.gap, calendar.viewed_day)
 pub live on_site = survey.on_site(@efforts, @policy, calendar.viewed_day)
+pub live can_undo = @history.can_undo()
+pub live can_redo = @history.can_redo()
 
 pub fn agent_name(id: AgentId) -> Text { @register.agents.get(id)?.name else "An agent" }
 
 pub fn set_policy(chosen: Policy) { @saved_policy.set(chosen) }
+
+// Makes a change as one step of the history, unless the register refuses it.
+pub fn change<R: Owned>(make_change: pure fn(edit Register) -> R fails Refusal) -> R {
+  (before, made) = @saved_register.change(it => (copy it, make_change(edit it)))
+  if before != @register { @history.record(before) }
+  made
+}
+
+pub fn undo_change() -> Bool {
+  var restored = copy @register
+  if not @history.undo(edit restored) { return false }
+  @saved_register.set(restored)
+  true
+}
+
+pub fn redo_change() -> Bool {
+  var restored = copy @register
+  if not @history.redo(edit restored) { return false }
+  @saved_register.set(restored)
+  true
+}

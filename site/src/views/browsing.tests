@@ -12,3 +12,11 @@ pub fn look_back_to(tab: BrowserTab, date: Str) {
   tab.type("As of", date)
   tab.focus("Gap in days")
 }
+
+pub fn add_home(tab: BrowserTab, address: Str, neighborhood: Str) {
+  tab.click("Homes")
+  tab.click("Add a home")
+  tab.type("Address", address)
+  tab.type("Neighborhood", neighborhood)
+  tab.click("Save home")
+}

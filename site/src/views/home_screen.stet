@@ -7,13 +7,14 @@ import ../state/desk
 import ../words/format { date }
 import ./effort_card { EffortCard }
 import ./facade { Facade }
+import ./home_actions { ApartmentActions, HomeActions }
 import ./layout { Layout }
 import ./listing_record { ListingRecord }
 import ./timeline { Timeline }
 
 pub view HomeScreen(id: Int) at "/homes/{id}" in Layout {
   if desk.register.homes.get(HomeId(id)) is some(home) {
-    <History home={home}/>
+    <History key={id} home={home}/>
   } else {
     <title>"Not found · Listing Register"</title>
     <div class="empty">
@@ -33,6 +34,7 @@ view History(home: Home) {
       <h1>{home.address}</h1>
       <p>{description(home)}</p>
     </hgroup>
+    <HomeActions home={home}/>
   </div>
   <Timeline home={home} efforts={@efforts}/>
   for part in home.parts() key part {
@@ -53,6 +55,7 @@ view PartHistory(home: Home, part: Part, efforts: List<PlacedEffort>) {
       <h2>
         if home.apartments.is_empty() { "Selling efforts" } else { {home.part_name(part)} }
       </h2>
+      if part is :apartment(id) { <ApartmentActions home={home} id={id}/> }
     </div>
     if efforts.is_empty() and @later.is_empty() { <p class="muted">"It has never been listed."</p> }
     for placed in efforts.reversed() key placed.effort.stints[0].listing.id {

@@ -1,6 +1,8 @@
 // Every home and apartment in the register, each with its latest selling effort.
 import fields
+import icons { Icon }
 import extra/data_table { DataTable, FilterOption, Query, column }
+import ../forms/home_form { HomeForm }
 import ../rules/effort { Effort }
 import ../rules/home { Home }
 import ../rules/listing { Part }
@@ -59,6 +61,8 @@ pub view Homes(
   edit page: Int = 1,
   edit page_size: Int = 25,
 ) at "/homes" in Layout {
+  var is_adding = false
+
   live rows = desk.register.homes.values().flat_map(home => rows_for(home))
   live columns = [
     column("address", "Address"),
@@ -96,7 +100,11 @@ pub view Homes(
         "Every home and apartment in the register, with the figures of its latest selling effort."
       </p>
     </hgroup>
+    <button class="primary" on.click={@is_adding = true}>
+      <Icon name={icons.plus}/>"Add a home"
+    </button>
   </div>
+  if @is_adding { <HomeForm on.close={@is_adding = false}/> }
   <DataTable
     table={@table}
     label="Homes"

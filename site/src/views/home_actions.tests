@@ -1,0 +1,86 @@
+import test_tabs { BrowserTab, css, open_tab, role }
+import ./browsing { add_home, open_home }
+
+with test_tabs
+
+test "a new home opens with an empty history, and is still there after a reload" {
+  tab = open_tab("/")
+  add_home(tab, " 12  Elm Street", "old harbor")
+  tab.reload()
+  expect tab.texts(css("hgroup > *")) == ["12 Elm Street", "Old Harbor"]
+  expect tab.is_visible("It has never been listed.")
+}
+
+test "a home needs an address that's new, and the form keeps what was typed" {
+  tab = open_tab("/")
+  add_home(tab, " ", "Larkfield")
+  expect tab.texts(role(:alert)) == ["Enter the address."]
+  tab.type("Address", "8 quay st.")
+  tab.click("Save home")
+  expect tab.has_text(role(:alert), "8 Quay Street is already in the register.")
+  expect tab.value("Neighborhood") == "Larkfield"
+  tab.click("Cancel")
+  expect tab.is_disabled("Undo")
+}
+
+fn choose(tab: BrowserTab, menu: Str, item: Str) {
+  tab.click(menu)
+  tab.click(item)
+}
+
+test "an address can be corrected" {
+  tab = open_home("8 Quay Street")
+  choose(tab, "More for this home", "Edit the address")
+  tab.type("Address", "8a Quay Street")
+  tab.click("Save home")
+  expect tab.texts(css("hgroup > *")) == ["8a Quay Street", "Old Harbor"]
+  expect tab.texts(css(".sum")) == ["132 days"]
+}
+
+test "a house is divided, and an apartment is renamed and removed" {
+  tab = open_home("8 Quay Street")
+  choose(tab, "More for this home", "Divide into apartments")
+  tab.type("Name or number", "Flat 1")
+  tab.click("Save apartment")
+  choose(tab, "More for Flat 1", "Rename")
+  tab.type("Name or number", "Basement")
+  tab.click("Save apartment")
+  expect tab.texts(css(".part h2")) == ["The whole house", "Basement"]
+  choose(tab, "More for Basement", "Remove the apartment")
+  expect tab.texts(css(".part h2")) == ["Selling efforts"]
+}
+
+test "an apartment that has listings isn't removed" {
+  tab = open_home("2 Orchard Row, Upper flat")
+  choose(tab, "More for Garden flat", "Remove the apartment")
+  expect tab.is_visible("It can't be removed while it has listings.")
+  expect tab.count(css(".part")) == 4
+}
+
+test "removing a home can be undone and redone, by button or by key" {
+  tab = open_home("8 Quay Street")
+  choose(tab, "More for this home", "Remove the home and its listings")
+  expect tab.address() == "/homes"
+  tab.click("For sale")
+  expect tab.count(css(".listing")) == 11
+  tab.click("Undo")
+  expect tab.count(css(".listing")) == 12 and tab.is_disabled("Undo")
+  tab.press("control+shift+z")
+  expect tab.count(css(".listing")) == 11
+  tab.press("control+z")
+  expect tab.count(css(".listing")) == 12
+}
+
+test "two tabs keep each other's changes, and neither can undo the other's" {
+  (first, second) = (open_tab("/"), open_tab("/homes"))
+  second.click("Add a home")
+  second.type("Address", "2 Elm Street")
+  second.type("Neighborhood", "Elmwood")
+  add_home(first, "1 Elm Street", "Elmwood")
+  expect first.is_enabled("Undo")
+  second.click("Save home")
+  first.click("Homes")
+  first.type(css("input[type=search]"), "elmwood")
+  expect first.texts(css(".row-link")) == ["1 Elm Street", "2 Elm Street"]
+  expect first.is_disabled("Undo")
+}
