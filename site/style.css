@@ -36,3 +36,7 @@ h2 { font-family: var(--font-heading); font-size: 1.4rem; font-weight: 700; }
 .key > span::before { content: ""; display: inline-block; width: 1rem; height: 0.55rem; margin-inline-end: 0.4rem; border-radius: 2px; background: var(--swatch); }
 .key-shown { --swatch: var(--shown-days); }
 .key-hidden { --swatch: var(--hidden-days); }
+
+.field-pair { display: grid; grid-template-columns: repeat(auto-fit, minmax(9rem, 1fr)); gap: 1rem; }
+.forecast { padding: 0.6rem 0.8rem; border-inline-start: 3px solid var(--shown-days); background: var(--selected); font-size: 0.9rem; }
+.forecast:empty { display: none; }

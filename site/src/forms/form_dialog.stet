@@ -22,3 +22,19 @@ pub view FormDialog(
     </form>
   </dialog.AlertDialog>
 }
+
+pub view PriceField(label: Str, edit typed: Text) {
+  <label>
+    {label} <input
+      inputmode="numeric"
+      autocomplete="off"
+      placeholder="450,000"
+      value={edit @typed}
+    />
+  </label>
+}
+
+// What the rules will make of the entry so far.
+pub view Forecast(sentences: List<Text?>) {
+  <p class="forecast" role="status">{sentences.filter_map(it => it).join(" ")}</p>
+}

@@ -7,7 +7,7 @@ import ../state/desk
 import ./entries { problem_with, read_name }
 import ./form_dialog { FormDialog }
 
-pub view HomeForm(home: Home? = none, on.close) {
+pub view HomeForm(home: read Home? = none, on.close) {
   var address: Text = home?.address else ""
   var neighborhood: Text = home?.neighborhood else ""
   var problem: Text? = none

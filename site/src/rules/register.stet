@@ -6,6 +6,10 @@ import ./names { Name }
 
 pub data Agent { key id: AgentId, name: Name, agency: Text }
 
+pub fn Agent.title(self) -> Text {
+  if @agency.is_empty() { @name } else { "{@name}, {@agency}" }
+}
+
 pub type Register {
   pub readonly agents: Map<AgentId, Agent>,
   pub readonly homes: Map<HomeId, Home>,

@@ -27,3 +27,8 @@ pub fn view_as_of(day: Day) {
 }
 
 pub fn view_today() { @past_day = none }
+
+// Comes back to the present if something that has just been recorded would otherwise be hidden.
+pub fn reveal_day(day: Day) {
+  if day > @viewed_day { view_today() }
+}

@@ -20,3 +20,10 @@ pub fn add_home(tab: BrowserTab, address: Str, neighborhood: Str) {
   tab.type("Neighborhood", neighborhood)
   tab.click("Save home")
 }
+
+pub fn add_listing(tab: BrowserTab, posted: Str, price: Str) {
+  tab.click("Add a listing")
+  tab.type("Posted on", posted)
+  tab.type("Asking price", price)
+  tab.click("Save listing")
+}

@@ -4,11 +4,12 @@ import router
 import widgets/menus { Menu, MenuItem }
 import ../forms/apartment_form { ApartmentForm }
 import ../forms/home_form { HomeForm }
+import ../forms/listing_form { ListingForm }
 import ../forms/removal { remove }
 import ../rules/home { Home }
 import ../rules/listing { ApartmentId }
 
-type Form = address | apartment
+type Form = address | apartment | listing
 
 pub view HomeActions(home: Home) {
   var open: Form? = none
@@ -19,6 +20,9 @@ pub view HomeActions(home: Home) {
   }
 
   <div class="row">
+    <button class="primary" on.click={@open = :listing}>
+      <Icon name={icons.plus}/>"Add a listing"
+    </button>
     <Menu aria-label="More for this home" class="icon">
       view label() { <Icon name={icons.ellipsis}/> }
       <MenuItem on.click={@open = :address}>"Edit the address"</MenuItem>
@@ -30,6 +34,7 @@ pub view HomeActions(home: Home) {
       </MenuItem>
     </Menu>
   </div>
+  if @open == :listing { <ListingForm home={home} on.close={@open = none}/> }
   if @open == :address { <HomeForm home={home} on.close={@open = none}/> }
   if @open == :apartment { <ApartmentForm home={home} on.close={@open = none}/> }
 }

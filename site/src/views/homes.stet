@@ -27,7 +27,7 @@ data HomeRow {
 
 HomeRow is fields.Fields
 
-fn row_for(home: Home, position: Int, part: Part, latest: Effort?) -> HomeRow {
+fn row_for(home: Home, position: Int, part: Part, latest: read Effort?) -> HomeRow {
   HomeRow {
     id: "{Int(home.id)}-{position}",
     home: Int(home.id),
@@ -44,11 +44,11 @@ fn row_for(home: Home, position: Int, part: Part, latest: Effort?) -> HomeRow {
 fn rows_for(home: Home) -> List<HomeRow> {
   var rows = List<HomeRow>()
   for position, part in home.parts() {
-    latest = home.efforts(part, desk.policy.gap, calendar.viewed_day).last()
+    efforts = home.efforts(part, desk.policy.gap, calendar.viewed_day)
 
     // A divided house that was never offered whole is shown by its apartments alone.
-    if part == :whole and latest is none and not home.apartments.is_empty() { continue }
-    rows.push(row_for(home, position, part, latest))
+    if part == :whole and efforts.is_empty() and not home.apartments.is_empty() { continue }
+    rows.push(row_for(home, position, part, efforts.last()))
   }
 
   rows

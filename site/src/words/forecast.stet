@@ -1,0 +1,34 @@
+// Tells the editor what the rules will make of an entry, before it's saved.
+import ../rules/badges { standing }
+import ../rules/days { Day }
+import ../rules/effort { Effort }
+import ../rules/home { Home }
+import ../rules/listing { Asking, Listing }
+import ./format { date, day_count, dollars }
+
+// The effort that this listing would be in on that day, if it were saved as it's given here.
+fn effort_with(draft: Listing, home: Home, gap: Size, day: Day) -> Effort? {
+  var listings = home.listings
+  listings[draft.id] = draft
+  efforts = effort.efforts_of(listings.values(), draft.part, gap, day)
+  efforts.first_where(it => it.stints.any(stint => stint.listing.id == draft.id))
+}
+
+pub fn posting_forecast(draft: Listing, home: Home, gap: Size) -> Text? {
+  joined = try effort_with(draft, home, gap, draft.posted())
+  if joined.stints.size == 1 { return "This starts a new selling effort." }
+  "This joins the effort that began on {date(joined.start())}, so it starts with {day_count(joined.days_on_market())} on the market."
+}
+
+pub fn price_forecast(asking: Asking, draft: Listing, home: Home, gap: Size) -> Text? {
+  prices = (try effort_with(draft, home, gap, asking.day)).prices()
+  if not prices.has(asking) { return none }
+  match standing(asking, prices) {
+    :first_price => none
+    :not_lower(lowest) => "It isn't a true cut unless it goes below {dollars(lowest.price)}, which was asked on {date(lowest.day)}."
+    :undercut(lower) =>
+      "It isn't a true cut, since another listing asks {dollars(lower.price)} that day."
+    :true_cut(lowest) =>
+      "It's a true cut, {dollars(lowest.price - asking.price)} below the lowest earlier price."
+  }
+}
