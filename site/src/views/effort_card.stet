@@ -1,12 +1,13 @@
 // One selling effort: its true figures, and then the listings that it joins.
 import ../rules/effort { Outcome }
+import ../rules/home { Home }
 import ../rules/survey { PlacedEffort }
 import ../state/desk
 import ../words/format { day_count, dollars, listing_count, price_change }
 import ../words/history { Status, origin_note, overlap_note, period, status_of }
 import ./listing_record { StintRecord }
 
-pub view EffortCard(placed: PlacedEffort) {
+pub view EffortCard(home: Home, placed: PlacedEffort) {
   live effort = placed.effort
   live outcome = @effort.outcome()
   live notes =
@@ -33,7 +34,7 @@ pub view EffortCard(placed: PlacedEffort) {
     </header>
     <ol>
       for stint in @effort.stints.reversed() key stint.listing.id {
-        <StintRecord stint={stint} within={placed}/>
+        <StintRecord home={home} stint={stint} within={placed}/>
       }
     </ol>
   </article>

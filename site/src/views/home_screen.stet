@@ -59,13 +59,15 @@ view PartHistory(home: Home, part: Part, efforts: List<PlacedEffort>) {
     </div>
     if efforts.is_empty() and @later.is_empty() { <p class="muted">"It has never been listed."</p> }
     for placed in efforts.reversed() key placed.effort.stints[0].listing.id {
-      <EffortCard placed={placed}/>
+      <EffortCard home={home} placed={placed}/>
     }
     if not @later.is_empty() {
       <article class="not-yet">
         <h3>"Posted after {date(calendar.viewed_day)}, and so not counted"</h3>
         <ol>
-          for listing in @later { <ListingRecord listing={listing} counted_prices={[]}/> }
+          for listing in @later {
+            <ListingRecord home={home} listing={listing} counted_prices={[]}/>
+          }
         </ol>
       </article>
     }

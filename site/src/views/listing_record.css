@@ -13,7 +13,7 @@ h4 { margin: 0; font-size: 1rem; overflow-wrap: anywhere; }
 .standing { margin: -0.4rem 0 0; color: var(--muted-foreground); font-size: 0.875rem; }
 
 .events { margin: 0; padding: 0; list-style: none; font-size: 0.9rem; }
-.events li { display: flex; align-items: baseline; gap: 0.75rem; min-height: 1.9rem; margin: 0; }
+.events li { display: flex; align-items: center; gap: 0.75rem; min-height: 2rem; margin: 0; }
 .events li > span { flex: 1; overflow-wrap: anywhere; }
 time { flex: 0 0 6rem; color: var(--muted-foreground); font-variant-numeric: tabular-nums; }
 
