@@ -40,3 +40,6 @@ h2 { font-family: var(--font-heading); font-size: 1.4rem; font-weight: 700; }
 .field-pair { display: grid; grid-template-columns: repeat(auto-fit, minmax(9rem, 1fr)); gap: 1rem; }
 .forecast { padding: 0.6rem 0.8rem; border-inline-start: 3px solid var(--shown-days); background: var(--selected); font-size: 0.9rem; }
 .forecast:empty { display: none; }
+
+.panel { --row-background: var(--card); --background: var(--card); padding: 1rem 1.25rem; border: 1px solid var(--border); border-radius: var(--radius); background: var(--card); }
+@media (min-width: 60rem) { .bar-cell { width: 32%; } }

@@ -4,6 +4,7 @@ import ./views/home_screen
 import ./views/homes
 import ./views/layout { Layout }
 import ./views/market
+import ./views/neighborhoods
 
 view NotFound(error: CallError) at else in Layout {
   <title>"Not found · Listing Register"</title>

@@ -27,3 +27,8 @@ pub fn add_listing(tab: BrowserTab, posted: Str, price: Str) {
   tab.type("Asking price", price)
   tab.click("Save listing")
 }
+
+// Each row of the table on show, with bars between its cells.
+pub fn table_rows(tab: BrowserTab) -> List<Text> {
+  tab.texts(css("tbody td")).chunks(tab.count(css("thead th"))).map(row => row.join(" | "))
+}

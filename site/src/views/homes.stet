@@ -105,21 +105,23 @@ pub view Homes(
     </button>
   </div>
   if @is_adding { <HomeForm on.close={@is_adding = false}/> }
-  <DataTable
-    table={@table}
-    label="Homes"
-    empty="There are no homes yet. Add one, and then its listings."
-  >
-    view cell(row, field) {
-      match field {
-        "address" => <a class="row-link" href="/homes/{row.home}">{row.address}</a>
-        "status" => <StatusBadge status={row.status}/>
-        "price" => if row.price is some(price) { "{dollars(price)}" }
-        "cut" => if row.cut is some(cut) { "{cut_text(cut)}" }
-        else => "{@table.cell_text(row, field)}"
+  <div class="panel">
+    <DataTable
+      table={@table}
+      label="Homes"
+      empty="There are no homes yet. Add one, and then its listings."
+    >
+      view cell(row, field) {
+        match field {
+          "address" => <a class="row-link" href="/homes/{row.home}">{row.address}</a>
+          "status" => <StatusBadge status={row.status}/>
+          "price" => if row.price is some(price) { "{dollars(price)}" }
+          "cut" => if row.cut is some(cut) { "{cut_text(cut)}" }
+          else => "{@table.cell_text(row, field)}"
+        }
       }
-    }
-  </DataTable>
+    </DataTable>
+  </div>
 }
 
 fn cut_text(cut: Int) -> Text {

@@ -1,10 +1,11 @@
 import test_tabs { css, open_tab }
+import ./browsing { table_rows }
 
 with test_tabs
 
 test "a divided house has a row for the whole and for each apartment" {
   tab = open_tab("/homes?search=orchard")
-  expect tab.texts(css("tbody td")).chunks(7).map(row => row.join(" | ")) == [
+  expect table_rows(tab) == [
     "2 Orchard Row | Maple Heights | Withdrawn | 1 | 110 | $1,080,000 | $70,000",
     "2 Orchard Row, Garden flat | Maple Heights | Sold | 1 | 60 | $410,000 | $10,000",
     "2 Orchard Row, Upper flat | Maple Heights | On the market | 2 | 102 | $449,000 | $16,000",

@@ -36,6 +36,9 @@ pub view Layout(children: view()) {
       <nav>
         <a href="/" aria-current={current("")}><Icon name={icons.signpost}/>"For sale"</a>
         <a href="/homes" aria-current={current("homes")}><Icon name={icons.house}/>"Homes"</a>
+        <a href="/neighborhoods" aria-current={current("neighborhoods")}>
+          <Icon name={icons.map}/>"Neighborhoods"
+        </a>
       </nav>
       <div class="row tools"><UndoButtons/></div>
     </header>

@@ -16,6 +16,15 @@ pub fn date(day: Day) -> Text { locale.date(date_of(day)) }
 
 pub fn day_count(days: Int) -> Text { days.with_noun("day", "days") }
 
+// A median can lie halfway between two whole numbers.
+pub fn tenths(number: F64) -> Text { locale.number(number, max_decimals: 1) }
+
+pub fn median_days(days: F64) -> Text {
+  if days == 1.0 { "1 day" } else { "{tenths(days)} days" }
+}
+
+pub fn percent(number: F64) -> Text { "{locale.number(number, decimals: 1)}%" }
+
 pub fn listing_count(listings: Int) -> Text { listings.with_noun("listing", "listings") }
 
 // A change in price, such as "−$40,000 (5.8%)".

@@ -1,0 +1,52 @@
+import ./builders { posted, sold, withdrawn }
+import ./effort { efforts_of }
+import ./home { HomeId }
+import ./listing { Listing }
+
+fn sales_in(neighborhood: Str, listings: [Listing]) -> List<Sale> {
+  place = Place { home: HomeId(1), part: :whole, address: "1 Elm Street", neighborhood }
+  efforts = efforts_of(listings, :whole, 90, 1000)
+  sales_of(efforts.map(effort => PlacedEffort { place, origin: :first, effort }))
+}
+
+test "a median is the middle value, or halfway between the middle two" {
+  expect median([]) is none
+  expect median([9.0, 1.0, 2.0]) == 2.0
+  expect median([100.0, 1.0, 4.0, 3.0]) == 3.5
+}
+
+test "a sale that both agents record counts once, and an unsold effort not at all" {
+  both = [posted(0, 500, [sold(50)]), posted(30, 500, [sold(50)]), posted(60, 500, [withdrawn(70)])]
+  expect sales_in("Harbor", both).map(it => (it.advertised_days, it.true_days)) == [(50, 50)]
+}
+
+test "each neighborhood is summarized from its own sales" {
+  relisted = [posted(0, 500, [withdrawn(90)]), posted(100, 400, [sold(110, 380)])]
+  sales = sales_in("Harbor", relisted)
+    + sales_in("Hill", [posted(0, 200, [sold(7, 210)])])
+    + sales_in("Harbor", [posted(0, 100, [sold(21, 100)])])
+  expect by_neighborhood(sales) == [
+    (
+      "Harbor",
+      Summary {
+        sales: 2,
+        understated: 1,
+        advertised_days: 15.5,
+        true_days: 60.5,
+        advertised_cut: 2.5,
+        true_cut: 12.0,
+      },
+    ),
+    (
+      "Hill",
+      Summary {
+        sales: 1,
+        understated: 0,
+        advertised_days: 7.0,
+        true_days: 7.0,
+        advertised_cut: -5.0,
+        true_cut: -5.0,
+      },
+    ),
+  ]
+}
