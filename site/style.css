@@ -20,7 +20,7 @@ h2 { font-family: var(--font-heading); font-size: 1.4rem; font-weight: 700; }
 .brand { font-family: var(--font-heading); font-size: 1.15rem; }
 
 /* A screen's heading, with its main figures beside it. */
-.lede { display: flex; flex-wrap: wrap; align-items: end; justify-content: space-between; gap: 1.25rem 3rem; }
+.lede { display: flex; flex-wrap: wrap; align-items: end; justify-content: space-between; gap: 1.25rem 3rem; padding-block: 0.9rem 0.7rem; }
 .lede hgroup { flex: 1 1 24rem; }
 .lede hgroup p { max-width: 40rem; margin-top: 0.6rem; font-size: 1rem; }
 
@@ -42,4 +42,3 @@ h2 { font-family: var(--font-heading); font-size: 1.4rem; font-weight: 700; }
 .forecast:empty { display: none; }
 
 .panel { --row-background: var(--card); --background: var(--card); padding: 1rem 1.25rem; border: 1px solid var(--border); border-radius: var(--radius); background: var(--card); }
-@media (min-width: 60rem) { .bar-cell { width: 32%; } }

@@ -114,3 +114,10 @@ test "efforts agree with living through the calendar" (plans: List<Plan>, gap: F
     }
   }
 }
+
+test "a wider gap never takes days away from the latest effort" (plans: List<Plan>, gap: Few) {
+  listings = plans.map(plan => plan.listing())
+  narrow = days_by_effort(listings, gap: gap).last() else 0
+  wide = days_by_effort(listings, gap: gap + 3).last() else 0
+  expect narrow <= wide
+}

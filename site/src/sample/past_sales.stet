@@ -5,17 +5,17 @@ import ./author { Author, Broker, Step }
 
 // `relisting` is the chance, in percent, that a listing is withdrawn and posted again.
 table Area | title: Name        | street: Str      | sales: Int | thousands: Int | relisting: Int {
-  harbor   | "Old Harbor"       | "Ropewalk"       | 11         | 620            | 72
-  heights  | "Maple Heights"    | "Sycamore Drive" | 13         | 710            | 58
-  foundry  | "Foundry District" | "Anvil Street"   | 9          | 430            | 50
-  river    | "Riverside"        | "Weir View"      | 11         | 470            | 40
+  harbor   | "Old Harbor"       | "Ropewalk"       | 11         | 620            | 75
+  heights  | "Maple Heights"    | "Sycamore Drive" | 13         | 710            | 70
+  foundry  | "Foundry District" | "Anvil Street"   | 9          | 430            | 62
+  river    | "Riverside"        | "Weir View"      | 11         | 470            | 50
   larks    | "Larkfield"        | "Skylark Way"    | 9          | 390            | 12
 }
 
 const most_listings = 4
 
 pub fn write(edit author: Author) {
-  var rng = random.new(7)
+  var rng = random.new(2)
   for area in Area.all {
     for at in 0..area.sales {
       author.begin_home("{at * 6 + rng.between(1, 6)} {area.street}", area.title)

@@ -1,4 +1,4 @@
-.heading { display: flex; flex-wrap: wrap; align-items: center; gap: 1rem 1.25rem; }
+.heading { display: flex; flex-wrap: wrap; align-items: center; gap: 1rem 1.25rem; padding-block: 0.5rem; }
 .heading hgroup { flex: 1 1 12rem; }
 .heading :global(.facade) { width: 8rem; height: 5rem; border-radius: var(--radius); }
 

@@ -4,6 +4,7 @@ import extra/data_table { column }
 import ../rules/comparison { Summary, by_neighborhood, sales_of, summarize }
 import ../state/desk
 import ../words/format { median_days, percent }
+import ./closer_look { CloserLook }
 import ./day_bar { DayBar }
 import ./layout { Layout }
 
@@ -31,6 +32,7 @@ pub view Neighborhoods() at "/neighborhoods" in Layout {
   if summarize(@sales) is some(town) {
     <Headline town={town}/>
     <AreaTable rows={@rows}/>
+    <CloserLook sales={@sales} areas={@rows.map(it => it.name).sorted()}/>
   } else {
     <div class="empty">
       <h1>"Nothing has sold yet"</h1>
@@ -70,15 +72,14 @@ view AreaTable(rows: List<AreaRow>) {
   live longest = F64(rows.map(it => it.true_days.ceil().to_int() else 0).max() else 0)
   live columns = [
     column("name", "Neighborhood"),
-    column("bar", "Days to sell", cell_class: "bar-cell", has_data: false),
+    column("bar", "Days to sell", width: 360, has_data: false),
     column("advertised_days", "Advertised days"),
     column("true_days", "True days"),
     column("advertised_cut", "Advertised cut"),
     column("true_cut", "True cut"),
     column("sales", "Sales"),
   ]
-  live table =
-    data_table.table(rows, row => row.name, @columns, default_sort: "-true_days", is_paged: false)
+  live table = data_table.table(rows, row => row.name, @columns, default_sort: "-true_days")
 
   <div class="panel stack">
     <data_table.Table table={@table} label="Selling times by neighborhood">
@@ -96,6 +97,7 @@ view AreaTable(rows: List<AreaRow>) {
         }
       }
     </data_table.Table>
+    if @table.page_count > 1 { <data_table.Footer table={@table}/> }
     <p class="key">
       <span class="key-shown">"Advertised"</span><span class="key-hidden">"Left out"</span>
     </p>
