@@ -1,5 +1,6 @@
 // A register that joins a home's listings into selling efforts. Each import below is a screen.
 import calls { CallError }
+import ./views/agents
 import ./views/home_screen
 import ./views/homes
 import ./views/layout { Layout }

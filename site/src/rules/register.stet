@@ -36,7 +36,7 @@ pub type Refusal =
   | gone
   | address_taken(Text)
   | name_taken(Text)
-  | has_listings
+  | has_listings(Text)
   | already_ended
   | same_price
   | flawed(Flaw)
@@ -46,7 +46,7 @@ pub fn Refusal.message(self) -> Text {
     :gone => "Something that this needs is no longer in the register."
     :address_taken(address) => "{address} is already in the register. Add the listing there, so that its history stays in one place."
     :name_taken(name) => "{name} is already in the register."
-    :has_listings => "It can't be removed while it has listings."
+    :has_listings(name) => "{name} has listings, and so can't be removed."
     :already_ended => "This listing has already ended."
     :same_price => "The listing was already asking that price."
     :flawed(flaw) => flaw.message
@@ -80,8 +80,9 @@ pub fn Register.put_agent(edit self, id: AgentId?, name: Name, agency: Str) -> A
 }
 
 pub fn Register.remove_agent(edit self, id: AgentId) {
+  agent = @agents.get(id) else fail Refusal.gone
   if @homes.any((_, home) => home.listings.any((_, it) => it.agent == id)) {
-    fail Refusal.has_listings
+    fail Refusal.has_listings(agent.name)
   }
 
   @agents.retain((other, _) => other != id)
@@ -131,7 +132,10 @@ pub fn Register.put_apartment(
 
 pub fn Register.remove_apartment(edit self, home_id: HomeId, id: ApartmentId) {
   edit home = @homes.get(home_id) else fail Refusal.gone
-  if home.listings.any((_, it) => it.part == :apartment(id)) { fail Refusal.has_listings }
+  if home.listings.any((_, it) => it.part == :apartment(id)) {
+    fail Refusal.has_listings(home.part_name(:apartment(id)))
+  }
+
   home.apartments.retain((other, _) => other != id)
 }
 

@@ -41,8 +41,8 @@ test "an agent or an apartment stays while it has listings" {
   flat = it.register.put_apartment(it.home, none, "Flat 1")
   expect it.register.put_apartment(it.home, none, "flat 1") fails Refusal.name_taken("Flat 1")
   _ = it.register.put_listing(it.home, it.listing, terms(it.agent, 10, part: :apartment(flat)))
-  expect it.register.remove_agent(it.agent) fails Refusal.has_listings
-  expect it.register.remove_apartment(it.home, flat) fails Refusal.has_listings
+  expect it.register.remove_agent(it.agent) fails Refusal.has_listings("Ann Lee")
+  expect it.register.remove_apartment(it.home, flat) fails Refusal.has_listings("Flat 1")
 
   it.register.remove_listing(it.home, it.listing)
   it.register.remove_agent(it.agent)

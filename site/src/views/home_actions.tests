@@ -53,7 +53,7 @@ test "a house is divided, and an apartment is renamed and removed" {
 test "an apartment that has listings isn't removed" {
   tab = open_home("2 Orchard Row, Upper flat")
   choose(tab, "More for Garden flat", "Remove the apartment")
-  expect tab.is_visible("It can't be removed while it has listings.")
+  expect tab.is_visible("Garden flat has listings, and so can't be removed.")
   expect tab.count(css(".part")) == 4
 }
 

@@ -39,6 +39,7 @@ pub view Layout(children: view()) {
         <a href="/neighborhoods" aria-current={current("neighborhoods")}>
           <Icon name={icons.map}/>"Neighborhoods"
         </a>
+        <a href="/agents" aria-current={current("agents")}><Icon name={icons.users}/>"Agents"</a>
       </nav>
       <div class="row tools"><UndoButtons/></div>
     </header>

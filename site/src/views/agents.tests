@@ -1,0 +1,42 @@
+import test_tabs { role }
+import ./browsing { table_rows }
+import ./small_town { open_small_town }
+
+with test_tabs
+
+test "each agent's relistings, sales and misleading listings are added up" {
+  tab = open_small_town("/agents")
+  rows = table_rows(tab)
+  expect rows[0] == "Tom Brandt | Fresh Start Estates | 3 | 2 | 2 | 1 | 1 | 50 | "
+  expect rows.has("Dana Whitlock | Whitlock & Rowe | 3 | 0 | 1 | 0 | 0 | 0 | ")
+  expect rows.has("Wen Zhao | Zhao Property | 1 | 0 | 0 | 1 | 0 | 0 | ")
+  expect rows.has("Priya Raman | Harborlight Realty | 0 | 0 | 0 | 0 | 0 | 0 | ")
+}
+
+test "an agent is added once, renamed and removed" {
+  tab = open_small_town("/agents")
+  for _ in 0..2 {
+    tab.click("Add an agent")
+    tab.type("Full name", "Ada Byrne")
+    tab.click("Save agent")
+  }
+
+  expect tab.texts(role(:alert)) == ["Ada Byrne is already in the register."]
+  tab.click("Cancel")
+  tab.click("More for Ada Byrne")
+  tab.click("Edit")
+  tab.type("Full name", "Ada King")
+  tab.click("Save agent")
+  expect table_rows(tab).size == 7
+  tab.click("More for Ada King")
+  tab.click("Remove the agent")
+  expect table_rows(tab).size == 6
+}
+
+test "an agent who has listings isn't removed" {
+  tab = open_small_town("/agents")
+  tab.click("More for Tom Brandt")
+  tab.click("Remove the agent")
+  expect tab.is_visible("Tom Brandt has listings, and so can't be removed.")
+  expect table_rows(tab).size == 6
+}
