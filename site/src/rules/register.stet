@@ -55,6 +55,8 @@ pub fn Refusal.message(self) -> Text {
 
 pub fn Register.new() -> Register { Register { agents: Map(), homes: Map(), next_id: 1 } }
 
+pub fn Register.is_empty(self) -> Bool { @homes.is_empty() and @agents.is_empty() }
+
 pub fn Register.neighborhoods(self) -> List<Text> {
   var found = Set<Text>()
   for _, home in @homes { found.add(home.neighborhood) }

@@ -22,6 +22,8 @@ live saved_register = storage.slot(
 live saved_policy = storage.slot("policy", Policy {})
 
 pub live register = @saved_register.value
+pub live is_sample = @saved_register.found is none
+pub live is_unreadable = @saved_register.is_unreadable
 pub live policy = @saved_policy.value
 pub live efforts = survey.all_efforts(@register, @policy.gap, calendar.viewed_day)
 pub live on_site = survey.on_site(@efforts, @policy, calendar.viewed_day)

@@ -1,9 +1,11 @@
 // The frame around every screen.
 import icons { Icon }
 import router
+import widgets/dialog
 import widgets/shortcuts { Command }
 import widgets/toasts
 import widgets/tooltips
+import ./register_menu { RegisterMenu, SampleNotice }
 import ./rule_bar { RuleBar }
 import ./undo_buttons { UndoButtons, redo, undo }
 
@@ -41,13 +43,15 @@ pub view Layout(children: view()) {
         </a>
         <a href="/agents" aria-current={current("agents")}><Icon name={icons.users}/>"Agents"</a>
       </nav>
-      <div class="row tools"><UndoButtons/></div>
+      <div class="row tools"><UndoButtons/><RegisterMenu/></div>
     </header>
     <main class="flow">
+      <SampleNotice/>
       <RuleBar/>
       children()
     </main>
     <tooltips.Tooltips/>
     <toasts.ToastList/>
+    <dialog.ConfirmDialog/>
   </div>
 }

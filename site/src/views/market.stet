@@ -51,6 +51,11 @@ pub view Market(edit show: Show = :everything) at "/" in Layout {
     <ul class="cards">
       for listed in @shown key listed.audit.stint.listing.id { <ListingCard listed={listed}/> }
     </ul>
+  } else {
+    <div class="empty">
+      <p>"No listing is up on this day. Open a home, or add one, and then add its listings."</p>
+      <a class="button primary" href="/homes">"Go to the homes"</a>
+    </div>
   }
 }
 

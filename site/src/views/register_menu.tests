@@ -1,0 +1,89 @@
+import test_tabs { BrowserTab, css, open_tab, role }
+import ./browsing { add_home }
+import ./small_town { open_small_town }
+
+with test_tabs
+
+fn choose(tab: BrowserTab, item: Str) {
+  tab.click("Backups and files")
+  tab.click(item)
+}
+
+fn restore(tab: BrowserTab, contents: [u8]) {
+  tab.add_file("backup.json", "application/json", contents)
+  choose(tab, "Restore a backup")
+  tab.drop_files(css(".drop-zone"), ["backup.json"])
+}
+
+test "the sample gives way to an empty register, in which every screen says what to do" {
+  tab = open_tab("/")
+  tab.click("start your own register")
+  tab.reload()
+  expect tab.texts(css("h1")) == ["Nothing is for sale"] and tab.count(css(".sample-notice")) == 0
+  tab.click("Go to the homes")
+  expect tab.is_visible("There are no homes yet. Add one, and then its listings.")
+  tab.click("Neighborhoods")
+  expect tab.is_visible("Nothing has sold yet")
+  tab.click("Agents")
+  expect tab.is_visible("There are no agents yet.")
+
+  add_home(tab, "1 Elm Street", "Elmwood")
+  tab.click("Add a listing")
+  tab.type("New agent's name", "Ada Byrne")
+  tab.type("Asking price", "300k")
+  tab.click("Save listing")
+  tab.click("For sale")
+  expect tab.texts(css("h1")) == ["Every listing is what it seems"]
+}
+
+test "the editor's own register is replaced only once they agree, and Undo brings it back" {
+  tab = open_small_town("/")
+  choose(tab, "Load the sample town")
+  tab.click("Cancel")
+  expect tab.count(css(".listing")) == 2
+  choose(tab, "Load the sample town")
+  tab.click("Replace")
+  expect tab.count(css(".listing")) == 12
+  tab.click("Undo")
+  expect tab.count(css(".listing")) == 2
+}
+
+test "a backup carries the register to another browser" {
+  tab = open_small_town("/")
+  choose(tab, "Download a backup")
+  [backup] = tab.downloads() else panic("one file was downloaded")
+  expect backup.name == "register-2027-03-01.json"
+
+  other = open_tab("/", browser: "laptop")
+  restore(other, backup.body)
+  expect other.texts(css(".listing h2")) == ["4 Field Road", "3 Hill Road"]
+  restore(other, backup.body)
+  other.click("Replace")
+  expect other.count(role(:dialog)) == 0
+}
+
+test "a file that isn't a backup changes nothing" {
+  tab = open_small_town("/")
+  restore(tab, each("", "\{}", "Address,Price").bytes)
+  expect tab.texts(role(:alert))
+    == ["backup.json isn't a backup of a register, or it's damaged. Nothing has changed."]
+  expect tab.count(css(".listing")) == 2
+}
+
+test "the verdicts download as a spreadsheet" {
+  tab = open_tab("/")
+  choose(tab, "Download the verdicts (CSV)")
+  lines = tab.downloads()[0].text().lines().map(it => it.text())
+  expect lines.size == 13
+  expect lines[3]
+    == `"2 Orchard Row, Upper flat",Maple Heights,Marcus Oyelaran,2027-02-17,449000,465000,12,102,no,yes,no`
+  expect lines[7]
+    == "40 Chandler Street,Old Harbor,Tom Brandt,2026-12-21,599000,610000,70,109,no,no,yes"
+  expect lines[10] == "5 Heron Walk,Riverside,Lucía Ferrer,2027-02-19,489000,489000,10,10,yes,no,no"
+}
+
+test "a saved register that can't be read isn't passed off as the editor's own" {
+  tab = open_tab("/")
+  tab.store(:unsent, "register", "\{\"homes\": 3}")
+  expect tab.has_text(role(:alert), "can't be read, so this is the sample town")
+}
