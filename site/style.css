@@ -29,6 +29,12 @@ h2 { font-family: var(--font-heading); font-size: 1.4rem; font-weight: 700; }
 .figures dt { max-width: 7rem; color: var(--muted-foreground); font-size: 0.8rem; line-height: 1.3; }
 .figures dd { margin: 0; font: 700 1.7rem/1.25 var(--font-heading); white-space: nowrap; }
 
+@media (max-width: 44rem) {
+  .lede .figures { flex-wrap: nowrap; gap: 0.6rem; }
+  .lede .figures > div { padding-inline-start: 0.6rem; }
+  .lede .figures dd { font-size: 1.3rem; }
+}
+
 .cards { display: grid; grid-template-columns: repeat(auto-fill, minmax(min(17rem, 100%), 1fr)); gap: 1.1rem; padding: 0; list-style: none; }
 
 /* A drawing's key. Each entry sets --swatch. */

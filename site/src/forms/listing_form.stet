@@ -13,7 +13,7 @@ import ./form_dialog { Forecast, FormDialog, PriceField }
 // No saved listing has this id, so a forecast can add its draft to those of the home.
 const draft_id = ListingId(-1)
 
-pub view ListingForm(home: Home, listing: Listing? = none, on.close) {
+pub view ListingForm(home: Home, listing: read Listing? = none, on.close) {
   var apartment: Int? = if listing?.part is some(:apartment(id)) { Int(id) } else { none }
   var agent: Int? = listing.map(it => Int(it.agent)) else usual_agent(home)
   var new_agent = ""

@@ -27,7 +27,7 @@ pub view ListingActions(home: Home, listing: Listing) {
         <button class="small" on.click={@recording = kind}>{kind.button}</button>
       }
     }
-    <Menu aria-label="More for {@name}" class="ghost icon small">
+    <Menu aria-label="More for {@name}" class="ghost icon small corner">
       view label() { <Icon name={icons.ellipsis}/> }
       if listing.ending is not none {
         for kind in [EventKind.price, :offer] {

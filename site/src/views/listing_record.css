@@ -1,4 +1,5 @@
 .record {
+  position: relative;
   display: grid;
   grid-template-columns: minmax(0, 2fr) minmax(0, 3fr);
   gap: 0.75rem 2rem;
@@ -9,7 +10,7 @@
 
 .about { display: flex; flex-direction: column; gap: 0.5rem; }
 .about :global(.flags:empty) { display: none; }
-h4 { margin: 0; font-size: 1rem; overflow-wrap: anywhere; }
+h4 { margin: 0; padding-inline-end: 2rem; font-size: 1rem; overflow-wrap: anywhere; }
 .standing { margin: -0.4rem 0 0; color: var(--muted-foreground); font-size: 0.875rem; }
 
 .events { margin: 0; padding: 0; list-style: none; font-size: 0.9rem; }

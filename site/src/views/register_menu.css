@@ -1,1 +1,1 @@
-.sample-notice { color: var(--muted-foreground); font-size: 0.875rem; text-align: center; }
+.sample-notice { color: var(--muted-foreground); font-size: 0.875rem; }

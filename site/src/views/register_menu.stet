@@ -104,7 +104,7 @@ view RestoreDialog(on.close) {
         </uploads.FileButton>
       </uploads.DropZone>
       if @problem is some(message) { <p class="alert danger" role="alert">{message}</p> }
-      <button on.click={on.close()}>"Cancel"</button>
+      <button class="end" on.click={on.close()}>"Cancel"</button>
     </div>
   </dialog.Dialog>
 }

@@ -38,7 +38,9 @@ pub view Timeline(home: Home, efforts: List<PlacedEffort>) {
 view Calendar(axis: Axis) {
   <div class="calendar" aria-hidden="true">
     for day in axis.ticks() {
-      <span class="tick" style.left="{axis.x(day)}%"><span>{tick_name(day, axis)}</span></span>
+      <span class="tick" style.left="{axis.x(day)}%">
+        if axis.x(day) < 92.0 { <span>{tick_name(day, axis)}</span> }
+      </span>
     }
     if axis.first <= calendar.viewed_day <= axis.last {
       <span class="now" style.left="{axis.x(calendar.viewed_day)}%"></span>
