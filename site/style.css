@@ -35,6 +35,7 @@ h2 { font-family: var(--font-heading); font-size: 1.4rem; font-weight: 700; }
   .lede .figures dd { font-size: 1.3rem; }
 }
 
+.finder { flex: 0 1 15rem; width: auto; }
 .cards { display: grid; grid-template-columns: repeat(auto-fill, minmax(min(17rem, 100%), 1fr)); gap: 1.1rem; padding: 0; list-style: none; }
 
 /* A drawing's key. Each entry sets --swatch. */

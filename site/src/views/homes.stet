@@ -74,7 +74,7 @@ pub view Homes(
     column("listings", "Listings", searchable: false),
     column("days", "True days", searchable: false),
     column("price", "Latest price", searchable: false),
-    column("cut", "True cut", searchable: false),
+    column("cut", "Total cut", searchable: false),
   ]
   live query = Query {
     search: @search,

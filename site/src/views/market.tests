@@ -1,5 +1,7 @@
 // A test's clock starts on March 1, 2027, and the sample's dates count back from there.
 import test_tabs { css, open_tab }
+import ../sample/author { Author }
+import ./small_town { open_town, today }
 
 with test_tabs
 
@@ -51,4 +53,25 @@ test "the honest listings can be shown by themselves, each with its reason" {
     "Reduced, though it doesn't say so: $16,000 below its lowest earlier price."
   )
   expect tab.is_visible("A sale on Feb 8, 2027 ended this effort, but the listing is still up.")
+}
+
+test "listings are found by their address, neighborhood or agent" {
+  tab = open_tab("/")
+  tab.type("Search the listings", "lucia river")
+  expect tab.texts(css(".listing h2")) == ["5 Heron Walk"]
+  tab.click("Misleading (0)")
+  expect tab.is_visible("No listing matches.")
+}
+
+test "a large market is drawn a batch at a time, but counted whole" {
+  var town = Author(today)
+  for number in 1..=60 {
+    town.begin_home("{number} Long Road", "Harbor")
+    town.list(:dana, 5, 300, [])
+  }
+
+  tab = open_town(town, "/")
+  expect tab.count(css(".listing")) == 48 and tab.texts(css(".lede dd"))[0] == "60 of 60"
+  tab.click("Show more (12 left)")
+  expect tab.count(css(".listing")) == 60
 }

@@ -4,7 +4,7 @@ import test_tabs { BrowserTab, open_tab }
 import ../sample/author { Author }
 
 // This is March 1, 2027, when a test's clock starts.
-const today = 20_878
+pub const today = 20_878
 
 pub fn open_small_town(address: Str) -> BrowserTab {
   var town = Author(today)
@@ -20,6 +20,10 @@ pub fn open_small_town(address: Str) -> BrowserTab {
   town.list(:dana, 60, 300, [:withdrawn(10)])
   town.list(:tom, 5, 300, [])
 
+  open_town(town, address)
+}
+
+pub fn open_town(town: Author, address: Str) -> BrowserTab {
   tab = open_tab(address)
   tab.store(:unsent, "register", json.encode(town.register))
   tab
