@@ -27,7 +27,7 @@ pub fn Home.parts(self) -> List<Part> {
 
 pub fn Home.part_name(self, part: Part) -> Text {
   match part {
-    :whole => if @apartments.is_empty() { "The home" } else { "The whole house" }
+    :whole => "The whole house"
     :apartment(id) => @apartments.get(id) else "An apartment"
   }
 }

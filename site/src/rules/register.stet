@@ -3,6 +3,7 @@ import json { Json }
 import ./home { Home, HomeId }
 import ./listing { AgentId, ApartmentId, Asking, Event, Flaw, Listing, ListingId, Part }
 import ./names { Name }
+import ./stint
 
 pub data Agent { key id: AgentId, name: Name, agency: Text }
 
@@ -38,6 +39,7 @@ pub type Refusal =
   | name_taken(Text)
   | has_listings(Text)
   | already_ended
+  | already_sold
   | same_price
   | flawed(Flaw)
 
@@ -48,6 +50,7 @@ pub fn Refusal.message(self) -> Text {
     :name_taken(name) => "{name} is already in the register."
     :has_listings(name) => "{name} has listings, and so can't be removed."
     :already_ended => "This listing has already ended."
+    :already_sold => "Another listing's sale had already ended this one. Withdraw it, so that the home isn't sold twice."
     :same_price => "The listing was already asking that price."
     :flawed(flaw) => flaw.message
   }
@@ -174,7 +177,14 @@ pub fn Register.record(edit self, home_id: HomeId, id: ListingId, event: Event) 
   }
 
   changed.record(event)
+  if event is :end(_) and is_second_sale(changed, @homes[home_id]) { fail Refusal.already_sold }
   @store(home_id, changed)
+}
+
+// A sale that's reported late, on a listing that was left up, would end the next owner's effort.
+fn is_second_sale(listing: Listing, home: Home) -> Bool {
+  day = listing.sale_day() else return false
+  stint.sale_days(home.listings.values(), listing.part, day).any(it => listing.posted() < it < day)
 }
 
 pub fn Register.erase(edit self, home_id: HomeId, id: ListingId, event: Event) {

@@ -71,3 +71,13 @@ test "a register reads back from JSON, unless it has been made inconsistent" {
   expect json.try_decode<Register>(saved.replace(`"day":30`, `"day":3`)) is none
   expect json.try_decode<Register>(saved.replace(`"agent":1`, `"agent":2`)) is none
 }
+
+test "a second agent can share a sale's day, but can't sell the home again afterward" {
+  var it = one_listing()
+  second = it.register.put_listing(it.home, none, terms(it.agent, 20))
+  next_owners = it.register.put_listing(it.home, none, terms(it.agent, 30))
+  it.register.record(it.home, it.listing, sold(30))
+  expect it.register.record(it.home, second, sold(31)) fails Refusal.already_sold
+  it.register.record(it.home, second, sold(30))
+  it.register.record(it.home, next_owners, sold(31))
+}
