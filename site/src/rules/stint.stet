@@ -38,7 +38,7 @@ pub fn Stint.gap_after(self, gap: Size, sales: [Day]) -> Span? {
 
 // Selling the whole house sells its apartments, and once an apartment is sold the house can't be
 // sold whole. Two apartments have nothing to do with each other.
-pub fn overlap(a: Part, b: Part) -> Bool { a == b or a == :whole or b == :whole }
+fn overlap(a: Part, b: Part) -> Bool { a == b or a == :whole or b == :whole }
 
 // Whether this listing has completed a sale of some or all of `part` on this day.
 pub spec fn sells(listing: Listing, part: Part, day: Int) -> Bool {
@@ -64,6 +64,12 @@ pub fn sale_days(listings: [Listing], part: Part, today: Day) -> List<Day> {
 
 // The last day that a listing can count toward: its own end, or today if that hasn't come.
 pub fn own_end(listing: Listing, today: Day) -> Day {
+  claim if listing.posted() <= today {
+    every day: Day {
+      (listing.posted() <= day < result) == (listing.is_up(day) and day < today)
+    }
+  }
+
   if listing.ending is some(ending) and ending.day <= today {
     max(ending.day, listing.posted())
   } else {
@@ -76,11 +82,12 @@ pub fn stint_of(listing: Listing, sales: [Day], today: Day) -> Stint {
   require listing.posted() <= today
   claim result.listing == listing and result.span.start == listing.posted()
   claim result.span.end <= own_end(listing, today)
-  claim result.span.end == own_end(listing, today) or sales.has(result.span.end)
+  claim result.span.end == own_end(listing, today)
+    or (sales.has(result.span.end) and result.span.end > result.span.start)
   claim every sale in sales { not (result.span.start < sale < result.span.end) }
-  claim if result.state == :live {
-    listing.is_up(today) and every sale in sales { not (listing.posted() < sale <= today) }
-  }
+  claim (result.state == :live)
+    == (listing.is_up(today) and every sale in sales { not (listing.posted() < sale <= today) })
+  claim result.active_until == active_until(listing, result.span.end, today)
 
   start = listing.posted()
   last_day = own_end(listing, today)
@@ -106,6 +113,11 @@ pub fn stints_of(listings: [Listing], part: Part, today: Day) -> List<Stint> {
     result.map(it => it.listing),
     listings.filter(it => it.part == part and it.posted() <= today),
   )
+  claim every it in result {
+    it.listing.posted() <= today
+      and it == stint_of(it.listing, sale_days(listings, part, today), today)
+  }
+
   claim result.is_sorted_by(it => it.span.start)
   claim every it in result {
     every sale in sale_days(listings, part, today) {
