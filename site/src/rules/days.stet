@@ -46,6 +46,7 @@ pub fn count_once(spans: [Span]) -> Int {
     counted_until = span.end
   }
 
+  // Every span has ended by now, so the rest of the calendar adds nothing.
   proof skip_uncovered(spans, counted_until, end_of_calendar)
   total
 }

@@ -111,15 +111,12 @@ fn join(stints: [Stint], sales: [Day], gap: Size) -> List<Effort> {
 
   var efforts = List<Effort>()
   for at, next in stints {
+    // The efforts so far are the stints so far, cut into runs.
     invariant efforts.flat_map(effort => effort.stints) == stints[..at]
     invariant every effort in efforts {
       every it in effort.stints {
         every rest in stints[at..] { it.span.start <= rest.span.start }
       }
-    }
-
-    invariant every effort in efforts {
-      every it in effort.stints { stints.has(it) }
     }
 
     invariant every effort in efforts { holds_together(effort, sales, gap) }
@@ -139,6 +136,7 @@ fn join(stints: [Stint], sales: [Day], gap: Size) -> List<Effort> {
   efforts
 }
 
+// Adding a stint to the last effort adds it to the end of all their stints.
 proof fn grew_at_end(before: [Effort], after: [Effort], next: Stint) {
   spec last = before.size - 1
 
@@ -146,9 +144,6 @@ proof fn grew_at_end(before: [Effort], after: [Effort], next: Stint) {
   require after[last].stints == before[last].stints + [next]
 
   claim after.flat_map(it => it.stints) == before.flat_map(it => it.stints) + [next]
-
-  flat_map_join(before[..last], [before[last]], it => it.stints)
-  flat_map_join(after[..last], [after[last]], it => it.stints)
 }
 
 // The efforts to sell one part of a home as they stood on `today`, from the oldest to the newest.
