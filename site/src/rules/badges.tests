@@ -69,3 +69,19 @@ test "a listing that's left up after the sale deserves no badge" {
   [found] = audited(listings) else panic("one is up")
   expect found.is_left_up() and found.false_badges() == 2 and found.true_days == 5
 }
+
+test "a cut stays true in the history once it's undercut, but one made after the sale never was" {
+  listings = [
+    posted(0, 500, [repriced(10, 480), repriced(20, 460), sold(30)]),
+    posted(5, 500, [repriced(40, 400)]),
+  ]
+  prices = efforts_of(listings, :whole, 90, 100)[0].prices()
+  expect was_true_cut(Asking { day: 10, price: 480 }, prices)
+  expect not was_true_cut(Asking { day: 40, price: 400 }, prices)
+}
+
+test "an undeserved badge is misleading even if no days are left out" {
+  [found] =
+    audited([posted(0, 500, [repriced(80, 550), repriced(90, 520)])]) else panic("one is up")
+  expect found.hidden_days() == 0 and found.is_misleading()
+}

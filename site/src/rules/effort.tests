@@ -121,3 +121,12 @@ test "a wider gap never takes days away from the latest effort" (plans: List<Pla
   wide = days_by_effort(listings, gap: gap + 3).last() else 0
   expect narrow <= wide
 }
+
+test "a withdrawn effort's latest price is that of the last listing to come down" {
+  listings = [
+    posted(0, 500, [withdrawn(10)]),
+    posted(5, 520, [withdrawn(40)]),
+    posted(6, 480, [withdrawn(20)]),
+  ]
+  expect efforts_of(listings, :whole, 60, 1000)[0].latest_price() == 520
+}

@@ -1,6 +1,7 @@
 import test_tabs { role }
+import ../sample/author { Author }
 import ./browsing { table_rows }
-import ./small_town { open_small_town }
+import ./small_town { open_small_town, open_town, today }
 
 with test_tabs
 
@@ -39,4 +40,13 @@ test "an agent who has listings isn't removed" {
   tab.click("Remove the agent")
   expect tab.is_visible("Tom Brandt has listings, and so can't be removed.")
   expect table_rows(tab).size == 6
+}
+
+test "posting again on the day of withdrawal is a relisting" {
+  var town = Author(today)
+  town.begin_home("1 Dock Road", "Harbor")
+  town.list(:tom, 60, 300, [:withdrawn(20)])
+  town.list(:tom, 20, 300, [])
+  expect table_rows(open_town(town, "/agents"))[0]
+    == "Tom Brandt | Fresh Start Estates | 2 | 1 | 0 | 1 | 0 | 40 | "
 }

@@ -54,3 +54,9 @@ test "a home that isn't there says so" {
   tab = open_tab("/homes/99999")
   expect tab.texts(css("h1")) == ["That home isn't in the register"]
 }
+
+test "after an offer, the time away is measured from the day it fell through" {
+  tab = open_home("77 Millrace Road")
+  tab.type("Gap in days", "21")
+  expect tab.has_text(css(".notes"), "it came 22 days after the effort before it")
+}

@@ -75,3 +75,17 @@ test "a large market is drawn a batch at a time, but counted whole" {
   tab.click("Show more (12 left)")
   expect tab.count(css(".listing")) == 60
 }
+
+test "a card says when its price has risen, and when another agent has gone lower" {
+  var town = Author(today)
+  town.begin_home("1 Dock Road", "Harbor")
+  town.list(:dana, 60, 300, [:repriced(20, 290)])
+  town.list(:tom, 50, 300, [:repriced(10, 280), :repriced(5, 310)])
+  tab = open_town(town, "/")
+  expect tab.texts(css(".price small"))
+    == ["$10,000 below its first price", "$10,000 above its first price"]
+  expect tab.texts(css(".findings li")) == [
+    "Not reduced: another listing went lower, to $280,000, on Feb 19, 2027.",
+    "Its count leaves out 10 days on the market.",
+  ]
+}

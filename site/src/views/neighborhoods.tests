@@ -27,4 +27,5 @@ test "before the first sale there's nothing to compare" {
   expect tab.texts(css("h1")) == ["Nothing has sold yet"]
   look_back_to(tab, "2026-09-12")
   expect tab.texts(css("h1")) == ["“Sold in 10 days” really took 110"]
+  expect tab.texts(css(".lede dd")) == ["1 of 1", "5.0%", "24.0%"]
 }

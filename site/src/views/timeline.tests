@@ -1,5 +1,5 @@
 import test_tabs { BrowserTab, css }
-import ./browsing { open_home }
+import ./browsing { look_back_to, open_home }
 
 with test_tabs
 
@@ -43,4 +43,10 @@ test "the replay goes back in time, and its far end is today" {
   expect tab.value("As of") == "2026-11-21" and tab.texts(css(".sum")) == ["50 days"]
   tab.type("Replay the history", "{today}")
   expect tab.value("As of") == "2027-03-01" and tab.texts(css(".sum")) == ["132 days"]
+}
+
+test "during a replay, an offer is drawn only as far as the day on show" {
+  tab = open_home("77 Millrace Road")
+  look_back_to(tab, "2026-12-04")
+  expect place_of(tab, ".offer") == "left: 28.77%; width: 25%;"
 }
