@@ -105,8 +105,6 @@ fn headline(tally: Tally) -> Text {
 view BadgeFigure(name: Str, count: BadgeCount) {
   <div>
     <dt>"“{name}” badges deserved"</dt>
-    <dd>
-      if count.shown == 0 { "None shown" } else { "{count.deserved} of {count.shown}" }
-    </dd>
+    <dd>"{count.deserved} of {count.shown}"</dd>
   </div>
 }
