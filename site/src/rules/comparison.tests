@@ -1,4 +1,4 @@
-import ./builders { posted, sold, withdrawn }
+import ./builders { posted, repriced, sold, withdrawn }
 import ./effort { efforts_of }
 import ./home { HomeId }
 import ./listing { Listing }
@@ -18,6 +18,15 @@ test "a median is the middle value, or halfway between the middle two" {
 test "a sale that both agents record counts once, and an unsold effort not at all" {
   both = [posted(0, 500, [sold(50)]), posted(30, 500, [sold(50)]), posted(60, 500, [withdrawn(70)])]
   expect sales_in("Harbor", both).map(it => (it.advertised_days, it.true_days)) == [(50, 50)]
+}
+
+test "the advertised cut runs from the selling listing's first price, and not from its last" {
+  listings = [
+    posted(0, 500, [withdrawn(90)]),
+    posted(100, 400, [repriced(105, 320), sold(110, 300)]),
+  ]
+  summary = summarize(sales_in("Harbor", listings)) else panic("it sold")
+  expect (summary.advertised_cut, summary.true_cut) == (25.0, 40.0)
 }
 
 test "each neighborhood is summarized from its own sales" {

@@ -1,5 +1,6 @@
 import test_tabs { css, open_tab }
-import ./browsing { table_rows }
+import ./browsing { look_back_to, table_rows }
+import ./small_town { open_small_town }
 
 with test_tabs
 
@@ -23,4 +24,15 @@ test "a row shows only the latest effort, and leads to its home" {
 test "with two agents, the latest price is the lower of theirs" {
   tab = open_tab("/homes?search=furnace")
   expect tab.texts(css("tbody td"))[3..] == ["2", "120", "$415,000", "$20,000"]
+}
+
+// 1 Dock Road was off the market for 20 days.
+test "a row follows the gap and the day on show" {
+  tab = open_small_town("/homes?search=1")
+  tab.type("Gap in days", "20")
+  expect table_rows(tab) == ["1 Dock Road | Harbor | Sold | 2 | 110 | $380,000 | $120,000"]
+  tab.type("Gap in days", "19")
+  expect table_rows(tab) == ["1 Dock Road | Harbor | Sold | 1 | 10 | $380,000 | $20,000"]
+  look_back_to(tab, "2026-09-11")
+  expect table_rows(tab) == ["1 Dock Road | Harbor | On the market | 1 | 9 | $400,000 | None"]
 }

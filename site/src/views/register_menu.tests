@@ -1,6 +1,7 @@
 import test_tabs { BrowserTab, css, open_tab, role }
+import ../sample/author { Author }
 import ./browsing { add_home }
-import ./small_town { open_small_town }
+import ./small_town { open_small_town, open_town, today }
 
 with test_tabs
 
@@ -80,6 +81,19 @@ test "the verdicts download as a spreadsheet" {
   expect lines[7]
     == "40 Chandler Street,Old Harbor,Tom Brandt,2026-12-21,599000,610000,70,109,no,no,yes"
   expect lines[10] == "5 Heron Walk,Riverside,Lucía Ferrer,2027-02-19,489000,489000,10,10,yes,no,no"
+}
+
+test "the spreadsheet has every listing that's up, however few the screen shows" {
+  var town = Author(today)
+  for number in 1..=120 {
+    town.begin_home("{number} Long Road", "Harbor")
+    town.list(:dana, number, 300, [])
+  }
+
+  tab = open_town(town, each("/", "/?show=misleading&search=7"))
+  choose(tab, "Download the verdicts (CSV)")
+  addresses = tab.downloads()[0].text().lines()[1..].map(line => line.cut(',').0.text())
+  expect addresses == List.filled_by(120, at => "{at + 1} Long Road")
 }
 
 test "a saved register that can't be read isn't passed off as the editor's own" {
