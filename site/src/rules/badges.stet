@@ -110,6 +110,14 @@ pub fn audit(stint: Stint, effort: Effort, policy: Policy, today: Day) -> Audit 
   claim (result.new is :deserved | :missed) == deserves_new(stint, effort, policy, today)
   claim (result.reduced is :deserved | :missed) == deserves_reduced(stint, effort, policy, today)
   claim result.true_days == effort.days_on_market()
+  claim result.stint == stint and result.effort == effort
+
+  // What it advertises comes from this listing alone.
+  spec own = stint.listing
+  claim result.asking == own.asking_on(today) and result.advertised_days == today - own.opening.day
+  claim (result.new is :deserved | :undeserved) == (result.advertised_days < policy.new_days)
+  claim (result.reduced is :deserved | :undeserved)
+    == (advertised_cut(own, policy, today) is not none)
 
   listing = stint.listing
   cut = advertised_cut(listing, policy, today)

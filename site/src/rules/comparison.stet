@@ -20,6 +20,20 @@ pub fn sale_of(placed: PlacedEffort) -> Sale? {
     sale.true_days == placed.effort.days_on_market() and sale.advertised_days <= sale.true_days
   }
 
+  claim if result is some(sale) {
+    sale.place == placed.place and sale.first_price == placed.effort.first_price()
+  }
+
+  // What was advertised is all from the one listing that made the sale, as it was first posted.
+  claim if result is some(sale) {
+    any by in placed.effort.stints {
+      by.state == :sold(sale.price)
+        and sale.listing == by.listing.id
+        and sale.advertised_price == by.listing.opening.price
+        and sale.advertised_days == by.span.end - by.span.start
+    }
+  }
+
   effort = placed.effort
   :sold(by, price) = effort.outcome() else return none
   Sale {

@@ -20,7 +20,13 @@ pub fn Effort.end(self) -> Day { @stints.map(it => it.span.end).max() else @star
 
 pub fn Effort.active_until(self) -> Day { @stints.map(it => it.active_until).max() else @start() }
 
-pub fn Effort.first_price(self) -> Price { @stints[0].listing.opening.price }
+pub fn Effort.first_price(self) -> Price {
+  claim any it in @stints {
+    it.span.start == @start() and it.listing.opening.price == result
+  }
+
+  @stints[0].listing.opening.price
+}
 
 pub fn Effort.spans(self) -> List<Span> { @stints.map(it => it.span) }
 
@@ -40,7 +46,7 @@ pub fn Effort.prices(self) -> List<Asking> {
 }
 
 pub fn Effort.days_on_market(self) -> Int {
-  claim result == days_covered(@spans(), end_of_calendar)
+  claim result == days_covered(@stints.map(it => it.span), end_of_calendar)
 
   // Joining listings never makes a home look fresher than one of them does by itself.
   claim every it in @stints { it.span.days() <= result }
@@ -50,6 +56,18 @@ pub fn Effort.days_on_market(self) -> Int {
 
 // If two agents both record the sale, it goes to the one who listed the home first.
 pub fn Effort.outcome(self) -> Outcome {
+  spec is_sold = @stints.any(it => it.state is :sold(_))
+  claim (result is :sold(_, _)) == is_sold
+  claim (result == :on_market) == (not is_sold and @stints.any(it => it.state == :live))
+  claim (result == :withdrawn) == @stints.all(it => it.state == :withdrawn)
+  claim if result is :sold(by, price) {
+    any at in 0..@stints.size {
+      @stints[at] == by
+        and by.state == :sold(price)
+        and @stints[..at].all(it => it.state is not :sold(_))
+    }
+  }
+
   for it in @stints {
     if it.state is :sold(price) { return :sold(it, price) }
   }

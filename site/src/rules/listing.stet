@@ -47,6 +47,10 @@ pub fn Listing.posted(self) -> Day { @opening.day }
 pub fn Listing.prices(self) -> List<Asking> { [@opening] + @changes }
 
 pub fn Listing.prices_until(self, day: Day) -> List<Asking> {
+  claim every asked: Asking {
+    result.has(asked) == ((asked == @opening or @changes.has(asked)) and asked.day <= day)
+  }
+
   @prices().filter(asking => asking.day <= day)
 }
 
@@ -67,10 +71,27 @@ pub fn Listing.sale_day(self) -> Day? {
 
 // Whether it was on the site at the end of that day.
 pub fn Listing.is_up(self, day: Day) -> Bool {
+  claim result == (@opening.day <= day < (@ending?.day else day + 1))
+
   @posted() <= day and not (@ending is some(ending) and ending.day <= day)
 }
 
+// Whether all of this could have happened to one listing.
+pub spec fn Listing.dates_agree(self) -> Bool {
+  prices = [@opening] + @changes
+  last_day = @ending?.day else days.end_of_calendar
+  is_sold = @ending?.sold_for is not none
+  (every at in 1..prices.size { prices[at - 1].day < prices[at].day })
+    and (every asked in prices { @opening.day <= asked.day <= last_day })
+    and (every offer in @offers { @opening.day <= offer.accepted <= min(offer.fell, last_day) })
+    and if is_sold {
+      @opening.day < last_day and every offer in @offers { offer.fell <= last_day }
+    }
+}
+
 pub fn Listing.flaw(self) -> Flaw? {
+  claim (result is none) == @dates_agree()
+
   posted = @posted()
   if @changes.any(change => change.day <= posted) { return :change_too_soon }
   if not are_in_turn(@changes) { return :changes_out_of_turn }

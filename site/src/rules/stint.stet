@@ -89,6 +89,14 @@ pub fn stint_of(listing: Listing, sales: [Day], today: Day) -> Stint {
     == (listing.is_up(today) and every sale in sales { not (listing.posted() < sale <= today) })
   claim result.active_until == active_until(listing, result.span.end, today)
 
+  // It made a sale if it recorded one by today, and no other sale had ended it first.
+  claim (result.state is :sold(_))
+    == (listing.ending is some(ending)
+      and ending.sold_for is not none
+      and ending.day <= today
+      and every sale in sales { not (listing.posted() < sale < ending.day) })
+  claim if result.state is :sold(price) { listing.ending?.sold_for == price }
+
   start = listing.posted()
   last_day = own_end(listing, today)
   sale = sales.filter(day => start < day <= last_day).min()
