@@ -170,6 +170,15 @@ pub fn efforts_of(listings: [Listing], part: Part, gap: Size, today: Day) -> Lis
 
   // Every listing of this part is in just one effort, and no other part's is in any.
   claim result.flat_map(effort => effort.stints) == stint.stints_of(listings, part, today)
+  claim every effort in result {
+    every it in effort.stints {
+      listings.has(it.listing)
+        and it.listing.part == part
+        and it.listing.posted() <= today
+        and it == stint.stint_of(it.listing, sales, today)
+    }
+  }
+
   claim every effort in result { holds_together(effort, sales, gap) }
   claim every later in 0..result.size {
     every earlier in 0..later { are_apart(result[earlier], result[later], sales, gap) }

@@ -22,6 +22,9 @@ pub fn Home.has_part(self, part: Part) -> Bool {
 }
 
 pub fn Home.parts(self) -> List<Part> {
+  claim every part: Part { result.has(part) == @has_part(part) }
+  claim result.all_distinct(part => part)
+
   [Part.whole] + @apartments.keys().map(id => Part.apartment(id))
 }
 

@@ -3,7 +3,7 @@ import ./badges { Audit }
 import ./days { Day }
 import ./effort { Effort }
 import ./home { Home, HomeId }
-import ./listing { Part }
+import ./listing { Listing, Part }
 import ./policy { Policy }
 import ./register { Register }
 import ./stint
@@ -18,25 +18,76 @@ pub data PlacedEffort { place: Place, origin: Origin, effort: Effort }
 
 pub data PlacedAudit { place: Place, origin: Origin, audit: Audit }
 
+// Those of the efforts that are to sell one part of one home.
+pub spec fn efforts_for(efforts: [PlacedEffort], home: HomeId, part: Part) -> [Effort] {
+  efforts.filter(it => it.place.home == home and it.place.part == part).map(it => it.effort)
+}
+
+// Whether it's shown as an effort to sell a part of this home, and all its listings are that
+// part's.
+pub spec fn is_at(placed: PlacedEffort, home: Home) -> Bool {
+  place = placed.place
+  place.home == home.id
+    and place.neighborhood == home.neighborhood
+    and home.has_part(place.part)
+    and every it in placed.effort.stints {
+      home.listings.values().has(it.listing) and it.listing.part == place.part
+    }
+}
+
+fn efforts_in(home: Home, part: Part, gap: Size, today: Day) -> List<PlacedEffort> {
+  proved require home.has_part(part)
+  claim result.map(it => it.effort) == effort.efforts_of(home.listings.values(), part, gap, today)
+  claim every it in result { it.place.part == part and is_at(it, home) }
+
+  place = Place {
+    home: home.id,
+    part,
+    address: home.full_address(part),
+    neighborhood: home.neighborhood,
+  }
+
+  efforts = home.efforts(part, gap, today)
+  sales = stint.sale_days(home.listings.values(), part, today)
+  List.filled_by(efforts.size, at => {
+    PlacedEffort {
+      place,
+      origin: origin_of(efforts[at], efforts[..at], sales),
+      effort: efforts[at],
+    }
+  })
+}
+
 pub fn efforts_at(home: Home, gap: Size, today: Day) -> List<PlacedEffort> {
-  home.parts().flat_map(part => {
-    place = Place {
-      home: home.id,
-      part,
-      address: home.full_address(part),
-      neighborhood: home.neighborhood,
+  claim every part in home.parts() {
+    efforts_for(result, home.id, part)
+      == effort.efforts_of(home.listings.values(), part, gap, today)
+  }
+
+  claim every it in result { is_at(it, home) }
+
+  parts = home.parts()
+  var found = List<PlacedEffort>()
+  for at, part in parts {
+    invariant every it in found { is_at(it, home) and parts[..at].has(it.place.part) }
+    invariant every done in parts[..at] {
+      efforts_for(found, home.id, done)
+        == effort.efforts_of(home.listings.values(), done, gap, today)
     }
 
-    efforts = home.efforts(part, gap, today)
-    sales = stint.sale_days(home.listings.values(), part, today)
-    List.filled_by(efforts.size, at => {
-      PlacedEffort {
-        place,
-        origin: origin_of(efforts[at], efforts[..at], sales),
-        effort: efforts[at],
-      }
-    })
-  })
+    more = efforts_in(home, part, gap, today)
+    proof appending(found, more)
+    found.append(more)
+  }
+
+  found
+}
+
+proof fn appending(found: [PlacedEffort], more: [PlacedEffort]) {
+  claim every home: HomeId, part: Part {
+    efforts_for(found + more, home, part)
+      == efforts_for(found, home, part) + efforts_for(more, home, part)
+  }
 }
 
 fn origin_of(effort: Effort, earlier: [Effort], sales: [Day]) -> Origin {
@@ -49,16 +100,97 @@ fn origin_of(effort: Effort, earlier: [Effort], sales: [Day]) -> Origin {
 }
 
 pub fn all_efforts(register: Register, gap: Size, today: Day) -> List<PlacedEffort> {
-  register.homes.values().flat_map(home => efforts_at(home, gap, today))
+  claim every id, home in register.homes {
+    every part in home.parts() {
+      efforts_for(result, id, part) == effort.efforts_of(home.listings.values(), part, gap, today)
+    }
+  }
+
+  claim every it in result {
+    register.homes.get(it.place.home) is some(home) and is_at(it, home)
+  }
+
+  var found = List<PlacedEffort>()
+  for _, home in register.homes {
+    invariant every it in found {
+      not _rest.has(it.place.home)
+        and register.homes.get(it.place.home) is some(done)
+        and is_at(it, done)
+    }
+
+    invariant every id, done in register.homes {
+      _rest.has(id) or every part in done.parts() {
+        efforts_for(found, id, part) == effort.efforts_of(done.listings.values(), part, gap, today)
+      }
+    }
+
+    more = efforts_at(home, gap, today)
+    proof appending(found, more)
+    found.append(more)
+  }
+
+  found
+}
+
+// How many times these efforts have this listing of this home.
+pub spec fn times_joined(efforts: [PlacedEffort], home: HomeId, listing: Listing) -> Int {
+  efforts.sum(placed => if placed.place.home == home {
+    placed.effort.stints.count(it => it.listing == listing)
+  } else {
+    0
+  })
+}
+
+pub spec fn times_judged(listed: [PlacedAudit], home: HomeId, listing: Listing) -> Int {
+  listed.count(it => it.place.home == home and it.audit.stint.listing == listing)
+}
+
+fn audits_in(placed: PlacedEffort, policy: Policy, today: Day) -> List<PlacedAudit> {
+  claim every home: HomeId, listing: Listing {
+    times_judged(result, home, listing)
+      == if listing.is_up(today) and placed.place.home == home {
+        placed.effort.stints.count(it => it.listing == listing)
+      } else {
+        0
+      }
+  }
+
+  claim result.map(it => it.audit.stint)
+    == placed.effort.stints.filter(it => it.listing.is_up(today))
+  claim every it in result {
+    it.place == placed.place
+      and it.origin == placed.origin
+      and it.audit.effort == placed.effort
+      and it.audit == badges.audit(it.audit.stint, placed.effort, policy, today)
+  }
+
+  badges.audits(placed.effort, policy, today)
+    .map(audit => PlacedAudit { place: placed.place, origin: placed.origin, audit })
 }
 
 // Every listing that's on the site. Those with the most undeserved badges come first, and then
 // those that hide the most days.
 pub fn on_site(efforts: [PlacedEffort], policy: Policy, today: Day) -> List<PlacedAudit> {
-  audits = efforts.flat_map(it => {
-    badges.audits(it.effort, policy, today)
-      .map(audit => PlacedAudit { place: it.place, origin: it.origin, audit })
-  })
+  claim every home: HomeId, listing: Listing {
+    times_judged(result, home, listing)
+      == if listing.is_up(today) { times_joined(efforts, home, listing) } else { 0 }
+  }
+
+  claim every it in result {
+    efforts.has(PlacedEffort { place: it.place, origin: it.origin, effort: it.audit.effort })
+      and it.audit.effort.stints.has(it.audit.stint)
+      and it.audit == badges.audit(it.audit.stint, it.audit.effort, policy, today)
+  }
+
+  var audits = List<PlacedAudit>()
+  for at, placed in efforts {
+    invariant every home: HomeId, listing: Listing {
+      times_judged(audits, home, listing)
+        == if listing.is_up(today) { times_joined(efforts[..at], home, listing) } else { 0 }
+    }
+
+    audits.append(audits_in(placed, policy, today))
+  }
 
   audits.sorted_by(it => {
     (
