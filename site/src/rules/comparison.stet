@@ -1,10 +1,14 @@
 // Compares what the listing that made each sale advertised with what its whole effort took.
-import ./listing { ListingId, Price }
-import ./survey { Place, PlacedEffort }
+import ./days { Day }
+import ./effort { Effort }
+import ./home { HomeId }
+import ./listing { ListingId, Part, Price }
+import ./survey { Place, PlacedEffort, efforts_for }
 
 pub data Sale {
   place: Place,
   listing: ListingId,
+  day: Day,
   listings: Int,
   advertised_days: Int,
   true_days: Int,
@@ -29,6 +33,7 @@ pub fn sale_of(placed: PlacedEffort) -> Sale? {
     any by in placed.effort.stints {
       by.state == :sold(sale.price)
         and sale.listing == by.listing.id
+        and sale.day == by.span.end
         and sale.advertised_price == by.listing.opening.price
         and sale.advertised_days == by.span.end - by.span.start
     }
@@ -39,6 +44,7 @@ pub fn sale_of(placed: PlacedEffort) -> Sale? {
   Sale {
     place: placed.place,
     listing: by.listing.id,
+    day: by.span.end,
     listings: effort.stints.size,
     advertised_days: by.span.days(),
     true_days: effort.days_on_market(),
@@ -48,7 +54,26 @@ pub fn sale_of(placed: PlacedEffort) -> Sale? {
   }
 }
 
-pub fn sales_of(efforts: [PlacedEffort]) -> List<Sale> { efforts.filter_map(it => sale_of(it)) }
+pub fn sales_of(efforts: [PlacedEffort]) -> List<Sale> {
+  claim every sale in result {
+    any placed in efforts { sale_of(placed) == sale }
+  }
+
+  claim every home: HomeId, part: Part, day: Day {
+    times_sold(result, home, part, day)
+      == efforts_for(efforts, home, part).count(it => is_sold_on(it, day))
+  }
+
+  efforts.filter_map(it => sale_of(it))
+}
+
+pub spec fn times_sold(sales: [Sale], home: HomeId, part: Part, day: Day) -> Int {
+  sales.count(it => it.place.home == home and it.place.part == part and it.day == day)
+}
+
+pub spec fn is_sold_on(effort: Effort, day: Day) -> Bool {
+  effort.outcome() is :sold(by, _) and by.span.end == day
+}
 
 pub fn Sale.hidden_days(self) -> Int { @true_days - @advertised_days }
 
@@ -63,6 +88,12 @@ pub data Summary {
 }
 
 pub fn summarize(sales: [Sale]) -> Summary? {
+  claim (result is none) == sales.is_empty()
+  claim if result is some(summary) {
+    summary.sales == sales.size
+      and summary.understated == sales.count(it => it.advertised_days < it.true_days)
+  }
+
   Summary {
     sales: sales.size,
     understated: sales.count(it => it.hidden_days() > 0),
@@ -75,6 +106,15 @@ pub fn summarize(sales: [Sale]) -> Summary? {
 
 // Only neighborhoods that have had a sale are given.
 pub fn by_neighborhood(sales: [Sale]) -> List<(Text, Summary)> {
+  claim result.all_distinct(row => row.0)
+  claim every sale in sales {
+    any row in result { row.0 == sale.place.neighborhood }
+  }
+
+  claim every row in result {
+    identical(some(row.1), summarize(sales.filter(it => it.place.neighborhood == row.0)))
+  }
+
   var summaries = List<(Text, Summary)>()
   for name, group in sales.group_by(it => it.place.neighborhood) {
     if summarize(group) is some(summary) { summaries.push((name, summary)) }
