@@ -87,6 +87,14 @@ pub fn deserves_reduced(stint: Stint, effort: Effort, policy: Policy, today: Day
     }
   }
 
+  // Nor is it a bargain to match the price that one of its listings had already been posted at.
+  claim if result {
+    every other in effort.stints {
+      first = other.listing.opening
+      first.day > other.span.end or first.day >= now.day or now.price < first.price
+    }
+  }
+
   asking = stint.asking()
   stint.state == :live
     and today - asking.day < policy.reduced_days
@@ -132,6 +140,12 @@ pub fn audit(stint: Stint, effort: Effort, policy: Policy, today: Day) -> Audit 
     new: verdict(looks_new(listing, policy, today), deserves_new(stint, effort, policy, today)),
     reduced: verdict(cut is not none, deserves_reduced(stint, effort, policy, today)),
   }
+}
+
+// Whether this is just what `audit` gives for its listing and its effort.
+pub spec fn is_judged(found: Audit, policy: Policy, today: Day) -> Bool {
+  audit(found.stint, found.effort, policy, today) returns _
+    and found == audit(found.stint, found.effort, policy, today)
 }
 
 pub fn audits(effort: Effort, policy: Policy, today: Day) -> List<Audit> {

@@ -1,14 +1,14 @@
 // What the screens can rely on, from the register's own listings to the lists that they read.
 // Nothing calls these. Each is proved for any register, settings and day.
-import ./badges
+import ./badges { Audit, is_judged }
 import ./comparison { Sale, is_sold_on, sale_of, sales_of, times_sold }
 import ./days { Day }
-import ./effort { efforts_of }
+import ./effort { Effort, efforts_of, follows, is_sold_between }
 import ./home { Home, HomeId }
 import ./listing { Ending, Listing, Part }
 import ./policy { Policy }
 import ./register { Register }
-import ./stint { sells }
+import ./stint { Stint, sells }
 import ./survey { PlacedEffort, all_efforts, efforts_for, on_site, times_joined, times_judged }
 
 pub proof fn each_listing_is_in_one_effort(register: Register, gap: Size, today: Day) {
@@ -74,8 +74,13 @@ pub proof fn each_verdict_is_from_its_own_effort(register: Register, policy: Pol
       and own.listing.part == it.place.part
       and effort.stints.has(own)
       and efforts_of(home.listings.values(), own.listing.part, policy.gap, today).has(effort)
-      and it.audit == badges.audit(own, effort, policy, today)
+      and is_judged(it.audit, policy, today)
   } by {
+    placed = PlacedEffort { place: it.place, origin: it.origin, effort: it.audit.effort }
+    prove efforts.has(placed)
+    prove register.homes.get(it.place.home) is some(home)
+      and survey.is_at(placed, home)
+      and home.listings.values().has(it.audit.stint.listing)
     prove efforts_for(efforts, it.place.home, it.place.part).has(it.audit.effort)
   }
 }
@@ -183,4 +188,89 @@ proof fn sold_as_recorded(placed: PlacedEffort, home: Home, gap: Size, today: Da
         it.listing.ending == Ending { day: it.span.end, sold_for: price }
       }
   }
+}
+
+// Whether `later` brings back what `earlier` offered, within the gap and with no sale between them.
+pub spec fn relists(later: Listing, earlier: Listing, listings: [Listing], gap: Int) -> Bool {
+  (first, again) = (earlier.opening.day, later.opening.day)
+  later.part == earlier.part
+    and first <= again <= (earlier.ending?.day else again) + gap
+    and every other in listings {
+      every day: Day { not (first < day <= again and sells(other, later.part, day)) }
+    }
+}
+
+// Whoever relists a home can't make it newer, or pass its first price off as a cut.
+pub proof fn relisting_earns_nothing(register: Register, policy: Policy, today: Day) {
+  claim every it in on_site(all_efforts(register, policy.gap, today), policy, today) {
+    register.homes.get(it.place.home) is some(home)
+      and gains_nothing(it.audit, home.listings.values(), policy, today)
+  } by {
+    each_verdict_is_from_its_own_effort(register, policy, today)
+    if register.homes.get(it.place.home) is some(home) {
+      judged_with_earlier(it.audit, home.listings.values(), policy, today)
+    }
+  }
+}
+
+pub spec fn gains_nothing(audit: Audit, listings: [Listing], policy: Policy, today: Day) -> Bool {
+  every earlier in listings {
+    if relists(audit.stint.listing, earlier, listings, policy.gap) {
+      first = earlier.opening
+      (if audit.new is :deserved | :missed { today - first.day < policy.new_days })
+        and if audit.reduced is :deserved | :missed and first.day < audit.asking.day {
+          audit.asking.price < first.price
+        }
+    }
+  }
+}
+
+proof fn judged_with_earlier(audit: Audit, listings: [Listing], policy: Policy, today: Day) {
+  spec own = audit.stint
+  spec effort = audit.effort
+
+  require efforts_of(listings, own.listing.part, policy.gap, today).has(effort)
+    and effort.stints.has(own)
+  require is_judged(audit, policy, today)
+
+  claim gains_nothing(audit, listings, policy, today)
+
+  prove own
+    == stint.stint_of(own.listing, stint.sale_days(listings, own.listing.part, today), today)
+  prove if own.state == :live { own.span.end == today }
+  prove every earlier in listings {
+    if relists(own.listing, earlier, listings, policy.gap) {
+      any it in effort.stints {
+        it.listing == earlier and it.span.start == earlier.opening.day
+      }
+    }
+  } by {
+    shares_its_effort(own, effort, earlier, listings, policy.gap, today)
+  }
+}
+
+proof fn shares_its_effort(
+  own: Stint,
+  effort: Effort,
+  earlier: Listing,
+  listings: [Listing],
+  gap: Size,
+  today: Day,
+) {
+  spec efforts = efforts_of(listings, own.listing.part, gap, today)
+
+  require efforts.has(effort) and effort.stints.has(own)
+  require listings.has(earlier) and relists(own.listing, earlier, listings, gap)
+
+  claim any it in effort.stints {
+    it.listing == earlier and it.span.start == earlier.opening.day
+  }
+
+  spec sales = stint.sale_days(listings, own.listing.part, today)
+  spec before = stint.stint_of(earlier, sales, today)
+  prove stint.stints_of(listings, own.listing.part, today).map(it => it.listing).has(earlier)
+  prove stint.stints_of(listings, own.listing.part, today).has(before)
+  prove any it in efforts { it.stints.has(before) }
+  prove follows(own, before, gap) and not is_sold_between(before, own, sales)
+  prove follows(before, own, gap) and not is_sold_between(own, before, sales)
 }

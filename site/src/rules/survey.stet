@@ -161,7 +161,7 @@ fn audits_in(placed: PlacedEffort, policy: Policy, today: Day) -> List<PlacedAud
     it.place == placed.place
       and it.origin == placed.origin
       and it.audit.effort == placed.effort
-      and it.audit == badges.audit(it.audit.stint, placed.effort, policy, today)
+      and badges.is_judged(it.audit, policy, today)
   }
 
   badges.audits(placed.effort, policy, today)
@@ -179,7 +179,7 @@ pub fn on_site(efforts: [PlacedEffort], policy: Policy, today: Day) -> List<Plac
   claim every it in result {
     efforts.has(PlacedEffort { place: it.place, origin: it.origin, effort: it.audit.effort })
       and it.audit.effort.stints.has(it.audit.stint)
-      and it.audit == badges.audit(it.audit.stint, it.audit.effort, policy, today)
+      and badges.is_judged(it.audit, policy, today)
   }
 
   var audits = List<PlacedAudit>()
