@@ -2,7 +2,8 @@
 import json { Json }
 import ./home { Home, HomeId }
 import ./listing { AgentId, ApartmentId, Asking, Event, Flaw, Listing, ListingId, Part }
-import ./names { Name }
+import ./names { Name, address_key }
+import ./repeats
 import ./stint
 
 pub data Agent { key id: AgentId, name: Name, agency: Text }
@@ -30,8 +31,51 @@ pub type Register {
       @agents.has(it.agent) and home.has_part(it.part) and it.flaw() is none
     }
   }
+  // No home or apartment is here twice, which would split its history.
+  claim every a, one in @homes {
+    every b, other in @homes {
+      a == b or address_key(one.address) != address_key(other.address)
+    }
+  }
+  claim every _, home in @homes {
+    every a, one in home.apartments {
+      every b, other in home.apartments { a == b or not names.are_same(one, other) }
+    }
+  }
 
 pub Register is Json
+
+// A home that a backup holds twice is joined and not refused, since such backups were once
+// restored as they stood, and a browser may still have one saved.
+pub Register is StandIn {
+  fn stand_in(self) -> Records {
+    Records { agents: @agents, homes: @homes, next_id: @next_id }
+  }
+
+  fn from_stand_in(take records: Records) -> Register? {
+    var next_id = records.next_id
+    homes = repeats.join_homes(records.homes, edit next_id)
+    Register { agents: records.agents, homes, next_id }
+  }
+}
+
+// A register as it's saved. These claims are tested whenever one is read.
+pub type Records { agents: Map<AgentId, Agent>, homes: Map<HomeId, Home>, next_id: Int }
+  claim every id, agent in @agents { agent.id == id and Int(id) < @next_id }
+  claim every id, home in @homes { home.id == id and Int(id) < @next_id }
+  claim every _, home in @homes {
+    every id, _ in home.apartments { Int(id) < @next_id }
+  }
+  claim every _, home in @homes {
+    every id, it in home.listings { it.id == id and Int(id) < @next_id }
+  }
+  claim every _, home in @homes {
+    every _, it in home.listings {
+      @agents.has(it.agent) and home.has_part(it.part) and it.flaw() is none
+    }
+  }
+
+pub Records is Json
 
 pub type Refusal =
   | gone
@@ -96,11 +140,11 @@ pub fn Register.remove_agent(edit self, id: AgentId) {
 // Adds a home, or changes the address of the one that has this id. A neighborhood keeps the
 // spelling that other homes give it, so that it's compared as one.
 pub fn Register.put_home(edit self, id: HomeId?, address: Name, typed_area: Name) -> HomeId {
-  wanted = names.address_key(address)
+  wanted = address_key(address)
   var neighborhood = typed_area
   for _, other in @homes {
     if id == other.id { continue }
-    if names.address_key(other.address) == wanted { fail Refusal.address_taken(other.address) }
+    if address_key(other.address) == wanted { fail Refusal.address_taken(other.address) }
     if names.are_same(other.neighborhood, typed_area) { neighborhood = other.neighborhood }
   }
 

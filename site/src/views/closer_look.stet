@@ -46,7 +46,7 @@ view Understated(sales: List<Sale>) {
       <p class="muted">"Every sale here took as long as it advertised."</p>
     }
     <ol class="understated">
-      for sale in @shown key sale.listing {
+      for sale in @shown key (sale.place.home, sale.listing) {
         <li>
           <a href="/homes/{Int(sale.place.home)}">{sale.place.address}</a>
           " "

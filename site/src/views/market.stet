@@ -82,7 +82,8 @@ view Listings(edit show: Show, edit search: Text) {
   </div>
   if @shown.is_empty() { <p class="empty">"No listing matches."</p> }
   <ul class="cards">
-    for listed in @shown.first_items(@most_cards) key listed.audit.stint.listing.id {
+    for listed in @shown.first_items(@most_cards)
+        key (listed.place.home, listed.audit.stint.listing.id) {
       <ListingCard listed={listed}/>
     }
   </ul>

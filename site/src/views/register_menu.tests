@@ -1,3 +1,4 @@
+import json
 import test_tabs { BrowserTab, css, open_tab, role }
 import ../sample/author { Author }
 import ./browsing { add_home }
@@ -61,6 +62,43 @@ test "a backup carries the register to another browser" {
   restore(other, backup.body)
   other.click("Replace")
   expect other.count(role(:dialog)) == 0
+}
+
+test "a home that a backup or the browser holds twice is joined" {
+  var town = Author(today)
+  town.begin_home("12 Elm Street", "Harbor")
+  town.list(:dana, 60, 300, [:withdrawn(10)])
+  town.begin_home("14 Elm Street", "Harbor")
+  town.list(:tom, 5, 300, [])
+  twice = json.encode(town.register).replace("14 Elm Street", "12 Elm St")
+
+  tab = open_tab("/")
+  if each(true, false) { restore(tab, twice) } else { tab.store(:unsent, "register", twice) }
+  expect tab.texts(css(".listing h2")) == ["12 Elm Street"]
+  expect tab.texts(css(".listing dd")) == ["5 days", "55 days"]
+  expect tab.texts(css(".undeserved s")) == ["New"]
+}
+
+test "two homes' listings can have the same id" {
+  var town = Author(today)
+  for address in ["12 Elm Street", "14 Elm Street"] {
+    town.begin_home(address, "Harbor")
+    town.list(:dana, 60, 300, [:withdrawn(50)])
+    town.list(:dana, 40, 300, [:sold(30, 290)])
+    town.list(:dana, 5, 300, [])
+  }
+
+  var saved = json.encode(town.register)
+  for (second, first) in [(13, 9), (14, 10)] {
+    saved = saved.replace("[{second},\{\"id\":{second}", "[{first},\{\"id\":{first}")
+  }
+
+  expect saved.split_text(`"id":10`).list().size == 3
+  tab = open_tab("/")
+  tab.store(:unsent, "register", saved)
+  expect tab.texts(css(".listing h2")) == ["12 Elm Street", "14 Elm Street"]
+  tab.click("Neighborhoods")
+  expect tab.texts(css(".understated a")) == ["12 Elm Street", "14 Elm Street"]
 }
 
 test "a file that isn't a backup changes nothing" {
