@@ -134,6 +134,17 @@ pub fn Listing.events(self) -> List<Event> {
   events.sorted_by(event => event.day())
 }
 
+// Whether this is `before` with the event added, and nothing else changed.
+pub spec fn Listing.is_after(self, event: Event, before: Listing) -> Bool {
+  match event {
+    :price(asking) => is_permutation(@changes, before.changes + [asking])
+      and self == Listing { ..before, changes: @changes }
+    :offer(offer) => @offers == before.offers + [offer]
+      and self == Listing { ..before, offers: @offers }
+    :end(ending) => before.ending is none and self == Listing { ..before, ending }
+  }
+}
+
 // Events can be recorded in any order. This may leave a flaw, which the register looks for.
 pub fn Listing.record(edit self, event: Event) {
   match event {

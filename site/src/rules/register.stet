@@ -137,9 +137,16 @@ pub fn Register.remove_agent(edit self, id: AgentId) {
   @agents.retain((other, _) => other != id)
 }
 
+pub spec fn Register.keeps_listings_of(self, before: Register) -> Bool {
+  every id, home in before.homes { @homes.get(id)?.listings == home.listings }
+}
+
 // Adds a home, or changes the address of the one that has this id. A neighborhood keeps the
 // spelling that other homes give it, so that it's compared as one.
 pub fn Register.put_home(edit self, id: HomeId?, address: Name, typed_area: Name) -> HomeId {
+  claim if fails { identical(self, old self) } else { @homes[result].address == address }
+  claim @keeps_listings_of(old self)
+
   wanted = address_key(address)
   var neighborhood = typed_area
   for _, other in @homes {
@@ -159,7 +166,13 @@ pub fn Register.put_home(edit self, id: HomeId?, address: Name, typed_area: Name
   added
 }
 
-pub fn Register.remove_home(edit self, id: HomeId) { @homes.retain((other, _) => other != id) }
+pub fn Register.remove_home(edit self, id: HomeId) {
+  claim every at: HomeId {
+    @homes.get(at) == if at == id { none } else { (old @homes).get(at) }
+  }
+
+  @homes.retain((other, _) => other != id)
+}
 
 // Adds an apartment to a home, or renames the one that has this id.
 pub fn Register.put_apartment(
@@ -168,6 +181,9 @@ pub fn Register.put_apartment(
   id: ApartmentId?,
   name: Name,
 ) -> ApartmentId {
+  claim if fails { identical(self, old self) } else { @homes[home_id].apartments[result] == name }
+  claim @keeps_listings_of(old self)
+
   home = @homes.get(home_id) else fail Refusal.gone
   if id is some(known) and not home.apartments.has(known) { fail Refusal.gone }
   for other, taken in home.apartments {
@@ -180,6 +196,8 @@ pub fn Register.put_apartment(
 }
 
 pub fn Register.remove_apartment(edit self, home_id: HomeId, id: ApartmentId) {
+  claim @keeps_listings_of(old self)
+
   edit home = @homes.get(home_id) else fail Refusal.gone
   if home.listings.any((_, it) => it.part == :apartment(id)) {
     fail Refusal.has_listings(home.part_name(:apartment(id)))
@@ -188,12 +206,54 @@ pub fn Register.remove_apartment(edit self, home_id: HomeId, id: ApartmentId) {
   home.apartments.retain((other, _) => other != id)
 }
 
+// Whether the two hold the same homes and listings, apart from this one listing.
+pub spec fn Register.differs_only_in(
+  self,
+  before: Register,
+  home_id: HomeId,
+  id: ListingId,
+) -> Bool {
+  every at: HomeId {
+    @homes.has(at) == before.homes.has(at) and every other: ListingId {
+      (at == home_id and other == id)
+        or @homes.get(at)?.listings.get(other) == before.homes.get(at)?.listings.get(other)
+    }
+  }
+}
+
 // What's known of a listing when it's posted.
 pub data Terms { agent: AgentId, part: Part, opening: Asking }
 
 // Adds a listing to a home, or corrects the terms of the one that has this id.
 pub fn Register.put_listing(edit self, home_id: HomeId, id: ListingId?, terms: Terms) -> ListingId {
   claim if fails { identical(self, old self) }
+  claim if succeeds {
+    @homes[home_id].listings.get(result) is some(it)
+      and it.agent == terms.agent
+      and it.part == terms.part
+      and it.opening == terms.opening
+  }
+
+  claim if succeeds { @differs_only_in(old self, home_id, result) }
+
+  // A new listing is never refused for what came before it, and never takes another's place.
+  claim if id is none {
+    succeeds
+      == ((old @agents).has(terms.agent)
+        and (old @homes).get(home_id) is some(home)
+        and home.has_part(terms.part))
+  }
+
+  claim if id is none and succeeds { not (old @homes)[home_id].listings.has(result) }
+
+  // A correction keeps all that has happened to the listing.
+  claim if id is some(known) and succeeds {
+    (was, now) = ((old @homes)[home_id].listings[known], @homes[home_id].listings[known])
+    result == known
+      and now.changes == was.changes
+      and now.offers == was.offers
+      and now.ending == was.ending
+  }
 
   Terms { agent, part, opening } = terms
   if id is some(known) {
@@ -207,12 +267,19 @@ pub fn Register.put_listing(edit self, home_id: HomeId, id: ListingId?, terms: T
 }
 
 pub fn Register.remove_listing(edit self, home_id: HomeId, id: ListingId) {
+  claim if succeeds { not @homes[home_id].listings.has(id) }
+  claim @differs_only_in(old self, home_id, id)
+
   edit home = @homes.get(home_id) else fail Refusal.gone
   home.listings.retain((other, _) => other != id)
 }
 
 pub fn Register.record(edit self, home_id: HomeId, id: ListingId, event: Event) {
   claim if fails { identical(self, old self) }
+  claim @differs_only_in(old self, home_id, id)
+  claim if succeeds {
+    @homes[home_id].listings[id].is_after(event, (old @homes)[home_id].listings[id])
+  }
 
   var changed = @listing(home_id, id)
   if event is :end(_) and changed.ending is not none { fail Refusal.already_ended }
@@ -232,6 +299,8 @@ fn is_second_sale(listing: Listing, home: Home) -> Bool {
 }
 
 pub fn Register.erase(edit self, home_id: HomeId, id: ListingId, event: Event) {
+  claim @differs_only_in(old self, home_id, id)
+
   var changed = @listing(home_id, id)
   changed.erase(event)
   @store(home_id, changed)
