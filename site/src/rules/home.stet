@@ -37,8 +37,10 @@ pub fn Home.part_name(self, part: Part) -> Text {
 
 // Such as "12 Elm Street" or "12 Elm Street, Garden flat".
 pub fn Home.full_address(self, part: Part) -> Text {
-  if part == :whole { @address } else { "{@address}, {@part_name(part)}" }
+  if part == :whole { @address } else { apartment_address(@address, @part_name(part)) }
 }
+
+pub fn apartment_address(house: Str, name: Str) -> Text { "{house}, {name}" }
 
 pub fn Home.listings_of(self, part: Part) -> List<Listing> {
   @listings.values().filter(it => it.part == part).sorted_by(it => it.posted())

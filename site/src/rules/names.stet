@@ -40,3 +40,7 @@ expect tidy("  12   Elm Street ") == "12 Elm Street" and tidy(" \u{a0} ") is non
 expect address_key("12 N. Elm St.") == address_key("12 north elm  STREET")
 expect address_key("12 Elm Street") != address_key("12 Elm Road")
 expect address_key("12 Elm Street") != address_key("1 2 Elm Street")
+
+expect address_key(
+  "Street Avenue Road Lane Drive Court Place Terrace Boulevard North South East West"
+) == "st ave rd ln dr ct pl ter blvd n s e w"

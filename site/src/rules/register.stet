@@ -1,6 +1,6 @@
 // All that the editor has recorded. A change that would leave it inconsistent is refused.
 import json { Json }
-import ./home { Home, HomeId }
+import ./home { Home, HomeId, apartment_address }
 import ./listing { AgentId, ApartmentId, Asking, Event, Flaw, Listing, ListingId, Part }
 import ./names { Name, address_key }
 import ./repeats
@@ -147,12 +147,16 @@ pub fn Register.put_home(edit self, id: HomeId?, address: Name, typed_area: Name
   claim if fails { identical(self, old self) } else { @homes[result].address == address }
   claim @keeps_listings_of(old self)
 
-  wanted = address_key(address)
+  @refuse_taken(address, id)
+  if id is some(known) and @homes.get(known) is some(home) {
+    for _, name in home.apartments { @refuse_taken(apartment_address(address, name), id) }
+  }
+
   var neighborhood = typed_area
   for _, other in @homes {
-    if id == other.id { continue }
-    if address_key(other.address) == wanted { fail Refusal.address_taken(other.address) }
-    if names.are_same(other.neighborhood, typed_area) { neighborhood = other.neighborhood }
+    if id != other.id and names.are_same(other.neighborhood, typed_area) {
+      neighborhood = other.neighborhood
+    }
   }
 
   if id is some(known) {
@@ -164,6 +168,25 @@ pub fn Register.put_home(edit self, id: HomeId?, address: Name, typed_area: Name
   added = HomeId(@fresh_id())
   @homes[added] = Home { id: added, address, neighborhood }
   added
+}
+
+// "2 Orchard Row, Upper flat" can be typed as a home's address, so apartments are compared too.
+fn Register.refuse_taken(self, address: Str, own: HomeId?) {
+  claim if succeeds {
+    every id, home in @homes {
+      own == id or address_key(home.address) != address_key(address)
+    }
+  }
+
+  wanted = address_key(address)
+  for id, other in @homes {
+    if own == id { continue }
+    if address_key(other.address) == wanted { fail Refusal.address_taken(other.address) }
+    for _, name in other.apartments {
+      taken = apartment_address(other.address, name)
+      if address_key(taken) == wanted { fail Refusal.address_taken(taken) }
+    }
+  }
 }
 
 pub fn Register.remove_home(edit self, id: HomeId) {
@@ -190,6 +213,7 @@ pub fn Register.put_apartment(
     if id != other and names.are_same(taken, name) { fail Refusal.name_taken(taken) }
   }
 
+  @refuse_taken(apartment_address(home.address, name), home_id)
   chosen = id else ApartmentId(@fresh_id())
   @homes[home_id].apartments[chosen] = name
   chosen

@@ -24,6 +24,32 @@ test "a home can't be entered twice under another spelling" {
   expect it.register.homes[it.home].listings.size == 1
 }
 
+test "a home can't be moved to another's address" {
+  var it = one_listing()
+  other = it.register.put_home(none, "14 Elm Street", "Old Town")
+  expect it.register.put_home(other, "12 ELM ST", "Old Town") fails Refusal.address_taken(
+    "12 Elm Street"
+  )
+}
+
+test "an apartment can't also be entered as a home, whichever comes first" {
+  var it = one_listing()
+  _ = it.register.put_apartment(it.home, none, "Flat 1")
+  expect it.register.put_home(none, "12 Elm St flat 1", "Old Town") fails Refusal.address_taken(
+    "12 Elm Street, Flat 1"
+  )
+
+  _ = it.register.put_home(none, "12 Elm St, Flat 2", "Old Town")
+  expect it.register.put_apartment(it.home, none, "Flat 2") fails Refusal.address_taken(
+    "12 Elm St, Flat 2"
+  )
+
+  _ = it.register.put_home(none, "14 Elm St, Flat 1", "Old Town")
+  expect it.register.put_home(it.home, "14 Elm Street", "Old Town") fails Refusal.address_taken(
+    "14 Elm St, Flat 1"
+  )
+}
+
 test "a neighborhood keeps its first spelling" {
   var it = one_listing()
   other = it.register.put_home(none, "14 Elm Street", "old town")
