@@ -1,0 +1,109 @@
+// README.md's rules once more, worked out by living through the calendar a day at a time. This
+// reads only the register's fields, and calls none of the code that it's there to check.
+import ../rules/home { Home }
+import ../rules/listing { Asking, Listing, Part }
+import ../rules/policy { Policy }
+
+// One effort, as it stands on the last day that was lived through.
+pub data Lived {
+  listings: List<Listing> = [],
+  prices: List<Asking> = [],
+  days: Int = 0,
+  relistings: List<Listing> = [],
+  sale_day: Int? = none,
+  is_lapsed: Bool = false,
+}
+
+pub fn is_up(listing: Listing, day: Int) -> Bool {
+  listing.opening.day <= day and day < (listing.ending?.day else day + 1)
+}
+
+fn sells_on(listing: Listing, day: Int) -> Bool {
+  listing.ending is some(ending) and ending.day == day and ending.sold_for is not none
+}
+
+fn is_past_gap(listing: Listing, gap: Int, day: Int) -> Bool {
+  listing.ending is some(ending)
+    and day > ending.day + gap
+    and listing.offers.all(it => day > it.fell + gap)
+}
+
+pub fn live_through(home: Home, part: Part, gap: Int, today: Int) -> List<Lived> {
+  all = home.listings.values()
+  related = all.filter(it => it.part == part or it.part == :whole or part == :whole)
+  var efforts = List<Lived>()
+  for day in (all.map(it => it.opening.day).min() else today)..=today {
+    if edit efforts.last() is some(open) and open.is_open() {
+      changes = open.listings.flat_map(it => it.changes.filter(change => change.day == day))
+      open.prices.append(changes)
+      open.is_lapsed = open.listings.all(it => is_past_gap(it, gap, day))
+      if related.any(it => sells_on(it, day)) { open.sale_day = day }
+    }
+
+    for listing in all.filter(it => it.part == part and it.opening.day == day) {
+      if not (efforts.last() is some(last) and last.is_open()) { efforts.push(Lived {}) }
+      edit joined = efforts[efforts.size - 1]
+      if not joined.listings.is_empty() and not joined.listings.any(it => is_up(it, day)) {
+        joined.relistings.push(listing)
+      }
+
+      joined.listings.push(listing)
+      joined.prices.push(listing.opening)
+    }
+
+    if edit efforts.last() is some(open) and open.is_open() and day < today {
+      if open.listings.any(it => is_up(it, day)) { open.days += 1 }
+    }
+  }
+
+  efforts
+}
+
+fn Lived.is_open(self) -> Bool { @sale_day is none and not @is_lapsed }
+
+pub fn Lived.seller(self) -> Listing? {
+  day = try @sale_day
+  @listings.first_where(it => sells_on(it, day))
+}
+
+pub fn Lived.status(self, today: Int) -> Str {
+  if @seller() is not none { return "Sold" }
+  if not @listings.any(it => is_up(it, @sale_day else today)) { return "Withdrawn" }
+  if @sale_day is none { "On the market" } else { "Ended by another sale" }
+}
+
+// A listing's own prices up to that day, from the latest to the first.
+pub fn asked(listing: Listing, day: Int) -> List<Asking> {
+  ([listing.opening] + listing.changes.filter(it => it.day <= day)).reversed()
+}
+
+// What a listing that's up shows by itself, and what its effort has earned it.
+pub data Judged {
+  days: Int,
+  shows_new: Bool,
+  shows_reduced: Bool,
+  earns_new: Bool,
+  earns_reduced: Bool,
+  is_left_up: Bool,
+}
+
+pub fn Lived.judge(self, listing: Listing, policy: Policy, today: Int) -> Judged {
+  own = asked(listing, today)
+  now = own[0]
+  is_recent = today < now.day + policy.reduced_days
+  earlier = @prices.filter(it => it.day < now.day)
+  is_lowest = earlier.all(it => now.price < it.price) and @prices.all(it => now.price <= it.price)
+  is_left_up = @sale_day is not none
+  Judged {
+    days: today - listing.opening.day,
+    shows_new: today < listing.opening.day + policy.new_days,
+    shows_reduced: is_recent and own.size > 1 and now.price < own[1].price,
+    earns_new: not is_left_up and today < @prices[0].day + policy.new_days,
+    earns_reduced: not is_left_up and is_recent and not earlier.is_empty() and is_lowest,
+    is_left_up,
+  }
+}
+
+pub fn Judged.false_badges(self) -> Int {
+  Int(@shows_new and not @earns_new) + Int(@shows_reduced and not @earns_reduced)
+}
