@@ -20,6 +20,14 @@ pub fn looks_new(listing: Listing, policy: Policy, today: Day) -> Bool {
 
 // How much the listing's latest change took off its price, if that was a recent cut.
 pub fn advertised_cut(listing: Listing, policy: Policy, today: Day) -> Int? {
+  spec asked = listing.prices_until(today)
+  spec last = asked.size - 1
+  claim (result is not none)
+    == (last > 0
+      and asked[last].price < asked[last - 1].price
+      and today < asked[last].day + policy.reduced_days)
+  claim if result is some(cut) { asked[last].price + cut == asked[last - 1].price }
+
   [.., before, now] = listing.prices_until(today)[..] else return none
   is_recent = today - now.day < policy.reduced_days
   if is_recent and now.price < before.price { before.price - now.price } else { none }
@@ -68,6 +76,12 @@ pub spec fn is_true_cut(asking: Asking, prices: [Asking]) -> Bool {
 
 // Whether one of an effort's prices was a true cut on the day that it was set.
 pub fn was_true_cut(asking: Asking, prices: [Asking]) -> Bool {
+  claim result
+    == (prices.has(asking)
+      and prices.any(it => it.day < asking.day)
+      and prices.all(it => it.day >= asking.day or asking.price < it.price)
+      and prices.all(it => it.day != asking.day or asking.price <= it.price))
+
   prices.has(asking) and standing(asking, prices.filter(it => it.day <= asking.day)) is :true_cut(_)
 }
 

@@ -16,9 +16,18 @@ pub type Outcome =
 
 pub fn Effort.start(self) -> Day { @stints[0].span.start }
 
-pub fn Effort.end(self) -> Day { @stints.map(it => it.span.end).max() else @start() }
+pub fn Effort.end(self) -> Day {
+  claim @stints.all(it => it.span.end <= result) and @stints.any(it => it.span.end == result)
 
-pub fn Effort.active_until(self) -> Day { @stints.map(it => it.active_until).max() else @start() }
+  @stints.map(it => it.span.end).max() else @start()
+}
+
+pub fn Effort.active_until(self) -> Day {
+  claim @stints.all(it => it.active_until <= result)
+    and @stints.any(it => it.active_until == result)
+
+  @stints.map(it => it.active_until).max() else @start()
+}
 
 pub fn Effort.first_price(self) -> Price {
   claim any it in @stints {

@@ -158,6 +158,11 @@ pub fn Listing.record(edit self, event: Event) {
 }
 
 pub fn Listing.erase(edit self, event: Event) {
+  claim every it in old @changes { @changes.has(it) == (event != :price(it)) }
+  claim every it in old @offers { @offers.has(it) or event == :offer(it) }
+  claim @ending
+    == if old @ending is some(ending) and event == :end(ending) { none } else { old @ending }
+
   match event {
     :price(asking) => @changes.retain(change => change != asking)
     :offer(offer) => if @offers.find(offer) is some(at) { _ = @offers.remove(at) }

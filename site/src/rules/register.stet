@@ -221,6 +221,12 @@ pub fn Register.put_apartment(
 
 pub fn Register.remove_apartment(edit self, home_id: HomeId, id: ApartmentId) {
   claim @keeps_listings_of(old self)
+  claim if succeeds {
+    every part: Part {
+      @homes[home_id].has_part(part)
+        == ((old @homes)[home_id].has_part(part) and part != :apartment(id))
+    }
+  }
 
   edit home = @homes.get(home_id) else fail Refusal.gone
   if home.listings.any((_, it) => it.part == :apartment(id)) {
@@ -318,6 +324,13 @@ pub fn Register.record(edit self, home_id: HomeId, id: ListingId, event: Event) 
 
 // A sale that's reported late, on a listing that was left up, would end the next owner's effort.
 fn is_second_sale(listing: Listing, home: Home) -> Bool {
+  claim result
+    == (listing.sale_day() is some(own) and any other in home.listings.values() {
+      other.sale_day() is some(day)
+        and listing.opening.day < day < own
+        and stint.sells(other, listing.part, day)
+    })
+
   day = listing.sale_day() else return false
   stint.sale_days(home.listings.values(), listing.part, day).any(it => listing.posted() < it < day)
 }

@@ -107,3 +107,15 @@ test "a second agent can share a sale's day, but can't sell the home again after
   it.register.record(it.home, second, sold(30))
   it.register.record(it.home, next_owners, sold(31))
 }
+
+test "a neighbor's sale doesn't stop an apartment's, but it does stop the whole house's" {
+  var it = one_listing()
+  listings = ["Flat 1", "Flat 2"].map(name => {
+    flat = it.register.put_apartment(it.home, none, name)
+    it.register.put_listing(it.home, none, terms(it.agent, 10, part: :apartment(flat)))
+  })
+
+  it.register.record(it.home, listings[0], sold(20))
+  it.register.record(it.home, listings[1], sold(30))
+  expect it.register.record(it.home, it.listing, sold(25)) fails Refusal.already_sold
+}

@@ -22,7 +22,14 @@ pub data Stint {
 pub fn Stint.prices(self) -> List<Asking> { @listing.prices_until(@span.end) }
 
 // The last price that it asked.
-pub fn Stint.asking(self) -> Asking { @listing.asking_on(@span.end) }
+pub fn Stint.asking(self) -> Asking {
+  claim result == @listing.opening or (@listing.changes.has(result) and result.day <= @span.end)
+  claim if @listing.opening.day <= @span.end {
+    every change in @listing.changes { change.day > @span.end or change.day <= result.day }
+  }
+
+  @listing.asking_on(@span.end)
+}
 
 // Whether it's the kind of listing whose days get advertised: one that's live, or made the sale.
 pub fn Stint.is_current(self) -> Bool { @state is :live | :sold(_) }

@@ -35,10 +35,34 @@ pub spec fn is_at(placed: PlacedEffort, home: Home) -> Bool {
     }
 }
 
+spec fn explains(origin: Origin, effort: Effort, before: Effort, sales: [Day], gap: Int) -> Bool {
+  start = effort.start()
+  between = sales.filter(day => before.start() < day <= start)
+  match origin {
+    :first => false
+    :after_sale(day) => between.has(day)
+    :after_gap(days) => between.is_empty() and days > gap and days == start - before.active_until()
+  }
+}
+
 fn efforts_in(home: Home, part: Part, gap: Size, today: Day) -> List<PlacedEffort> {
   proved require home.has_part(part)
   claim result.map(it => it.effort) == effort.efforts_of(home.listings.values(), part, gap, today)
   claim every it in result { it.place.part == part and is_at(it, home) }
+
+  // The reason that's given for starting afresh is a true one.
+  claim every at, it in result {
+    (it.origin == :first) == (at == 0)
+      and if at > 0 {
+        explains(
+          it.origin,
+          it.effort,
+          result[at - 1].effort,
+          stint.sale_days(home.listings.values(), part, today),
+          gap,
+        )
+      }
+  }
 
   place = Place {
     home: home.id,
@@ -49,6 +73,12 @@ fn efforts_in(home: Home, part: Part, gap: Size, today: Day) -> List<PlacedEffor
 
   efforts = home.efforts(part, gap, today)
   sales = stint.sale_days(home.listings.values(), part, today)
+  prove every at in 1..efforts.size {
+    explains(origin_of(efforts[at], efforts[..at], sales), efforts[at], efforts[at - 1], sales, gap)
+  } by {
+    origin_is_true(efforts[at], efforts[..at], sales, gap)
+  }
+
   List.filled_by(efforts.size, at => {
     PlacedEffort {
       place,
@@ -97,6 +127,14 @@ fn origin_of(effort: Effort, earlier: [Effort], sales: [Day]) -> Origin {
   }
 
   :after_gap(effort.start() - last.active_until())
+}
+
+proof fn origin_is_true(later: Effort, earlier: [Effort], sales: [Day], gap: Size) {
+  spec last = earlier[earlier.size - 1]
+
+  require earlier.size > 0 and effort.are_apart(last, later, sales, gap)
+
+  claim explains(origin_of(later, earlier, sales), later, last, sales, gap)
 }
 
 pub fn all_efforts(register: Register, gap: Size, today: Day) -> List<PlacedEffort> {
