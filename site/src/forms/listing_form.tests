@@ -1,5 +1,7 @@
-import test_tabs { css, open_tab, role }
+import test_tabs { BrowserTab, css, open_tab, role }
+import ../sample/author { Author }
 import ../views/browsing { add_home, add_listing, look_back_to, open_home }
+import ../views/small_town { open_town, today }
 
 with test_tabs
 
@@ -70,4 +72,56 @@ test "saving a listing that's later than the day on show comes back to today" {
   look_back_to(tab, "2026-12-01")
   add_listing(tab, "2027-01-01", "500k")
   expect tab.value("As of") == "2027-03-01" and tab.count(css(".effort .record")) == 3
+}
+
+test "the forecast follows the gap" {
+  var town = Author(today)
+  town.begin_home("1 Dock Road", "Harbor")
+  town.list(:dana, 60, 300, [:withdrawn(20)])
+  (gap, forecast) = each(
+    ("19", "This starts a new selling effort."),
+    (
+      "20",
+      "This joins the effort that began on Dec 31, 2026, so it starts with 40 days on the market. It's a true cut, $10,000 below the lowest earlier price.",
+    ),
+  )
+
+  tab = open_town(town, "/homes/7")
+  tab.type("Gap in days", gap)
+  tab.click("Add a listing")
+  tab.type("Asking price", "290k")
+  expect tab.texts(css(".forecast")) == [forecast]
+}
+
+fn correct_relisted_flat() -> BrowserTab {
+  var town = Author(today)
+  town.begin_home("1 Dock Road", "Harbor")
+  town.begin_apartment("Flat 1")
+  town.list(:wen, 60, 300, [:withdrawn(20)])
+  town.list(:tom, 10, 300, [])
+  tab = open_town(town, "/homes/7")
+  tab.click("More for Wen Zhao's listing of Dec 31, 2026")
+  tab.click("Correct the listing")
+  tab
+}
+
+test "a correction starts from the listing's own agent, apartment, day and price" {
+  tab = correct_relisted_flat()
+  before = tab.stored(:unsent, "register")
+  expect tab.texts(css(".forecast")) == ["This starts a new selling effort."]
+  tab.click("Save listing")
+  expect tab.count(role(:dialog)) == 0 and tab.is_disabled("Undo")
+  expect tab.stored(:unsent, "register") == before
+}
+
+test "a new agent isn't added if their listing is refused" {
+  tab = correct_relisted_flat()
+  tab.type("Agent", "A new agent…")
+  tab.type("New agent's name", "Ada Byrne")
+  tab.type("Posted on", "2027-02-20")
+  tab.click("Save listing")
+  expect tab.texts(role(:alert)) == ["A listing can't end before it's posted."]
+  tab.type("Posted on", "2027-01-01")
+  tab.click("Save listing")
+  expect tab.texts(css(".record h4")) == ["Tom Brandt", "Ada Byrne"]
 }
