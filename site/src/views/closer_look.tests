@@ -1,5 +1,7 @@
 import test_tabs { css }
-import ./small_town { open_small_town }
+import ../sample/author { Author }
+import ./browsing { look_back_to }
+import ./small_town { open_small_town, open_town, today }
 
 with test_tabs
 
@@ -23,4 +25,22 @@ test "each column shows what another gap would give, and pressing it uses that g
   expect tab.value("Gap in days") == "14"
   expect tab.texts(css("h1")) == ["Homes sell in 21 days, as advertised"]
   expect tab.is_visible("Every sale here took as long as it advertised.")
+}
+
+test "the columns leave out the sales after the day on show" {
+  tab = open_small_town("/neighborhoods")
+  look_back_to(tab, "2026-09-12")
+  expect tab.texts(css(".column b")) == ["10", "10", "10", "110", "110", "110", "110", "110", "110"]
+}
+
+test "the worst sale is the one that left out the most days, and not the slowest" {
+  var town = Author(today)
+  town.begin_home("1 Dock Road", "Harbor")
+  town.list(:dana, 110, 300, [:withdrawn(105)])
+  town.list(:dana, 100, 300, [:sold(10, 290)])
+  town.begin_home("2 Dock Road", "Harbor")
+  town.list(:dana, 60, 300, [:withdrawn(30)])
+  town.list(:dana, 20, 300, [:sold(10, 290)])
+  expect open_town(town, "/neighborhoods").texts(css(".understated li"))
+    == ["2 Dock Road 10 → 40", "1 Dock Road 90 → 95"]
 }

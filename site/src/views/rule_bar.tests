@@ -1,4 +1,4 @@
-import test_tabs { BrowserTab, css, open_tab, wait }
+import test_tabs { BrowserTab, css, open_blank_tab, open_tab, wait }
 
 with test_tabs
 
@@ -55,4 +55,47 @@ test "a page that's left open moves on at midnight" {
   tab = open_tab("/")
   wait(24h)
   expect tab.value("As of") == "2027-03-02"
+}
+
+test "today is the day where the editor is" {
+  (zone, date) = each(("Pacific/Honolulu", "2027-02-28"), ("America/Anchorage", "2027-03-01"))
+  tab = open_blank_tab()
+  tab.set_time_zone(zone)
+  tab.visit("/")
+  expect tab.value("As of") == date
+}
+
+const sliders: List<Text> = ["Gap in days", "Days for New", "Days for Reduced"]
+
+// The badges' sliders are in a popover, which closes when the gap's is used.
+fn open_badge_rules(tab: BrowserTab) {
+  if not tab.is_visible("Days for New") { tab.click("Badge rules") }
+}
+
+fn settings(tab: BrowserTab) -> List<Text> {
+  open_badge_rules(tab)
+  sliders.map(it => tab.value(it))
+}
+
+test "the settings start at 90, 14 and 30 days, and each has its range" {
+  tab = open_tab("/")
+  expect settings(tab) == ["90", "14", "30"]
+  expect sliders.filter_map(it => tab.attribute(it, "min")) == ["0", "1", "1"]
+  expect sliders.filter_map(it => tab.attribute(it, "max")) == ["365", "90", "90"]
+}
+
+test "changing one setting leaves the others" {
+  tab = open_tab("/neighborhoods")
+  for days in ["50", "60"] {
+    for at, slider in sliders {
+      var expected = settings(tab)
+      expected[at] = days
+      tab.type(slider, days)
+      expect settings(tab) == expected
+    }
+  }
+
+  tab.press("escape")
+  tab.click(css(".gap-columns > :first-child"))
+  expect settings(tab) == ["0", "60", "60"]
 }

@@ -1,5 +1,7 @@
 import test_tabs { BrowserTab, css }
+import ../sample/author { Author }
 import ./browsing { look_back_to, open_home }
+import ./small_town { open_town }
 
 with test_tabs
 
@@ -49,4 +51,20 @@ test "during a replay, an offer is drawn only as far as the day on show" {
   tab = open_home("77 Millrace Road")
   look_back_to(tab, "2026-12-04")
   expect place_of(tab, ".offer") == "left: 28.77%; width: 25%;"
+}
+
+// The axis has 112 days, and starts 106 days ago. The sale was 50 days ago, on January 10.
+test "a replay draws nothing that was only known later" {
+  var town = Author(small_town.today)
+  town.begin_home("1 Dock Road", "Harbor")
+  town.list(:dana, 100, 300, [:withdrawn(78)])
+  town.list(:tom, 90, 300, [:sold(50, 290)])
+  town.list(:wen, 80, 300, [])
+  tab = open_town(town, "/homes/7")
+  tab.type("Gap in days", "56")
+  look_back_to(tab, "2027-01-09")
+  expect place_of(tab, ".bar.gap") == "left: 25%; width: 50%;"
+  look_back_to(tab, "2027-01-24")
+  expect place_of(tab, ".bar.gap") == "left: 25%; width: 24.11%;"
+  expect place_of(tab, ".bar.left-up") == "left: 50%; width: 12.5%;"
 }
