@@ -59,3 +59,8 @@ test "each neighborhood is summarized from its own sales" {
     ),
   ]
 }
+
+test "a second sale that's dated after the first isn't counted" {
+  late = [posted(0, 500, [sold(60, 480)]), posted(30, 500, [sold(50, 470)])]
+  expect sales_in("Harbor", late).map(it => (it.day, it.price)) == [(50, 470)]
+}

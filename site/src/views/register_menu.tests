@@ -1,7 +1,7 @@
 import json
 import test_tabs { BrowserTab, css, open_tab, role }
 import ../sample/author { Author }
-import ./browsing { add_home }
+import ./browsing { add_home, look_back_to }
 import ./small_town { open_small_town, open_town, today }
 
 with test_tabs
@@ -64,6 +64,27 @@ test "a backup carries the register to another browser" {
   expect other.count(role(:dialog)) == 0
 }
 
+test "a backup holds the whole register, but not the settings or the day on show" {
+  tab = open_small_town("/")
+  tab.type("Gap in days", "7")
+  look_back_to(tab, "2026-06-01")
+  choose(tab, "Download a backup")
+  expect tab.downloads()[0].text() == tab.stored(:unsent, "register")
+
+  other = open_tab("/", browser: "laptop")
+  other.type("Gap in days", "30")
+  look_back_to(other, "2026-07-01")
+  restore(other, tab.downloads()[0].body)
+  expect other.value("Gap in days") == "30" and other.value("As of") == "2027-03-01"
+}
+
+test "a register with only agents isn't replaced without asking" {
+  tab = open_town(Author(today), "/agents")
+  choose(tab, "Start an empty register")
+  tab.click("Cancel")
+  expect tab.is_visible("Tom Brandt")
+}
+
 test "a home that a backup or the browser holds twice is joined" {
   var town = Author(today)
   town.begin_home("12 Elm Street", "Harbor")
@@ -114,6 +135,9 @@ test "the verdicts download as a spreadsheet" {
   choose(tab, "Download the verdicts (CSV)")
   lines = tab.downloads()[0].text().lines().map(it => it.text())
   expect lines.size == 13
+  expect lines[0].ends_with(
+    "Address,Neighborhood,Agent,Posted,Price,First price of effort,Advertised days,True days,Deserves New,Deserves Reduced,Left up after a sale"
+  )
   expect lines[3]
     == `"2 Orchard Row, Upper flat",Maple Heights,Marcus Oyelaran,2027-02-17,449000,465000,12,102,no,yes,no`
   expect lines[7]
@@ -132,6 +156,15 @@ test "the spreadsheet has every listing that's up, however few the screen shows"
   choose(tab, "Download the verdicts (CSV)")
   addresses = tab.downloads()[0].text().lines()[1..].map(line => line.cut(',').0.text())
   expect addresses == List.filled_by(120, at => "{at + 1} Long Road")
+}
+
+test "the spreadsheet doesn't pass on a name as a formula" {
+  var town = Author(today)
+  town.begin_home("=1+1", "Harbor")
+  town.list(:dana, 5, 300, [])
+  tab = open_town(town, "/")
+  choose(tab, "Download the verdicts (CSV)")
+  expect tab.downloads()[0].text().lines()[1].cut(',').0 == `"'=1+1"`
 }
 
 test "a saved register that can't be read isn't passed off as the editor's own" {
