@@ -237,7 +237,6 @@ proof fn judged_with_earlier(audit: Audit, listings: [Listing], policy: Policy, 
 
   prove own
     == stint.stint_of(own.listing, stint.sale_days(listings, own.listing.part, today), today)
-  prove if own.state == :live { own.span.end == today }
   prove every earlier in listings {
     if relists(own.listing, earlier, listings, policy.gap) {
       any it in effort.stints {

@@ -133,6 +133,7 @@ fn absorb(edit kept: Home, other: Home, edit next_id: Int) {
   for own, listing in other.listings {
     invariant has_ids_below(kept, next_id) and next_id >= old next_id
     invariant every id, it in old kept.listings { kept.listings.get(id) == it }
+    invariant every id, it in other.listings { _rest.has(id) or has_like(kept, it) }
 
     id = ListingId(free_id(Int(own), n => kept.listings.has(ListingId(n))))
     next_id = max(next_id, Int(id) + 1)

@@ -106,6 +106,11 @@ pub fn efforts_at(home: Home, gap: Size, today: Day) -> List<PlacedEffort> {
     }
 
     more = efforts_in(home, part, gap, today)
+
+    // This part's efforts are all in `more`, and no other part's are.
+    prove efforts_for(found, home.id, part).is_empty()
+    prove efforts_for(more, home.id, part) == more.map(it => it.effort)
+    prove every done in parts[..at] { efforts_for(more, home.id, done).is_empty() }
     proof appending(found, more)
     found.append(more)
   }
@@ -221,14 +226,7 @@ pub fn on_site(efforts: [PlacedEffort], policy: Policy, today: Day) -> List<Plac
   }
 
   var audits = List<PlacedAudit>()
-  for at, placed in efforts {
-    invariant every home: HomeId, listing: Listing {
-      times_judged(audits, home, listing)
-        == if listing.is_up(today) { times_joined(efforts[..at], home, listing) } else { 0 }
-    }
-
-    audits.append(audits_in(placed, policy, today))
-  }
+  for placed in efforts { audits.append(audits_in(placed, policy, today)) }
 
   audits.sorted_by(it => {
     (
