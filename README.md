@@ -36,32 +36,66 @@ The brief left these open, so they're this page's choices:
 - An offer that falls through never ends an effort, and days under offer count while the listing is up. If the listing was taken down meanwhile, the gap runs from the day the offer fell through.
 - What a listing *advertises* is what it would show by itself: the days since it was posted, New if that's recent, and Reduced if its own latest change was a recent cut. An advertised selling time is that of the listing that made the sale.
 - "Earlier" means on an earlier day, so two agents who cut to the same price on the same day both earn Reduced.
-- A sale that two agents record on the same day counts once. A later sale on a listing that's already been ended by one is refused. If the later one is entered first, both stand as sales, so erase the wrong one.
-- A sale has to come after the day of posting, a listing's price can change once in a day, and dates run from 1970 to today. Prices are whole dollars.
-- An address can be entered only once, and "12 Elm St." is taken to be "12 Elm Street".
+- A sale that two agents record on the same day counts once. A later sale on a listing that's already been ended by one is refused. If the later one is entered first, both stay on record. Only the earlier is counted as a sale, but the later still ends any effort that began between them, so erase the wrong one.
+- A sale has to come after the day of posting, a listing's price can change once in a day, and the forms take dates from 1970 to today. A later date in a backup counts once that day comes. Prices are whole dollars.
+- An address can be entered only once, and "12 Elm St." is taken to be "12 Elm Street". The forms also refuse a home whose address is an apartment's, such as "12 Elm St, Flat 1", and the reverse.
+- If a backup or a saved register holds a home twice, or one home's apartment twice, the two are joined as it's read. The first one's spelling and neighborhood are kept, and the listings of both.
 - Undo goes back 100 steps, until the page is reloaded or another tab changes the register. A backup holds the register, but not the gap or the badges' settings.
 
 ## What's proved, and what's only tested
 
-The claims are in site/src/rules. For any listings, gap and day, these are proved:
+The claims are in site/src/rules, and site/src/promises carries them from the register to the lists that the screens read.
 
+### Proved
+
+These hold for any register, settings and day. They say nothing of a call that panics or runs out of memory.
+
+**Efforts and days**
 - An effort's days equal the number of calendar days that at least one of its listings counts for, and are never fewer than one listing's own. A listing counts for just the days that it was up, until the first sale after it was posted.
-- Each listing that has been posted for a house or an apartment is in exactly one of its efforts, and in no other's. Listings are joined just as rule 2 says, allowing for offers and sales.
+- Each listing in the register that has been posted is in exactly one effort, which is for its own house or apartment, and no effort has any other listing. Listings are joined just as rule 2 says, allowing for offers and sales.
 - No effort reaches across a sale of that home, or of the house or apartment that rule 6 ties to it. After the sale, none of its listings counts another day or is live.
-- A listing is judged to deserve New or Reduced exactly when rules 4 and 5 say so of its effort. A price that's judged Reduced is never above one that any agent asked during that effort.
-- In every sale, the advertised time is no longer than the true time.
-- Every listing in the register has an agent who is in it, is for its home or one of that home's apartments, and passes the check on its dates. A saved register or a backup is tested for the same when it's read.
+- The reason that's given for starting afresh is true: either there was such a sale, or the time away was as given, and longer than the gap.
 
-These are only tested: that check on dates, the one-line helpers by which both the code and its claims read a listing's dates and prices, gathering the efforts of the whole register and pairing each listing with its own, what a listing advertises, the medians and other totals, matching addresses, reading prices, and all that the page draws, says and saves. The efforts are also compared with a separate model that lives through the calendar a day at a time, and page tests read back the figures and drawings against answers worked out by hand.
+**Badges**
+- Each listing that's up is judged exactly once, against its own effort, and no other listing is judged.
+- A listing is judged to deserve New or Reduced exactly when rules 4 and 5 say so of its effort. A price that's judged Reduced is never above one that any agent asked during that effort.
+- If a home is relisted within the gap, with no sale between, it earns New only while the earlier listing would still be new. It earns Reduced only below the price that the earlier listing was posted at, if that was on an earlier day.
+- The days and badges that a listing advertises come from its own dates and prices alone.
+
+**Sales**
+- A completed sale of a house or an apartment is counted exactly once, however many agents record it that day. One on a listing that an earlier sale had ended isn't counted, and nor is anything that wasn't recorded.
+- A sale has its home's neighborhood, and the price and day that were recorded. Its advertised time and cut run from the day and the price at which the selling listing was posted. The advertised time is no longer than the true time.
+- Each neighborhood with a sale has one summary, made from all of its sales and no others.
+
+**The register**
+- No two homes have the same address, and no two apartments of a home have the same name. That holds after any change, and after a backup or a saved register is read. Joining two homes keeps each listing's agent, prices and dates.
+- Every listing has an agent who is in the register, is for its home or one of that home's apartments, and has dates that agree with each other. A backup or a saved register is checked for this whenever it's read, and refused if it fails.
+- A new listing is accepted whenever its agent, home and apartment are in the register. Adding or correcting a listing, or recording an event, stores what was entered and changes no other listing. If it's refused, the register is as it was.
+
+### Only tested
+
+The proofs stop at the lists of efforts, verdicts and sales. These are only tested:
+
+- That each screen and the spreadsheet ask for those lists with the editor's settings and day, and show all of them. That goes for everything else that the page draws, says and saves, and for Undo.
+- Which spellings count as the same address or name, which apartment a listing lands in when two homes are joined, and that a register with no repeats reads back unchanged.
+- That a home's address isn't also an apartment's. The forms refuse it, but a backup isn't checked for it.
+- That an effort's address and its reason for starting afresh reach the screens with it.
+- The medians, an effort's latest price, the totals on For sale and Agents, and the order of each list.
+- Reading prices and dates from a form, the forecasts, and refusing an event that contradicts the record.
+
+Every screen and the spreadsheet are read back against a separate model that lives through the calendar a day at a time, for twelve made-up towns with their own settings and days. Other page tests compare figures and drawings with answers worked out by hand.
 
 ## The code
 
 | In site/src | |
 |-|-|
 | rules/ | The register and the rules, with no state or views. Start with stint.stet, effort.stet and badges.stet. |
+| promises/ | What's proved of the whole register. None of it runs. |
 | state/ | What's saved, the undo history and the day on show |
 | views/, forms/ | The screens, and the dialogs that change the register |
 | charts/, words/ | The timeline's geometry, and the page's sentences |
 | sample/ | The made-up town |
+
+A saved register is read through names.stet and repeats.stet, so after a change to either, `stet check` may ask for a `stet accept`.
 
 It uses Stet's look, data_table, undo, uploads, icons, dialog, toasts, menus, tooltips, shortcuts and combobox. Three parts that might have fitted are left out. The screens have addresses, so they're links and not tabs. A house has just one level of apartments, all on show, so there's no tree_view. The timeline fits its width and has a slider, so it isn't zoomable. Stet has no part for charts, so those are drawn here.
