@@ -1,5 +1,7 @@
 import test_tabs { BrowserTab, css, open_tab, role }
+import ../sample/author { Author }
 import ./browsing { add_home, add_listing, open_home }
+import ./small_town { open_town, today }
 
 with test_tabs
 
@@ -98,4 +100,29 @@ test "a form whose listing has ended in another tab is refused" {
   second.click("Save")
   expect second.texts(role(:alert)) == ["This listing has already ended."]
   expect first.texts(css(".outcome")) == ["Sold"]
+}
+
+test "a sale is refused if a listing that it would end is marked sold on a later day" {
+  var town = Author(today)
+  town.begin_home("1 Dock Road", "Harbor")
+  town.list(:dana, 200, 500, [])
+  town.list(:tom, 190, 500, [:sold(10, 480)])
+  tab = open_town(town, "/homes/7")
+  record(tab, "Mark sold", [("Sale price", "480k"), ("Completed on", "2026-11-21")])
+  expect tab.texts(role(:alert)) == [
+    "This sale would end another listing, which is marked sold on a later day. Remove that sale first, so that the home isn't sold twice.",
+  ]
+}
+
+test "a listing that sold can't be backdated to before another's sale" {
+  var town = Author(today)
+  town.begin_home("1 Dock Road", "Harbor")
+  town.list(:dana, 200, 500, [:sold(100, 480)])
+  town.list(:tom, 90, 500, [:sold(10, 480)])
+  tab = open_town(town, "/homes/7")
+  tab.click("More for Tom Brandt's listing of Dec 1, 2026")
+  tab.click("Correct the listing")
+  tab.type("Posted on", "2026-11-01")
+  tab.click("Save listing")
+  expect tab.has_text(role(:alert), "Another listing's sale had already ended this one.")
 }
