@@ -251,6 +251,23 @@ pub spec fn Register.differs_only_in(
   }
 }
 
+// Whether every sale on a listing that another sale had ended was already so in `before`, which
+// may have been read from a backup.
+pub spec fn Register.adds_no_second_sale(self, before: Register, home_id: HomeId) -> Bool {
+  if @homes.get(home_id) is some(home) {
+    every a, later in home.listings {
+      every b, first in home.listings {
+        if stint.is_second_sale(later, first) {
+          before.homes.get(home_id) is some(was)
+            and was.listings.get(a) is some(later_was)
+            and was.listings.get(b) is some(first_was)
+            and stint.is_second_sale(later_was, first_was)
+        }
+      }
+    }
+  }
+}
+
 // What's known of a listing when it's posted.
 pub data Terms { agent: AgentId, part: Part, opening: Asking }
 
@@ -265,6 +282,7 @@ pub fn Register.put_listing(edit self, home_id: HomeId, id: ListingId?, terms: T
   }
 
   claim if succeeds { @differs_only_in(old self, home_id, result) }
+  claim @adds_no_second_sale(old self, home_id)
 
   // A new listing is never refused for what came before it, and never takes another's place.
   claim if id is none {
@@ -307,6 +325,7 @@ pub fn Register.remove_listing(edit self, home_id: HomeId, id: ListingId) {
 pub fn Register.record(edit self, home_id: HomeId, id: ListingId, event: Event) {
   claim if fails { identical(self, old self) }
   claim @differs_only_in(old self, home_id, id)
+  claim @adds_no_second_sale(old self, home_id)
   claim if succeeds {
     @homes[home_id].listings[id].is_after(event, (old @homes)[home_id].listings[id])
   }
@@ -337,6 +356,7 @@ fn is_second_sale(listing: Listing, home: Home) -> Bool {
 
 pub fn Register.erase(edit self, home_id: HomeId, id: ListingId, event: Event) {
   claim @differs_only_in(old self, home_id, id)
+  claim @adds_no_second_sale(old self, home_id)
 
   var changed = @listing(home_id, id)
   changed.erase(event)

@@ -119,3 +119,34 @@ test "a neighbor's sale doesn't stop an apartment's, but it does stop the whole 
   it.register.record(it.home, listings[1], sold(30))
   expect it.register.record(it.home, it.listing, sold(25)) fails Refusal.already_sold
 }
+
+type Flat = Int where 0 <= it <= 2
+type Early = Int where 0 <= it <= 5
+data Sold { flat: Flat, posted: Early, lasts: Early }
+
+// Flat 0 is the whole house.
+fn Sold.clashes_with(self, other: Sold) -> Bool {
+  (@flat == other.flat or @flat == 0 or other.flat == 0)
+    and @posted < other.sale_day() < @sale_day()
+}
+
+fn Sold.sale_day(self) -> days.Day { @posted + @lasts + 1 }
+
+test "a sale is refused just when it and one on record can't both stand" (sales: List<Sold>) {
+  var it = one_listing(), accepted = List<Sold>()
+  parts = [Part.whole]
+    + ["A", "B"].map(name => Part.apartment(it.register.put_apartment(it.home, none, name)))
+  for sale in sales {
+    id = it.register.put_listing(
+      it.home,
+      none,
+      terms(it.agent, sale.posted, part: parts[sale.flat]),
+    )
+    if accepted.any(other => sale.clashes_with(other) or other.clashes_with(sale)) {
+      expect it.register.record(it.home, id, sold(sale.sale_day())) fails _
+    } else {
+      it.register.record(it.home, id, sold(sale.sale_day()))
+      accepted.push(sale)
+    }
+  }
+}

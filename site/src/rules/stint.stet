@@ -55,6 +55,19 @@ pub spec fn sells(listing: Listing, part: Part, day: Int) -> Bool {
     and (listing.part == part or listing.part == :whole or part == :whole)
 }
 
+// Whether `later` is marked sold although the sale that `first` made had already ended it.
+pub fn is_second_sale(later: Listing, first: Listing) -> Bool {
+  claim result
+    == (later.sale_day() is some(own)
+      and first.sale_day() is some(day)
+      and later.opening.day < day < own
+      and sells(first, later.part, day))
+
+  own = later.sale_day() else return false
+  day = first.sale_day() else return false
+  overlap(first.part, later.part) and later.posted() < day < own
+}
+
 // The days of the sales that end an effort to sell this part, up to today.
 pub fn sale_days(listings: [Listing], part: Part, today: Day) -> List<Day> {
   claim every day: Day {
