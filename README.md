@@ -36,7 +36,7 @@ The brief left these open, so they're this page's choices:
 - An offer that falls through never ends an effort, and days under offer count while the listing is up. If the listing was taken down meanwhile, the gap runs from the day the offer fell through.
 - What a listing *advertises* is what it would show by itself: the days since it was posted, New if that's recent, and Reduced if its own latest change was a recent cut. An advertised selling time is that of the listing that made the sale.
 - "Earlier" means on an earlier day, so two agents who cut to the same price on the same day both earn Reduced.
-- A sale that two agents record on the same day counts once. A later sale on a listing that's already been ended by one is refused. If the later one is entered first, both stay on record. Only the earlier is counted as a sale, but the later still ends any effort that began between them, so erase the wrong one.
+- A sale that two agents record on the same day counts once. A listing can't be sold once another sale has ended it, so a sale or a correction that would leave both on record is refused, whichever was entered first.
 - A sale has to come after the day of posting, a listing's price can change once in a day, and the forms take dates from 1970 to today. A later date in a backup counts once that day comes. Prices are whole dollars.
 - An address can be entered only once, and "12 Elm St." is taken to be "12 Elm Street". The forms also refuse a home whose address is an apartment's, such as "12 Elm St, Flat 1", and the reverse.
 - If a backup or a saved register holds a home twice, or one home's apartment twice, the two are joined as it's read. The first one's spelling and neighborhood are kept, and the listings of both.
@@ -71,6 +71,7 @@ These hold for any register, settings and day. They say nothing of a call that p
 - No two homes have the same address, and no two apartments of a home have the same name. That holds after any change, and after a backup or a saved register is read. Joining two homes keeps each listing's agent, prices and dates.
 - Every listing has an agent who is in the register, is for its home or one of that home's apartments, and has dates that agree with each other. A backup or a saved register is checked for this whenever it's read, and refused if it fails.
 - A new listing is accepted whenever its agent, home and apartment are in the register. Adding or correcting a listing, or recording an event, stores what was entered and changes no other listing. If it's refused, the register is as it was.
+- No change to a listing adds a second sale, which is one on a listing that another sale had already ended.
 
 ### Only tested
 

@@ -4,7 +4,7 @@ import ./home { Home, HomeId, apartment_address }
 import ./listing { AgentId, ApartmentId, Asking, Event, Flaw, Listing, ListingId, Part }
 import ./names { Name, address_key }
 import ./repeats
-import ./stint
+import ./stint { is_second_sale }
 
 pub data Agent { key id: AgentId, name: Name, agency: Text }
 
@@ -84,6 +84,7 @@ pub type Refusal =
   | has_listings(Text)
   | already_ended
   | already_sold
+  | sold_later
   | same_price
   | flawed(Flaw)
 
@@ -95,6 +96,7 @@ pub fn Refusal.message(self) -> Text {
     :has_listings(name) => "{name} has listings, and so can't be removed."
     :already_ended => "This listing has already ended."
     :already_sold => "Another listing's sale had already ended this one. Withdraw it, so that the home isn't sold twice."
+    :sold_later => "This sale would end another listing, which is marked sold on a later day. Remove that sale first, so that the home isn't sold twice."
     :same_price => "The listing was already asking that price."
     :flawed(flaw) => flaw.message
   }
@@ -257,11 +259,11 @@ pub spec fn Register.adds_no_second_sale(self, before: Register, home_id: HomeId
   if @homes.get(home_id) is some(home) {
     every a, later in home.listings {
       every b, first in home.listings {
-        if stint.is_second_sale(later, first) {
+        if is_second_sale(later, first) {
           before.homes.get(home_id) is some(was)
             and was.listings.get(a) is some(later_was)
             and was.listings.get(b) is some(first_was)
-            and stint.is_second_sale(later_was, first_was)
+            and is_second_sale(later_was, first_was)
         }
       }
     }
@@ -337,21 +339,7 @@ pub fn Register.record(edit self, home_id: HomeId, id: ListingId, event: Event) 
   }
 
   changed.record(event)
-  if event is :end(_) and is_second_sale(changed, @homes[home_id]) { fail Refusal.already_sold }
   @store(home_id, changed)
-}
-
-// A sale that's reported late, on a listing that was left up, would end the next owner's effort.
-fn is_second_sale(listing: Listing, home: Home) -> Bool {
-  claim result
-    == (listing.sale_day() is some(own) and any other in home.listings.values() {
-      other.sale_day() is some(day)
-        and listing.opening.day < day < own
-        and stint.sells(other, listing.part, day)
-    })
-
-  day = listing.sale_day() else return false
-  stint.sale_days(home.listings.values(), listing.part, day).any(it => listing.posted() < it < day)
 }
 
 pub fn Register.erase(edit self, home_id: HomeId, id: ListingId, event: Event) {
@@ -371,6 +359,23 @@ fn Register.store(edit self, home_id: HomeId, listing: Listing) {
   home = @homes.get(home_id) else fail Refusal.gone
   if not @agents.has(listing.agent) or not home.has_part(listing.part) { fail Refusal.gone }
   if listing.flaw() is some(flaw) { fail Refusal.flawed(flaw) }
+  refuse_second_sale(listing, home)
   @next_id = max(@next_id, Int(listing.id) + 1)
   @homes[home_id].listings[listing.id] = listing
+}
+
+// A second sale, on a listing that was left up, would end the next owner's effort. A pair that came
+// in a backup is let through, so that its listings can still be put right.
+fn refuse_second_sale(listing: Listing, home: Home) {
+  was: read Listing? = home.listings.get(listing.id)
+  for id, other in home.listings {
+    if id == listing.id { continue }
+    if is_second_sale(listing, other) and not (was is some(it) and is_second_sale(it, other)) {
+      fail Refusal.already_sold
+    }
+
+    if is_second_sale(other, listing) and not (was is some(it) and is_second_sale(other, it)) {
+      fail Refusal.sold_later
+    }
+  }
 }

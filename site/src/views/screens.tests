@@ -45,8 +45,8 @@ fn add_listing(edit town: Author, edit rng: Rng) {
     else => {}
   }
 
-  // A listing whose sale is refused as a second one is left up.
-  town.list(Broker.all[rng.below(3)], ago, opening, steps) catch :already_sold {}
+  // A listing whose sale clashes with another's is left up.
+  town.list(Broker.all[rng.below(3)], ago, opening, steps) catch :already_sold | :sold_later {}
 }
 
 data Modeled { home: HomeId, address: Text, area: Text, efforts: List<Lived> }
