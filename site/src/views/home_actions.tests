@@ -23,6 +23,17 @@ test "a home needs an address that's new, and the form keeps what was typed" {
   expect tab.is_disabled("Undo")
 }
 
+test "an address that's pasted from a web page isn't taken for another" {
+  tab = open_tab("/")
+  add_home(tab, "8 O'Dell Street", "Old Harbor")
+  add_home(
+    tab,
+    each("8\u{a0}Quay Street", "8 Quay\u{200b} Street", "8 O’Dell Street"),
+    "Old Harbor",
+  )
+  expect tab.texts(role(:alert)).any(it => it.contains("Street is already in the register."))
+}
+
 fn choose(tab: BrowserTab, menu: Str, item: Str) {
   tab.click(menu)
   tab.click(item)
@@ -48,6 +59,17 @@ test "a house is divided, and an apartment is renamed and removed" {
   expect tab.texts(css(".part h2")) == ["The whole house", "Basement"]
   choose(tab, "More for Basement", "Remove the apartment")
   expect tab.texts(css(".part h2")) == ["Selling efforts"]
+}
+
+test "an apartment can't be added again with a full stop in its name" {
+  tab = open_home("2 Orchard Row, Upper flat")
+  for name in ["Apt 2", "Apt. 2"] {
+    choose(tab, "More for this home", "Add an apartment")
+    tab.type("Name or number", name)
+    tab.click("Save apartment")
+  }
+
+  expect tab.texts(role(:alert)) == ["Apt 2 is already in the register."]
 }
 
 test "an apartment that has listings isn't removed" {
