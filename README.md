@@ -38,7 +38,7 @@ The brief left these open, so they're this page's choices:
 - "Earlier" means on an earlier day, so two agents who cut to the same price on the same day both earn Reduced.
 - A sale that two agents record on the same day counts once. A listing can't be sold once another sale has ended it, so a sale or a correction that would leave both on record is refused, whichever was entered first.
 - A sale has to come after the day of posting, a listing's price can change once in a day, and the forms take dates from 1970 to today. A later date in a backup counts once that day comes. Prices are whole dollars.
-- An address can be entered only once, and "12 Elm St." is taken to be "12 Elm Street". The forms also refuse a home whose address is an apartment's, such as "12 Elm St, Flat 1", and the reverse.
+- An address can be entered only once, and "12 Elm St." is taken to be "12 Elm Street". An apartment's name is compared in the same way. In any name, capitals, invisible characters and the style of a space, dash or apostrophe make no difference. The forms also refuse a home whose address is an apartment's, such as "12 Elm St, Flat 1", and the reverse.
 - If a backup or a saved register holds a home twice, or one home's apartment twice, the two are joined as it's read. The first one's spelling and neighborhood are kept, and the listings of both.
 - Undo goes back 100 steps, until the page is reloaded or another tab changes the register. A backup holds the register, but not the gap or the badges' settings.
 

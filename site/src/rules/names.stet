@@ -6,14 +6,32 @@ pub type Name = Text where not it.is_blank(), "can't be blank"
 
 // Trims a name and closes up its spaces. It's none if nothing is left.
 pub fn tidy(typed: Str) -> Name? {
-  Name.of(unicode.trim(typed).words().list().map(it => it.text()).join(" "))
+  // A byte order mark has no width, but `words` would split at it.
+  bare = typed.replace("\u{feff}", "")
+  Name.of(unicode.words(bare).join(" "))
 }
 
-pub fn are_same(a: Str, b: Str) -> Bool { unicode.name_key(a) == unicode.name_key(b) }
+pub fn are_same(a: Str, b: Str) -> Bool { name_key(a) == name_key(b) }
 
-// Two spellings of an address have the same key, as "12 Elm St." and "12 elm street" do.
+// Text that's pasted from a web page, or typed on a phone, has marks that only look like plain
+// ones.
+fn name_key(name: Str) -> Text {
+  var plain = ""
+  for mark in name.chars {
+    match mark {
+      '‘' | '’' | 'ʼ' => plain.add("'")
+      '\u{2010}'..='\u{2015}' => plain.add("-")
+      else => if not unicode.is_default_ignorable(mark) { plain.push_char(mark) }
+    }
+  }
+
+  unicode.words(unicode.name_key(plain)).join(" ")
+}
+
+// Two spellings of an address have the same key, as "12 Elm St." and "12 elm street" do. An
+// apartment's name is part of its address, and so is compared in the same way.
 pub fn address_key(address: Str) -> Text {
-  bare = unicode.name_key(address).replace(".", " ").replace(",", " ")
+  bare = name_key(address).replace(".", " ").replace(",", " ")
   bare.words().list().map(word => abbreviation(word)).join(" ")
 }
 

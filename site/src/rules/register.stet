@@ -39,7 +39,7 @@ pub type Register {
   }
   claim every _, home in @homes {
     every a, one in home.apartments {
-      every b, other in home.apartments { a == b or not names.are_same(one, other) }
+      every b, other in home.apartments { a == b or address_key(one) != address_key(other) }
     }
   }
 
@@ -212,7 +212,7 @@ pub fn Register.put_apartment(
   home = @homes.get(home_id) else fail Refusal.gone
   if id is some(known) and not home.apartments.has(known) { fail Refusal.gone }
   for other, taken in home.apartments {
-    if id != other and names.are_same(taken, name) { fail Refusal.name_taken(taken) }
+    if id != other and address_key(taken) == address_key(name) { fail Refusal.name_taken(taken) }
   }
 
   @refuse_taken(apartment_address(home.address, name), home_id)

@@ -1,7 +1,7 @@
 // Joins the homes and apartments that a saved register holds twice, keeping all their listings.
 import ./home { Home, HomeId }
 import ./listing { ApartmentId, Listing, ListingId, Part }
-import ./names { Name, address_key, are_same }
+import ./names { Name, address_key }
 
 spec fn has_ids_below(home: Home, next_id: Int) -> Bool {
   (every id, _ in home.apartments { Int(id) < next_id }) and every id, it in home.listings {
@@ -11,7 +11,7 @@ spec fn has_ids_below(home: Home, next_id: Int) -> Bool {
 
 spec fn names_differ(apartments: Map<ApartmentId, Name>) -> Bool {
   every a, one in apartments {
-    every b, other in apartments { a == b or not are_same(one, other) }
+    every b, other in apartments { a == b or address_key(one) != address_key(other) }
   }
 }
 
@@ -143,7 +143,7 @@ fn absorb(edit kept: Home, other: Home, edit next_id: Int) {
 
 fn named(apartments: Map<ApartmentId, Name>, name: Name) -> ApartmentId? {
   for id, taken in apartments {
-    if are_same(taken, name) { return id }
+    if address_key(taken) == address_key(name) { return id }
   }
 
   none

@@ -39,12 +39,12 @@ fn on_day_100(saved: Str) -> List<Text> {
 
 test "a relisting under a second spelling of an address doesn't earn New" {
   expect on_day_100(backup()) == ["14 Elm Street: 2 deserved", "16 Elm Street, Flat 2: 2 deserved"]
-  expect on_day_100(backup().replace("14 Elm Street", "12 Elm St"))
+  expect on_day_100(backup().replace("14 Elm Street", each("12 Elm St", "12\u{a0}Elm Street")))
     == ["12 Elm Street: 82 undeserved", "16 Elm Street, Flat 2: 2 deserved"]
 }
 
 test "nor does one under a second spelling of an apartment" {
-  expect on_day_100(backup().replace("Flat 2", "flat 1"))
+  expect on_day_100(backup().replace("Flat 2", each("flat 1", "Flat. 1")))
     == ["14 Elm Street: 2 deserved", "16 Elm Street, Flat 1: 72 undeserved"]
 }
 
