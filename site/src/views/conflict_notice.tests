@@ -1,0 +1,45 @@
+import json
+import test_tabs { css }
+import ../sample/author { Author }
+import ./small_town { open_town, today }
+
+with test_tabs
+
+test "a saved register in which a home is sold twice says so, until one sale is removed" {
+  var town = Author(today)
+  town.begin_home("1 Dock Road", "Harbor")
+  town.list(:dana, 200, 500, [:sold(100, 480)])
+  town.list(:tom, 90, 500, [:sold(10, 470)])
+  tab = open_town(town, "/")
+  tab.store(
+    :unsent,
+    "register",
+    json.encode(town.register).replace("{today - 90}", "{today - 190}"),
+  )
+  expect tab.texts(css(".conflicts li")) == [
+    "1 Dock Road is marked sold on Nov 21, 2026, and again on Feb 19, 2027 by a listing that the first sale had ended. Remove the wrong sale.",
+  ]
+  tab.click(css(".conflicts a"))
+  tab.click("Remove: Sold for $470,000")
+  expect tab.count(css(".conflicts")) == 0
+}
+
+test "a saved register that has an apartment as a home too says so" {
+  var town = Author(today)
+  town.begin_home("12 Elm Street", "Harbor")
+  town.begin_apartment("Flat 1")
+  town.list(:dana, 60, 300, [:withdrawn(10)])
+  town.begin_home("14 Elm Street", "Harbor")
+  town.list(:tom, 5, 300, [])
+  tab = open_town(town, "/")
+  tab.store(
+    :unsent,
+    "register",
+    json.encode(town.register).replace("14 Elm Street", "12 Elm St Flat 1"),
+  )
+  expect tab.texts(css(".conflicts li")) == [
+    "12 Elm Street, Flat 1 is also entered as 12 Elm St Flat 1. Enter all its listings under one of them, and remove the other.",
+  ]
+  tab.click("12 Elm Street, Flat 1")
+  expect tab.address() == "/homes/7"
+}
