@@ -40,6 +40,7 @@ The brief left these open, so they're this page's choices:
 - A sale has to come after the day of posting, a listing's price can change once in a day, and the forms take dates from 1970 to today. A later date in a backup counts once that day comes. Prices are whole dollars.
 - An address can be entered only once, and "12 Elm St." is taken to be "12 Elm Street". An apartment's name is compared in the same way. In any name, capitals, invisible characters and the style of a space, dash or apostrophe make no difference. The forms also refuse a home whose address is an apartment's, such as "12 Elm St, Flat 1", and the reverse.
 - If a backup or a saved register holds a home twice, or one home's apartment twice, the two are joined as it's read. The first one's spelling and neighborhood are kept, and the listings of both.
+- If one holds a second sale, or an apartment that's also a home, every screen warns of it until the editor puts it right. Meanwhile both sales end efforts, though only the earlier is counted, and the two entries have separate histories.
 - Undo goes back 100 steps, until the page is reloaded or another tab changes the register. A backup holds the register, but not the gap or the badges' settings.
 
 ## What's proved, and what's only tested
@@ -79,7 +80,7 @@ The proofs stop at the lists of efforts, verdicts and sales. These are only test
 
 - That each screen and the spreadsheet ask for those lists with the editor's settings and day, and show all of them. That goes for everything else that the page draws, says and saves, and for Undo.
 - Which spellings count as the same address or name, which apartment a listing lands in when two homes are joined, and that a register with no repeats reads back unchanged.
-- That a home's address isn't also an apartment's. The forms refuse it, but a backup isn't checked for it.
+- That a home's address isn't also an apartment's. The forms refuse it. Warning of it in a backup, or of a second sale there, is only tested too.
 - That an effort's address and its reason for starting afresh reach the screens with it.
 - The medians, an effort's latest price, the totals on For sale and Agents, and the order of each list.
 - Reading prices and dates from a form, the forecasts, and refusing an event that contradicts the record.

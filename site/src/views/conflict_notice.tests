@@ -25,6 +25,17 @@ test "a saved register in which a home is sold twice says so, until one sale is 
     "1 Dock Road is marked sold on Nov 21, 2026, and again on Feb 19, 2027 by a listing that the first sale had ended. Remove the wrong sale.",
   ]
   tab.click(css(".conflicts a"))
+
+  // Meanwhile, either listing can still be corrected.
+  for name in ["Dana Whitlock's listing of Aug 13, 2026", "Tom Brandt's listing of Aug 23, 2026"] {
+    tab.click("More for {name}")
+    tab.click("Correct the listing")
+    tab.type("Asking price", "510k")
+    tab.click("Save listing")
+  }
+
+  expect tab.count(css(".events span", text: "Posted at $510,000")) == 2
+  expect tab.count(css(".conflicts")) == 1
   tab.click("Remove: Sold for $470,000")
   expect tab.count(css(".conflicts")) == 0
 }

@@ -5,6 +5,7 @@ import widgets/dialog
 import widgets/shortcuts { Command }
 import widgets/toasts
 import widgets/tooltips
+import ./conflict_notice { ConflictNotice }
 import ./register_menu { RegisterMenu, SampleNotice }
 import ./rule_bar { RuleBar }
 import ./undo_buttons { UndoButtons, redo, undo }
@@ -47,6 +48,7 @@ pub view Layout(children: view()) {
     </header>
     <main class="flow">
       <SampleNotice/>
+      <ConflictNotice/>
       <RuleBar/>
       children()
     </main>

@@ -1,0 +1,36 @@
+// Warns, on every screen, of entries that can't both be true.
+import ../rules/conflicts { Located, conflicts_in }
+import ../state/desk
+import ../words/format { date }
+
+pub view ConflictNotice() {
+  live found = conflicts_in(desk.register)
+
+  if @found.is_empty() { return }
+
+  <div class="alert warning conflicts" role="status">
+    <div>
+      <strong>"These homes' days and badges may be wrong, because their entries disagree."</strong>
+      <ul>
+        for at, conflict in @found key at {
+          <li>
+            match conflict {
+              :sold_twice(located, first, again) => {
+                <HomeLink located={located}/>
+                " is marked sold on {date(first)}, and again on {date(again)} by a listing that the first sale had ended. Remove the wrong sale."
+              }
+              :entered_twice(first, again) => {
+                <HomeLink located={first}/>" is also entered as "<HomeLink located={again}/>
+                ". Enter all its listings under one of them, and remove the other."
+              }
+            }
+          </li>
+        }
+      </ul>
+    </div>
+  </div>
+}
+
+view HomeLink(located: Located) {
+  <a href="/homes/{Int(located.home)}">{located.address}</a>
+}
