@@ -126,3 +126,9 @@ test "a listing that sold can't be backdated to before another's sale" {
   tab.click("Save listing")
   expect tab.has_text(role(:alert), "Another listing's sale had already ended this one.")
 }
+
+test "a cut keeps its badge when it turns out to have been made a few days earlier" {
+  tab = open_home("19 Linden Avenue")
+  record(tab, "Change price", [("New price", "595k"), ("Changed on", "2027-02-14")])
+  expect tab.is_visible("Feb 14, 2027") and tab.texts(css(".flag.deserved")) == ["Reduced"]
+}
