@@ -85,3 +85,24 @@ test "an undeserved badge is misleading even if no days are left out" {
     audited([posted(0, 500, [repriced(80, 550), repriced(90, 520)])]) else panic("one is up")
   expect found.hidden_days() == 0 and found.is_misleading()
 }
+
+type Few = Int where 0 <= it <= 3
+data Step { wait: Few, level: Few }
+type Steps = List<Step> where it.size <= 5
+
+test "an entry that repeats the price before it changes no verdict" (steps: Steps, rival: Step) {
+  var entered = posted(50, 500, []), changed = posted(50, 500, [])
+  var day: Day = 50, asked = 500
+  for step in steps {
+    day += step.wait * 3 + 1
+    price = 502 - step.level
+    entered.record(repriced(day, price))
+    if price != asked { changed.record(repriced(day, price)) }
+    asked = price
+  }
+
+  other = posted(60 + rival.wait * 10, 502 - rival.level, [])
+  expect audited([entered, other])
+      .map(it => (it.asking, it.advertised_cut, it.standing, it.reduced))
+    == audited([changed, other]).map(it => (it.asking, it.advertised_cut, it.standing, it.reduced))
+}

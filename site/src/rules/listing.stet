@@ -58,7 +58,18 @@ pub fn Listing.prices_until(self, day: Day) -> List<Asking> {
 pub fn Listing.asking_on(self, day: Day) -> Asking {
   claim @prices().has(result)
   claim if @posted() <= day {
-    result.day <= day and every other in @prices() { other.day > day or other.day <= result.day }
+    result.day <= day and every other in @prices() {
+      other.day > day or other.day <= result.day or other.price == result.price
+    }
+  }
+
+  // It's dated from when the price changed, and not from an entry that only repeats it.
+  claim if @posted() <= day {
+    every same in @prices() {
+      same.day >= result.day or same.price != result.price or any other in @prices() {
+        same.day < other.day <= day and other.price != result.price
+      }
+    }
   }
 
   @prices_until(day).max_by(asking => asking.day) else @opening
