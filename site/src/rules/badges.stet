@@ -20,17 +20,17 @@ pub fn looks_new(listing: Listing, policy: Policy, today: Day) -> Bool {
 
 // How much the listing's latest change took off its price, if that was a recent cut.
 pub fn advertised_cut(listing: Listing, policy: Policy, today: Day) -> Int? {
-  spec asked = listing.prices_until(today)
-  spec last = asked.size - 1
+  spec set = listing.asking_on(today)
   claim (result is not none)
-    == (last > 0
-      and asked[last].price < asked[last - 1].price
-      and today < asked[last].day + policy.reduced_days)
-  claim if result is some(cut) { asked[last].price + cut == asked[last - 1].price }
+    == (set.day > listing.opening.day
+      and set.price < listing.asking_on(set.day - 1).price
+      and today < set.day + policy.reduced_days)
+  claim if result is some(cut) { set.price + cut == listing.asking_on(set.day - 1).price }
 
-  [.., before, now] = listing.prices_until(today)[..] else return none
-  is_recent = today - now.day < policy.reduced_days
-  if is_recent and now.price < before.price { before.price - now.price } else { none }
+  now = listing.asking_on(today)
+  if now.day <= listing.posted() or today - now.day >= policy.reduced_days { return none }
+  before = listing.asking_on(now.day - 1)
+  if now.price < before.price { before.price - now.price } else { none }
 }
 
 pub fn deserves_new(stint: Stint, effort: Effort, policy: Policy, today: Day) -> Bool {

@@ -10,9 +10,7 @@ import ./stint { is_second_sale }
 // A home or an apartment, by the address that it's shown with.
 pub data Located { home: HomeId, address: Text }
 
-pub type Conflict =
-  | sold_twice(Located, first: Day, again: Day)
-  | entered_twice(Located, Located)
+pub type Conflict = sold_twice(Located, first: Day, again: Day) | entered_twice(Located, Located)
 
 pub fn conflicts_in(register: Register) -> List<Conflict> {
   var found = List<Conflict>(), first_at = Map<Text, Located>()

@@ -66,13 +66,19 @@ pub fn Listing.asking_on(self, day: Day) -> Asking {
   // It's dated from when the price changed, and not from an entry that only repeats it.
   claim if @posted() <= day {
     every same in @prices() {
-      same.day >= result.day or same.price != result.price or any other in @prices() {
-        same.day < other.day <= day and other.price != result.price
-      }
+      same.day >= result.day
+        or same.price != result.price
+        or any other in @prices() { same.day < other.day <= day and other.price != result.price }
     }
   }
 
-  @prices_until(day).max_by(asking => asking.day) else @opening
+  asked = @prices_until(day)
+  latest = asked.max_by(it => it.day) else return @opening
+  unchanged_since = asked.filter(it => {
+    it.price == latest.price and asked.all(other => other.day <= it.day or other.price == it.price)
+  })
+
+  unchanged_since.min_by(it => it.day) else panic("the latest entry is one of them")
 }
 
 pub fn Listing.sale_day(self) -> Day? {

@@ -25,7 +25,9 @@ pub fn Stint.prices(self) -> List<Asking> { @listing.prices_until(@span.end) }
 pub fn Stint.asking(self) -> Asking {
   claim result == @listing.opening or (@listing.changes.has(result) and result.day <= @span.end)
   claim if @listing.opening.day <= @span.end {
-    every change in @listing.changes { change.day > @span.end or change.day <= result.day }
+    every change in @listing.changes {
+      change.day > @span.end or change.day <= result.day or change.price == result.price
+    }
   }
 
   @listing.asking_on(@span.end)
