@@ -1,6 +1,7 @@
 import test_tabs { css, open_tab }
+import ../sample/author { Author }
 import ./browsing { look_back_to, table_rows }
-import ./small_town { open_small_town }
+import ./small_town { open_small_town, open_town, today }
 
 with test_tabs
 
@@ -35,4 +36,15 @@ test "a row follows the gap and the day on show" {
   expect table_rows(tab) == ["1 Dock Road | Harbor | Sold | 1 | 10 | $380,000 | $20,000"]
   look_back_to(tab, "2026-09-11")
   expect table_rows(tab) == ["1 Dock Road | Harbor | On the market | 1 | 9 | $400,000 | None"]
+}
+
+test "two agents who start on one day at different prices haven't made a cut" {
+  var town = Author(today)
+  town.begin_home("1 Dock Road", "Harbor")
+  for thousands in each([500, 450], [450, 500]) {
+    town.list(if thousands == 500 { :dana } else { :tom }, 20, thousands, [])
+  }
+
+  expect table_rows(open_town(town, "/homes"))
+    == ["1 Dock Road | Harbor | On the market | 2 | 20 | $450,000 | None"]
 }
