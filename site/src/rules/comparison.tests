@@ -1,7 +1,7 @@
 import ./builders { posted, repriced, sold, withdrawn }
 import ./effort { efforts_of }
 import ./home { HomeId }
-import ./listing { Listing }
+import ./listing { AgentId, Listing }
 
 fn sales_in(neighborhood: Str, listings: [Listing]) -> List<Sale> {
   place = Place { home: HomeId(1), part: :whole, address: "1 Elm Street", neighborhood }
@@ -63,4 +63,24 @@ test "each neighborhood is summarized from its own sales" {
 test "a second sale that's dated after the first isn't counted" {
   late = [posted(0, 500, [sold(60, 480)]), posted(30, 500, [sold(50, 470)])]
   expect sales_in("Harbor", late).map(it => (it.day, it.price)) == [(50, 470)]
+}
+
+type Few = Int where 0 <= it <= 2
+data Plan { start: Few, lasts: Few, asks: Few, sells_for: Few? }
+
+// Each has an agent of its own.
+fn Plan.listing(self, agent: Int) -> Listing {
+  end = @start + @lasts + 1
+  ending = @sells_for.map(more => sold(end, 400 + more)) else withdrawn(end)
+  Listing { ..posted(@start, 500 + @asks, [ending]), id: ListingId(agent), agent: AgentId(agent) }
+}
+
+test "the order in which listings were entered changes no price or sale" (plans: List<Plan>) {
+  listings = List.filled_by(plans.size, at => plans[at].listing(at))
+  prices = [listings, listings.reversed()].map(entered => {
+    efforts_of(entered, :whole, 90, 1000).map(it => (it.first_price(), it.latest_price()))
+  })
+
+  expect prices[0] == prices[1]
+  expect sales_in("Harbor", listings) == sales_in("Harbor", listings.reversed())
 }

@@ -34,6 +34,9 @@ pub fn Effort.first_price(self) -> Price {
     it.span.start == @start() and it.listing.opening.price == result
   }
 
+  // Two agents who start together at different prices haven't made a cut.
+  claim every it in @stints { it.span.start > @start() or result <= it.listing.opening.price }
+
   @stints[0].listing.opening.price
 }
 
