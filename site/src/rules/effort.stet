@@ -5,7 +5,7 @@ import ./stint { Stint }
 
 // The stints are in the order that they were posted.
 pub type Effort { pub readonly stints: List<Stint> }
-  claim @stints.size > 0 and every it in @stints { @stints[0].span.start <= it.span.start }
+  claim @stints.size > 0 and every it in @stints { @stints[0].rank() <= it.rank() }
 
 pub type Outcome =
   | on_market
@@ -35,7 +35,9 @@ pub fn Effort.first_price(self) -> Price {
   }
 
   // Two agents who start together at different prices haven't made a cut.
-  claim every it in @stints { it.span.start > @start() or result <= it.listing.opening.price }
+  claim every it in @stints {
+    it.span.start > @start() or result <= it.listing.opening.price
+  }
 
   @stints[0].listing.opening.price
 }
@@ -128,7 +130,7 @@ fn Effort.is_continued_by(self, next: Stint, sales: [Day], gap: Size) -> Bool {
 }
 
 fn join(stints: [Stint], sales: [Day], gap: Size) -> List<Effort> {
-  proved require stints.is_sorted_by(it => it.span.start)
+  proved require stints.is_sorted_by(it => it.rank())
   claim result.flat_map(effort => effort.stints) == stints
   claim every effort in result {
     every it in effort.stints { stints.has(it) }
@@ -145,7 +147,7 @@ fn join(stints: [Stint], sales: [Day], gap: Size) -> List<Effort> {
     invariant efforts.flat_map(effort => effort.stints) == stints[..at]
     invariant every effort in efforts {
       every it in effort.stints {
-        every rest in stints[at..] { it.span.start <= rest.span.start }
+        every rest in stints[at..] { it.rank() <= rest.rank() }
       }
     }
 

@@ -19,6 +19,9 @@ pub data Stint {
   active_until: Day,
 }
 
+// An effort's stints are in this order, so the first has the effort's first day and first price.
+pub spec fn Stint.rank(self) -> (Day, Price) { (@span.start, @listing.opening.price) }
+
 pub fn Stint.prices(self) -> List<Asking> { @listing.prices_until(@span.end) }
 
 // The last price that it asked.
@@ -138,6 +141,8 @@ pub fn stint_of(listing: Listing, sales: [Day], today: Day) -> Stint {
 }
 
 // A stint for each of a part's listings that had been posted by today, in the order of posting.
+// Those of one day go by price and then by agent, so that it doesn't matter which was entered
+// first.
 pub fn stints_of(listings: [Listing], part: Part, today: Day) -> List<Stint> {
   claim is_permutation(
     result.map(it => it.listing),
@@ -148,7 +153,7 @@ pub fn stints_of(listings: [Listing], part: Part, today: Day) -> List<Stint> {
       and it == stint_of(it.listing, sale_days(listings, part, today), today)
   }
 
-  claim result.is_sorted_by(it => it.span.start)
+  claim result.is_sorted_by(it => it.rank())
   claim every it in result {
     every sale in sale_days(listings, part, today) {
       sale <= it.span.start or (it.span.end <= sale and it.state != :live)
@@ -157,7 +162,7 @@ pub fn stints_of(listings: [Listing], part: Part, today: Day) -> List<Stint> {
 
   sales = sale_days(listings, part, today)
   posted = listings.filter(it => it.part == part and it.posted() <= today)
-  in_order = posted.sorted_by(it => it.posted())
+  in_order = posted.sorted_by(it => (it.posted(), it.opening.price, Int(it.agent)))
   stints = in_order.map(it => stint_of(it, sales, today))
   prove stints.map(it => it.listing) == in_order
   stints

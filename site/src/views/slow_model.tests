@@ -40,7 +40,8 @@ pub fn live_through(home: Home, part: Part, gap: Int, today: Int) -> List<Lived>
       if related.any(it => sells_on(it, day)) { open.sale_day = day }
     }
 
-    for listing in all.filter(it => it.part == part and it.opening.day == day) {
+    posted = all.filter(it => it.part == part and it.opening.day == day)
+    for listing in posted.sorted_by(it => (it.opening.price, Int(it.agent))) {
       if not (efforts.last() is some(last) and last.is_open()) { efforts.push(Lived {}) }
       edit joined = efforts[efforts.size - 1]
       if not joined.listings.is_empty() and not joined.listings.any(it => is_up(it, day)) {
