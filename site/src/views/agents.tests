@@ -50,3 +50,14 @@ test "posting again on the day of withdrawal is a relisting" {
   expect table_rows(open_town(town, "/agents"))[0]
     == "Tom Brandt | Fresh Start Estates | 2 | 1 | 0 | 1 | 0 | 40 | "
 }
+
+test "withdrawing and posting again is a relisting, though another agent has the home too" {
+  var town = Author(today)
+  town.begin_home("1 Dock Road", "Harbor")
+  town.list(:dana, 200, 500, [])
+  town.list(:tom, 190, 500, [:withdrawn(100)])
+  town.list(:tom, 99, 500, [:withdrawn(5)])
+  town.list(:tom, 4, 500, [])
+  expect table_rows(open_town(town, "/agents"))[0]
+    == "Tom Brandt | Fresh Start Estates | 3 | 2 | 0 | 1 | 1 | 196 | "
+}
