@@ -44,7 +44,9 @@ pub fn live_through(home: Home, part: Part, gap: Int, today: Int) -> List<Lived>
     for listing in posted.sorted_by(it => (it.opening.price, Int(it.agent))) {
       if not (efforts.last() is some(last) and last.is_open()) { efforts.push(Lived {}) }
       edit joined = efforts[efforts.size - 1]
-      if not joined.listings.is_empty() and not joined.listings.any(it => is_up(it, day)) {
+      older = joined.listings.filter(it => it.opening.day < day)
+      was_off_market = not older.is_empty() and not older.any(it => is_up(it, day))
+      if was_off_market or joined.listings.any(it => it.agent == listing.agent) {
         joined.relistings.push(listing)
       }
 
