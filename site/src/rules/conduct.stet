@@ -36,8 +36,10 @@ pub fn by_agent(efforts: [PlacedEffort], on_site: [PlacedAudit]) -> Map<AgentId,
   found
 }
 
-// A listing that's added beside a live one is a second agent's, and isn't counted as a relisting.
+// A second agent who joins a home that's on the market isn't relisting it.
 fn is_relisting(effort: Effort, at: Size) -> Bool {
-  start = effort.stints[at].span.start
-  at > 0 and effort.stints[..at].all(it => it.state == :withdrawn and it.span.end <= start)
+  (agent, start) = (effort.stints[at].listing.agent, effort.stints[at].span.start)
+  if effort.stints[..at].any(it => it.listing.agent == agent) { return true }
+  older = effort.stints.filter(it => it.span.start < start)
+  not older.is_empty() and older.all(it => it.state == :withdrawn and it.span.end <= start)
 }

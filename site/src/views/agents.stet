@@ -46,7 +46,7 @@ pub view Agents() at "/agents" in Layout {
     <hgroup>
       <h1>"Agents"</h1>
       <p>
-        "A relisting brings a withdrawn home back within the same effort. The badges and the days left out are those of the listings that are up now."
+        "A relisting brings a withdrawn home back within the same effort, or repeats one of the agent's own listings in it. The badges and the days left out are those of the listings that are up now."
       </p>
     </hgroup>
     <button class="primary" on.click={@is_adding = true}>
