@@ -1,5 +1,7 @@
 import test_tabs { css, open_tab }
+import ../sample/author { Author }
 import ./browsing { look_back_to, open_home }
+import ./small_town { open_town, today }
 
 with test_tabs
 
@@ -59,4 +61,15 @@ test "after an offer, the time away is measured from the day it fell through" {
   tab = open_home("77 Millrace Road")
   tab.type("Gap in days", "21")
   expect tab.has_text(css(".notes"), "it came 22 days after the effort before it")
+}
+
+test "an apartment's last effort was ended by its own sale, though the house has sold since" {
+  var town = Author(today)
+  town.begin_home("1 Dock Road", "Harbor")
+  town.list(:dana, 60, 900, [:sold(20, 880)])
+  town.begin_apartment("Flat 1")
+  town.list(:dana, 200, 300, [:sold(100, 290)])
+  town.list(:tom, 5, 320, [])
+  expect open_town(town, "/homes/7").texts(css(".findings li"))
+    == ["New: a sale on Nov 21, 2026 ended the last effort."]
 }
