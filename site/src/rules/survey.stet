@@ -40,7 +40,7 @@ spec fn explains(origin: Origin, effort: Effort, before: Effort, sales: [Day], g
   between = sales.filter(day => before.start() < day <= start)
   match origin {
     :first => false
-    :after_sale(day) => between.has(day)
+    :after_sale(day) => between.has(day) and every other in between { day <= other }
     :after_gap(days) => between.is_empty() and days > gap and days == start - before.active_until()
   }
 }
