@@ -56,7 +56,7 @@ These hold for any register, settings and day. They say nothing of a call that p
 - An effort's days equal the number of calendar days that at least one of its listings counts for, and are never fewer than one listing's own. A listing counts for just the days that it was up, until the first sale after it was posted.
 - Each listing in the register that has been posted is in exactly one effort, which is for its own house or apartment, and no effort has any other listing. Listings are joined just as rule 2 says, allowing for offers and sales.
 - No effort reaches across a sale of that home, or of the house or apartment that rule 6 ties to it. After the sale, none of its listings counts another day or is live.
-- The reason that's given for starting afresh is true: either there was such a sale, or the time away was as given, and longer than the gap.
+- The reason that's given for starting afresh is true: either the sale that it names was the first since the last effort began, or the time away was as given, and longer than the gap.
 
 **Badges**
 - Each listing that's up is judged exactly once, against its own effort, and no other listing is judged.

@@ -127,7 +127,7 @@ proof fn appending(found: [PlacedEffort], more: [PlacedEffort]) {
 
 fn origin_of(effort: Effort, earlier: [Effort], sales: [Day]) -> Origin {
   last = earlier.last() else return :first
-  if sales.filter(day => last.start() < day <= effort.start()).max() is some(day) {
+  if sales.filter(day => last.start() < day <= effort.start()).min() is some(day) {
     return :after_sale(day)
   }
 
