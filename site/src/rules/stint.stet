@@ -26,6 +26,7 @@ pub fn Stint.prices(self) -> List<Asking> { @listing.prices_until(@span.end) }
 
 // The last price that it asked.
 pub fn Stint.asking(self) -> Asking {
+  claim result == @listing.asking_on(@span.end)
   claim result == @listing.opening or (@listing.changes.has(result) and result.day <= @span.end)
   claim if @listing.opening.day <= @span.end {
     every change in @listing.changes {
