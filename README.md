@@ -4,6 +4,17 @@ Sellers sometimes withdraw a stale listing and post it again, so that it looks n
 
 It runs in the browser with no server, and keeps the register in that browser. It's written in Stet, whose pages are experimental and have been tried mostly in Chromium.
 
+## Questions for the owner
+
+Each of these can give a wrong figure or lose work, and the brief doesn't settle it.
+
+1. **Should a withdrawn listing be able to complete a sale?** If it's taken down under offer and the sale completes weeks later, there's no way to record both. The editor has to remove the withdrawal, which counts those weeks as on the market, or leave the sale out, which can join the buyer's listing to the seller's effort.
+2. **Should a house's history follow it into its apartments?** By rule 6 it doesn't, so a stale house that's relisted as its only apartment is New at once.
+3. **Should two agents' records of one sale have to agree on the price?** Both are accepted, and only the first lister's price is used.
+4. **Should "Apartment 2" be "Apt 2", or "#2"?** Only common street words and compass points are matched with their short forms, so these are three apartments with separate histories.
+5. **Should there be a way to merge two entries?** When the page warns that an apartment is also a home, the listings have to be typed again under one of them.
+6. **Should a saved register that can't be read be offered as a download?** After the next change its warning goes, and its text is left in the browser under "register.unread", which the page never shows.
+
 ## Using it
 
     stet run --watch    # serves it at http://127.0.0.1:8080 (needs Node 22.15 or later)
@@ -36,12 +47,13 @@ The brief left these open, so they're this page's choices:
 - An offer that falls through never ends an effort, and days under offer count while the listing is up. If the listing was taken down meanwhile, the gap runs from the day the offer fell through.
 - What a listing *advertises* is what it would show by itself: the days since it was posted, New if that's recent, and Reduced if its own latest change was a recent cut. An advertised selling time is that of the listing that made the sale.
 - "Earlier" means on an earlier day, so two agents who cut to the same price on the same day both earn Reduced. If two start an effort on the same day, its first price is the lower one.
+- An agent *relists* by posting again in an effort that they've already listed in, or by bringing back a home that's off the market within the gap.
 - An entry that only repeats a listing's price isn't a change, so a cut is dated from the first entry.
 - A sale that two agents record on the same day counts once, for the one who posted first, or on a tie the one who asked less. A listing can't be sold once another sale has ended it, so a sale or a correction that would leave both on record is refused, whichever was entered first.
 - A sale has to come after the day of posting, a listing's price can change once in a day, and the forms take dates from 1970 to today. A later date in a backup counts once that day comes. Prices are whole dollars.
 - An address can be entered only once, and "12 Elm St." is taken to be "12 Elm Street". An apartment's name is compared in the same way. In any name, capitals, invisible characters and the style of a space, dash or apostrophe make no difference. The forms also refuse a home whose address is an apartment's, such as "12 Elm St, Flat 1", and the reverse.
 - If a backup or a saved register holds a home twice, or one home's apartment twice, the two are joined as it's read. The first one's spelling and neighborhood are kept, and the listings of both.
-- If one holds a second sale, or an apartment that's also a home, every screen warns of it until the editor puts it right. Meanwhile both sales end efforts, though only the earlier is counted, and the two entries have separate histories.
+- If a backup or a saved register holds a second sale, or an apartment that's also a home, every screen warns of it until the editor puts it right. Meanwhile both sales end efforts, though only the earlier is counted, and the two entries have separate histories.
 - Undo goes back 100 steps, until the page is reloaded or another tab changes the register. A backup holds the register, but not the gap or the badges' settings.
 
 ## What's proved, and what's only tested
@@ -55,6 +67,7 @@ These hold for any register, settings and day. They say nothing of a call that p
 **Efforts and days**
 - An effort's days equal the number of calendar days that at least one of its listings counts for, and are never fewer than one listing's own. A listing counts for just the days that it was up, until the first sale after it was posted.
 - Each listing in the register that has been posted is in exactly one effort, which is for its own house or apartment, and no effort has any other listing. Listings are joined just as rule 2 says, allowing for offers and sales.
+- An effort's first price is the lowest that it was posted at on its first day.
 - No effort reaches across a sale of that home, or of the house or apartment that rule 6 ties to it. After the sale, none of its listings counts another day or is live.
 - The reason that's given for starting afresh is true: either the sale that it names was the first since the last effort began, or the time away was as given, and longer than the gap.
 
@@ -62,7 +75,7 @@ These hold for any register, settings and day. They say nothing of a call that p
 - Each listing that's up is judged exactly once, against its own effort, and no other listing is judged.
 - A listing is judged to deserve New or Reduced exactly when rules 4 and 5 say so of its effort. A price that's judged Reduced is never above one that any agent asked during that effort.
 - If a home is relisted within the gap, with no sale between, it earns New only while the earlier listing would still be new. It earns Reduced only below the price that the earlier listing was posted at, if that was on an earlier day.
-- The days and badges that a listing advertises come from its own dates and prices alone.
+- The days and badges that a listing advertises come from its own dates and prices alone. A price is dated from the day it changed, however often it's entered again.
 
 **Sales**
 - A completed sale of a house or an apartment is counted exactly once, however many agents record it that day. One on a listing that an earlier sale had ended isn't counted, and nor is anything that wasn't recorded.
@@ -81,9 +94,9 @@ The proofs stop at the lists of efforts, verdicts and sales. These are only test
 
 - That each screen and the spreadsheet ask for those lists with the editor's settings and day, and show all of them. That goes for everything else that the page draws, says and saves, and for Undo.
 - Which spellings count as the same address or name, which apartment a listing lands in when two homes are joined, and that a register with no repeats reads back unchanged.
-- That a home's address isn't also an apartment's. The forms refuse it. Warning of it in a backup, or of a second sale there, is only tested too.
+- That the forms refuse a home whose address is an apartment's, and that the page warns of one, or of a second sale, in a backup or a saved register.
 - That an effort's address and its reason for starting afresh reach the screens with it.
-- The medians, an effort's latest price, the totals on For sale and Agents, and the order of each list.
+- The medians, an effort's latest price, who gets a sale that two agents record, the totals on For sale and Agents, and the order of each list.
 - Reading prices and dates from a form, the forecasts, and refusing an event that contradicts the record.
 
 Every screen and the spreadsheet are read back against a separate model that lives through the calendar a day at a time, for twelve made-up towns with their own settings and days. Other page tests compare figures and drawings with answers worked out by hand.
@@ -101,4 +114,4 @@ Every screen and the spreadsheet are read back against a separate model that liv
 
 A saved register is read through names.stet and repeats.stet, so after a change to either, `stet check` may ask for a `stet accept`.
 
-It uses Stet's look, data_table, undo, uploads, icons, dialog, toasts, menus, tooltips, shortcuts and combobox. Three parts that might have fitted are left out. The screens have addresses, so they're links and not tabs. A house has just one level of apartments, all on show, so there's no tree_view. The timeline fits its width and has a slider, so it isn't zoomable. Stet has no part for charts, so those are drawn here.
+It uses Stet's look, data_table, undo, uploads, icons, dialog, toasts, menus, tooltips, shortcuts and combobox. Three parts that might have fitted are left out. The screens have addresses, so they're links and not tabs. A house has just one level of apartments, all on show, so there's no tree_view. The timeline fits its width and has a slider, so it isn't zoomable. Stet has no part for charts, so those are drawn here. The last day of a listing's gap is given only in the timeline's tooltip, which needs a pointer.
