@@ -4,17 +4,6 @@ Sellers sometimes withdraw a stale listing and post it again, so that it looks n
 
 It runs in the browser with no server, and keeps the register in that browser. It's written in Stet, whose pages are experimental and have been tried mostly in Chromium.
 
-## Questions for the owner
-
-Each of these can give a wrong figure or lose work, and the brief doesn't settle it.
-
-1. **Should a withdrawn listing be able to complete a sale?** If it's taken down under offer and the sale completes weeks later, there's no way to record both. The editor has to remove the withdrawal, which counts those weeks as on the market, or leave the sale out, which can join the buyer's listing to the seller's effort.
-2. **Should a house's history follow it into its apartments?** By rule 6 it doesn't, so a stale house that's relisted as its only apartment is New at once.
-3. **Should two agents' records of one sale have to agree on the price?** Both are accepted, and only the first lister's price is used.
-4. **Should "Apartment 2" be "Apt 2", or "#2"?** Only common street words and compass points are matched with their short forms, so these are three apartments with separate histories.
-5. **Should there be a way to merge two entries?** When the page warns that an apartment is also a home, the listings have to be typed again under one of them.
-6. **Should a saved register that can't be read be offered as a download?** After the next change its warning goes, and its text is left in the browser under "register.unread", which the page never shows.
-
 ## Using it
 
     stet run --watch    # serves it at http://127.0.0.1:8080 (needs Node 22.15 or later)
@@ -35,12 +24,16 @@ The bar on every screen sets the gap, how long badges last, and the day to look 
 
 ## The rules
 
-1. **A day on the market counts once,** however many listings were live. A listing counts from the day it's posted up to the day it ends, so Monday to Wednesday is two days. Days between listings don't count.
+1. **A day on the market counts once,** however many listings were live. A listing counts from the day it's posted up to the day it ends, so Monday to Wednesday is two days. A day on which no listing was up never counts.
 2. **A listing joins an effort** if it's posted while another of that effort's listings is up, or at most the gap after one ended, whoever the agent is. The gap is 90 days at first, and can be from 0 to 365.
-3. **A completed sale always ends the effort,** for every agent. A listing that's left up stops counting and deserves no badge. One that's posted on the day of the sale, or later, starts afresh.
+3. **A completed sale always ends the effort,** for every agent, and whether or not its listing was still up. A listing that's left up stops counting and deserves no badge. One that's posted on the day of the sale, or later, starts afresh.
 4. **Reduced requires a price below the lowest earlier price in the same effort.** Matching that price isn't enough. The badge lasts 30 days at first, and is lost if another listing in the effort goes lower.
 5. **New is for the start of an effort,** its first 14 days unless that's changed.
 6. **The whole house and each apartment have efforts of their own,** and their prices are never compared. Selling the whole house ends its apartments' efforts. Selling an apartment ends the effort to sell the house whole, but not a neighbor's.
+7. **A withdrawn listing can complete a sale,** on the day of its withdrawal or later. Both stay on record, and removing either leaves the other. Its days stop at the withdrawal, but its effort stays open until the sale, whatever the gap, so a listing that's posted in between joins it and is ended by the sale. In every other way it's a sale like any other, dated when it completed. On a day before the sale, the listing is only withdrawn and the gap applies as usual.
+8. **One sale has one price.** A sale or a correction is refused if it would leave the same house, or the same apartment, sold on one day at two prices. The message gives the price that's already recorded.
+9. **"Apartment", "Apt", "Unit" and "#" are one word,** in an address and in an apartment's name. A space beside "#" makes no difference, and "Apt #2" is "Apt 2". Nothing else is matched, so "Flat 2" and a bare "2" stay different.
+10. **A saved register that can't be read is never lost.** Every screen warns of it and offers it as a download, exactly as it was saved, until the editor discards it and confirms that.
 
 The brief left these open, so they're this page's choices:
 
@@ -53,8 +46,13 @@ The brief left these open, so they're this page's choices:
 - A sale has to come after the day of posting, a listing's price can change once in a day, and the forms take dates from 1970 to today. A later date in a backup counts once that day comes. Prices are whole dollars.
 - An address can be entered only once, and "12 Elm St." is taken to be "12 Elm Street". An apartment's name is compared in the same way. In any name, capitals, invisible characters and the style of a space, dash or apostrophe make no difference. The forms also refuse a home whose address is an apartment's, such as "12 Elm St, Flat 1", and the reverse.
 - If a backup or a saved register holds a home twice, or one home's apartment twice, the two are joined as it's read. The first one's spelling and neighborhood are kept, and the listings of both.
-- If a backup or a saved register holds a second sale, or an apartment that's also a home, every screen warns of it until the editor puts it right. Meanwhile both sales end efforts, though only the earlier is counted, and the two entries have separate histories.
+- If a backup or a saved register holds a second sale, one sale at two prices, or an apartment that's also a home, every screen warns of it until the editor puts it right. Meanwhile both sales end efforts, though only the earlier is counted or holds an effort open. The price is that of the agent who gets the sale, and the two entries have separate histories.
 - Undo goes back 100 steps, until the page is reloaded or another tab changes the register. A backup holds the register, but not the gap or the badges' settings.
+
+## Limits
+
+- A house's history doesn't follow it into its apartments, since they're different things to buy. So a stale house that's relisted as its only apartment is New at once.
+- Two entries can't be merged by hand. When the page warns that an apartment is also a home, the listings have to be typed again under one of them.
 
 ## What's proved, and what's only tested
 
