@@ -31,8 +31,16 @@ fn name_key(name: Str) -> Text {
 // Two spellings of an address have the same key, as "12 Elm St." and "12 elm street" do. An
 // apartment's name is part of its address, and so is compared in the same way.
 pub fn address_key(address: Str) -> Text {
-  bare = name_key(address).replace(".", " ").replace(",", " ")
-  bare.words().list().map(word => abbreviation(word)).join(" ")
+  bare = name_key(address).replace(".", " ").replace(",", " ").replace("#", " # ")
+  var words = List<Text>()
+  for word in bare.words() {
+    short = abbreviation(word)
+
+    // "Apt #2" says the same word twice.
+    if not (short == "apt" and words.last() == "apt") { words.push(short) }
+  }
+
+  words.join(" ")
 }
 
 fn abbreviation(word: Str) -> Text {
@@ -50,6 +58,7 @@ fn abbreviation(word: Str) -> Text {
     "south" => "s"
     "east" => "e"
     "west" => "w"
+    "apartment" | "unit" | "#" => "apt"
     else => word
   }
 }

@@ -49,3 +49,25 @@ test "two apartments are one just when their addresses would be as homes" {
     expect register.put_apartment(home, none, again) succeeds
   }
 }
+
+const apartment_two: List<Name> = [
+  "Apt 2", "Apartment 2", "Unit 2", "#2", "# 2", "Apt #2", "Apt. #2", "Apt#2", "UNIT # 2",
+]
+
+test "Apartment, Apt, Unit and # are one word, in a name and in an address" {
+  (first, again) =
+    (apartment_two[each(0..apartment_two.size)], apartment_two[each(0..apartment_two.size)])
+  var register = Register()
+  home = register.put_home(none, "12 Elm Street", "Harbor")
+  _ = register.put_apartment(home, none, first)
+  expect register.put_apartment(home, none, again) fails :name_taken(_)
+  expect register.put_home(none, "12 Elm St {again}", "Harbor") fails :address_taken(_)
+
+  _ = register.put_home(none, "14 Elm Street, {first}", "Harbor")
+  expect register.put_home(none, "14 Elm St {again}", "Harbor") fails :address_taken(_)
+}
+
+test "no other way of naming an apartment is matched" {
+  others = ["Apt 2", "Flat 2", "2", "Apt 21", "Apt 2 2", "Apt2", "Suite 2", "No. 2", "Units 2"]
+  expect Set.of(others.map(it => address_key(it))).size == others.size
+}

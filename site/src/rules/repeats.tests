@@ -81,3 +81,18 @@ test "any register reads back just as it was saved" (register: Register) {
   saved = json.encode(register)
   expect json.try_decode<Register>(saved).map(it => json.encode(it)) == saved
 }
+
+test "an apartment that's saved under two of its words is joined, and keeps the first" {
+  saved = backup().replace("Flat 1", "Unit 1").replace("Flat 2", each("Apartment 1", "#1"))
+  expect on_day_100(saved) == ["14 Elm Street: 2 deserved", "16 Elm Street, Unit 1: 72 undeserved"]
+}
+
+test "so is a home, which keeps the first one's neighborhood too" {
+  var register = Register()
+  _ = register.put_home(none, "12 Elm St #2", "Old Town")
+  _ = register.put_home(none, "14 Elm Street", "Harbor")
+  saved = json.encode(register).replace("14 Elm Street", "12 Elm Street, Apt 2")
+  joined = json.try_decode<Register>(saved) else panic("it can be read")
+  expect joined.homes.values().map(it => "{it.address} in {it.neighborhood}")
+    == ["12 Elm St #2 in Old Town"]
+}

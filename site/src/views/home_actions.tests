@@ -106,3 +106,28 @@ test "two tabs keep each other's changes, and neither can undo the other's" {
   expect first.texts(css(".row-link")) == ["1 Elm Street", "2 Elm Street"]
   expect first.is_disabled("Undo")
 }
+
+test "Apt 2 can't be added again under another word, but Flat 2 and Apt 21 can" {
+  tab = open_tab("/")
+  add_home(tab, "12 Elm Street", "Harbor")
+  choose(tab, "More for this home", "Divide into apartments")
+  tab.type("Name or number", "Apt 2")
+  tab.click("Save apartment")
+  for name in ["Apartment 2", "Unit 2", "#2", "# 2", "Apt. #2"] {
+    choose(tab, "More for this home", "Add an apartment")
+    tab.type("Name or number", name)
+    tab.click("Save apartment")
+    expect tab.texts(role(:alert)) == ["Apt 2 is already in the register."]
+    tab.click("Cancel")
+  }
+
+  for name in ["Flat 2", "Apt 21"] {
+    choose(tab, "More for this home", "Add an apartment")
+    tab.type("Name or number", name)
+    tab.click("Save apartment")
+  }
+
+  expect tab.texts(css(".part h2")) == ["The whole house", "Apt 2", "Flat 2", "Apt 21"]
+  add_home(tab, "12 Elm St #2", "Harbor")
+  expect tab.has_text(role(:alert), "12 Elm Street, Apt 2 is already in the register.")
+}
