@@ -33,7 +33,7 @@ pub fn sale_of(placed: PlacedEffort) -> Sale? {
     any by in placed.effort.stints {
       by.state == :sold(sale.price)
         and sale.listing == by.listing.id
-        and sale.day == by.span.end
+        and sale.day == by.closed_on
         and sale.advertised_price == by.listing.opening.price
         and sale.advertised_days == by.span.end - by.span.start
     }
@@ -44,7 +44,7 @@ pub fn sale_of(placed: PlacedEffort) -> Sale? {
   Sale {
     place: placed.place,
     listing: by.listing.id,
-    day: by.span.end,
+    day: by.closed_on,
     listings: effort.stints.size,
     advertised_days: by.span.days(),
     true_days: effort.days_on_market(),
@@ -72,7 +72,7 @@ pub spec fn times_sold(sales: [Sale], home: HomeId, part: Part, day: Day) -> Int
 }
 
 pub spec fn is_sold_on(effort: Effort, day: Day) -> Bool {
-  effort.outcome() is :sold(by, _) and by.span.end == day
+  effort.outcome() is :sold(by, _) and by.closed_on == day
 }
 
 pub fn Sale.hidden_days(self) -> Int { @true_days - @advertised_days }

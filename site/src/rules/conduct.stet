@@ -14,13 +14,17 @@ pub data Conduct {
 }
 
 // It has no entry for an agent who has posted nothing.
-pub fn by_agent(efforts: [PlacedEffort], on_site: [PlacedAudit]) -> Map<AgentId, Conduct> {
+pub fn by_agent(
+  efforts: [PlacedEffort],
+  on_site: [PlacedAudit],
+  gap: Size,
+) -> Map<AgentId, Conduct> {
   var found = Map<AgentId, Conduct>()
   for placed in efforts {
     for at, stint in placed.effort.stints {
       edit conduct = found.get_or_insert(stint.listing.agent, Conduct {})
       conduct.listings += 1
-      if is_relisting(placed.effort, at) { conduct.relistings += 1 }
+      if is_relisting(placed.effort, at, gap) { conduct.relistings += 1 }
     }
 
     if placed.effort.outcome() is :sold(by, _) { found[by.listing.agent].sales += 1 }
@@ -36,10 +40,11 @@ pub fn by_agent(efforts: [PlacedEffort], on_site: [PlacedAudit]) -> Map<AgentId,
   found
 }
 
-// A second agent who joins a home that's on the market isn't relisting it.
-fn is_relisting(effort: Effort, at: Size) -> Bool {
+// A second agent who joins a home that's on the market isn't relisting it, and nor is one who
+// comes after the gap, to an effort that only a later sale has held open.
+fn is_relisting(effort: Effort, at: Size, gap: Size) -> Bool {
   (agent, start) = (effort.stints[at].listing.agent, effort.stints[at].span.start)
   if effort.stints[..at].any(it => it.listing.agent == agent) { return true }
   older = effort.stints.filter(it => it.span.start < start)
-  not older.is_empty() and older.all(it => it.state == :withdrawn and it.span.end <= start)
+  older.any(it => start - it.active_until <= gap) and not older.any(it => it.listing.is_up(start))
 }

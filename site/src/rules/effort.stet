@@ -17,9 +17,9 @@ pub type Outcome =
 pub fn Effort.start(self) -> Day { @stints[0].span.start }
 
 pub fn Effort.end(self) -> Day {
-  claim @stints.all(it => it.span.end <= result) and @stints.any(it => it.span.end == result)
+  claim @stints.all(it => it.closed_on <= result) and @stints.any(it => it.closed_on == result)
 
-  @stints.map(it => it.span.end).max() else @start()
+  @stints.map(it => it.closed_on).max() else @start()
 }
 
 pub fn Effort.active_until(self) -> Day {
@@ -97,9 +97,10 @@ pub fn Effort.latest_price(self) -> Price {
   live_prices.min() else @stints.max_by(it => it.span.end)?.asking().price else @first_price()
 }
 
-// The gap rule: a listing continues an earlier one if it's posted at most `gap` days after that.
+// The gap rule: a listing continues an earlier one if it's posted at most `gap` days after that, or
+// before that one's sale completes.
 pub spec fn follows(later: Stint, earlier: Stint, gap: Int) -> Bool {
-  later.span.start <= earlier.active_until + gap
+  later.span.start <= earlier.active_until + gap or later.span.start < earlier.closed_on
 }
 
 pub spec fn is_sold_between(earlier: Stint, later: Stint, sales: [Day]) -> Bool {
@@ -125,7 +126,7 @@ pub spec fn are_apart(earlier: Effort, later: Effort, sales: [Day], gap: Int) ->
 }
 
 fn Effort.is_continued_by(self, next: Stint, sales: [Day], gap: Size) -> Bool {
-  @stints.any(it => next.span.start - it.active_until <= gap)
+  @stints.any(it => next.span.start - it.active_until <= gap or next.span.start < it.closed_on)
     and not sales.any(sale => @start() < sale <= next.span.start)
 }
 

@@ -34,6 +34,15 @@ test "a sale ends the effort, whatever the gap, though a second agent's listing 
   expect efforts[0].outcome() is :sold(_, 450) and efforts[1].outcome() == :on_market
 }
 
+test "a sale after a withdrawal holds the effort open until it completes, and then ends it" {
+  first = posted(0, 500, [withdrawn(20), sold(100)])
+  between = posted(90, 500, [])
+  expect days_by_effort([first, between], gap: 0) == [30]
+  expect efforts_of([first, between], :whole, 0, 1000)[0].end() == 100
+  expect days_by_effort([first, posted(100, 500, [withdrawn(105)])], gap: 365) == [20, 5]
+  expect efforts_of([first, between], :whole, 0, 99).map(it => it.days_on_market()) == [20, 9]
+}
+
 test "each apartment has efforts of its own" {
   listings = [
     posted(0, 900, [withdrawn(100)]),
@@ -55,20 +64,37 @@ test "selling the whole house ends the effort to sell an apartment" {
 type Few = Int where 0 <= it <= 12
 type Fate = stays_up | is_withdrawn | is_sold
 type Place = house | upstairs | downstairs
-data Plan { place: Place, start: Few, length: Few, fate: Fate, offer_lasts: Few? }
+
+data Plan {
+  place: Place,
+  start: Few,
+  length: Few,
+  fate: Fate,
+  offer_lasts: Few?,
+  sells_after: Few?,
+}
 
 fn Plan.first_day(self) -> Day { @start * 3 }
 
 fn Plan.last_day(self) -> Day { @first_day() + @length + 1 }
 
+// A withdrawn listing's sale comes once any offer has fallen through.
+fn Plan.sale_day(self) -> Day? {
+  match @fate {
+    :stays_up => none
+    :is_sold => @last_day()
+    :is_withdrawn => @last_day() + (@offer_lasts else 0) + try @sells_after
+  }
+}
+
 fn Plan.listing(self) -> Listing {
   var events = List<Event>()
-  if @fate == :is_sold { events.push(sold(@last_day())) }
   if @fate == :is_withdrawn {
     events.push(withdrawn(@last_day()))
     if @offer_lasts is some(days) { events.push(offered(@last_day(), @last_day() + days)) }
   }
 
+  if @sale_day() is some(day) { events.push(sold(day)) }
   whole = posted(@first_day(), 500, events)
   if @place == :house { whole } else { in_apartment(Int(@place), whole) }
 }
@@ -76,15 +102,18 @@ fn Plan.listing(self) -> Listing {
 // Lives through the calendar a day at a time, and gives each effort's listings and days.
 fn live_through(plans: [Plan], place: Place, gap: Int, today: Int) -> List<(Int, Int)> {
   var efforts = List<(Int, Int)>(), current = List<Plan>()
+  sales = plans
+    .filter(it => it.place == place or it.place == :house or place == :house)
+    .filter_map(it => it.sale_day())
   for day in 0..=today {
-    is_sale = plans.any(it => {
-      is_related = it.place == place or it.place == :house or place == :house
-      is_related and it.fate == :is_sold and it.last_day() == day
-    })
+    is_sale = sales.has(day)
 
     is_lapsed = current.all(it => {
       held_for = if it.fate == :is_withdrawn { it.offer_lasts else 0 } else { 0 }
-      it.fate != :stays_up and day > it.last_day() + held_for + gap
+      awaits_sale = it.sale_day() is some(own)
+        and own <= today
+        and not sales.any(other => it.first_day() < other < own)
+      it.fate != :stays_up and day > it.last_day() + held_for + gap and not awaits_sale
     })
 
     if is_sale or is_lapsed { current.clear() }
@@ -107,7 +136,7 @@ test "efforts agree with living through the calendar" (plans: List<Plan>, gap: F
   listings = plans.map(plan => plan.listing())
   for place in Place.all {
     part: Part = if place == :house { :whole } else { :apartment(ApartmentId(Int(place))) }
-    for today in [weeks * 7, 60] {
+    for today in [weeks * 7, 60, 80] {
       found = efforts_of(listings, part, gap, today)
       expect found.map(it => (it.stints.size, it.days_on_market()))
         == live_through(plans, place, gap, today)

@@ -19,6 +19,9 @@ pub data FallenOffer { accepted: Day, fell: Day, reason: Text = "" }
 // A listing that ended with no price was withdrawn.
 pub data Ending { day: Day, sold_for: Price? = none }
 
+// A sale, dated when it completed.
+pub data Completion { day: Day, price: Price }
+
 pub data Listing {
   key id: ListingId,
   agent: AgentId,
@@ -26,19 +29,24 @@ pub data Listing {
   opening: Asking,
   changes: List<Asking> = [],
   offers: List<FallenOffer> = [],
+  // How it came off the site.
   ending: Ending? = none,
+  // A sale that completed after it was withdrawn. `sale` gives a sale of either kind.
+  later_sale: Completion? = none,
 }
 
 // The ways in which a listing's dates can contradict each other.
-pub table Flaw        | message: Str {
-  ends_too_soon       | "A listing can't end before it's posted."
-  sold_too_soon       | "A sale has to complete after the day the listing is posted."
-  change_too_soon     | "A price change has to come after the day the listing is posted."
-  changes_out_of_turn | "A listing's price can change only once in a day."
-  change_too_late     | "A price change can't come after the listing has ended."
-  offer_outside       | "An offer has to be accepted while the listing is up."
-  offer_backward      | "An offer can't fall through before it's accepted."
-  offer_outlasts_sale | "An offer can't fall through after the listing has sold."
+pub table Flaw           | message: Str {
+  ends_too_soon          | "A listing can't end before it's posted."
+  sold_too_soon          | "A sale has to complete after the day the listing is posted."
+  sold_before_withdrawal | "A sale can't complete before the listing was withdrawn."
+  never_withdrawn        | "Only a withdrawn listing can complete a sale later."
+  change_too_soon        | "A price change has to come after the day the listing is posted."
+  changes_out_of_turn    | "A listing's price can change only once in a day."
+  change_too_late        | "A price change can't come after the listing has ended."
+  offer_outside          | "An offer has to be accepted while the listing is up."
+  offer_backward         | "An offer can't fall through before it's accepted."
+  offer_outlasts_sale    | "An offer can't fall through after the listing has sold."
 }
 
 pub fn Listing.posted(self) -> Day { @opening.day }
@@ -81,10 +89,19 @@ pub fn Listing.asking_on(self, day: Day) -> Asking {
   unchanged_since.min_by(it => it.day) else panic("the latest entry is one of them")
 }
 
-pub fn Listing.sale_day(self) -> Day? {
-  ending = try @ending
-  if ending.sold_for is none { none } else { ending.day }
+// The sale that it records, whether or not it was still up.
+pub fn Listing.sale(self) -> Completion? {
+  if @ending is some(ending) and ending.sold_for is some(price) {
+    return Completion { day: ending.day, price }
+  }
+
+  @later_sale
 }
+
+pub fn Listing.sale_day(self) -> Day? { @sale()?.day }
+
+// Whether it has been withdrawn, and has no sale on record.
+pub fn Listing.is_only_withdrawn(self) -> Bool { @ending is not none and @sale() is none }
 
 // Whether it was on the site at the end of that day.
 pub fn Listing.is_up(self, day: Day) -> Bool {
@@ -101,8 +118,15 @@ pub spec fn Listing.dates_agree(self) -> Bool {
   (every at in 1..prices.size { prices[at - 1].day < prices[at].day })
     and (every asked in prices { @opening.day <= asked.day <= last_day })
     and (every offer in @offers { @opening.day <= offer.accepted <= min(offer.fell, last_day) })
-    and if is_sold {
+    and (if is_sold {
       @opening.day < last_day and every offer in @offers { offer.fell <= last_day }
+    })
+    and if @later_sale is some(sale) {
+      @ending is not none
+        and not is_sold
+        and @opening.day < sale.day
+        and last_day <= sale.day
+        and every offer in @offers { offer.fell <= sale.day }
     }
 }
 
@@ -115,14 +139,18 @@ pub fn Listing.flaw(self) -> Flaw? {
   if @offers.any(offer => offer.accepted < posted) { return :offer_outside }
   if @offers.any(offer => offer.fell < offer.accepted) { return :offer_backward }
 
+  is_withdrawn = @ending is not none and @ending?.sold_for is none
+  if @later_sale is not none and not is_withdrawn { return :never_withdrawn }
+
   ending = try @ending
-  is_sale = ending.sold_for is not none
   if ending.day < posted { return :ends_too_soon }
-  if is_sale and ending.day == posted { return :sold_too_soon }
+  if @sale() is some(sale) and sale.day < ending.day { return :sold_before_withdrawal }
+  if @sale_day() == posted { return :sold_too_soon }
   if @changes.any(change => change.day > ending.day) { return :change_too_late }
   if @offers.any(offer => offer.accepted > ending.day) { return :offer_outside }
-  if is_sale and @offers.any(offer => offer.fell > ending.day) { return :offer_outlasts_sale }
-  none
+
+  sale = try @sale()
+  if @offers.any(offer => offer.fell > sale.day) { :offer_outlasts_sale } else { none }
 }
 
 fn are_in_turn(changes: [Asking]) -> Bool {
@@ -148,7 +176,15 @@ pub fn Listing.events(self) -> List<Event> {
   var events = @changes.map(change => Event.price(change))
   for offer in @offers { events.push(:offer(offer)) }
   if @ending is some(ending) { events.push(:end(ending)) }
+  if @later_sale is some(sale) { events.push(:end(sale.as_ending())) }
   events.sorted_by(event => event.day())
+}
+
+fn Completion.as_ending(self) -> Ending { Ending { day: @day, sold_for: @price } }
+
+// Once it has ended, only a withdrawn listing can record more, and only its sale.
+pub fn Listing.can_end_with(self, ending: Ending) -> Bool {
+  @ending is none or (@is_only_withdrawn() and ending.sold_for is not none)
 }
 
 // Whether this is `before` with the event added, and nothing else changed.
@@ -158,7 +194,14 @@ pub spec fn Listing.is_after(self, event: Event, before: Listing) -> Bool {
       and self == Listing { ..before, changes: @changes }
     :offer(offer) => @offers == before.offers + [offer]
       and self == Listing { ..before, offers: @offers }
-    :end(ending) => before.ending is none and self == Listing { ..before, ending }
+    :end(ending) => if before.ending is some(earlier) {
+      earlier.sold_for is none
+        and before.later_sale is none
+        and ending.sold_for is some(price)
+        and self == Listing { ..before, later_sale: Completion { day: ending.day, price } }
+    } else {
+      self == Listing { ..before, ending }
+    }
   }
 }
 
@@ -170,19 +213,36 @@ pub fn Listing.record(edit self, event: Event) {
       @changes.sort_by(change => change.day)
     }
     :offer(offer) => @offers.push(offer)
-    :end(ending) => @ending = ending
+    :end(ending) => if @is_only_withdrawn() and ending.sold_for is some(price) {
+      @later_sale = Completion { day: ending.day, price }
+    } else {
+      @ending = ending
+    }
   }
 }
 
 pub fn Listing.erase(edit self, event: Event) {
   claim every it in old @changes { @changes.has(it) == (event != :price(it)) }
   claim every it in old @offers { @offers.has(it) or event == :offer(it) }
-  claim @ending
-    == if old @ending is some(ending) and event == :end(ending) { none } else { old @ending }
+
+  // Removing a withdrawal leaves its sale, as an ordinary one, and removing that sale leaves the
+  // withdrawal.
+  spec later = (old @later_sale).map(sale => Ending { day: sale.day, sold_for: sale.price })
+  claim if old @ending is some(ending) and event == :end(ending) {
+    @ending == later and @later_sale is none
+  } else {
+    @ending == old @ending
+      and @later_sale
+        == if later is some(sale) and event == :end(sale) { none } else { old @later_sale }
+  }
 
   match event {
     :price(asking) => @changes.retain(change => change != asking)
     :offer(offer) => if @offers.find(offer) is some(at) { _ = @offers.remove(at) }
-    :end(ending) => if @ending == ending { @ending = none }
+    :end(ending) => if @ending == ending {
+      @ending = @later_sale.take().map(sale => sale.as_ending())
+    } else if @later_sale?.as_ending() == ending {
+      @later_sale = none
+    }
   }
 }

@@ -43,3 +43,29 @@ test "erasing an event leaves the others" {
   listing.erase(sold(30))
   expect listing == posted(10, 500, [offered(12, 15)])
 }
+
+test "a withdrawn listing can sell on that day or later, with its other dates in order" {
+  expect flaw_after_day_10([withdrawn(20), sold(20)]) is none
+  expect flaw_after_day_10([withdrawn(10), sold(11)]) is none
+  expect flaw_after_day_10([offered(15, 40), withdrawn(20), sold(40)]) is none
+  expect flaw_after_day_10([withdrawn(20), sold(19)]) == :sold_before_withdrawal
+  expect flaw_after_day_10([withdrawn(10), sold(10)]) == :sold_too_soon
+  expect flaw_after_day_10([repriced(21, 480), withdrawn(20), sold(40)]) == :change_too_late
+  expect flaw_after_day_10([offered(21, 25), withdrawn(20), sold(40)]) == :offer_outside
+  expect flaw_after_day_10([offered(15, 41), withdrawn(20), sold(40)]) == :offer_outlasts_sale
+}
+
+test "a later sale needs a withdrawal" {
+  listing = if each(true, false) { posted(10, 500, []) } else { posted(10, 500, [sold(20)]) }
+  expect Listing { ..listing, later_sale: Completion { day: 30, price: 450 } }.flaw()
+    == :never_withdrawn
+}
+
+test "a withdrawal and its sale are both on record, and erasing either leaves the other" {
+  both = [withdrawn(20), sold(each(20, 40))]
+  var listing = posted(10, 500, both)
+  expect listing.events() == both
+  unwanted = each(0, 1)
+  listing.erase(both[unwanted])
+  expect listing == posted(10, 500, [both[1 - unwanted]])
+}

@@ -84,6 +84,7 @@ pub type Refusal =
   | has_listings(Text)
   | already_ended
   | already_sold
+  | sold_by_another
   | sold_later
   | same_price
   | flawed(Flaw)
@@ -96,6 +97,7 @@ pub fn Refusal.message(self) -> Text {
     :has_listings(name) => "{name} has listings, and so can't be removed."
     :already_ended => "This listing has already ended."
     :already_sold => "Another listing's sale had already ended this one. Withdraw it, so that the home isn't sold twice."
+    :sold_by_another => "Another listing's sale had already ended this one. Leave it as only withdrawn, so that the home isn't sold twice."
     :sold_later => "This sale would end another listing, which is marked sold on a later day. Remove that sale first, so that the home isn't sold twice."
     :same_price => "The listing was already asking that price."
     :flawed(flaw) => flaw.message
@@ -303,6 +305,7 @@ pub fn Register.put_listing(edit self, home_id: HomeId, id: ListingId?, terms: T
       and now.changes == was.changes
       and now.offers == was.offers
       and now.ending == was.ending
+      and now.later_sale == was.later_sale
   }
 
   Terms { agent, part, opening } = terms
@@ -333,7 +336,7 @@ pub fn Register.record(edit self, home_id: HomeId, id: ListingId, event: Event) 
   }
 
   var changed = @listing(home_id, id)
-  if event is :end(_) and changed.ending is not none { fail Refusal.already_ended }
+  if event is :end(ending) and not changed.can_end_with(ending) { fail Refusal.already_ended }
   if event is :price(asking) and changed.asking_on(asking.day).price == asking.price {
     fail Refusal.same_price
   }
@@ -371,7 +374,7 @@ fn refuse_second_sale(listing: Listing, home: Home) {
   for id, other in home.listings {
     if id == listing.id { continue }
     if is_second_sale(listing, other) and not (was is some(it) and is_second_sale(it, other)) {
-      fail Refusal.already_sold
+      fail if listing.later_sale is none { Refusal.already_sold } else { Refusal.sold_by_another }
     }
 
     if is_second_sale(other, listing) and not (was is some(it) and is_second_sale(other, it)) {

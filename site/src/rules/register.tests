@@ -79,7 +79,10 @@ test "an agent or an apartment stays while it has listings" {
 test "an event or a correction that contradicts the record is refused" {
   var it = one_listing()
   it.register.record(it.home, it.listing, withdrawn(30))
-  expect it.register.record(it.home, it.listing, sold(40)) fails Refusal.already_ended
+  expect it.register.record(it.home, it.listing, withdrawn(40)) fails Refusal.already_ended
+  expect it.register.record(it.home, it.listing, sold(29)) fails Refusal.flawed(
+    :sold_before_withdrawal
+  )
   expect it.register.record(it.home, it.listing, repriced(20, 500)) fails Refusal.same_price
   expect it.register.record(it.home, it.listing, repriced(31, 400)) fails Refusal.flawed(
     :change_too_late
@@ -89,6 +92,15 @@ test "an event or a correction that contradicts the record is refused" {
   )
 }
 
+test "a listing that has sold can't end again" {
+  var it = one_listing()
+  if each(true, false) { it.register.record(it.home, it.listing, withdrawn(30)) }
+  it.register.record(it.home, it.listing, sold(40))
+  for event in [sold(40), sold(50), withdrawn(35)] {
+    expect it.register.record(it.home, it.listing, event) fails Refusal.already_ended
+  }
+}
+
 test "a register reads back from JSON, unless it has been made inconsistent" {
   var it = one_listing()
   it.register.record(it.home, it.listing, withdrawn(30))
@@ -96,6 +108,23 @@ test "a register reads back from JSON, unless it has been made inconsistent" {
   expect json.try_decode<Register>(saved) == it.register
   expect json.try_decode<Register>(saved.replace(`"day":30`, `"day":3`)) is none
   expect json.try_decode<Register>(saved.replace(`"agent":1`, `"agent":2`)) is none
+}
+
+// As it was written before a withdrawn listing could sell.
+const older_backup = concat([
+  `{"agents":[[1,{"id":1,"name":"Ann Lee","agency":""}]],"homes":[[2,{"id":2,`,
+  `"address":"1 Dock Road","neighborhood":"Harbor","apartments":[],"listings":[`,
+  `[3,{"id":3,"agent":1,"part":"whole","opening":{"day":10,"price":500},"changes":[],`,
+  `"offers":[],"ending":{"day":30}}],`,
+  `[4,{"id":4,"agent":1,"part":"whole","opening":{"day":40,"price":490},"changes":[],`,
+  `"offers":[],"ending":{"day":60,"sold_for":470}}]]}]],"next_id":5}`,
+])
+
+test "an older backup opens as it did" {
+  register = json.try_decode<Register>(older_backup.utf8_lossy()) else panic("it can be read")
+  expect register.homes[HomeId(2)].listings.values().map(it => it.events())
+    == [[withdrawn(30)], [sold(60, 470)]]
+  expect json.encode(register) == older_backup.utf8_lossy()
 }
 
 test "a second agent can share a sale's day, but can't sell the home again afterward" {
@@ -122,7 +151,7 @@ test "a neighbor's sale doesn't stop an apartment's, but it does stop the whole 
 
 type Flat = Int where 0 <= it <= 2
 type Early = Int where 0 <= it <= 5
-data Sold { flat: Flat, posted: Early, lasts: Early }
+data Sold { flat: Flat, posted: Early, lasts: Early, withdrawn_after: Early? }
 
 // Flat 0 is the whole house.
 fn Sold.clashes_with(self, other: Sold) -> Bool {
@@ -142,6 +171,10 @@ test "a sale is refused just when it and one on record can't both stand" (sales:
       none,
       terms(it.agent, sale.posted, part: parts[sale.flat]),
     )
+    if sale.withdrawn_after is some(after) {
+      it.register.record(it.home, id, withdrawn(min(sale.posted + after, sale.sale_day())))
+    }
+
     if accepted.any(other => sale.clashes_with(other) or other.clashes_with(sale)) {
       expect it.register.record(it.home, id, sold(sale.sale_day())) fails _
     } else {

@@ -23,6 +23,7 @@ spec fn has_like(home: Home, listing: Listing) -> Bool {
       and it.changes == listing.changes
       and it.offers == listing.offers
       and it.ending == listing.ending
+      and it.later_sale == listing.later_sale
   }
 }
 

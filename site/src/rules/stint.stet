@@ -1,10 +1,11 @@
 // How much of a listing counts, once the day of viewing and the home's sales are known.
 import ./days { Day, Span }
-import ./listing { Asking, Listing, Part, Price }
+import ./listing { Asking, Completion, Listing, Part, Price }
 
 pub type State =
   | live
   | withdrawn
+  // It made the sale, perhaps after it was withdrawn.
   | sold(Price)
   // Another listing's sale ended it, whatever its own agent did afterward.
   | overtaken
@@ -17,6 +18,9 @@ pub data Stint {
   // The gap to a relisting is measured from here, which is later than the span's end if an offer
   // was still standing then.
   active_until: Day,
+  // It holds its effort open until this day, whatever the gap. That's the day of its sale if it
+  // made one, and otherwise the span's end.
+  closed_on: Day,
 }
 
 // An effort's stints are in this order, so the first has the effort's first day and first price.
@@ -55,9 +59,8 @@ fn overlap(a: Part, b: Part) -> Bool { a == b or a == :whole or b == :whole }
 
 // Whether this listing has completed a sale of some or all of `part` on this day.
 pub spec fn sells(listing: Listing, part: Part, day: Int) -> Bool {
-  listing.ending is some(ending)
-    and ending.sold_for is not none
-    and ending.day == day
+  listing.sale() is some(sale)
+    and sale.day == day
     and (listing.part == part or listing.part == :whole or part == :whole)
 }
 
@@ -117,19 +120,23 @@ pub fn stint_of(listing: Listing, sales: [Day], today: Day) -> Stint {
 
   // It made a sale if it recorded one by today, and no other sale had ended it first.
   claim (result.state is :sold(_))
-    == (listing.ending is some(ending)
-      and ending.sold_for is not none
-      and ending.day <= today
-      and every sale in sales { not (listing.posted() < sale < ending.day) })
-  claim if result.state is :sold(price) { listing.ending?.sold_for == price }
+    == (listing.sale() is some(own)
+      and own.day <= today
+      and every sale in sales { not (listing.posted() < sale < own.day) })
+  claim if result.state is :sold(price) {
+    listing.sale() == Completion { day: result.closed_on, price }
+  } else {
+    result.closed_on == result.span.end
+  }
 
   start = listing.posted()
   last_day = own_end(listing, today)
   sale = sales.filter(day => start < day <= last_day).min()
   end = sale else last_day
-  state = match listing.ending {
-    some(ending) if ending.day <= end =>
-      ending.sold_for.map(price => State.sold(price)) else :withdrawn
+  made = sale_made(listing, sales, today)
+  state = match (made, listing.ending) {
+    (some(own), _) => State.sold(own.price)
+    (none, some(ending)) if ending.day <= end => :withdrawn
     else => if sale is none { State.live } else { :overtaken }
   }
 
@@ -138,7 +145,14 @@ pub fn stint_of(listing: Listing, sales: [Day], today: Day) -> Stint {
     span: Span { start, end },
     state,
     active_until: active_until(listing, end, today),
+    closed_on: made?.day else end,
   }
+}
+
+fn sale_made(listing: Listing, sales: [Day], today: Day) -> Completion? {
+  own = try listing.sale()
+  is_second = sales.any(day => listing.posted() < day < own.day)
+  if own.day <= today and not is_second { own } else { none }
 }
 
 // A stint for each of a part's listings that had been posted by today, in the order of posting.

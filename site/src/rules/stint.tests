@@ -48,3 +48,16 @@ test "the gap after a listing starts once its offer has fallen, and stops short 
   expect stint.gap_after(30, [25]) is none
   expect stint_of(posted(10, 500, [sold(20)]), [20], 100).gap_after(30, [20]) is none
 }
+
+test "a listing that sells after it's withdrawn counts until the withdrawal" {
+  listing = posted(10, 500, [withdrawn(20), sold(40, 490)])
+  expect stint_of(listing, [40], 40)
+    is Stint { span: Span { start: 10, end: 20 }, state: :sold(490), closed_on: 40, .. }
+  expect stint_of(listing, [], 39)
+    is Stint { span: Span { start: 10, end: 20 }, state: :withdrawn, closed_on: 20, .. }
+}
+
+test "it's only withdrawn if another sale came first" {
+  expect stint_of(posted(10, 500, [withdrawn(20), sold(40)]), [30, 40], 100)
+    is Stint { state: :withdrawn, closed_on: 20, .. }
+}

@@ -17,7 +17,7 @@ AgentRow is fields.Fields
 pub view Agents() at "/agents" in Layout {
   var is_adding = false
 
-  live conducts = conduct.by_agent(desk.efforts, desk.on_site)
+  live conducts = conduct.by_agent(desk.efforts, desk.on_site, desk.policy.gap)
   live rows = desk.register.agents.values().map(it => {
     AgentRow {
       id: Int(it.id),

@@ -61,3 +61,16 @@ test "withdrawing and posting again is a relisting, though another agent has the
   expect table_rows(open_town(town, "/agents"))[0]
     == "Tom Brandt | Fresh Start Estates | 3 | 2 | 0 | 1 | 1 | 196 | "
 }
+
+test "a second agent who posts before a withdrawn listing's sale relists only within the gap" {
+  (gap, relistings) = each(("34", "0"), ("35", "1"))
+  var town = Author(today)
+  town.begin_home("1 Dock Road", "Harbor")
+  town.list(:dana, 151, 500, [:withdrawn(90), :sold(45, 480)])
+  town.list(:tom, 55, 490, [:withdrawn(50)])
+  tab = open_town(town, "/agents")
+  tab.type("Gap in days", gap)
+  expect table_rows(tab)
+    .has("Tom Brandt | Fresh Start Estates | 1 | {relistings} | 0 | 0 | 0 | 0 | ")
+  expect table_rows(tab).has("Dana Whitlock | Whitlock & Rowe | 1 | 0 | 1 | 0 | 0 | 0 | ")
+}

@@ -38,15 +38,17 @@ fn add_listing(edit town: Author, edit rng: Rng) {
     steps.push(:repriced(day, price))
   }
 
-  match rng.below(6) {
+  match rng.below(7) {
     0 | 1 => steps.push(:withdrawn(end))
     2 => steps.extend([:offered(end, max(end - rng.below(6), 0), ""), :withdrawn(end)])
     3 if end < ago => steps.push(:sold(end, price - 10))
+    4 if end < ago => steps.extend([:withdrawn(end), :sold(rng.between(0, end), price - 10)])
     else => {}
   }
 
-  // A listing whose sale clashes with another's is left up.
-  town.list(Broker.all[rng.below(3)], ago, opening, steps) catch :already_sold | :sold_later {}
+  // A listing whose sale clashes with another's is left as it was.
+  town.list(Broker.all[rng.below(3)], ago, opening, steps) catch :already_sold | :sold_by_another
+    | :sold_later {}
 }
 
 data Modeled { home: HomeId, address: Text, area: Text, efforts: List<Lived> }
@@ -226,7 +228,8 @@ test "the neighborhoods agree with the model" {
     sold = seen.places
       .filter(it => it.area == area)
       .flat_map(it => it.efforts.filter(effort => effort.seller() is not none))
-    advertised = sold.filter_map(it => try it.sale_day - (try it.seller()).opening.day)
+    advertised =
+      sold.filter_map(it => it.seller()).filter_map(it => (try it.ending).day - it.opening.day)
     if sold.is_empty() { continue }
     expected.push([area, median(advertised), median(sold.map(it => it.days)), "{sold.size}"])
   }

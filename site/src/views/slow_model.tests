@@ -19,7 +19,13 @@ pub fn is_up(listing: Listing, day: Int) -> Bool {
 }
 
 fn sells_on(listing: Listing, day: Int) -> Bool {
-  listing.ending is some(ending) and ending.day == day and ending.sold_for is not none
+  listing.later_sale?.day == day
+    or (listing.ending is some(ending) and ending.day == day and ending.sold_for is not none)
+}
+
+// Whether it was withdrawn, and by today is known to have sold after all.
+fn sells_later(listing: Listing, today: Int) -> Bool {
+  listing.later_sale is some(sale) and sale.day <= today
 }
 
 fn is_past_gap(listing: Listing, gap: Int, day: Int) -> Bool {
@@ -36,7 +42,8 @@ pub fn live_through(home: Home, part: Part, gap: Int, today: Int) -> List<Lived>
     if edit efforts.last() is some(open) and open.is_open() {
       changes = open.listings.flat_map(it => it.changes.filter(change => change.day == day))
       open.prices.append(changes)
-      open.is_lapsed = open.listings.all(it => is_past_gap(it, gap, day))
+      open.is_lapsed =
+        open.listings.all(it => is_past_gap(it, gap, day) and not sells_later(it, today))
       if related.any(it => sells_on(it, day)) { open.sale_day = day }
     }
 
@@ -46,7 +53,9 @@ pub fn live_through(home: Home, part: Part, gap: Int, today: Int) -> List<Lived>
       edit joined = efforts[efforts.size - 1]
       older = joined.listings.filter(it => it.opening.day < day)
       was_off_market = not older.is_empty() and not older.any(it => is_up(it, day))
-      if was_off_market or joined.listings.any(it => it.agent == listing.agent) {
+      is_within_gap = older.any(it => not is_past_gap(it, gap, day))
+      if (was_off_market and is_within_gap)
+          or joined.listings.any(it => it.agent == listing.agent) {
         joined.relistings.push(listing)
       }
 
