@@ -16,7 +16,7 @@ A host has to serve site/dist at the top of its site, and answer an address such
 A first visit shows a made-up town. Change anything in it, or start an empty register.
 
 - **For sale** sets each listing's advertised days beside its true ones, and strikes out the badges that it hasn't earned.
-- **Homes** leads to each home's timeline, which can be replayed. Listings, price changes, fallen offers, withdrawals, sales and apartments are recorded there, and a form says what the rules will make of a listing or a price before it's saved.
+- **Homes** leads to each home's timeline, which can be replayed. Listings, price changes, fallen offers, withdrawals, sales and apartments are recorded there, and a form says what the rules will make of a listing or a price before it's saved. A withdrawn listing's sale is recorded from that listing's menu.
 - **Neighborhoods** compares advertised and true selling times and cuts, and shows how the gap changes the answer.
 - **Agents** shows who relists, and whose listings mislead.
 
@@ -40,10 +40,11 @@ The brief left these open, so they're this page's choices:
 - An offer that falls through never ends an effort, and days under offer count while the listing is up. If the listing was taken down meanwhile, the gap runs from the day the offer fell through.
 - What a listing *advertises* is what it would show by itself: the days since it was posted, New if that's recent, and Reduced if its own latest change was a recent cut. An advertised selling time is that of the listing that made the sale.
 - "Earlier" means on an earlier day, so two agents who cut to the same price on the same day both earn Reduced. If two start an effort on the same day, its first price is the lower one.
-- An agent *relists* by posting again in an effort that they've already listed in, or by bringing back a home that's off the market within the gap.
+- An agent *relists* by posting again in an effort that they've already listed in, or by bringing back a home that's off the market within the gap. So a second agent who comes after the gap hasn't relisted, even if a later sale joins the two listings.
 - An entry that only repeats a listing's price isn't a change, so a cut is dated from the first entry.
 - A sale that two agents record on the same day counts once, for the one who posted first, or on a tie the one who asked less. A listing can't be sold once another sale has ended it, so a sale or a correction that would leave both on record is refused, whichever was entered first.
-- A sale has to come after the day of posting, a listing's price can change once in a day, and the forms take dates from 1970 to today. A later date in a backup counts once that day comes. Prices are whole dollars.
+- A withdrawal has to be entered before its sale, so to add one later, remove the sale first.
+- A sale has to come after the day of posting, even if the listing was withdrawn that day. A listing's price can change once in a day, and the forms take dates from 1970 to today. A later date in a backup counts once that day comes. Prices are whole dollars.
 - An address can be entered only once, and "12 Elm St." is taken to be "12 Elm Street". An apartment's name is compared in the same way. In any name, capitals, invisible characters and the style of a space, dash or apostrophe make no difference. The forms also refuse a home whose address is an apartment's, such as "12 Elm St, Flat 1", and the reverse.
 - If a backup or a saved register holds a home twice, or one home's apartment twice, the two are joined as it's read. The first one's spelling and neighborhood are kept, and the listings of both.
 - If a backup or a saved register holds a second sale, one sale at two prices, or an apartment that's also a home, every screen warns of it until the editor puts it right. Meanwhile both sales end efforts, though only the earlier is counted or holds an effort open. The price is that of the agent who gets the sale, and the two entries have separate histories.

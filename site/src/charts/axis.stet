@@ -11,7 +11,9 @@ pub data Axis { first: Int, last: Int }
 // The days on which anything happened to these listings, up to today if one is still up.
 pub fn lifetime(listings: [Listing], today: Day) -> Span? {
   start = try listings.map(it => it.posted()).min()
-  ends = listings.flat_map(it => [it.ending?.day else today] + it.offers.map(offer => offer.fell))
+  ends = listings.flat_map(
+    it => [it.sale_day() else it.ending?.day else today] + it.offers.map(offer => offer.fell)
+  )
   Span { start, end: max(start, try ends.max()) }
 }
 

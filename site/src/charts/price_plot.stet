@@ -14,7 +14,7 @@ pub data Scale { lowest: Int, highest: Int }
 // It fits every price on record, so the drawing holds still while the day is being moved.
 pub fn Scale.of(listings: [Listing]) -> Scale {
   prices = listings.flat_map(it => it.prices().map(asked => asked.price))
-    + listings.filter_map(it => it.ending?.sold_for)
+    + listings.filter_map(it => it.sale()?.price)
   Scale { lowest: prices.min() else 0, highest: prices.max() else 0 }
 }
 
@@ -47,7 +47,7 @@ fn points_of(effort: Effort, axis: Axis, scale: Scale) -> List<Point> {
   })
 
   if effort.outcome() is :sold(by, price) {
-    day = by.span.end
+    day = by.closed_on
     found.push(Point { day, price, kind: :sale, x: axis.x(day), y: scale.y(price) })
   }
 

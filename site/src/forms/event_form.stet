@@ -19,8 +19,8 @@ pub table EventKind | button: Str          | title: Str                         
 }
 
 pub view EventForm(home: Home, listing: Listing, kind: EventKind, on.close) {
-  var happened: time.Date? = date_of(usual_day(listing))
-  var fell: time.Date? = date_of(usual_day(listing))
+  var happened: time.Date? = date_of(usual_day(listing, kind))
+  var fell: time.Date? = date_of(usual_day(listing, kind))
   var price = ""
   var reason = ""
   var problem: Text? = none
@@ -75,12 +75,16 @@ pub view EventForm(home: Home, listing: Listing, kind: EventKind, on.close) {
     if kind == :offer {
       <label>"Reason, if it's known" <input value={edit @reason}/></label>
     }
-    <Forecast sentences={[forecast()]}/>
+    <Forecast sentences={[forecast(), withdrawal_note(listing, kind)]}/>
   </FormDialog>
 }
 
-// The day on show, or the nearest one to it on which the listing was up.
-fn usual_day(listing: Listing) -> Day {
+// The day on show, or the nearest one to it on which this could have happened.
+fn usual_day(listing: Listing, kind: EventKind) -> Day {
+  if kind == :sale and listing.ending is some(ending) {
+    return max(ending.day, calendar.viewed_day)
+  }
+
   max(listing.posted(), min(calendar.viewed_day, listing.ending?.day else calendar.viewed_day))
 }
 
@@ -92,4 +96,9 @@ fn consequence(kind: EventKind) -> Text? {
       "Withdrawing doesn't reset the count. A relisting within the gap joins this effort."
     :sale => "A sale ends the effort for every agent. Any listing after it starts afresh."
   }
+}
+
+fn withdrawal_note(listing: Listing, kind: EventKind) -> Text? {
+  if kind != :sale or not listing.is_only_withdrawn() { return none }
+  "This listing's days still stop at its withdrawal on {date((try listing.ending).day)}."
 }

@@ -29,6 +29,9 @@ pub view ListingActions(home: Home, listing: Listing) {
     }
     <Menu aria-label="More for {@name}" class="ghost icon small corner">
       view label() { <Icon name={icons.ellipsis}/> }
+      if listing.is_only_withdrawn() {
+        <MenuItem on.click={@recording = EventKind.sale}>{EventKind.sale.title}</MenuItem>
+      }
       if listing.ending is not none {
         for kind in [EventKind.price, :offer] {
           <MenuItem on.click={@recording = kind}>{kind.title}</MenuItem>

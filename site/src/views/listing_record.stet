@@ -29,7 +29,7 @@ fn state_name(stint: Stint) -> Str {
   match stint.state {
     :live => "still up"
     :withdrawn => "withdrawn"
-    :sold(_) => "sold"
+    :sold(_) => if stint.listing.later_sale is none { "sold" } else { "withdrawn and then sold" }
     :overtaken => "until another listing's sale"
   }
 }

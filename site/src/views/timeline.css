@@ -2,6 +2,7 @@
   --label-width: 8.5rem;
   --hatch: repeating-linear-gradient(135deg, var(--foreground) 0 2px, var(--card) 2px 5px);
   --dots: repeating-linear-gradient(90deg, var(--input) 0 2px, transparent 2px 5px);
+  --thread: linear-gradient(var(--shown-days) 0 0) center / 100% 2px no-repeat;
 
   margin-inline: 0;
   padding: 1rem 1.25rem;
@@ -32,6 +33,7 @@
 .listed { background: var(--hidden-days); }
 .current { background: var(--shown-days); }
 .gap { height: 0.7rem; background: var(--dots) center / 100% 2px no-repeat; }
+.awaiting { border-right: 3px solid var(--foreground); border-radius: 0; background: var(--thread); }
 .left-up { border: 1.5px dashed var(--destructive); }
 .offer { height: 0.5rem; border: 1px solid var(--foreground); background: var(--hatch); }
 .counted { background: var(--foreground); }
@@ -45,6 +47,7 @@
 
 .key { margin: 0; }
 .key-offer { --swatch: var(--hatch); }
+.key-awaiting { --swatch: var(--thread); }
 .key-gap { --swatch: var(--dots) center / 100% 2px no-repeat; }
 .key-lowest { --swatch: repeating-linear-gradient(90deg, var(--success-mark) 0 4px, transparent 4px 6px) center / 100% 2px no-repeat; }
 .key-cut { --swatch: radial-gradient(circle closest-side, var(--success) 90%, transparent); }

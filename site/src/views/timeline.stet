@@ -10,7 +10,7 @@ import ../rules/stint { Stint, own_end, sale_days }
 import ../rules/survey { PlacedEffort }
 import ../state/calendar
 import ../state/desk
-import ../words/format { date, day_count, listing_count }
+import ../words/format { date, day_count, dollars, listing_count }
 import ../words/history { event_text }
 import ./price_chart { PriceChart }
 
@@ -123,6 +123,15 @@ view Lane(stint: Stint, sales: List<Day>, axis: Axis) {
     class.current={stint.is_current()}
     data-tip="{date(start)} to {date(end)}: {day_count(stint.span.days())}"
   />
+  if stint.state is :sold(price) and stint.listing.later_sale is not none {
+    <Bar
+      axis={axis}
+      start={end}
+      end={stint.closed_on}
+      class="awaiting"
+      data-tip="Withdrawn on {date(end)}, and sold for {dollars(price)} on {date(stint.closed_on)}"
+    />
+  }
   for at, offer in stint.listing.offers if offer.accepted <= today key at {
     <Bar
       axis={axis}
@@ -176,6 +185,7 @@ view Key() {
     <span class="key-shown">"Live, or made the sale"</span>
     <span class="key-hidden">"Other listing"</span>
     <span class="key-offer">"Offer that fell through"</span>
+    <span class="key-awaiting">"From withdrawal to sale"</span>
     <span class="key-gap">"Gap for a relisting"</span>
     <span class="key-lowest">"Lowest price so far"</span>
     <span class="key-cut">"True cut"</span>
