@@ -44,7 +44,8 @@ pub view EventForm(home: Home, listing: Listing, kind: EventKind, on.close) {
     asking = Asking { day: try past_day(@happened, calendar.today), price: try parse_price(@price) }
     var draft = listing
     draft.record(:price(asking))
-    if draft.flaw() is none { price_forecast(asking, draft, home, desk.policy.gap) } else { none }
+    if draft.flaw() is not none { return none }
+    price_forecast(asking, draft, home, desk.policy.gap, calendar.shown_after(asking.day))
   }
 
   fn save() {

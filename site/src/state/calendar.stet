@@ -32,3 +32,8 @@ pub fn view_today() { @past_day = none }
 pub fn reveal_day(day: Day) {
   if day > @viewed_day { view_today() }
 }
+
+// The day that will be on show once `reveal_day` has been given this one.
+pub fn shown_after(day: Day) -> Day {
+  if day > @viewed_day { @today } else { @viewed_day }
+}

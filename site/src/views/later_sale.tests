@@ -97,6 +97,36 @@ test "a listing that's posted in between joins the effort, but only once the sal
     and tab.texts(css(".flag")) == ["New"]
 }
 
+test "a listing that's posted in between is forecast as it will be shown" {
+  joins = "This joins the effort that began on Oct 1, 2026, so it starts with 61 days on the market. It's a true cut, $10,000 below the lowest earlier price."
+  (day_on_show, forecast, days) = each(
+    ("2027-03-01", joins, "71 days"),
+    ("2027-01-10", "This starts a new selling effort.".text(), "61 days 5 days"),
+    ("2027-01-04", joins, "71 days"),
+  )
+
+  tab = open_town(town_with([withdrawal, sale]), "/homes/7")
+  tab.type("Gap in days", "10")
+  look_back_to(tab, day_on_show)
+  tab.click("Add a listing")
+  tab.type("Posted on", "2027-01-05")
+  tab.type("Asking price", "490k")
+  expect tab.texts(css(".forecast")) == [forecast]
+  tab.click("Save listing")
+  expect tab.texts(css(".sum")).join(" ") == days
+}
+
+test "so is its price change" {
+  var town = town_with([withdrawal, sale])
+  town.list(:tom, 55, 520, [])
+  tab = open_town(town, "/homes/7")
+  tab.type("Gap in days", "10")
+  tab.click("Change price")
+  tab.type("New price", "510k")
+  tab.type("Changed on", "2027-01-10")
+  expect tab.has_text(css(".forecast"), "It isn't a true cut unless it goes below $500,000")
+}
+
 test "the sale can be on the day of the withdrawal, but no earlier" {
   tab = open_town(town_with([withdrawal]), "/homes/7")
   open_sale_form(tab)

@@ -1,27 +1,31 @@
 // Tells the editor what the rules will make of an entry, before it's saved.
 import ../rules/badges { standing }
-import ../rules/days { Day }
+import ../rules/days { Day, Span, count_once }
 import ../rules/effort { Effort }
 import ../rules/home { Home }
 import ../rules/listing { Asking, Listing }
 import ./format { date, day_count, dollars }
 
-// The effort that this listing would be in on that day, if it were saved as it's given here.
-fn effort_with(draft: Listing, home: Home, gap: Size, day: Day) -> Effort? {
+// The effort that this listing would be in, if it were saved as it's given here. That goes by the
+// day that will be on show, and not by the entry's own, since a later sale can hold an effort open.
+fn effort_with(draft: Listing, home: Home, gap: Size, shown: Day) -> Effort? {
   var listings = home.listings
   listings[draft.id] = draft
-  efforts = effort.efforts_of(listings.values(), draft.part, gap, day)
+  efforts = effort.efforts_of(listings.values(), draft.part, gap, shown)
   efforts.first_where(it => it.stints.any(stint => stint.listing.id == draft.id))
 }
 
-pub fn posting_forecast(draft: Listing, home: Home, gap: Size) -> Text? {
-  joined = try effort_with(draft, home, gap, draft.posted())
-  if joined.stints.size == 1 { return "This starts a new selling effort." }
-  "This joins the effort that began on {date(joined.start())}, so it starts with {day_count(joined.days_on_market())} on the market."
+pub fn posting_forecast(draft: Listing, home: Home, gap: Size, shown: Day) -> Text? {
+  joined = try effort_with(draft, home, gap, shown)
+  so_far = joined.spans()
+    .filter(it => it.start <= draft.posted())
+    .map(it => Span { start: it.start, end: min(it.end, draft.posted()) })
+  if so_far.size == 1 { return "This starts a new selling effort." }
+  "This joins the effort that began on {date(joined.start())}, so it starts with {day_count(count_once(so_far))} on the market."
 }
 
-pub fn price_forecast(asking: Asking, draft: Listing, home: Home, gap: Size) -> Text? {
-  prices = (try effort_with(draft, home, gap, asking.day)).prices()
+pub fn price_forecast(asking: Asking, draft: Listing, home: Home, gap: Size, shown: Day) -> Text? {
+  prices = (try effort_with(draft, home, gap, shown)).prices().filter(it => it.day <= asking.day)
   if not prices.has(asking) { return none }
   match standing(asking, prices) {
     :first_price => none
