@@ -2,7 +2,7 @@
 // which entry is the wrong one, so these are reported and not put right.
 import ./days { Day }
 import ./home { Home, HomeId }
-import ./listing { Part }
+import ./listing { Part, Price, is_second_price }
 import ./names { address_key }
 import ./register { Register }
 import ./stint { is_second_sale }
@@ -10,12 +10,16 @@ import ./stint { is_second_sale }
 // A home or an apartment, by the address that it's shown with.
 pub data Located { home: HomeId, address: Text }
 
-pub type Conflict = sold_twice(Located, first: Day, again: Day) | entered_twice(Located, Located)
+pub type Conflict =
+  | sold_twice(Located, first: Day, again: Day)
+  | priced_twice(Located, day: Day, first: Price, again: Price)
+  | entered_twice(Located, Located)
 
 pub fn conflicts_in(register: Register) -> List<Conflict> {
   var found = List<Conflict>(), first_at = Map<Text, Located>()
   for _, home in register.homes {
     if sold_twice(home) is some(conflict) { found.push(conflict) }
+    if priced_twice(home) is some(conflict) { found.push(conflict) }
     for part in home.parts() {
       located = locate(home, part)
       first = first_at.get_or_insert(address_key(located.address), located)
@@ -37,6 +41,19 @@ fn sold_twice(home: Home) -> Conflict? {
     for _, first in home.listings {
       if first.sale_day() is some(day) and is_second_sale(later, first) {
         return :sold_twice(locate(home, later.part), day, again)
+      }
+    }
+  }
+
+  none
+}
+
+fn priced_twice(home: Home) -> Conflict? {
+  for _, one in home.listings {
+    first = one.sale() else continue
+    for _, other in home.listings {
+      if other.sale() is some(again) and is_second_price(one, other) {
+        return :priced_twice(locate(home, one.part), first.day, first.price, again.price)
       }
     }
   }

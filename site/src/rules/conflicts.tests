@@ -1,5 +1,5 @@
 import json { Json }
-import ./builders { posted, sold }
+import ./builders { posted, sold, withdrawn }
 import ./listing { AgentId, ApartmentId, Listing, ListingId }
 import ./names { Name }
 import ./register { Agent, Terms }
@@ -15,13 +15,20 @@ table Spot | house: Int | address: Name       | flat: Name? {
 }
 
 type Few = Int where 0 <= it <= 3
-data Entry { spot: Spot, posted: Few, lasts: Few }
+data Entry { spot: Spot, posted: Few, lasts: Few, is_withdrawn: Bool, is_dearer: Bool }
 type Entries = List<Entry> where it.size <= 4
 
 data Backup { agents: Map<AgentId, Agent>, homes: Map<HomeId, Home>, next_id: Int }
 Backup is Json
 
-fn Entry.listing(self) -> Listing { posted(@posted, 500, [sold(@posted + @lasts + 1)]) }
+fn Entry.listing(self) -> Listing {
+  sale = sold(@posted + @lasts + 1, if @is_dearer { 470 } else { 450 })
+  if @is_withdrawn {
+    posted(@posted, 500, [withdrawn(@posted + 1), sale])
+  } else {
+    posted(@posted, 500, [sale])
+  }
+}
 
 fn written_by_hand(entries: [Entry]) -> Text {
   var homes = Map<HomeId, Home>()

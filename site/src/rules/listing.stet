@@ -100,6 +100,13 @@ pub fn Listing.sale(self) -> Completion? {
 
 pub fn Listing.sale_day(self) -> Day? { @sale()?.day }
 
+// Whether the two record one sale, of the same house or apartment on the same day, at two prices.
+pub fn is_second_price(one: Listing, other: Listing) -> Bool {
+  own = one.sale() else return false
+  theirs = other.sale() else return false
+  one.part == other.part and own.day == theirs.day and own.price != theirs.price
+}
+
 // Whether it has been withdrawn, and has no sale on record.
 pub fn Listing.is_only_withdrawn(self) -> Bool { @ending is not none and @sale() is none }
 

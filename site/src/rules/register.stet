@@ -1,7 +1,9 @@
 // All that the editor has recorded. A change that would leave it inconsistent is refused.
 import json { Json }
 import ./home { Home, HomeId, apartment_address }
-import ./listing { AgentId, ApartmentId, Asking, Event, Flaw, Listing, ListingId, Part }
+import ./listing {
+  AgentId, ApartmentId, Asking, Event, Flaw, Listing, ListingId, Part, Price, is_second_price,
+}
 import ./names { Name, address_key }
 import ./repeats
 import ./stint { is_second_sale }
@@ -86,6 +88,7 @@ pub type Refusal =
   | already_sold
   | sold_by_another
   | sold_later
+  | other_price(Price)
   | same_price
   | flawed(Flaw)
 
@@ -99,6 +102,7 @@ pub fn Refusal.message(self) -> Text {
     :already_sold => "Another listing's sale had already ended this one. Withdraw it, so that the home isn't sold twice."
     :sold_by_another => "Another listing's sale had already ended this one. Leave it as only withdrawn, so that the home isn't sold twice."
     :sold_later => "This sale would end another listing, which is marked sold on a later day. Remove that sale first, so that the home isn't sold twice."
+    :other_price(price) => "Another listing already records this sale at ${price.with_commas()}. One sale can't have two prices, so check which is right."
     :same_price => "The listing was already asking that price."
     :flawed(flaw) => flaw.message
   }
@@ -272,6 +276,28 @@ pub spec fn Register.adds_no_second_sale(self, before: Register, home_id: HomeId
   }
 }
 
+// Whether any two listings that sell one house or apartment on one day agree on the price, unless
+// `before` already had just those two sales.
+pub spec fn Register.adds_no_second_price(self, before: Register, home_id: HomeId) -> Bool {
+  if @homes.get(home_id) is some(home) {
+    every a, one in home.listings {
+      every b, other in home.listings {
+        if one.part == other.part
+            and one.sale() is some(own)
+            and other.sale() is some(theirs)
+            and own.day == theirs.day
+            and own.price != theirs.price {
+          before.homes.get(home_id) is some(was)
+            and was.listings.get(a) is some(one_was)
+            and was.listings.get(b) is some(other_was)
+            and (one_was.part, one_was.sale()) == (one.part, one.sale())
+            and (other_was.part, other_was.sale()) == (other.part, other.sale())
+        }
+      }
+    }
+  }
+}
+
 // What's known of a listing when it's posted.
 pub data Terms { agent: AgentId, part: Part, opening: Asking }
 
@@ -287,6 +313,7 @@ pub fn Register.put_listing(edit self, home_id: HomeId, id: ListingId?, terms: T
 
   claim if succeeds { @differs_only_in(old self, home_id, result) }
   claim @adds_no_second_sale(old self, home_id)
+  claim @adds_no_second_price(old self, home_id)
 
   // A new listing is never refused for what came before it, and never takes another's place.
   claim if id is none {
@@ -331,6 +358,7 @@ pub fn Register.record(edit self, home_id: HomeId, id: ListingId, event: Event) 
   claim if fails { identical(self, old self) }
   claim @differs_only_in(old self, home_id, id)
   claim @adds_no_second_sale(old self, home_id)
+  claim @adds_no_second_price(old self, home_id)
   claim if succeeds {
     @homes[home_id].listings[id].is_after(event, (old @homes)[home_id].listings[id])
   }
@@ -348,6 +376,7 @@ pub fn Register.record(edit self, home_id: HomeId, id: ListingId, event: Event) 
 pub fn Register.erase(edit self, home_id: HomeId, id: ListingId, event: Event) {
   claim @differs_only_in(old self, home_id, id)
   claim @adds_no_second_sale(old self, home_id)
+  claim @adds_no_second_price(old self, home_id)
 
   var changed = @listing(home_id, id)
   changed.erase(event)
@@ -363,6 +392,7 @@ fn Register.store(edit self, home_id: HomeId, listing: Listing) {
   if not @agents.has(listing.agent) or not home.has_part(listing.part) { fail Refusal.gone }
   if listing.flaw() is some(flaw) { fail Refusal.flawed(flaw) }
   refuse_second_sale(listing, home)
+  refuse_second_price(listing, home)
   @next_id = max(@next_id, Int(listing.id) + 1)
   @homes[home_id].listings[listing.id] = listing
 }
@@ -379,6 +409,18 @@ fn refuse_second_sale(listing: Listing, home: Home) {
 
     if is_second_sale(other, listing) and not (was is some(it) and is_second_sale(other, it)) {
       fail Refusal.sold_later
+    }
+  }
+}
+
+// As with a second sale, a pair that came in a backup is let through.
+fn refuse_second_price(listing: Listing, home: Home) {
+  was: read Listing? = home.listings.get(listing.id)
+  if was is some(it) and it.part == listing.part and it.sale() == listing.sale() { return }
+
+  for id, other in home.listings {
+    if id != listing.id and other.sale() is some(recorded) and is_second_price(listing, other) {
+      fail Refusal.other_price(recorded.price)
     }
   }
 }

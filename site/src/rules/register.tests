@@ -137,6 +137,30 @@ test "a second agent can share a sale's day, but can't sell the home again after
   it.register.record(it.home, next_owners, sold(31))
 }
 
+test "two records of one sale agree on the price, whether or not either was withdrawn" {
+  var it = one_listing()
+  second = it.register.put_listing(it.home, none, terms(it.agent, 20))
+  if each(true, false) { it.register.record(it.home, it.listing, withdrawn(25)) }
+  if each(true, false) { it.register.record(it.home, second, withdrawn(25)) }
+  it.register.record(it.home, it.listing, sold(30, 470))
+  expect it.register.record(it.home, second, sold(30, 407)) fails Refusal.other_price(470)
+  it.register.record(it.home, second, sold(30, 470))
+}
+
+test "a house and its apartments sell at their own prices, which a correction can't mix" {
+  var it = one_listing()
+  parts =
+    ["Flat 1", "Flat 2"].map(name => Part.apartment(it.register.put_apartment(it.home, none, name)))
+  flats = parts.map(part => it.register.put_listing(it.home, none, terms(it.agent, 10, part: part)))
+  it.register.record(it.home, it.listing, sold(30, 470))
+  it.register.record(it.home, flats[0], sold(30, 200))
+  it.register.record(it.home, flats[1], sold(30, 270))
+  for (part, recorded) in [(Part.whole, 470), (parts[0], 200)] {
+    moved = terms(it.agent, 10, part: part)
+    expect it.register.put_listing(it.home, flats[1], moved) fails Refusal.other_price(recorded)
+  }
+}
+
 test "a neighbor's sale doesn't stop an apartment's, but it does stop the whole house's" {
   var it = one_listing()
   listings = ["Flat 1", "Flat 2"].map(name => {

@@ -28,6 +28,13 @@ pub fn add_listing(tab: BrowserTab, posted: Str, price: Str) {
   tab.click("Save listing")
 }
 
+pub fn restore(tab: BrowserTab, contents: [u8]) {
+  tab.add_file("backup.json", "application/json", contents)
+  tab.click("Backups and files")
+  tab.click("Restore a backup")
+  tab.drop_files(css(".drop-zone"), ["backup.json"])
+}
+
 // Each row of the table on show, with bars between its cells.
 pub fn table_rows(tab: BrowserTab) -> List<Text> {
   tab.texts(css("tbody td")).chunks(tab.count(css("thead th"))).map(row => row.join(" | "))

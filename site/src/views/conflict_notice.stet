@@ -1,7 +1,7 @@
 // Warns, on every screen, of entries that can't both be true.
 import ../rules/conflicts { Located, conflicts_in }
 import ../state/desk
-import ../words/format { date }
+import ../words/format { date, dollars }
 
 pub view ConflictNotice() {
   live found = conflicts_in(desk.register)
@@ -18,6 +18,10 @@ pub view ConflictNotice() {
               :sold_twice(located, first, again) => {
                 <HomeLink located={located}/>
                 " is marked sold on {date(first)}, and again on {date(again)} by a listing that the first sale had ended. Remove the wrong sale."
+              }
+              :priced_twice(located, day, first, again) => {
+                <HomeLink located={located}/>
+                " is marked sold on {date(day)} for both {dollars(first)} and {dollars(again)}. Remove the wrong sale."
               }
               :entered_twice(first, again) => {
                 <HomeLink located={first}/>" is also entered as "<HomeLink located={again}/>

@@ -1,6 +1,7 @@
 import json
-import test_tabs { css }
+import test_tabs { css, open_tab }
 import ../sample/author { Author }
+import ./browsing { restore, table_rows }
 import ./small_town { open_town, today }
 
 with test_tabs
@@ -32,6 +33,34 @@ test "a saved register in which a home is sold twice says so, until one sale is 
   expect tab.count(css(".events span", text: "Posted at $510,000")) == 2
   expect tab.count(css(".conflicts")) == 1
   tab.click("Remove: Sold for $470,000")
+  expect tab.count(css(".conflicts")) == 0
+}
+
+test "one sale at two prices keeps its figures, and every screen says so until one is removed" {
+  var town = Author(today)
+  town.begin_home("1 Dock Road", "Harbor")
+  town.list(:dana, 120, 500, [:sold(45, 470)])
+  town.list(:tom, 111, 500, [:sold(45, 470)])
+  slipped = json.encode(town.register).replace("470000}}]]", "407000}}]]")
+  tab = open_tab("/")
+  if each(true, false) { restore(tab, slipped) } else { tab.store(:unsent, "register", slipped) }
+  for screen in ["For sale", "Homes", "Agents", "Neighborhoods"] {
+    tab.click(screen)
+    expect tab.texts(css(".conflicts li")) == [
+      "1 Dock Road is marked sold on Jan 15, 2027 for both $470,000 and $407,000. Remove the wrong sale.",
+    ]
+  }
+
+  expect table_rows(tab) == ["Harbor |  | 75 | 75 | 6.0% | 6.0% | 1"]
+  tab.click(css(".conflicts a"))
+
+  // Meanwhile, the listing can still be corrected.
+  tab.click("More for Tom Brandt's listing of Nov 10, 2026")
+  tab.click("Correct the listing")
+  tab.type("Asking price", "510k")
+  tab.click("Save listing")
+  expect tab.is_visible("Posted at $510,000") and tab.count(css(".conflicts")) == 1
+  tab.click("Remove: Sold for $407,000")
   expect tab.count(css(".conflicts")) == 0
 }
 

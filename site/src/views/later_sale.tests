@@ -1,7 +1,7 @@
 // A sale that completes after its listing was withdrawn, from the form to every screen.
 import test_tabs { BrowserTab, css, open_tab, role }
 import ../sample/author { Author, Step }
-import ./browsing { add_listing, look_back_to, table_rows }
+import ./browsing { add_listing, look_back_to, restore, table_rows }
 import ./small_town { open_town, today }
 
 with test_tabs
@@ -73,10 +73,7 @@ test "the sale has its whole effort's days and cut, and a backup keeps both date
   tab.click("Download a backup")
 
   other = open_tab("/", browser: "laptop")
-  other.add_file("backup.json", "application/json", tab.downloads()[0].body)
-  other.click("Backups and files")
-  other.click("Restore a backup")
-  other.drop_files(css(".drop-zone"), ["backup.json"])
+  restore(other, tab.downloads()[0].body)
   expect neighborhoods(other) == ["Harbor |  | 61 | 122 | 4.0% | 12.7% | 1"]
   other.visit("/homes/7")
   expect other.texts(css(".events time"))[..3] == ["Oct 1, 2026", "Dec 1, 2026", "Jan 15, 2027"]

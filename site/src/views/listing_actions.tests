@@ -1,6 +1,6 @@
 import test_tabs { BrowserTab, css, open_tab, role }
 import ../sample/author { Author }
-import ./browsing { add_home, add_listing, open_home }
+import ./browsing { add_home, add_listing, open_home, table_rows }
 import ./small_town { open_town, today }
 
 with test_tabs
@@ -131,4 +131,21 @@ test "a cut keeps its badge when it turns out to have been made a few days earli
   tab = open_home("19 Linden Avenue")
   record(tab, "Change price", [("New price", "595k"), ("Changed on", "2027-02-14")])
   expect tab.is_visible("Feb 14, 2027") and tab.texts(css(".flag.deserved")) == ["Reduced"]
+}
+
+test "a second agent's record of a sale has to have the same price" {
+  var town = Author(today)
+  town.begin_home("1 Dock Road", "Harbor")
+  town.list(:dana, 120, 500, [:sold(45, 470)])
+  town.list(:tom, 111, 500, [])
+  tab = open_town(town, "/homes/7")
+  record(tab, "Mark sold", [("Sale price", "407,000"), ("Completed on", "2027-01-15")])
+  expect tab.texts(role(:alert)) == [
+    "Another listing already records this sale at $470,000. One sale can't have two prices, so check which is right.",
+  ]
+  tab.type("Sale price", "470,000")
+  tab.click("Save")
+  expect tab.texts(css(".standing")) == ["66 days, sold", "75 days, sold"]
+  tab.click("Neighborhoods")
+  expect table_rows(tab) == ["Harbor |  | 75 | 75 | 6.0% | 6.0% | 1"]
 }

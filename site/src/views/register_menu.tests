@@ -1,7 +1,7 @@
 import json
 import test_tabs { BrowserTab, css, open_tab, role }
 import ../sample/author { Author }
-import ./browsing { add_home, look_back_to }
+import ./browsing { add_home, look_back_to, restore }
 import ./small_town { open_small_town, open_town, today }
 
 with test_tabs
@@ -9,12 +9,6 @@ with test_tabs
 fn choose(tab: BrowserTab, item: Str) {
   tab.click("Backups and files")
   tab.click(item)
-}
-
-fn restore(tab: BrowserTab, contents: [u8]) {
-  tab.add_file("backup.json", "application/json", contents)
-  choose(tab, "Restore a backup")
-  tab.drop_files(css(".drop-zone"), ["backup.json"])
 }
 
 test "the sample gives way to an empty register, in which every screen says what to do" {

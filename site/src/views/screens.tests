@@ -47,8 +47,10 @@ fn add_listing(edit town: Author, edit rng: Rng) {
   }
 
   // A listing whose sale clashes with another's is left as it was.
-  town.list(Broker.all[rng.below(3)], ago, opening, steps) catch :already_sold | :sold_by_another
-    | :sold_later {}
+  town.list(Broker.all[rng.below(3)], ago, opening, steps) catch :already_sold
+    | :sold_by_another
+    | :sold_later
+    | :other_price(_) {}
 }
 
 data Modeled { home: HomeId, address: Text, area: Text, efforts: List<Lived> }
