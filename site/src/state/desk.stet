@@ -8,12 +8,14 @@ import ../rules/survey
 import ../sample/town
 import ./calendar
 
+pub const register_key = "register"
+
 var history = undo.History<Register>.new(max_steps: 100)
 
 // The sample stands in until something is saved. The area `:unsent` survives a browser's crash.
 // After another tab's change, Undo would erase that tab's work, so the history is dropped.
 live saved_register = storage.slot(
-  "register",
+  register_key,
   town.sample(calendar.today),
   area: :unsent,
   on.outside_change: @history.clear(),
@@ -39,6 +41,15 @@ pub fn change<R: Owned>(make_change: pure fn(edit Register) -> R fails Refusal) 
   (before, made) = @saved_register.change(it => (copy it, make_change(edit it)))
   if before != @register { @history.record(before) }
   made
+}
+
+// Erases what's saved as the register, for when it can't be read. If the editor's own register is
+// on show all the same, that's saved in its place.
+pub fn erase_unreadable() {
+  own = copy @saved_register.found
+  _ = Storage.set(:unsent, register_key, none)
+  @saved_register.read_again()
+  if own is some(shown) { @saved_register.set(shown) }
 }
 
 pub fn undo_change() -> Bool {

@@ -9,6 +9,7 @@ import ./conflict_notice { ConflictNotice }
 import ./register_menu { RegisterMenu, SampleNotice }
 import ./rule_bar { RuleBar }
 import ./undo_buttons { UndoButtons, redo, undo }
+import ./unread_notice { UnreadNotice }
 
 type Shortcut = undo | redo
 
@@ -47,6 +48,7 @@ pub view Layout(children: view()) {
       <div class="row tools"><UndoButtons/><RegisterMenu/></div>
     </header>
     <main class="flow">
+      <UnreadNotice/>
       <SampleNotice/>
       <ConflictNotice/>
       <RuleBar/>

@@ -32,13 +32,9 @@ pub view RegisterMenu() {
   if @is_restoring { <RestoreDialog on.close={@is_restoring = false}/> }
 }
 
-// Says so if what's on show isn't the editor's own register.
+// Says so if what's on show isn't the editor's own register, unless UnreadNotice is saying that.
 pub view SampleNotice() {
-  if desk.is_unreadable {
-    <p class="alert danger" role="alert">
-      "The register that's saved in this browser can't be read, so this is the sample town. Restore a backup if you have one."
-    </p>
-  } else if desk.is_sample {
+  if desk.is_sample and not desk.is_unreadable {
     <p class="sample-notice">
       "This is a made-up town. Change anything in it, or "
       <button class="link" on.click={start_over(Register(), "an empty register")}>
