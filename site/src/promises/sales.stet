@@ -3,7 +3,7 @@ import ../rules/comparison { Sale, is_sold_on, sale_of, sales_of, times_sold }
 import ../rules/days { Day }
 import ../rules/effort { efforts_of }
 import ../rules/home { Home }
-import ../rules/listing { Ending, Listing, Part }
+import ../rules/listing { Completion, Listing, Part }
 import ../rules/register { Register }
 import ../rules/stint { sells }
 import ../rules/survey { PlacedEffort, all_efforts, efforts_for }
@@ -42,7 +42,7 @@ proof fn sold_in_one_effort(listings: [Listing], part: Part, gap: Size, today: D
 
   prove every effort in efforts {
     every it in effort.stints {
-      (it.state is :sold(_) and it.span.end == day)
+      (it.state is :sold(_) and it.closed_on == day)
         == (day <= today and completes_sale(it.listing, day, listings))
     }
   }
@@ -51,18 +51,18 @@ proof fn sold_in_one_effort(listings: [Listing], part: Part, gap: Size, today: D
   prove every effort in efforts {
     every it in effort.stints {
       if it.state is :sold(_) {
-        it.span.start < it.span.end and stint.sale_days(listings, part, today).has(it.span.end)
+        it.span.start < it.closed_on and stint.sale_days(listings, part, today).has(it.closed_on)
       }
     }
   }
 
   prove every effort in efforts {
     every it in effort.stints {
-      if it.state is :sold(_) { is_sold_on(effort, it.span.end) }
+      if it.state is :sold(_) { is_sold_on(effort, it.closed_on) }
     }
   }
 
-  // Two listings that sold on the same day were up together, and so share an effort.
+  // Two listings that sold on the same day were both open until then, and so share an effort.
   prove every later in 0..efforts.size {
     every earlier in 0..later {
       not (is_sold_on(efforts[earlier], day) and is_sold_on(efforts[later], day))
@@ -70,6 +70,17 @@ proof fn sold_in_one_effort(listings: [Listing], part: Part, gap: Size, today: D
   }
 
   prove efforts.count(it => is_sold_on(it, day)) <= 1
+  prove every it in listings {
+    if it.part == part and day <= today and completes_sale(it, day, listings) {
+      efforts.any(effort => effort.stints.any(own => own.listing == it))
+    }
+  } by {
+    if it.part == part and day <= today and completes_sale(it, day, listings) {
+      prove it.posted() <= today
+      prove stint.stints_of(listings, part, today).map(own => own.listing).has(it)
+    }
+  }
+
   prove efforts.any(it => is_sold_on(it, day)) == is_sold
 }
 
@@ -95,9 +106,9 @@ pub spec fn is_recorded(sale: Sale, home: Home) -> Bool {
   home.listings.get(sale.listing) is some(listing)
     and sale.place.neighborhood == home.neighborhood
     and sale.place.part == listing.part
-    and listing.ending == Ending { day: sale.day, sold_for: sale.price }
+    and listing.sale() == Completion { day: sale.day, price: sale.price }
     and sale.advertised_price == listing.opening.price
-    and sale.advertised_days == sale.day - listing.opening.day
+    and listing.ending?.day == listing.opening.day + sale.advertised_days
 }
 
 proof fn sold_as_recorded(placed: PlacedEffort, home: Home, gap: Size, today: Day) {
@@ -110,7 +121,8 @@ proof fn sold_as_recorded(placed: PlacedEffort, home: Home, gap: Size, today: Da
     home.listings.get(it.listing.id) == it.listing
       and it.span.start == it.listing.opening.day
       and if it.state is :sold(price) {
-        it.listing.ending == Ending { day: it.span.end, sold_for: price }
+        it.listing.sale() == Completion { day: it.closed_on, price }
+          and it.listing.ending?.day == it.span.end
       }
   }
 }

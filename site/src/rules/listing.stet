@@ -91,11 +91,19 @@ pub fn Listing.asking_on(self, day: Day) -> Asking {
 
 // The sale that it records, whether or not it was still up.
 pub fn Listing.sale(self) -> Completion? {
-  if @ending is some(ending) and ending.sold_for is some(price) {
-    return Completion { day: ending.day, price }
+  claim if @dates_agree() {
+    every day: Day, price: Price {
+      (result == Completion { day, price })
+        == (@ending == Ending { day, sold_for: price } or @later_sale == Completion { day, price })
+    }
   }
 
-  @later_sale
+  ending = try @ending
+  if ending.sold_for is some(price) { return Completion { day: ending.day, price } }
+
+  // One that's dated before the withdrawal is a flaw, which the register refuses.
+  later = try @later_sale
+  if later.day >= ending.day { later } else { none }
 }
 
 pub fn Listing.sale_day(self) -> Day? { @sale()?.day }
@@ -108,7 +116,9 @@ pub fn is_second_price(one: Listing, other: Listing) -> Bool {
 }
 
 // Whether it has been withdrawn, and has no sale on record.
-pub fn Listing.is_only_withdrawn(self) -> Bool { @ending is not none and @sale() is none }
+pub fn Listing.is_only_withdrawn(self) -> Bool {
+  @ending is some(ending) and ending.sold_for is none and @later_sale is none
+}
 
 // Whether it was on the site at the end of that day.
 pub fn Listing.is_up(self, day: Day) -> Bool {
@@ -151,7 +161,7 @@ pub fn Listing.flaw(self) -> Flaw? {
 
   ending = try @ending
   if ending.day < posted { return :ends_too_soon }
-  if @sale() is some(sale) and sale.day < ending.day { return :sold_before_withdrawal }
+  if @later_sale is some(sale) and sale.day < ending.day { return :sold_before_withdrawal }
   if @sale_day() == posted { return :sold_too_soon }
   if @changes.any(change => change.day > ending.day) { return :change_too_late }
   if @offers.any(offer => offer.accepted > ending.day) { return :offer_outside }
