@@ -36,7 +36,6 @@ pub proof fn a_later_sale_ends_the_effort(
   }
 
   prove stint.sells(seller, part, sale_day)
-  prove stint.sale_days(listings, part, today).has(sale_day)
 }
 
 // Whatever the gap, a listing that's posted before the sale completes is in the seller's effort.
