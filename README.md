@@ -48,12 +48,15 @@ The brief left these open, so they're this page's choices:
 - An address can be entered only once, and "12 Elm St." is taken to be "12 Elm Street". An apartment's name is compared in the same way. In any name, capitals, invisible characters and the style of a space, dash or apostrophe make no difference. The forms also refuse a home whose address is an apartment's, such as "12 Elm St, Flat 1", and the reverse.
 - If a backup or a saved register holds a home twice, or one home's apartment twice, the two are joined as it's read. The first one's spelling and neighborhood are kept, and the listings of both.
 - If a backup or a saved register holds a second sale, one sale at two prices, or an apartment that's also a home, every screen warns of it until the editor puts it right. Meanwhile both sales end efforts, though only the earlier is counted or holds an effort open. The price is that of the agent who gets the sale, and the two entries have separate histories.
+- If there's more than one saved register that can't be read, each has its own warning. Undo doesn't bring back one that has been discarded.
+- A form's forecast is for the day that will be on show once it's saved, so it allows for a later sale just when the screens do.
 - Undo goes back 100 steps, until the page is reloaded or another tab changes the register. A backup holds the register, but not the gap or the badges' settings.
 
 ## Limits
 
 - A house's history doesn't follow it into its apartments, since they're different things to buy. So a stale house that's relisted as its only apartment is New at once.
 - Two entries can't be merged by hand. When the page warns that an apartment is also a home, the listings have to be typed again under one of them.
+- A saved register that can't be read shares the browser's storage of about 5 MB. If it leaves no room, the page says that changes can't be saved, until it's discarded.
 
 ## What's proved, and what's only tested
 
@@ -64,10 +67,11 @@ The claims are in site/src/rules, and site/src/promises carries them from the re
 These hold for any register, settings and day. They say nothing of a call that panics or runs out of memory.
 
 **Efforts and days**
-- An effort's days equal the number of calendar days that at least one of its listings counts for, and are never fewer than one listing's own. A listing counts for just the days that it was up, until the first sale after it was posted.
-- Each listing in the register that has been posted is in exactly one effort, which is for its own house or apartment, and no effort has any other listing. Listings are joined just as rule 2 says, allowing for offers and sales.
+- An effort's days equal the number of calendar days that at least one of its listings counts for, and are never fewer than one listing's own. A listing counts for just the days that it was up, until the first sale after it was posted. So a day on which no listing was up never counts, even while a sale is awaited.
+- Each listing in the register that has been posted is in exactly one effort, which is for its own house or apartment, and no effort has any other listing. Listings are joined just as rules 2 and 7 say, allowing for offers and sales.
+- Whatever the gap, a listing that's posted between a withdrawal and its sale is in the seller's effort once that sale has come, unless it's a second sale.
 - An effort's first price is the lowest that it was posted at on its first day.
-- No effort reaches across a sale of that home, or of the house or apartment that rule 6 ties to it. After the sale, none of its listings counts another day or is live.
+- No effort reaches across a sale of that home, or of the house or apartment that rule 6 ties to it, whether or not the selling listing was still up. After the sale, none of its listings counts another day or is live.
 - The reason that's given for starting afresh is true: either the sale that it names was the first since the last effort began, or the time away was as given, and longer than the gap.
 
 **Badges**
@@ -78,14 +82,17 @@ These hold for any register, settings and day. They say nothing of a call that p
 
 **Sales**
 - A completed sale of a house or an apartment is counted exactly once, however many agents record it that day. One on a listing that an earlier sale had ended isn't counted, and nor is anything that wasn't recorded.
-- A sale has its home's neighborhood, and the price and day that were recorded. Its advertised time and cut run from the day and the price at which the selling listing was posted. The advertised time is no longer than the true time.
+- A sale has its home's neighborhood, and the price and day that were recorded. Its advertised time and cut run from the day and the price at which the selling listing was posted, and that time stops when the listing came down. The advertised time is no longer than the true time.
 - Each neighborhood with a sale has one summary, made from all of its sales and no others.
 
 **The register**
 - No two homes have the same address, and no two apartments of a home have the same name. That holds after any change, and after a backup or a saved register is read. Joining two homes keeps each listing's agent, prices and dates.
 - Every listing has an agent who is in the register, is for its home or one of that home's apartments, and has dates that agree with each other. A backup or a saved register is checked for this whenever it's read, and refused if it fails.
 - A new listing is accepted whenever its agent, home and apartment are in the register. Adding or correcting a listing, or recording an event, stores what was entered and changes no other listing. If it's refused, the register is as it was.
+- Removing a withdrawal from a listing leaves its sale, and removing the sale leaves the withdrawal.
 - No change to a listing adds a second sale, which is one on a listing that another sale had already ended.
+- No change to a listing gives one sale a second price.
+- The page's code for discarding a saved register that can't be read runs only after the editor has said yes. That relies on Stet's experimental model of pages.
 
 ### Only tested
 
@@ -93,7 +100,9 @@ The proofs stop at the lists of efforts, verdicts and sales. These are only test
 
 - That each screen and the spreadsheet ask for those lists with the editor's settings and day, and show all of them. That goes for everything else that the page draws, says and saves, and for Undo.
 - Which spellings count as the same address or name, which apartment a listing lands in when two homes are joined, and that a register with no repeats reads back unchanged.
-- That the forms refuse a home whose address is an apartment's, and that the page warns of one, or of a second sale, in a backup or a saved register.
+- That the forms refuse a home whose address is an apartment's, and that the page warns of one, or of a second sale or a second price, in a backup or a saved register.
+- That a sale which breaks no rule is accepted, and which price a refusal gives.
+- That a saved register which can't be read is kept and downloads exactly, and that discarding it removes nothing else.
 - That an effort's address and its reason for starting afresh reach the screens with it.
 - The medians, an effort's latest price, who gets a sale that two agents record, the totals on For sale and Agents, and the order of each list.
 - Reading prices and dates from a form, the forecasts, and refusing an event that contradicts the record.
@@ -106,11 +115,11 @@ Every screen and the spreadsheet are read back against a separate model that liv
 |-|-|
 | rules/ | The register and the rules, with no state or views. Start with stint.stet, effort.stet and badges.stet. |
 | promises/ | What's proved of the whole register. None of it runs. |
-| state/ | What's saved, the undo history and the day on show |
+| state/ | What's saved, any saved text that can't be read, the undo history and the day on show |
 | views/, forms/ | The screens, and the dialogs that change the register |
 | charts/, words/ | The timeline's geometry, and the page's sentences |
 | sample/ | The made-up town |
 
-A saved register is read through names.stet and repeats.stet, so after a change to either, `stet check` may ask for a `stet accept`.
+A saved register is read through listing.stet, names.stet and repeats.stet, so after a change to one of them, `stet check` may ask for a `stet accept`.
 
 It uses Stet's look, data_table, undo, uploads, icons, dialog, toasts, menus, tooltips, shortcuts and combobox. Three parts that might have fitted are left out. The screens have addresses, so they're links and not tabs. A house has just one level of apartments, all on show, so there's no tree_view. The timeline fits its width and has a slider, so it isn't zoomable. Stet has no part for charts, so those are drawn here. The last day of a listing's gap is given only in the timeline's tooltip, which needs a pointer.
