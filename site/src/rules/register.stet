@@ -378,6 +378,14 @@ pub fn Register.erase(edit self, home_id: HomeId, id: ListingId, event: Event) {
   claim @adds_no_second_sale(old self, home_id)
   claim @adds_no_second_price(old self, home_id)
 
+  // Of a withdrawal and its sale, removing one leaves the other.
+  claim if succeeds and event is :end(ending) {
+    (was, now) = ((old @homes)[home_id].listings[id], @homes[home_id].listings[id])
+    if was.later_sale is not none {
+      if ending.sold_for is none { now.sale() == was.later_sale } else { now.ending == was.ending }
+    }
+  }
+
   var changed = @listing(home_id, id)
   changed.erase(event)
   @store(home_id, changed)
