@@ -34,6 +34,10 @@ The bar on every screen sets the gap, how long badges last, and the day to look 
 8. **One sale has one price.** A sale or a correction is refused if it would leave the same house, or the same apartment, sold on one day at two prices. The message gives the price that's already recorded.
 9. **"Apartment", "Apt", "Unit" and "#" are one word,** in an address and in an apartment's name. A space beside "#" makes no difference, and "Apt #2" is "Apt 2". Nothing else is matched, so "Flat 2" and a bare "2" stay different.
 10. **A saved register that can't be read is never lost.** Every screen warns of it and offers it as a download, exactly as it was saved, until the editor discards it and confirms that.
+11. **No two listings share a reference,** which is the site's own name for a listing, such as "A1". References are compared as names are, and a listing needn't have one.
+12. **Importing the same file a second time changes nothing.**
+13. **An import never alters or removes anything on record,** and never records what the forms would refuse.
+14. **Each home gets all of its new rows from a file, or none,** since half a history can give a false New.
 
 The brief left these open, so they're this page's choices:
 
@@ -51,6 +55,34 @@ The brief left these open, so they're this page's choices:
 - If there's more than one saved register that can't be read, each has its own warning. Undo doesn't bring back one that has been discarded.
 - A form's forecast is for the day that will be on show once it's saved, so it allows for a later sale just when the screens do.
 - Undo goes back 100 steps, until the page is reloaded or another tab changes the register. A backup holds the register, but not the gap or the badges' settings.
+
+## Importing
+
+The file is CSV. Row 1 names the columns, in any order and capitals: Reference, Date, Event, Price, Address, Apartment, Neighborhood, Agent and Accepted. A file without the first three is refused. Other columns, blank rows and cells that an event doesn't need are ignored. Dates are like 2027-01-15, and prices are read as in the forms. Rows are taken by date, whatever their order.
+
+| Event | What it needs |
+|-|-|
+| posted | Price, Address, Agent and any Apartment. A new home needs a Neighborhood too. |
+| price, sold | Price |
+| withdrawn | Nothing more |
+| fell through | Accepted, the day that the offer was accepted |
+
+- **Matching.** Homes, apartments and agents are found by the usual comparison, or else added as their earliest row spells them. A known home keeps its neighborhood. "7 Quay St #2" and "7 Quay Street" with the apartment "Apt 2" are one place, whichever came first. Agents are matched by name alone. A listing with no reference takes a new one from a "posted" row with the same place, agent and day, and if several fit, the first entered does.
+- **A row is skipped** if it's already on record, repeats the price that was being asked, or withdraws a listing on or after the day of its sale.
+- **A row is a problem** if it can't be read, if its reference is never posted, if it contradicts the record or another row, if two agents share its agent's name, or if a form would refuse it. Posting a known reference with another place, agent, day or price is a contradiction. A problem holds back all of the file's rows for that home and its apartments, with any agent that only they needed.
+- **Nothing changes until the preview is confirmed,** which is one step of Undo. While the page calls its town made up or a sample, the import replaces that town.
+
+The ticket left these open, so they're this page's choices:
+
+- On one day, a listing's posting comes first, then its price, a fallen offer, its sale and its withdrawal. Other ties go by the order of the rows.
+- Two prices for one listing on one day contradict each other, even if one only repeats the old price. A price that's dated before the posting or after the listing ended is a problem, even if it's the same price.
+- An offer is already on record if its two days are, whatever reason was typed for it.
+- A reference that's posted at two homes holds back both. A problem on a row that isn't a posting holds back the home that its reference leads to, and not one in its Address cell, which is ignored. If a row's event can't be read, both are held back.
+- A posting that's on record under its reference is skipped even if another agent has that name too.
+- A new home takes the neighborhood of its earliest row that gives one. Rows that are held back have no say in how anything is spelled.
+- An address is never taken apart. So if "7 Quay St #2" comes first, it's added as a home of its own, and the other spelling leads there.
+- A place that the register has as both a home and an apartment is a problem, until the editor puts that right.
+- A file is also refused if it names one of the columns twice, or if a quotation mark leaves it unclear where a row ends.
 
 ## Limits
 
