@@ -3,6 +3,7 @@ import time
 import ../rules/days { date_of }
 import ../rules/home { Home }
 import ../rules/listing { AgentId, ApartmentId, Asking, Listing, ListingId, Part }
+import ../rules/names
 import ../rules/register { Terms }
 import ../state/calendar
 import ../state/desk
@@ -19,6 +20,7 @@ pub view ListingForm(home: Home, listing: read Listing? = none, on.close) {
   var new_agent = ""
   var posted: time.Date? = date_of(listing?.posted() else calendar.viewed_day)
   var price = listing?.opening.price.with_commas() else ""
+  var reference: Text = listing?.reference else ""
   var problem: Text? = none
 
   live part: Part = @apartment.map(id => Part.apartment(ApartmentId(id))) else :whole
@@ -40,6 +42,7 @@ pub view ListingForm(home: Home, listing: read Listing? = none, on.close) {
     name = if chosen is none { some(read_name(@new_agent, "the new agent's name")) } else { none }
     day = read_day(@posted, "the day it was posted", calendar.today)
     opening = Asking { day, price: read_price(@price) }
+    site_name = names.tidy(@reference)
     _ = desk.change(it => {
       agent_id = if name is some(added) {
         it.put_agent(none, added, "")
@@ -47,7 +50,12 @@ pub view ListingForm(home: Home, listing: read Listing? = none, on.close) {
         AgentId(chosen else 0)
       }
 
-      it.put_listing(home_id, known, Terms { agent: agent_id, part: offered, opening })
+      it.put_listing(home_id, known, Terms {
+        agent: agent_id,
+        part: offered,
+        opening,
+        reference: site_name,
+      })
     })
 
     calendar.reveal_day(day)
@@ -84,6 +92,9 @@ pub view ListingForm(home: Home, listing: read Listing? = none, on.close) {
       <label>"Posted on" <input type="date" value={edit @posted}/></label>
       <PriceField label="Asking price" typed={edit @price}/>
     </div>
+    <label>
+      "Reference, if any" <input value={edit @reference} placeholder="A1" autocomplete="off"/>
+    </label>
     <Forecast sentences={forecast()}/>
   </FormDialog>
 }

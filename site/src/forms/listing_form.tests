@@ -125,3 +125,35 @@ test "a new agent isn't added if their listing is refused" {
   tab.click("Save listing")
   expect tab.texts(css(".record h4")) == ["Tom Brandt", "Ada Byrne"]
 }
+
+test "a reference can be typed, changed and cleared, and goes wherever its listing is shown" {
+  tab = correct_relisted_flat()
+  tab.type("Reference, if any", " A1 ")
+  tab.click("Save listing")
+  expect tab.texts(css(".reference")) == ["Reference A1"]
+
+  tab.click("More for Tom Brandt's listing of Feb 19, 2027")
+  tab.click("Correct the listing")
+  tab.type("Reference, if any", "a1")
+  tab.click("Save listing")
+  expect tab.texts(role(:alert))
+    == ["A listing of 1 Dock Road, Flat 1 already has the reference A1."]
+  tab.type("Reference, if any", "B2")
+  tab.click("Save listing")
+
+  tab.click("More for Wen Zhao's listing of Dec 31, 2026")
+  tab.click("Correct the listing")
+  expect tab.value("Reference, if any") == "A1"
+  tab.type("Reference, if any", "")
+  tab.click("Save listing")
+  expect tab.texts(css(".reference")) == ["Reference B2"]
+
+  tab.click("For sale")
+  tab.type("Search the listings", "b2")
+  expect tab.texts(css(".listing hgroup p")) == ["Harbor · Tom Brandt · B2"]
+  tab.type("Search the listings", "a1")
+  expect tab.is_visible("No listing matches.")
+  tab.click("Backups and files")
+  tab.click("Download the verdicts (CSV)")
+  expect tab.downloads()[0].text().lines()[1].ends_with(",no,B2")
+}

@@ -1,5 +1,6 @@
 // One agent's advertisement of a home, as the editor recorded it.
 import ./days { Day }
+import ./names { Name }
 
 pub type AgentId = distinct Int
 pub type ApartmentId = distinct Int
@@ -33,6 +34,8 @@ pub data Listing {
   ending: Ending? = none,
   // A sale that completed after it was withdrawn. `sale` gives a sale of either kind.
   later_sale: Completion? = none,
+  // The site's own name for it, such as "A1".
+  reference: Name? = none,
 }
 
 // The ways in which a listing's dates can contradict each other.

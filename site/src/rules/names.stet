@@ -15,7 +15,7 @@ pub fn are_same(a: Str, b: Str) -> Bool { name_key(a) == name_key(b) }
 
 // Text that's pasted from a web page, or typed on a phone, has marks that only look like plain
 // ones.
-fn name_key(name: Str) -> Text {
+pub fn name_key(name: Str) -> Text {
   var plain = ""
   for mark in name.chars {
     match mark {

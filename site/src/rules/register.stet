@@ -4,7 +4,8 @@ import ./home { Home, HomeId, apartment_address }
 import ./listing {
   AgentId, ApartmentId, Asking, Event, Flaw, Listing, ListingId, Part, Price, is_second_price,
 }
-import ./names { Name, address_key }
+import ./names { Name, address_key, name_key }
+import ./references { key_of }
 import ./repeats
 import ./stint { is_second_sale }
 
@@ -44,6 +45,7 @@ pub type Register {
       every b, other in home.apartments { a == b or address_key(one) != address_key(other) }
     }
   }
+  claim references.are_distinct(@homes)
 
 pub Register is Json
 
@@ -57,6 +59,7 @@ pub Register is StandIn {
   fn from_stand_in(take records: Records) -> Register? {
     var next_id = records.next_id
     homes = repeats.join_homes(records.homes, edit next_id)
+    if references.index(homes) is none { return none }
     Register { agents: records.agents, homes, next_id }
   }
 }
@@ -83,6 +86,7 @@ pub type Refusal =
   | gone
   | address_taken(Text)
   | name_taken(Text)
+  | reference_taken(reference: Text, address: Text)
   | has_listings(Text)
   | already_ended
   | already_sold
@@ -97,6 +101,8 @@ pub fn Refusal.message(self) -> Text {
     :gone => "Something that this needs is no longer in the register."
     :address_taken(address) => "{address} is already in the register. Add the listing there, so that its history stays in one place."
     :name_taken(name) => "{name} is already in the register."
+    :reference_taken(reference, address) =>
+      "A listing of {address} already has the reference {reference}."
     :has_listings(name) => "{name} has listings, and so can't be removed."
     :already_ended => "This listing has already ended."
     :already_sold => "Another listing's sale had already ended this one. Withdraw it, so that the home isn't sold twice."
@@ -299,7 +305,18 @@ pub spec fn Register.adds_no_second_price(self, before: Register, home_id: HomeI
 }
 
 // What's known of a listing when it's posted.
-pub data Terms { agent: AgentId, part: Part, opening: Asking }
+pub data Terms { agent: AgentId, part: Part, opening: Asking, reference: Name? = none }
+
+// Whether no listing has this reference, unless it's the one that has this id.
+pub spec fn Register.is_free(self, reference: Name?, home_id: HomeId, own: ListingId?) -> Bool {
+  if reference is some(wanted) {
+    every at, home in @homes {
+      every id, it in home.listings {
+        (at == home_id and own == id) or key_of(it) != name_key(wanted)
+      }
+    }
+  }
+}
 
 // Adds a listing to a home, or corrects the terms of the one that has this id.
 pub fn Register.put_listing(edit self, home_id: HomeId, id: ListingId?, terms: Terms) -> ListingId {
@@ -309,18 +326,20 @@ pub fn Register.put_listing(edit self, home_id: HomeId, id: ListingId?, terms: T
       and it.agent == terms.agent
       and it.part == terms.part
       and it.opening == terms.opening
+      and it.reference == terms.reference
   }
 
   claim if succeeds { @differs_only_in(old self, home_id, result) }
   claim @adds_no_second_sale(old self, home_id)
   claim @adds_no_second_price(old self, home_id)
 
-  // A new listing is never refused for what came before it, and never takes another's place.
+  // A new listing is never refused for the history before it, and never takes another's place.
   claim if id is none {
     succeeds
       == ((old @agents).has(terms.agent)
         and (old @homes).get(home_id) is some(home)
-        and home.has_part(terms.part))
+        and home.has_part(terms.part)
+        and (old self).is_free(terms.reference, home_id, none))
   }
 
   claim if id is none and succeeds { not (old @homes)[home_id].listings.has(result) }
@@ -335,15 +354,30 @@ pub fn Register.put_listing(edit self, home_id: HomeId, id: ListingId?, terms: T
       and now.later_sale == was.later_sale
   }
 
-  Terms { agent, part, opening } = terms
+  Terms { agent, part, opening, reference } = terms
+  @refuse_taken_reference(reference, home_id, id)
   if id is some(known) {
-    @store(home_id, Listing { ..@listing(home_id, known), agent, part, opening })
+    @store(home_id, Listing { ..@listing(home_id, known), agent, part, opening, reference })
     return known
   }
 
   added = ListingId(@next_id)
-  @store(home_id, Listing { id: added, agent, part, opening })
+  @store(home_id, Listing { id: added, agent, part, opening, reference })
   added
+}
+
+fn Register.refuse_taken_reference(self, reference: Name?, home_id: HomeId, own: ListingId?) {
+  claim succeeds == @is_free(reference, home_id, own)
+
+  wanted = name_key(reference else return)
+  for at, home in @homes {
+    for id, it in home.listings {
+      if at == home_id and own == id { continue }
+      if it.reference is some(taken) and name_key(taken) == wanted {
+        fail Refusal.reference_taken(taken, home.full_address(it.part))
+      }
+    }
+  }
 }
 
 pub fn Register.remove_listing(edit self, home_id: HomeId, id: ListingId) {

@@ -207,3 +207,32 @@ test "a sale is refused just when it and one on record can't both stand" (sales:
     }
   }
 }
+
+test "no two listings share a reference, until one gives it up" {
+  var it = one_listing()
+  named = Terms { ..terms(it.agent, 10), reference: "Lot A-1" }
+  _ = it.register.put_listing(it.home, it.listing, named)
+  _ = it.register.put_listing(it.home, it.listing, named)
+  home = each(it.home, it.register.put_home(none, "14 Elm Street", "Old Town"))
+  other = each(none, some(it.register.put_listing(home, none, terms(it.agent, 20))))
+  again = Terms { ..named, reference: "lot\u{a0}a\u{2013}1" }
+  expect it.register.put_listing(home, other, again) fails Refusal.reference_taken(
+    "Lot A-1",
+    "12 Elm Street",
+  )
+
+  _ = it.register.put_listing(it.home, it.listing, terms(it.agent, 10))
+  expect it.register.put_listing(home, other, again) succeeds
+}
+
+test "a backup keeps references, and is refused if two are the same" {
+  var it = one_listing()
+  for (address, reference) in [("1 Dock Road", "A1"), ("2 Dock Road", "B2")] {
+    home = it.register.put_home(none, address, "Harbor")
+    _ = it.register.put_listing(home, none, Terms { ..terms(it.agent, 10), reference })
+  }
+
+  saved = json.encode(it.register)
+  expect json.try_decode<Register>(saved) == it.register
+  expect json.try_decode<Register>(saved.replace("B2", "a1")) is none
+}

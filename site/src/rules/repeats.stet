@@ -15,7 +15,7 @@ spec fn names_differ(apartments: Map<ApartmentId, Name>) -> Bool {
   }
 }
 
-// Whether this home has a listing with the same agent, prices and dates.
+// Whether this home has a listing with the same agent, prices, dates and reference.
 spec fn has_like(home: Home, listing: Listing) -> Bool {
   any _, it in home.listings {
     it.agent == listing.agent
@@ -24,6 +24,7 @@ spec fn has_like(home: Home, listing: Listing) -> Bool {
       and it.offers == listing.offers
       and it.ending == listing.ending
       and it.later_sale == listing.later_sale
+      and it.reference == listing.reference
   }
 }
 

@@ -20,7 +20,7 @@
 .picture :global(.flags) { position: absolute; inset: 0.6rem auto auto 0.6rem; flex-direction: column; align-items: start; }
 
 hgroup { display: block; }
-hgroup p { margin: 0.1rem 0 0; color: var(--muted-foreground); font-size: 0.85rem; }
+hgroup p { margin: 0.1rem 0 0; color: var(--muted-foreground); font-size: 0.85rem; overflow-wrap: anywhere; }
 h2 { margin: 0; font-size: 1.2rem; overflow-wrap: anywhere; }
 h2 a { color: inherit; text-decoration: none; outline: none; }
 

@@ -18,7 +18,10 @@ pub view ListingCard(listed: PlacedAudit) {
     </div>
     <hgroup>
       <h2><a href="/homes/{Int(place.home)}">{place.address}</a></h2>
-      <p>"{place.neighborhood} · {desk.agent_name(audit.stint.listing.agent)}"</p>
+      <p>
+        "{place.neighborhood} · {desk.agent_name(audit.stint.listing.agent)}"
+        if audit.stint.listing.reference is some(reference) { " · {reference}" }
+      </p>
     </hgroup>
     <p class="price">
       <strong>{dollars(audit.asking.price)}</strong>" "<small>{price_note(audit)}</small>

@@ -11,7 +11,7 @@
 .about { display: flex; flex-direction: column; gap: 0.5rem; }
 .about :global(.flags:empty) { display: none; }
 h4 { margin: 0; padding-inline-end: 2rem; font-size: 1rem; overflow-wrap: anywhere; }
-.standing { margin: -0.4rem 0 0; color: var(--muted-foreground); font-size: 0.875rem; }
+.reference, .standing { margin: -0.4rem 0 0; color: var(--muted-foreground); font-size: 0.875rem; overflow-wrap: anywhere; }
 
 .events { margin: 0; padding: 0; list-style: none; font-size: 0.9rem; }
 .events li { display: flex; align-items: center; gap: 0.75rem; min-height: 2rem; margin: 0; }

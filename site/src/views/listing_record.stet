@@ -44,6 +44,7 @@ pub view ListingRecord(
   <li class="record">
     <div class="about">
       <h4>{desk.agent_name(listing.agent)}</h4>
+      if listing.reference is some(reference) { <p class="reference">"Reference {reference}"</p> }
       children()
     </div>
     <div>

@@ -20,8 +20,9 @@ fn Show.includes(self, listed: PlacedAudit) -> Bool {
 }
 
 fn is_found(listed: PlacedAudit, search: Str) -> Bool {
-  agent = desk.agent_name(listed.audit.stint.listing.agent)
-  about = "{listed.place.address} {listed.place.neighborhood} {agent}"
+  listing = listed.audit.stint.listing
+  (agent, reference) = (desk.agent_name(listing.agent), listing.reference else "")
+  about = "{listed.place.address} {listed.place.neighborhood} {agent} {reference}"
   search.words().all(word => text_search.contains(about, word))
 }
 
@@ -72,7 +73,7 @@ view Listings(edit show: Show, edit search: Text) {
       class="finder"
       type="search"
       aria-label="Search the listings"
-      placeholder="Address, area or agent"
+      placeholder="Address, area, agent or ref."
       value={edit @search}
     />
     <p class="key end">

@@ -130,13 +130,14 @@ test "the verdicts download as a spreadsheet" {
   lines = tab.downloads()[0].text().lines().map(it => it.text())
   expect lines.size == 13
   expect lines[0].ends_with(
-    "Address,Neighborhood,Agent,Posted,Price,First price of effort,Advertised days,True days,Deserves New,Deserves Reduced,Left up after a sale"
+    "Address,Neighborhood,Agent,Posted,Price,First price of effort,Advertised days,True days,Deserves New,Deserves Reduced,Left up after a sale,Reference"
   )
   expect lines[3]
-    == `"2 Orchard Row, Upper flat",Maple Heights,Marcus Oyelaran,2027-02-17,449000,465000,12,102,no,yes,no`
+    == `"2 Orchard Row, Upper flat",Maple Heights,Marcus Oyelaran,2027-02-17,449000,465000,12,102,no,yes,no,`
   expect lines[7]
-    == "40 Chandler Street,Old Harbor,Tom Brandt,2026-12-21,599000,610000,70,109,no,no,yes"
-  expect lines[10] == "5 Heron Walk,Riverside,Lucía Ferrer,2027-02-19,489000,489000,10,10,yes,no,no"
+    == "40 Chandler Street,Old Harbor,Tom Brandt,2026-12-21,599000,610000,70,109,no,no,yes,"
+  expect lines[10]
+    == "5 Heron Walk,Riverside,Lucía Ferrer,2027-02-19,489000,489000,10,10,yes,no,no,"
 }
 
 test "the spreadsheet has every listing that's up, however few the screen shows" {

@@ -182,6 +182,7 @@ test "the spreadsheet agrees with the model" {
     names
       + figures.map(figure => "{figure}")
       + answers.map(is_so => (if is_so { "yes" } else { "no" }).text())
+      + [(listing.reference else "").text()]
   })
 
   expect sheet.name == "verdicts-{date_of(seen.day)}.csv"

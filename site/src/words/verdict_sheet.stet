@@ -7,7 +7,7 @@ import ../rules/survey { PlacedAudit }
 
 const headings: List<Text> = [
   "Address", "Neighborhood", "Agent", "Posted", "Price", "First price of effort", "Advertised days",
-  "True days", "Deserves New", "Deserves Reduced", "Left up after a sale",
+  "True days", "Deserves New", "Deserves Reduced", "Left up after a sale", "Reference",
 ]
 
 pub fn verdict_sheet(on_site: [PlacedAudit], register: Register) -> Text {
@@ -27,6 +27,7 @@ pub fn verdict_sheet(on_site: [PlacedAudit], register: Register) -> Text {
       yes_or_no(is_earned(audit.new)),
       yes_or_no(is_earned(audit.reduced)),
       yes_or_no(audit.is_left_up()),
+      listing.reference else "",
     ])
   }
 
