@@ -1,0 +1,101 @@
+// What each row of a file says, read as the forms read what's typed.
+import time
+import unicode
+import ../forms/entries { Mistake, read_day, read_name, read_price }
+import ../rules/days { Day }
+import ../rules/home { apartment_address }
+import ../rules/listing { Asking, Ending, Event, FallenOffer }
+import ../rules/names { Name }
+import ./sheet { Column, Sheet }
+
+// They're in the order in which one day's rows are taken. A sale comes before a withdrawal, since
+// a site takes a listing down when it sells.
+pub table Kind | word: Str {
+  posted       | "posted"
+  price        | "price"
+  fell_through | "fell through"
+  sold         | "sold"
+  withdrawn    | "withdrawn"
+}
+
+// A home or an apartment, as a row spells it.
+pub data Spelling { address: Name, apartment: Name? }
+
+pub fn Spelling.in_full(self) -> Text {
+  if @apartment is some(name) { apartment_address(@address, name) } else { @address }
+}
+
+pub data Posting { place: Spelling, neighborhood: Name?, agent: Name, opening: Asking }
+
+pub type Fact = posted(Posting) | later(Event)
+
+pub data Entry { reference: Name, day: Day, fact: Fact }
+
+pub type Reading = entry(Entry) | mistake(Text)
+
+// Even a row that can't be read may say enough to tell which home it's for.
+pub data Row { number: Int, kind: Kind?, reference: Name?, place: Spelling?, reading: Reading }
+
+pub fn Row.entry(self) -> read Entry? {
+  if @reading is :entry(entry) { entry } else { none }
+}
+
+// The rows in the order that they're taken. Postings go first, so that an event which is dated
+// before its posting is refused for that, and not for having no listing.
+pub fn rows_of(sheet: Sheet, today: Day) -> List<Row> {
+  rows = sheet.numbers().map(number => read_row(Cells { sheet, number }, today))
+  rows.sorted_by(row => (row.kind != :posted, row.entry()?.day else 0, Int(row.kind else :posted)))
+}
+
+data Cells { sheet: read Sheet, number: Int }
+
+fn Cells.get(self, column: Column) -> Text { unicode.trim(@sheet.cell(@number, column)) }
+
+fn read_row(cells: Cells, today: Day) -> Row {
+  word = names.name_key(cells.get(:event))
+  kind = Kind.all.first_where(it => it.word == word)
+
+  // An event that can't be read may have been meant for a posting.
+  place = if kind is none or kind == :posted { read_place(cells) } else { none }
+  reading = Reading.entry(read_entry(cells, kind, today)) catch mistake {
+    Reading.mistake(mistake.message)
+  }
+
+  Row { number: cells.number, kind, reference: names.tidy(cells.get(:reference)), place, reading }
+}
+
+fn read_place(cells: Cells) -> Spelling? {
+  address = try names.tidy(cells.get(:address))
+  Spelling { address, apartment: names.tidy(cells.get(:apartment)) }
+}
+
+fn read_entry(cells: Cells, kind: Kind?, today: Day) -> Entry {
+  reference = read_name(cells.get(:reference), "the listing's reference")
+  known = kind else fail Mistake {
+    message: "Enter one of these events: {Kind.all.map(it => it.word).join(", ")}.",
+  }
+
+  day = read_date(cells.get(:date), "the date", today)
+  fact: Fact = match known {
+    :posted => :posted(Posting {
+      place: read_place(cells) else fail Mistake { message: "Enter the address." },
+      neighborhood: names.tidy(cells.get(:neighborhood)),
+      agent: read_name(cells.get(:agent), "the agent's name"),
+      opening: Asking { day, price: read_price(cells.get(:price)) },
+    })
+    :price => :later(:price(Asking { day, price: read_price(cells.get(:price)) }))
+    :fell_through => :later(:offer(FallenOffer {
+      accepted: read_date(cells.get(:accepted), "the day the offer was accepted", today),
+      fell: day,
+    }))
+    :sold => :later(:end(Ending { day, sold_for: read_price(cells.get(:price)) }))
+    :withdrawn => :later(:end(Ending { day }))
+  }
+
+  Entry { reference, day, fact }
+}
+
+fn read_date(cell: Str, what: Str, today: Day) -> Day {
+  date = time.Date.parse(cell) else fail Mistake { message: "Enter {what} in the form 2027-01-15." }
+  read_day(date, what, today)
+}

@@ -1,0 +1,41 @@
+import ../rules/builders { offered, repriced, sold, withdrawn }
+import ../views/small_town { today }
+import ./files { elm_file, file_of }
+
+fn reading_of(row: Str) -> Reading { rows_of(Sheet.read(file_of([row])), today)[0].reading }
+
+test "each event is read from the cells that it needs, and no others" {
+  (row, event) = each(
+    (" A1 , 2027-03-01 ,PRICE, $480k ,x,x,x,x,x", repriced(today, 480_000)),
+    ("A1,2027-03-01,Fell  Through,soon,,,,,2027-02-27", offered(today - 2, today)),
+    (`A1,2027-03-01,sold,"470,000"`, sold(today, 470_000)),
+    ("A1,2027-03-01,withdrawn,soon,,,,,soon", withdrawn(today)),
+  )
+
+  expect reading_of(row) == :entry(Entry { reference: "A1", day: today, fact: :later(event) })
+}
+
+test "a row that can't be read says what to enter" {
+  (row, message) = each(
+    (",2027-02-01,withdrawn", "Enter the listing's reference."),
+    (
+      "A1,2027-02-01,reduced",
+      "Enter one of these events: posted, price, fell through, sold, withdrawn.",
+    ),
+    ("A1,11/01/2026,withdrawn", "Enter the date in the form 2027-01-15."),
+    ("A1,2027-02-30,withdrawn", "Enter the date in the form 2027-01-15."),
+    ("A1,2027-03-02,withdrawn", "Check the date, which has to be between 1970 and today."),
+    ("A1,1969-12-31,withdrawn", "Check the date, which has to be between 1970 and today."),
+    ("A1,2027-02-01,sold", "Enter a price in whole dollars, such as 450,000."),
+    ("A1,2027-02-01,fell through", "Enter the day the offer was accepted in the form 2027-01-15."),
+    ("A1,2027-02-01,posted,5,,Apt 2,Harbor,Ann Lee", "Enter the address."),
+    ("A1,2027-02-01,posted,5,1 Dock Road,,Harbor", "Enter the agent's name."),
+  )
+
+  expect reading_of(row) == :mistake(message)
+}
+
+test "postings are taken first, and then events by date, with a day's sale before its withdrawal" {
+  rows = rows_of(Sheet.read(elm_file(more: ["A1,2026-12-01,sold,1"])), today)
+  expect rows.map(row => row.number) == [4, 2, 5, 6, 7, 3]
+}

@@ -1,0 +1,78 @@
+// The cells of a file to import, found by the names of their columns.
+import csv
+import ../forms/entries { Mistake }
+import ../rules/names
+
+pub table Column | heading: Str   | is_required: Bool {
+  reference      | "Reference"    | true
+  date           | "Date"         | true
+  event          | "Event"        | true
+  price          | "Price"        | false
+  address        | "Address"      | false
+  apartment      | "Apartment"    | false
+  neighborhood   | "Neighborhood" | false
+  agent          | "Agent"        | false
+  accepted       | "Accepted"     | false
+}
+
+pub type Sheet {
+  headings: List<Text>,
+  positions: Map<Column, Size>,
+  // The rows that aren't blank, by the numbers that a spreadsheet shows beside them.
+  rows: Map<Int, List<Text>>,
+}
+
+pub fn Sheet.read(file: Str) -> Sheet {
+  // A spreadsheet saves with semicolons where a comma is the decimal mark.
+  separator = csv.guess_separator(file.cut('\n').0)
+  text =
+    csv.repair(file, separator, csv.Leniency { quotes: :allow_stray, trim_around_quotes: true })
+
+  var reader = csv.reader(text, separator)
+  headings = if next_row(edit reader) { copy reader.row } else { List<Text>() }
+  var sheet = Sheet { headings, positions: positions_in(headings), rows: Map() }
+  while next_row(edit reader) {
+    cells = copy reader.row
+    if sheet.positions.any((_, at) => names.tidy(cells.get(at) else "") is not none) {
+      sheet.rows[reader.row_number] = cells
+    }
+  }
+
+  sheet
+}
+
+// Past a quotation mark that isn't closed there's no telling which homes' rows are missing, so the
+// whole file is refused.
+fn next_row(edit reader: csv.Reader) -> Bool {
+  reader.next() catch error {
+    fail Mistake { message: "Line {error.line} isn't CSV: {error.kind.message()}." }
+  }
+}
+
+fn positions_in(headings: [Text]) -> Map<Column, Size> {
+  var positions = Map<Column, Size>()
+  for at, heading in headings {
+    column = Column.all.first_where(it => names.are_same(it.heading, heading)) else continue
+    if positions.has(column) {
+      fail Mistake { message: "Row 1 has two {column.heading} columns." }
+    }
+
+    positions[column] = at
+  }
+
+  missing = Column.all.filter(it => it.is_required and not positions.has(it))
+  if not missing.is_empty() {
+    lacks = missing.map(it => "no {it.heading} column").join(" and ")
+    fail Mistake { message: "Row 1 has {lacks}." }
+  }
+
+  positions
+}
+
+pub fn Sheet.numbers(self) -> List<Int> { @rows.keys() }
+
+// It's empty if the file has no such column, or the row stops short of it.
+pub fn Sheet.cell(self, number: Int, column: Column) -> Text {
+  at = @positions.get(column) else return ""
+  csv.unescape_formula(@rows[number].get(at) else "")
+}
