@@ -142,6 +142,16 @@ pub fn Register.put_agent(edit self, id: AgentId?, name: Name, agency: Str) -> A
   chosen
 }
 
+// This and the other `add_` functions don't search the register for a clash, since their callers
+// have proved that there's none.
+pub fn Register.add_agent(edit self, name: Name) -> AgentId {
+  proved require every _, other in @agents { name_key(other.name) != name_key(name) }
+
+  added = AgentId(@fresh_id())
+  @agents[added] = Agent { id: added, name, agency: "" }
+  added
+}
+
 pub fn Register.remove_agent(edit self, id: AgentId) {
   agent = @agents.get(id) else fail Refusal.gone
   if @homes.any((_, home) => home.listings.any((_, it) => it.agent == id)) {
@@ -179,18 +189,29 @@ pub fn Register.put_home(edit self, id: HomeId?, address: Name, typed_area: Name
     return known
   }
 
+  @add_home(address, neighborhood)
+}
+
+pub fn Register.add_home(edit self, address: Name, neighborhood: Name) -> HomeId {
+  proved require @is_vacant(address, none)
+
   added = HomeId(@fresh_id())
   @homes[added] = Home { id: added, address, neighborhood }
   added
 }
 
 // "2 Orchard Row, Upper flat" can be typed as a home's address, so apartments are compared too.
-fn Register.refuse_taken(self, address: Str, own: HomeId?) {
-  claim if succeeds {
-    every id, home in @homes {
-      own == id or address_key(home.address) != address_key(address)
-    }
+pub spec fn Register.is_vacant(self, address: Str, own: HomeId?) -> Bool {
+  every id, home in @homes {
+    own == id
+      or (address_key(home.address) != address_key(address) and every _, name in home.apartments {
+        address_key(apartment_address(home.address, name)) != address_key(address)
+      })
   }
+}
+
+fn Register.refuse_taken(self, address: Str, own: HomeId?) {
+  claim if succeeds { @is_vacant(address, own) }
 
   wanted = address_key(address)
   for id, other in @homes {
@@ -223,14 +244,28 @@ pub fn Register.put_apartment(
 
   home = @homes.get(home_id) else fail Refusal.gone
   if id is some(known) and not home.apartments.has(known) { fail Refusal.gone }
-  for other, taken in home.apartments {
-    if id != other and address_key(taken) == address_key(name) { fail Refusal.name_taken(taken) }
-  }
-
+  refuse_taken_name(home, id, name)
   @refuse_taken(apartment_address(home.address, name), home_id)
   chosen = id else ApartmentId(@fresh_id())
   @homes[home_id].apartments[chosen] = name
   chosen
+}
+
+pub fn Register.add_apartment(edit self, home_id: HomeId, name: Name) -> ApartmentId {
+  proved require if @homes.get(home_id) is some(it) {
+    @is_vacant(apartment_address(it.address, name), home_id)
+  }
+
+  refuse_taken_name(@homes.get(home_id) else fail Refusal.gone, none, name)
+  added = ApartmentId(@fresh_id())
+  @homes[home_id].apartments[added] = name
+  added
+}
+
+fn refuse_taken_name(home: Home, own: ApartmentId?, name: Name) {
+  for other, taken in home.apartments {
+    if own != other and address_key(taken) == address_key(name) { fail Refusal.name_taken(taken) }
+  }
 }
 
 pub fn Register.remove_apartment(edit self, home_id: HomeId, id: ApartmentId) {
@@ -354,16 +389,26 @@ pub fn Register.put_listing(edit self, home_id: HomeId, id: ListingId?, terms: T
       and now.later_sale == was.later_sale
   }
 
+  @refuse_taken_reference(terms.reference, home_id, id)
+  known = id else return @add_listing(home_id, terms)
   Terms { agent, part, opening, reference } = terms
-  @refuse_taken_reference(reference, home_id, id)
-  if id is some(known) {
-    @store(home_id, Listing { ..@listing(home_id, known), agent, part, opening, reference })
-    return known
-  }
+  @store(home_id, Listing { ..@listing(home_id, known), agent, part, opening, reference })
+  known
+}
 
+pub fn Register.add_listing(edit self, home_id: HomeId, terms: Terms) -> ListingId {
+  proved require @is_free(terms.reference, home_id, none)
+
+  Terms { agent, part, opening, reference } = terms
   added = ListingId(@next_id)
   @store(home_id, Listing { id: added, agent, part, opening, reference })
   added
+}
+
+pub fn Register.add_reference(edit self, home_id: HomeId, id: ListingId, reference: Name) {
+  proved require @is_free(reference, home_id, id)
+
+  @store(home_id, Listing { ..@listing(home_id, id), reference })
 }
 
 fn Register.refuse_taken_reference(self, reference: Name?, home_id: HomeId, own: ListingId?) {
