@@ -1,0 +1,174 @@
+// Takes rows into a register one at a time, and says what became of each.
+import ../forms/entries { Mistake }
+import ../rules/days { date_of }
+import ../rules/home { Home }
+import ../rules/listing { Asking, Event, Flaw, Listing }
+import ../rules/names { Name, address_key, name_key }
+import ../rules/references { Holder }
+import ../rules/register { Agent, Refusal }
+import ../words/format { dollars }
+import ./directory { Directory }
+import ./rows { Entry, Fact, Posting, Row }
+
+pub type Outcome =
+  | new_listing
+  | new_reference
+  | new_event
+  | skipped
+  | problem(Text)
+  // Another row's problem keeps it out.
+  | held_back
+
+pub fn Outcome.is_held(self) -> Bool { self is :problem(_) | :held_back }
+
+// It goes on past a problem, so as to find the rest. The register is then only good to throw away.
+pub fn take_rows(edit directory: Directory, rows: [Row]) -> List<Outcome> {
+  posted =
+    Set.of(rows.filter(it => it.kind == :posted).filter_map(it => name_key(try it.reference)))
+  neighborhoods = neighborhoods_in(rows)
+  var outcomes = List<Outcome>()
+  for row in rows {
+    outcome = take_row(edit directory, row, posted, neighborhoods) catch failure {
+      match failure {
+        Mistake(mistake) => Outcome.problem(mistake.message)
+        Refusal(refusal) => Outcome.problem(refusal.message())
+      }
+    }
+
+    outcomes.push(outcome)
+  }
+
+  // A row that repeated a price is no longer true if a later one changed the price that day.
+  for at, row in rows {
+    if not outcomes[at].is_held() and not is_on_record(directory, row) {
+      outcomes[at] = :problem("Another row for the same day contradicts this one.")
+    }
+  }
+
+  outcomes
+}
+
+// The earliest neighborhood that's given for each address, by its key.
+fn neighborhoods_in(rows: [Row]) -> Map<Text, Name> {
+  var found = Map<Text, Name>()
+  for row in rows {
+    if row.entry()?.fact is some(:posted(posting)) and posting.neighborhood is some(name) {
+      _ = found.get_or_insert(address_key(posting.place.address), name)
+      _ = found.get_or_insert(address_key(posting.place.in_full()), name)
+    }
+  }
+
+  found
+}
+
+fn take_row(
+  edit directory: Directory,
+  row: Row,
+  posted: Set<Text>,
+  neighborhoods: Map<Text, Name>,
+) -> Outcome {
+  if is_on_record(directory, row) { return :skipped }
+
+  Entry { reference, fact, .. } = match row.reading {
+    :entry(entry) => entry
+    :mistake(message) => return :problem(message)
+  }
+
+  match (fact, directory.holder(reference)) {
+    (:posted(posting), none) => post(edit directory, reference, posting, neighborhoods)
+    (:posted(_), some(holder)) => :problem(already_posted(directory, holder, reference))
+    (:later(event), some(holder)) => record(edit directory, holder, event)
+    (:later(_), none) => if posted.has(name_key(reference)) {
+      :held_back
+    } else {
+      :problem("{reference} is never posted, in this file or in the register.")
+    }
+  }
+}
+
+// Whether the register already says all that the row does.
+fn is_on_record(directory: Directory, row: Row) -> Bool {
+  entry = row.entry() else return false
+  holder = directory.holder(entry.reference) else return false
+  home = directory.register.homes[holder.home]
+  listing = home.listings[holder.listing]
+  says(home, listing, directory.register.agents[listing.agent], entry.fact)
+}
+
+fn says(home: Home, listing: Listing, agent: Agent, fact: Fact) -> Bool {
+  match fact {
+    :posted(posting) => listing.opening == posting.opening
+      and names.are_same(agent.name, posting.agent)
+      and address_key(home.full_address(listing.part)) == address_key(posting.place.in_full())
+    :later(:price(asking)) =>
+      misdated(asking, listing) is none and listing.asking_on(asking.day).price == asking.price
+    :later(:offer(offer)) =>
+      listing.offers.any(it => it.accepted == offer.accepted and it.fell == offer.fell)
+    :later(:end(ending)) => if ending.sold_for is some(price) {
+      listing.sale() is some(sale) and sale.day == ending.day and sale.price == price
+    } else {
+      listing.ending == ending or (listing.sale_day() is some(day) and day <= ending.day)
+    }
+  }
+}
+
+// No price is being asked before a listing is posted, or after it has ended.
+fn misdated(asking: Asking, listing: Listing) -> Flaw? {
+  if asking.day < listing.posted() { return :change_too_soon }
+  if asking.day > (try listing.ending).day { :change_too_late } else { none }
+}
+
+fn post(
+  edit directory: Directory,
+  reference: Name,
+  posting: Posting,
+  neighborhoods: Map<Text, Name>,
+) -> Outcome {
+  Posting { place, opening, .. } = posting
+  neighborhood = neighborhoods.get(address_key(place.address))
+    else neighborhoods.get(address_key(place.in_full()))
+  site = directory.site(place, neighborhood)
+  agent = directory.agent(posting.agent)
+  fitting = directory.register.homes[site.home].listings.values().filter(it => {
+    it.reference is none
+      and it.part == site.part
+      and it.agent == agent
+      and it.posted() == opening.day
+  })
+
+  typed = fitting.min_by(it => Int(it.id)) else {
+    directory.add_listing(site, agent, opening, reference)
+    return :new_listing
+  }
+
+  if typed.opening.price != opening.price {
+    return :problem("The register has this listing as posted at {dollars(typed.opening.price)}.")
+  }
+
+  directory.add_reference(Holder { home: site.home, listing: typed.id }, reference)
+  :new_reference
+}
+
+fn already_posted(directory: Directory, holder: Holder, reference: Str) -> Text {
+  home = directory.register.homes[holder.home]
+  listing = home.listings[holder.listing]
+  agent = directory.register.agents[listing.agent]
+  "{reference} is already posted for {home.full_address(listing.part)} by {agent.name}, on {date_of(listing.posted())} at {dollars(listing.opening.price)}. A relisting needs its own reference."
+}
+
+fn record(edit directory: Directory, holder: Holder, event: Event) -> Outcome {
+  listing = directory.register.homes[holder.home].listings[holder.listing]
+  if event is :price(asking) and misdated(asking, listing) is some(flaw) {
+    return :problem(flaw.message)
+  }
+
+  // The form's own refusal would only say that it has ended.
+  if event is :end(_) and listing.sale() is some(sale) {
+    return :problem(
+      "This listing is already sold, on {date_of(sale.day)} for {dollars(sale.price)}."
+    )
+  }
+
+  directory.record(holder, event)
+  :new_event
+}
