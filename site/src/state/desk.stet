@@ -23,8 +23,11 @@ live saved_register = storage.slot(
 
 live saved_policy = storage.slot("policy", Policy {})
 
+// If Undo brings back the town that an import replaced, the next import has to replace it too.
+var replaced_sample: Register? = none
+
 pub live register = @saved_register.value
-pub live is_sample = @saved_register.found is none
+pub live is_sample = @saved_register.found is none or @replaced_sample == @register
 pub live is_unreadable = @saved_register.is_unreadable
 pub live policy = @saved_policy.value
 pub live efforts = survey.all_efforts(@register, @policy.gap, calendar.viewed_day)
@@ -41,6 +44,20 @@ pub fn change<R: Owned>(make_change: pure fn(edit Register) -> R fails Refusal) 
   (before, made) = @saved_register.change(it => (copy it, make_change(edit it)))
   if before != @register { @history.record(before) }
   made
+}
+
+// Saves what an import makes of the register on show. Returns false, and changes nothing, if
+// another tab has saved since that was worked out.
+pub fn put_import(imported: Register) -> Bool {
+  (shown, was_sample) = (copy @register, @is_sample)
+  is_saved = change(it => {
+    if it != shown { return false }
+    it = imported
+    true
+  })
+
+  if is_saved and was_sample { @replaced_sample = shown }
+  is_saved
 }
 
 // Erases what's saved as the register, for when it can't be read. If the editor's own register is

@@ -1,4 +1,4 @@
-// What can be done with the register as a whole: exporting it, restoring it and starting over.
+// What can be done with the register as a whole: importing, exporting, restoring and starting over.
 import browser
 import icons { Icon }
 import json
@@ -13,12 +13,15 @@ import ../sample/town
 import ../state/calendar
 import ../state/desk
 import ../words/verdict_sheet { verdict_sheet }
+import ./import_dialog { ImportDialog }
 
 pub view RegisterMenu() {
+  var is_importing = false
   var is_restoring = false
 
   <Menu aria-label="Backups and files" data-tip="Backups and files" class="ghost icon">
     view label() { <Icon name={icons.archive}/> }
+    <MenuItem on.click={@is_importing = true}>"Import a spreadsheet (CSV)"</MenuItem>
     <MenuItem on.click={download_verdicts()}>"Download the verdicts (CSV)"</MenuItem>
     <MenuItem on.click={download_backup()}>"Download a backup"</MenuItem>
     <MenuItem on.click={@is_restoring = true}>"Restore a backup"</MenuItem>
@@ -29,6 +32,7 @@ pub view RegisterMenu() {
       "Start an empty register"
     </MenuItem>
   </Menu>
+  if @is_importing { <ImportDialog on.close={@is_importing = false}/> }
   if @is_restoring { <RestoreDialog on.close={@is_restoring = false}/> }
 }
 

@@ -1,0 +1,210 @@
+// The ticket's cases, in its order.
+import json
+import test_tabs { BrowserTab, css, open_tab, role }
+import ../importing/files { elm_file, file_of }
+import ./browsing { add_home, restore, table_rows }
+
+with test_tabs
+
+fn open_empty() -> BrowserTab {
+  tab = open_tab("/")
+  tab.click("start your own register")
+  tab.reload()
+  tab
+}
+
+fn choose(tab: BrowserTab, item: Str) {
+  tab.click("Backups and files")
+  tab.click(item)
+}
+
+fn show_preview(tab: BrowserTab, file: [u8]) {
+  tab.add_file("export.csv", "text/csv", file)
+  choose(tab, "Import a spreadsheet (CSV)")
+  tab.drop_files(css(".drop-zone"), ["export.csv"])
+}
+
+fn import_file(tab: BrowserTab, file: Str) {
+  show_preview(tab, file)
+  tab.click("Import")
+}
+
+// Those of the preview's figures that aren't 0.
+fn figures(tab: BrowserTab) -> Text {
+  (labels, counts) = (tab.texts(css("dialog .figures dt")), tab.texts(css("dialog .figures dd")))
+  expect counts.size == 8
+  all = List.filled_by(counts.size, at => "{counts[at]} {labels[at].lower_ascii()}")
+  all.filter(it => not it.starts_with("0 ")).join(", ")
+}
+
+fn problems(tab: BrowserTab) -> List<Text> { tab.texts(css(".problems tbody td")) }
+
+fn verdicts(tab: BrowserTab) -> List<Text> {
+  choose(tab, "Download the verdicts (CSV)")
+  sheet = tab.downloads().last() else panic("it was downloaded")
+  sheet.text().lines()[1..].map(it => it.text())
+}
+
+fn saved(tab: BrowserTab) -> Register {
+  json.decode<Register>(tab.stored(:unsent, "register") else panic("a register is saved"))
+}
+
+const elm_figures = "1 homes, 2 agents, 2 listings, 3 later events"
+const elm_verdict = "12 Elm Street,Elmwood,Bob Ray,2027-02-24,490000,500000,5,66,no,no,no,B2"
+const replaces = "This import replaces the made-up town."
+
+test "the Elm file goes in only once it's confirmed, as one step of Undo" {
+  file = each(elm_file(), "\u{feff}{elm_file().replace("\n", "\r\n")}")
+  tab = open_empty()
+  show_preview(tab, file)
+  expect figures(tab) == elm_figures and not tab.is_visible(replaces)
+  expect tab.texts(css(".addresses tbody td")) == ["12 Elm Street", "Elmwood"]
+  tab.click("Cancel")
+  expect saved(tab).is_empty() and tab.is_disabled("Undo")
+
+  import_file(tab, file)
+  expect verdicts(tab) == [elm_verdict]
+  tab.click("Undo")
+  expect saved(tab).is_empty() and tab.is_disabled("Undo")
+}
+
+test "an import replaces the made-up town, and does so again after Undo" {
+  tab = open_tab("/homes/7")
+  if each(false, true) { tab.store(:unsent, "register", "damaged") }
+  for _ in 0..2 {
+    show_preview(tab, elm_file())
+    expect figures(tab) == elm_figures and tab.is_visible(replaces)
+    tab.click("Import")
+    expect tab.texts(css(".listing h2")) == ["12 Elm Street"]
+      and tab.count(css(".sample-notice")) == 0
+    expect saved(tab).homes.size == 1
+    expect saved(tab).agents.map((_, it) => it.name) == ["Ann Lee", "Bob Ray"]
+    tab.click("Undo")
+    expect tab.count(css(".listing")) == 12 and tab.count(css(".sample-notice")) == 1
+  }
+}
+
+test "a second import skips what's on record, even after a backup is restored" {
+  first = open_empty()
+  import_file(first, elm_file())
+  choose(first, "Download a backup")
+  tab = if each(false, true) { open_tab("/", browser: "laptop") } else { first }
+  if tab.count(css(".sample-notice")) == 1 { restore(tab, first.downloads()[0].body) }
+
+  show_preview(tab, elm_file())
+  expect figures(tab) == "5 rows skipped" and tab.is_disabled("Import")
+  tab.click("Cancel")
+  show_preview(tab, elm_file(more: ["b2,2027-02-26,price,490000", "b2,2027-02-27,price,475000"]))
+  expect figures(tab) == "1 later events, 6 rows skipped"
+  tab.click("Import")
+  expect verdicts(tab)
+    == ["12 Elm Street,Elmwood,Bob Ray,2027-02-24,475000,500000,5,66,no,yes,no,B2"]
+
+  tab.click(css(".listing h2 a"))
+  tab.click("Add a listing")
+  tab.type("Asking price", "400k")
+  tab.type("Reference, if any", "a1")
+  tab.click("Save listing")
+  expect tab.texts(role(:alert)) == ["A listing of 12 Elm Street already has the reference A1."]
+}
+
+fn with_typed_listing(price: Str) -> BrowserTab {
+  tab = open_empty()
+  add_home(tab, "12 Elm Street", "Old Town")
+  tab.click("Add a listing")
+  tab.type("New agent's name", "Ann Lee")
+  tab.type("Posted on", "2026-10-01")
+  tab.type("Asking price", price)
+  tab.click("Save listing")
+  tab
+}
+
+test "a typed listing takes its reference and its events from the file" {
+  tab = with_typed_listing("500,000")
+  show_preview(tab, elm_file())
+  expect figures(tab) == "1 agents, 1 listings, 1 references for typed listings, 3 later events"
+  expect tab.count(css(".addresses")) == 0
+  tab.click("Import")
+  expect tab.texts(css(".reference")) == ["Reference B2", "Reference A1"]
+  expect verdicts(tab) == [elm_verdict.replace("Elmwood", "Old Town")]
+}
+
+test "a listing that was typed at another price holds back its home" {
+  tab = with_typed_listing("505,000")
+  show_preview(tab, elm_file())
+  expect figures(tab) == "5 rows held back" and tab.is_disabled("Import")
+  expect problems(tab) == ["4", "The register has this listing as posted at $505,000."]
+}
+
+test "a withdrawal after its sale is skipped, and a second agent's sale has to agree" {
+  tab = open_empty()
+  import_file(tab, elm_file())
+  tab.click("Neighborhoods")
+  show_preview(tab, file_of(["B2,2027-02-28,withdrawn", "B2,2027-02-26,sold,470000"]))
+  expect figures(tab) == "1 later events, 1 rows skipped"
+  tab.click("Import")
+  expect table_rows(tab) == ["Elmwood |  | 2 | 63 | 4.1% | 6.0% | 1"]
+
+  show_preview(tab, file_of(["A1,2027-02-26,sold,407000"]))
+  expect problems(tab) == [
+    "2",
+    "Another listing already records this sale at $470,000. One sale can't have two prices, so check which is right.",
+  ]
+  tab.click("Cancel")
+  show_preview(tab, file_of(["A1,2027-02-26,sold,470000"]))
+  expect figures(tab) == "1 later events"
+  tab.click("Import")
+  expect tab.texts(css("tbody td:last-child")) == ["1"]
+}
+
+const quay_file = file_of([
+  "E5,2027-02-24,posted,250000,7 Quay St #2,,Harbor,ann lee",
+  "D4,2027-02-04,withdrawn",
+  "D4,2027-01-05,posted,250000,7 Quay Street,Apt 2,Harbor,Ann Lee",
+])
+
+test "an apartment is one place however it's spelled, even if it was typed as a home" {
+  (is_typed, added, address) = each(
+    (false, "1 homes, 1 apartments, ", `"7 Quay Street, Apt 2"`),
+    (true, "", "7 Quay Street Unit 2"),
+  )
+
+  tab = open_empty()
+  if is_typed { add_home(tab, "7 Quay Street Unit 2", "Harbor") }
+  show_preview(tab, quay_file)
+  expect figures(tab) == "{added}1 agents, 2 listings, 1 later events"
+  expect tab.texts(css(".addresses tbody td:first-child"))
+    == if is_typed { List<Text>() } else { ["7 Quay Street", "7 Quay Street, Apt 2"] }
+  tab.click("Import")
+  expect verdicts(tab) == ["{address},Harbor,Ann Lee,2027-02-24,250000,250000,5,35,no,no,no,E5"]
+}
+
+test "a file is refused if it lacks a column, or isn't UTF-8" {
+  (file, reason) = each(
+    (concat([elm_file().replace("Event", "What")]), "Row 1 has no Event column."),
+    (concat([elm_file(), [0xe9]]), "In your spreadsheet, save it as “CSV UTF-8”."),
+  )
+
+  tab = open_empty()
+  show_preview(tab, file)
+  expect tab.texts(role(:alert)) == ["export.csv can't be imported. {reason}"]
+}
+
+test "a row that can't be read holds back its home" {
+  (right, wrong) = each((",price,", ",reduced,"), ("2026-11-01", "11/01/2026"), ("480k", "soon"))
+  tab = open_empty()
+  show_preview(tab, elm_file().replace(right, wrong))
+  expect figures(tab) == "5 rows held back" and problems(tab).size == 2 and problems(tab)[0] == "5"
+}
+
+test "the preview follows another tab's change, and confirming keeps it" {
+  tab = open_tab("/")
+  show_preview(tab, elm_file())
+  expect tab.is_visible(replaces)
+  other = open_tab("/")
+  import_file(other, quay_file)
+  expect figures(tab) == "1 homes, 1 agents, 2 listings, 3 later events"
+  expect not tab.is_visible(replaces)
+  tab.click("Import")
+  expect other.texts(css(".listing h2")) == ["12 Elm Street", "7 Quay Street, Apt 2"]
+}
