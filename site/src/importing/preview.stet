@@ -3,6 +3,7 @@ import fields
 import ../rules/register { Register }
 import ./attempt { Outcome }
 import ./plan { Plan }
+import ./sheet { Sheet }
 
 pub data Figure { label: Text, count: Int }
 
@@ -60,4 +61,14 @@ pub fn problems(plan: Plan) -> List<Problem> {
   }
 
   found.sorted_by(it => it.row)
+}
+
+// The rows to mend and import again. One that's only held back by another has no problem to give.
+pub fn held_file(sheet: Sheet, plan: Plan) -> Text {
+  var held = Map<Int, Text>()
+  for row, outcome in plan.outcomes {
+    if outcome.is_held() { held[row] = if outcome is :problem(reason) { reason } else { "" } }
+  }
+
+  sheet.with_problems(held)
 }

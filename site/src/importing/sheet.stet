@@ -76,3 +76,25 @@ pub fn Sheet.cell(self, number: Int, column: Column) -> Text {
   at = @positions.get(column) else return ""
   csv.unescape_formula(@rows[number].get(at) else "")
 }
+
+// A file of just these rows, as they were written, with each one's problem in a last column. That
+// takes the place of any Problem column that this file got in the same way.
+pub fn Sheet.with_problems(self, problems: Map<Int, Text>) -> Text {
+  width = max(@headings.size, problems.map((number, _) => @rows[number].size).max() else 0)
+  kept = List
+    .filled_by(width, at => at)
+    .filter(at => { not names.are_same(@headings.get(at) else "", "Problem") })
+
+  var file = csv.Writer.for_people(',')
+  file.write_row(cells_at(kept, @headings) + ["Problem"])
+  for number, cells in @rows {
+    if problems.get(number) is some(problem) { file.write_row(cells_at(kept, cells) + [problem]) }
+  }
+
+  // Without this mark, Excel would garble accents.
+  "\u{feff}{file.take_text()}"
+}
+
+fn cells_at(positions: [Int], cells: [Text]) -> List<Text> {
+  positions.map(at => csv.unescape_formula(cells.get(at) else ""))
+}

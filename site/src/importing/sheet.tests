@@ -38,3 +38,22 @@ test "a file is refused if its columns or its rows can't be told" {
 test "an apostrophe that's part of a name is kept" {
   expect Sheet.read(file_of(["'t Hoekje"])).cell(2, :reference) == "'t Hoekje"
 }
+
+test "rows are written back with their problems, in one column however often that's done" {
+  sheet = Sheet.read("Event,Notes,Date,Reference\nsold,\"a, b\",x,A1,extra\nprice\nposted,,,B2\n")
+  once = sheet.with_problems(Map.of([(4, ""), (2, "Mend it.")], it => (it.0, it.1.text())))
+  expect once
+    == "\u{feff}Event,Notes,Date,Reference,,Problem\r\nsold,\"a, b\",x,A1,extra,Mend it.\r\nposted,,,B2,,\r\n"
+  expect Sheet.read(once).with_problems(Map.of([2, 3], it => (it, "Again.".text())))
+    == once.replace("Mend it.", "Again.").replace("B2,,", "B2,,Again.")
+}
+
+test "a cell that a spreadsheet would run is written safely, and reads back as it was" {
+  var sheet = Sheet.read(file_of(["=1+1"]))
+  for _ in 0..2 {
+    file = sheet.with_problems(Map.of([2], it => (it, "".text())))
+    expect file.lines()[1].starts_with(`"'=1+1"`)
+    sheet = Sheet.read(file)
+    expect sheet.cell(2, :reference) == "=1+1"
+  }
+}

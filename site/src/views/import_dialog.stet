@@ -5,6 +5,7 @@ import uploads
 import extra/data_table { column }
 import widgets/dialog
 import widgets/toasts
+import ../importing/example { example_file }
 import ../importing/plan { plan_import }
 import ../importing/preview { Figure, NewAddress, Problem }
 import ../importing/rows { rows_of }
@@ -23,7 +24,13 @@ pub view ImportDialog(on.close) {
         <Preview sheet={sheet} on.back={@chosen = none} on.close={on.close()}/>
       } else {
         <Chooser on.read={@chosen = value}/>
-        <button class="end" on.click={on.close()}>"Cancel"</button>
+        <Columns/>
+        <footer>
+          <button class="ghost" on.click={Files.download(File([example_file], "example.csv"))}>
+            "Download an example"
+          </button>
+          <button on.click={on.close()}>"Cancel"</button>
+        </footer>
       }
     </div>
   </dialog.Dialog>
@@ -59,6 +66,23 @@ view Chooser(on.read: Sheet) {
   if @problem is some(message) { <p class="alert danger" role="alert">{message}</p> }
 }
 
+view Columns() {
+  <p>
+    "Row 1 names the columns, in any order, and has to have the first three of these. Each row after it is one event. Rows can come in any order, and any that are already on record are skipped."
+  </p>
+  <dl class="column-guide">
+    <dt>"Reference"</dt>
+    <dd>"Your site's name for the listing, such as A1. A relisting needs its own."</dd>
+    <dt>"Date"</dt><dd>"The day of the event, such as 2027-01-15."</dd>
+    <dt>"Event"</dt><dd>"“posted”, “price”, “fell through”, “withdrawn” or “sold”."</dd>
+    <dt>"Price"</dt><dd>"For “posted”, “price” and “sold”, such as 450,000 or 450k."</dd>
+    <dt>"Address, Agent"</dt><dd>"For “posted”."</dd>
+    <dt>"Apartment"</dt><dd>"For “posted”, unless it's the whole house."</dd>
+    <dt>"Neighborhood"</dt><dd>"For “posted”, if the home is new."</dd>
+    <dt>"Accepted"</dt><dd>"For “fell through”, the day that the offer was accepted."</dd>
+  </dl>
+}
+
 // It follows the register, which another tab may change while it's open.
 view Preview(sheet: Sheet, on.back, on.close) {
   live before = if desk.is_sample { Register() } else { desk.register }
@@ -67,6 +91,10 @@ view Preview(sheet: Sheet, on.back, on.close) {
   live is_empty = @added.all(it => it.count == 0)
   live addresses = preview.new_addresses(@before, @plan)
   live problems = preview.problems(@plan)
+
+  fn download_held() {
+    Files.download(File([preview.held_file(sheet, @plan)], "held-back.csv"))
+  }
 
   fn confirm() {
     was_sample = desk.is_sample
@@ -93,7 +121,9 @@ view Preview(sheet: Sheet, on.back, on.close) {
   <Figures figures={@added}/>
   <h3>"To be left out"</h3>
   <Figures figures={preview.left_out(@plan)}/>
-  if not @problems.is_empty() { <Problems problems={@problems}/> }
+  if not @problems.is_empty() {
+    <Problems problems={@problems} on.download={download_held()}/>
+  }
   if not @addresses.is_empty() { <Addresses addresses={@addresses}/> }
   <footer>
     <button class="ghost" on.click={on.back()}>"Choose another file"</button>
@@ -110,16 +140,19 @@ view Figures(figures: List<Figure>) {
   </dl>
 }
 
-view Problems(problems: List<Problem>) {
+view Problems(problems: List<Problem>, on.download) {
   live columns = [column("row", "Row"), column("reason", "Problem")]
   live table = data_table.table(problems, it => "{it.row}", @columns)
 
   <div class="stack problems">
-    <h3>"Problems"</h3>
+    <div class="row">
+      <h3>"Problems"</h3>
+      <button class="small end" on.click={on.download()}>"Download the held-back rows"</button>
+    </div>
     <p class="muted">
       "A problem holds back all of the file's rows for that home and its apartments, since half a history can give a false New."
     </p>
-    <data_table.Table table={@table} label="Problems"/>
+    <data_table.Table table={@table} label="Problems" cards={false}/>
     if @table.page_count > 1 {
       <data_table.Footer table={@table} label="Pages of problems"/>
     }
@@ -133,7 +166,7 @@ view Addresses(addresses: List<NewAddress>) {
   <div class="stack addresses">
     <h3>"New addresses"</h3>
     <p class="muted">"Check their spelling. A misspelled address would split a home's history."</p>
-    <data_table.Table table={@table} label="New addresses"/>
+    <data_table.Table table={@table} label="New addresses" cards={false}/>
     if @table.page_count > 1 {
       <data_table.Footer table={@table} label="Pages of addresses"/>
     }

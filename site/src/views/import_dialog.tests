@@ -1,7 +1,6 @@
-// The ticket's cases, in its order.
 import json
 import test_tabs { BrowserTab, css, open_tab, role }
-import ../importing/files { elm_file, file_of }
+import ../importing/files { elm_file, file_of, first_row }
 import ./browsing { add_home, restore, table_rows }
 
 with test_tabs
@@ -157,6 +156,37 @@ test "a withdrawal after its sale is skipped, and a second agent's sale has to a
   expect tab.texts(css("tbody td:last-child")) == ["1"]
 }
 
+test "held-back rows can be downloaded, mended and imported again" {
+  tab = open_empty()
+  show_preview(tab, elm_file(more: [
+    "C3,2027-02-20,posted,300000,5 Oak Road,,Elmwood,Cy Dunn",
+    "C3,2027-03-02,price,290000",
+    "Z9,2027-02-01,withdrawn",
+  ]))
+
+  (future, unposted) = (
+    "Check the date, which has to be between 1970 and today.",
+    "Z9 is never posted, in this file or in the register.",
+  )
+  expect figures(tab) == "{elm_figures}, 3 rows held back"
+  expect problems(tab) == ["8", future, "9", unposted]
+  tab.click("Download the held-back rows")
+  held = tab.downloads()[0].body.utf8_lossy()
+  expect held.starts_with("\u{feff}")
+  expect held.lines() == [
+    "{first_row},Problem",
+    "C3,2027-02-20,posted,300000,5 Oak Road,,Elmwood,Cy Dunn,,",
+    "C3,2027-03-02,price,290000,,,,,,\"{future}\"",
+    "Z9,2027-02-01,withdrawn,,,,,,,\"{unposted}\"",
+  ]
+  tab.click("Import")
+  expect saved(tab).homes.size == 1 and saved(tab).agents.size == 2
+
+  import_file(tab, held.lines()[..3].join("\r\n").replace("2027-03-02", "2027-02-27"))
+  expect verdicts(tab)
+    == [elm_verdict, "5 Oak Road,Elmwood,Cy Dunn,2027-02-20,290000,300000,9,9,yes,yes,no,C3"]
+}
+
 const quay_file = file_of([
   "E5,2027-02-24,posted,250000,7 Quay St #2,,Harbor,ann lee",
   "D4,2027-02-04,withdrawn",
@@ -207,4 +237,24 @@ test "the preview follows another tab's change, and confirming keeps it" {
   expect not tab.is_visible(replaces)
   tab.click("Import")
   expect other.texts(css(".listing h2")) == ["12 Elm Street", "7 Quay Street, Apt 2"]
+}
+
+test "the dialog explains every column, and its example imports cleanly" {
+  tab = open_tab("/")
+  choose(tab, "Import a spreadsheet (CSV)")
+  expect tab.texts(css(".column-guide dt")).join(",").replace(" ", "").split(',').list().sorted()
+    == first_row.split(',').list().sorted()
+  tab.click("Download an example")
+  tab.click("Cancel")
+  show_preview(tab, tab.downloads()[0].body)
+  expect figures(tab) == "2 homes, 1 apartments, 2 agents, 3 listings, 4 later events"
+}
+
+test "the dialog fits a small phone" {
+  tab = open_tab("/")
+  tab.resize(340, 700)
+  show_preview(tab, elm_file(more: ["Z9,2027-02-01,withdrawn"]))
+  expect not tab.overflows_horizontally(css("dialog.import"))
+  tab.click("Choose another file")
+  expect not tab.overflows_horizontally(css("dialog.import"))
 }
