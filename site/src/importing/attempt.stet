@@ -1,11 +1,12 @@
 // Takes rows into a register one at a time, and says what became of each.
 import ../forms/entries { Mistake }
 import ../rules/days { date_of }
+import ../rules/growth { growth_adds_up, has_grown }
 import ../rules/home { Home }
 import ../rules/listing { Asking, Event, Flaw, Listing }
 import ../rules/names { Name, address_key, name_key }
-import ../rules/references { Holder }
-import ../rules/register { Agent, Refusal }
+import ../rules/references { Holder, key_of }
+import ../rules/register { Agent, Refusal, Register }
 import ../words/format { dollars }
 import ./directory { Directory }
 import ./rows { Entry, Fact, Posting, Row }
@@ -21,13 +22,38 @@ pub type Outcome =
 
 pub fn Outcome.is_held(self) -> Bool { self is :problem(_) | :held_back }
 
+// There's an outcome for each row, in the same order.
+pub data Attempt { register: Register, outcomes: List<Outcome> }
+
+// Whether a listing has the row's reference, and already says all that the row does.
+pub spec fn is_in(row: Row, register: Register) -> Bool {
+  row.reading is :entry(entry) and any _, home in register.homes {
+    any _, listing in home.listings {
+      key_of(listing.reference) is some(key)
+        and key_of(entry.reference) == key
+        and register.agents.get(listing.agent) is some(agent)
+        and says(home, listing, agent, entry.fact)
+    }
+  }
+}
+
 // It goes on past a problem, so as to find the rest. The register is then only good to throw away.
-pub fn take_rows(edit directory: Directory, rows: [Row]) -> List<Outcome> {
+pub fn take_rows(start: Directory, rows: [Row]) -> Attempt {
+  claim has_grown(result.register, start.register)
+  claim result.outcomes.size == rows.size
+  claim every at, row in rows { result.outcomes[at].is_held() or is_in(row, result.register) }
+  claim if rows.all(row => is_in(row, start.register)) {
+    identical(result.register, start.register)
+  }
+
   posted =
     Set.of(rows.filter(it => it.kind == :posted).filter_map(it => name_key(try it.reference)))
   neighborhoods = neighborhoods_in(rows)
-  var outcomes = List<Outcome>()
+  var directory = copy start, outcomes = List<Outcome>()
   for row in rows {
+    invariant has_grown(directory.register, start.register)
+    invariant if rows.all(it => is_in(it, start.register)) { identical(directory, start) }
+
     outcome = take_row(edit directory, row, posted, neighborhoods) catch failure {
       match failure {
         Mistake(mistake) => Outcome.problem(mistake.message)
@@ -45,7 +71,7 @@ pub fn take_rows(edit directory: Directory, rows: [Row]) -> List<Outcome> {
     }
   }
 
-  outcomes
+  Attempt { register: directory.register, outcomes }
 }
 
 // The earliest neighborhood that's given for each address, by its key.
@@ -67,6 +93,9 @@ fn take_row(
   posted: Set<Text>,
   neighborhoods: Map<Text, Name>,
 ) -> Outcome {
+  claim has_grown(directory.register, old directory.register)
+  claim if is_in(row, old directory.register) { identical(directory, old directory) }
+
   if is_on_record(directory, row) { return :skipped }
 
   Entry { reference, fact, .. } = match row.reading {
@@ -86,8 +115,9 @@ fn take_row(
   }
 }
 
-// Whether the register already says all that the row does.
 fn is_on_record(directory: Directory, row: Row) -> Bool {
+  claim result == is_in(row, directory.register)
+
   entry = row.entry() else return false
   holder = directory.holder(entry.reference) else return false
   home = directory.register.homes[holder.home]
@@ -124,11 +154,17 @@ fn post(
   posting: Posting,
   neighborhoods: Map<Text, Name>,
 ) -> Outcome {
+  claim has_grown(directory.register, old directory.register)
+
   Posting { place, opening, .. } = posting
   neighborhood = neighborhoods.get(address_key(place.address))
     else neighborhoods.get(address_key(place.in_full()))
   site = directory.site(place, neighborhood)
+  spec with_site = directory.register
   agent = directory.agent(posting.agent)
+  spec with_agent = directory.register
+  proof growth_adds_up(old directory.register, with_site, with_agent)
+
   fitting = directory.register.homes[site.home].listings.values().filter(it => {
     it.reference is none
       and it.part == site.part
@@ -138,6 +174,7 @@ fn post(
 
   typed = fitting.min_by(it => Int(it.id)) else {
     directory.add_listing(site, agent, opening, reference)
+    proof growth_adds_up(old directory.register, with_agent, directory.register)
     return :new_listing
   }
 
@@ -146,6 +183,7 @@ fn post(
   }
 
   directory.add_reference(Holder { home: site.home, listing: typed.id }, reference)
+  proof growth_adds_up(old directory.register, with_agent, directory.register)
   :new_reference
 }
 
@@ -157,6 +195,8 @@ fn already_posted(directory: Directory, holder: Holder, reference: Str) -> Text 
 }
 
 fn record(edit directory: Directory, holder: Holder, event: Event) -> Outcome {
+  claim has_grown(directory.register, old directory.register)
+
   listing = directory.register.homes[holder.home].listings[holder.listing]
   if event is :price(asking) and misdated(asking, listing) is some(flaw) {
     return :problem(flaw.message)

@@ -7,9 +7,9 @@ import ./sheet { Sheet }
 // The outcomes are in the order of the file's rows.
 fn take_file(edit register: Register, file: Str) -> List<Outcome> {
   rows = rows_of(Sheet.read(file), today)
-  var directory = Directory(register)
-  outcomes = take_rows(edit directory, rows)
-  register = directory.register
+  tried = take_rows(Directory(register), rows)
+  outcomes = tried.outcomes
+  register = tried.register
   List.filled_by(rows.size, at => at).sorted_by(at => rows[at].number).map(at => copy outcomes[at])
 }
 

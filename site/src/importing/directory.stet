@@ -1,10 +1,11 @@
 // A register with all its names looked up ahead. The forms search the whole register for each
 // entry, which would take minutes for a file of thousands.
 import ../forms/entries { Mistake }
-import ../rules/home { HomeId, apartment_address }
+import ../rules/growth { has_grown }
+import ../rules/home { Home, HomeId, apartment_address }
 import ../rules/listing { AgentId, Asking, Event, Part }
 import ../rules/names { Name, address_key, name_key }
-import ../rules/references { Holder }
+import ../rules/references { Holder, key_of }
 import ../rules/register { Refusal, Register, Terms }
 import ./rows { Spelling }
 
@@ -19,24 +20,48 @@ pub type Directory {
   places: Map<Text, List<Site>>,
   holders: Map<Text, Holder>,
 }
+  // A name that isn't found here is new to the register, so the forms would accept it.
+  claim every _, agent in @register.agents { @agents.has(name_key(agent.name)) }
+  claim every _, home in @register.homes { is_listed(home, @places) }
+  claim references.are_indexed(@register.homes, @holders)
+  claim references.are_held(@register.homes, @holders)
+
+spec fn is_listed(home: Home, places: Map<Text, List<Site>>) -> Bool {
+  places.has(address_key(home.address)) and every _, name in home.apartments {
+    places.has(address_key(apartment_address(home.address, name)))
+  }
+}
 
 pub fn Directory.new(take register: Register) -> Directory {
+  claim identical(result.register, old register)
+
   var agents = Map<Text, List<AgentId>>()
   for id, agent in register.agents { agents.get_or_insert(name_key(agent.name), []).push(id) }
 
   var neighborhoods = Map<Text, Name>(), places = Map<Text, List<Site>>()
-  for id, home in register.homes {
+  for _, home in register.homes {
+    invariant every done, it in register.homes { _rest.has(done) or is_listed(it, places) }
+
     neighborhoods[name_key(home.neighborhood)] = home.neighborhood
-    for part in home.parts() {
-      places.get_or_insert(address_key(home.full_address(part)), []).push(Site { home: id, part })
-    }
+    list_places(edit places, home)
   }
 
   holders = references.index(register.homes) else panic("no two listings share a reference")
   Directory { register, agents, neighborhoods, places, holders }
 }
 
-pub fn Directory.holder(self, reference: Str) -> Holder? { @holders.get(name_key(reference)) }
+fn list_places(edit places: Map<Text, List<Site>>, home: Home) {
+  claim is_listed(home, places)
+  claim every key, _ in old places { places.has(key) }
+
+  places.get_or_insert(address_key(home.address), []).push(Site { home: home.id, part: :whole })
+  for id, name in home.apartments {
+    key = address_key(apartment_address(home.address, name))
+    places.get_or_insert(key, []).push(Site { home: home.id, part: :apartment(id) })
+  }
+}
+
+pub fn Directory.holder(self, reference: Name) -> Holder? { @holders.get(try key_of(reference)) }
 
 pub fn Directory.homes_at(self, address: Str) -> List<HomeId> {
   sites = @places.get(address_key(address)) else return []
@@ -45,6 +70,9 @@ pub fn Directory.homes_at(self, address: Str) -> List<HomeId> {
 
 // Finds the agent, or else adds them.
 pub fn Directory.agent(edit self, name: Name) -> AgentId {
+  claim has_grown(@register, old @register)
+  claim if fails { identical(@register, old @register) }
+
   key = name_key(name)
   if @agents.get(key) is some(namesakes) {
     [only] = namesakes else fail Mistake {
@@ -61,6 +89,8 @@ pub fn Directory.agent(edit self, name: Name) -> AgentId {
 
 // Finds the home or the apartment, or else adds it.
 pub fn Directory.site(edit self, place: Spelling, neighborhood: Name?) -> Site {
+  claim has_grown(@register, old @register)
+
   house = @house(place, neighborhood)
   if @find(place.in_full()) is some(site) { return site }
 
@@ -74,6 +104,8 @@ pub fn Directory.site(edit self, place: Spelling, neighborhood: Name?) -> Site {
 
 // The home that this place is in, which is added if need be.
 fn Directory.house(edit self, place: Spelling, neighborhood: Name?) -> HomeId {
+  claim has_grown(@register, old @register)
+
   if @find(place.in_full()) is some(site) { return site.home }
   if @find(place.address) is some(site) {
     if site.part == :whole { return site.home }
@@ -104,18 +136,37 @@ pub fn Directory.add_listing(
   reference: Name,
 ) {
   require @holder(reference) is none
+  claim has_grown(@register, old @register)
+  claim if fails { identical(@register, old @register) }
 
   listing = @register.add_listing(site.home, Terms { agent, part: site.part, opening, reference })
-  @holders[name_key(reference)] = Holder { home: site.home, listing }
+  if key_of(reference) is some(key) { @holders[key] = Holder { home: site.home, listing } }
 }
 
 pub fn Directory.add_reference(edit self, holder: Holder, reference: Name) {
   require @holder(reference) is none
+  require @register.homes[holder.home].listings[holder.listing].reference is none
+  claim has_grown(@register, old @register)
+  claim if fails { identical(@register, old @register) }
 
   @register.add_reference(holder.home, holder.listing, reference)
-  @holders[name_key(reference)] = holder
+  prove every at, home in @register.homes {
+    every id, it in home.listings {
+      if at == holder.home and id == holder.listing {
+        key_of(it.reference) == key_of(reference)
+      } else {
+        if key_of(it.reference) is some(key) {
+          @holders.get(key) == Holder { home: at, listing: id }
+        }
+      }
+    }
+  }
+
+  if key_of(reference) is some(key) { @holders[key] = holder }
 }
 
 pub fn Directory.record(edit self, holder: Holder, event: Event) {
+  claim has_grown(@register, old @register)
+
   @register.record(holder.home, holder.listing, event)
 }

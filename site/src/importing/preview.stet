@@ -67,7 +67,9 @@ pub fn problems(plan: Plan) -> List<Problem> {
 pub fn held_file(sheet: Sheet, plan: Plan) -> Text {
   var held = Map<Int, Text>()
   for row, outcome in plan.outcomes {
-    if outcome.is_held() { held[row] = if outcome is :problem(reason) { reason } else { "" } }
+    if outcome.is_held() {
+      held[row] = if outcome is :problem(reason) { reason } else { "" }
+    }
   }
 
   sheet.with_problems(held)

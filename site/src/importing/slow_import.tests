@@ -76,7 +76,9 @@ fn enter(edit register: Register, line: Line, lines: [Line]) {
           and other.said is :later(:price(rival))
           and rival.day == asking.day
           and rival.price != asking.price
-      }) { fail Problem {} }
+      }) {
+        fail Problem {}
+      }
 
       known = find(register, line.reference) else fail Problem {}
       if is_skipped(event, known.listing) { return }

@@ -1,5 +1,6 @@
 // All that the editor has recorded. A change that would leave it inconsistent is refused.
 import json { Json }
+import ./growth { has_grown }
 import ./home { Home, HomeId, apartment_address }
 import ./listing {
   AgentId, ApartmentId, Asking, Event, Flaw, Listing, ListingId, Part, Price, is_second_price,
@@ -263,6 +264,10 @@ pub fn Register.add_apartment(edit self, home_id: HomeId, name: Name) -> Apartme
 }
 
 fn refuse_taken_name(home: Home, own: ApartmentId?, name: Name) {
+  claim if succeeds {
+    every id, taken in home.apartments { own == id or address_key(taken) != address_key(name) }
+  }
+
   for other, taken in home.apartments {
     if own != other and address_key(taken) == address_key(name) { fail Refusal.name_taken(taken) }
   }
@@ -344,10 +349,10 @@ pub data Terms { agent: AgentId, part: Part, opening: Asking, reference: Name? =
 
 // Whether no listing has this reference, unless it's the one that has this id.
 pub spec fn Register.is_free(self, reference: Name?, home_id: HomeId, own: ListingId?) -> Bool {
-  if reference is some(wanted) {
+  if key_of(reference) is some(wanted) {
     every at, home in @homes {
       every id, it in home.listings {
-        (at == home_id and own == id) or key_of(it) != name_key(wanted)
+        (at == home_id and own == id) or key_of(it.reference) != wanted
       }
     }
   }
@@ -407,6 +412,16 @@ pub fn Register.add_listing(edit self, home_id: HomeId, terms: Terms) -> Listing
 
 pub fn Register.add_reference(edit self, home_id: HomeId, id: ListingId, reference: Name) {
   proved require @is_free(reference, home_id, id)
+  claim if fails {
+    identical(self, old self)
+  } else {
+    @homes[home_id].listings[id].reference == reference
+  }
+
+  claim @differs_only_in(old self, home_id, id)
+  claim if (old @homes).get(home_id)?.listings.get(id)?.reference is none {
+    has_grown(self, old self)
+  }
 
   @store(home_id, Listing { ..@listing(home_id, id), reference })
 }
@@ -414,11 +429,11 @@ pub fn Register.add_reference(edit self, home_id: HomeId, id: ListingId, referen
 fn Register.refuse_taken_reference(self, reference: Name?, home_id: HomeId, own: ListingId?) {
   claim succeeds == @is_free(reference, home_id, own)
 
-  wanted = name_key(reference else return)
+  wanted = key_of(reference) else return
   for at, home in @homes {
     for id, it in home.listings {
       if at == home_id and own == id { continue }
-      if it.reference is some(taken) and name_key(taken) == wanted {
+      if key_of(it.reference) == wanted and it.reference is some(taken) {
         fail Refusal.reference_taken(taken, home.full_address(it.part))
       }
     }
@@ -449,6 +464,7 @@ pub fn Register.record(edit self, home_id: HomeId, id: ListingId, event: Event) 
   }
 
   changed.record(event)
+  prove changed.is_after(event, @homes[home_id].listings[id])
   @store(home_id, changed)
 }
 
@@ -471,10 +487,23 @@ pub fn Register.erase(edit self, home_id: HomeId, id: ListingId, event: Event) {
 }
 
 fn Register.listing(self, home_id: HomeId, id: ListingId) -> Listing {
+  claim if succeeds { @is_free(result.reference, home_id, result.id) }
+
   @homes.get(home_id)?.listings.get(id) else fail Refusal.gone
 }
 
 fn Register.store(edit self, home_id: HomeId, listing: Listing) {
+  proved require @is_free(listing.reference, home_id, listing.id)
+  claim if fails {
+    identical(self, old self)
+  } else {
+    identical(@homes[home_id].listings[listing.id], listing)
+  }
+
+  claim @differs_only_in(old self, home_id, listing.id)
+  claim @adds_no_second_sale(old self, home_id)
+  claim @adds_no_second_price(old self, home_id)
+
   home = @homes.get(home_id) else fail Refusal.gone
   if not @agents.has(listing.agent) or not home.has_part(listing.part) { fail Refusal.gone }
   if listing.flaw() is some(flaw) { fail Refusal.flawed(flaw) }
