@@ -44,10 +44,20 @@ pub spec fn are_held(homes: Map<HomeId, Home>, holders: Map<Text, Holder>) -> Bo
 pub fn index(homes: Map<HomeId, Home>) -> Map<Text, Holder>? {
   claim if result is some(holders) { are_indexed(homes, holders) and are_distinct(homes) }
   claim if result is some(holders) { are_held(homes, holders) }
+  claim if are_distinct(homes) { result is not none }
 
   var holders = Map<Text, Holder>()
   for at, home in homes {
+    invariant are_held(homes, holders)
+    invariant every _, holder in holders { not _rest.has(holder.home) }
+
+    spec earlier = holders
     for id, it in home.listings {
+      invariant are_held(homes, holders)
+      invariant every key, holder in holders {
+        earlier.get(key) == holder or (holder.home == at and not _rest.has(holder.listing))
+      }
+
       key = key_of(it.reference) else continue
       if holders.has(key) { return none }
       holders[key] = Holder { home: at, listing: id }
