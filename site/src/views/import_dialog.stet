@@ -127,7 +127,7 @@ view Preview(sheet: Sheet, on.back, on.close) {
   if not @addresses.is_empty() { <Addresses addresses={@addresses}/> }
   <footer>
     <button class="ghost" on.click={on.back()}>"Choose another file"</button>
-    <button on.click={on.close()}>"Cancel"</button>
+    <button autofocus on.click={on.close()}>"Cancel"</button>
     <button class="primary" disabled={@is_empty} on.click={confirm()}>"Import"</button>
   </footer>
 }

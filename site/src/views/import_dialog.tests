@@ -58,6 +58,7 @@ test "the Elm file goes in only once it's confirmed, as one step of Undo" {
   show_preview(tab, file)
   expect figures(tab) == elm_figures and not tab.is_visible(replaces)
   expect tab.texts(css(".addresses tbody td")) == ["12 Elm Street", "Elmwood"]
+  expect tab.is_focused("Cancel")
   tab.click("Cancel")
   expect saved(tab).is_empty() and tab.is_disabled("Undo")
 
