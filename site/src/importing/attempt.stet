@@ -174,7 +174,6 @@ fn post(
 
   typed = fitting.min_by(it => Int(it.id)) else {
     directory.add_listing(site, agent, opening, reference)
-    proof growth_adds_up(old directory.register, with_agent, directory.register)
     return :new_listing
   }
 
@@ -183,7 +182,6 @@ fn post(
   }
 
   directory.add_reference(Holder { home: site.home, listing: typed.id }, reference)
-  proof growth_adds_up(old directory.register, with_agent, directory.register)
   :new_reference
 }
 

@@ -50,10 +50,25 @@ pub fn index(homes: Map<HomeId, Home>) -> Map<Text, Holder>? {
   for at, home in homes {
     invariant are_held(homes, holders)
     invariant every _, holder in holders { not _rest.has(holder.home) }
+    invariant every done, other in homes {
+      _rest.has(done) or every id, it in other.listings {
+        if key_of(it.reference) is some(key) {
+          holders.get(key) == Holder { home: done, listing: id }
+        }
+      }
+    }
 
     spec earlier = holders
     for id, it in home.listings {
       invariant are_held(homes, holders)
+      invariant every key, holder in earlier { holders.get(key) == holder }
+      invariant every done, other in home.listings {
+        _rest.has(done)
+          or if key_of(other.reference) is some(key) {
+            holders.get(key) == Holder { home: at, listing: done }
+          }
+      }
+
       invariant every key, holder in holders {
         earlier.get(key) == holder or (holder.home == at and not _rest.has(holder.listing))
       }

@@ -403,6 +403,17 @@ pub fn Register.put_listing(edit self, home_id: HomeId, id: ListingId?, terms: T
 
 pub fn Register.add_listing(edit self, home_id: HomeId, terms: Terms) -> ListingId {
   proved require @is_free(terms.reference, home_id, none)
+  claim succeeds
+    == ((old @agents).has(terms.agent)
+      and (old @homes).get(home_id) is some(home)
+      and home.has_part(terms.part))
+  claim if fails {
+    identical(self, old self)
+  } else {
+    not (old @homes)[home_id].listings.has(result)
+      and @homes[home_id].listings[result].reference == terms.reference
+      and @differs_only_in(old self, home_id, result)
+  }
 
   Terms { agent, part, opening, reference } = terms
   added = ListingId(@next_id)
