@@ -15,12 +15,12 @@ A host has to serve site/dist at the top of its site, and answer an address such
 
 A first visit shows a made-up town. Change anything in it, or start an empty register.
 
-- **For sale** sets each listing's advertised days beside its true ones, and strikes out the badges that it hasn't earned.
+- **For sale** sets each listing's advertised days beside its true ones, and strikes out the badges that it hasn't earned. Its search finds an address, a neighborhood, an agent or a reference.
 - **Homes** leads to each home's timeline, which can be replayed. Listings, price changes, fallen offers, withdrawals, sales and apartments are recorded there, and a form says what the rules will make of a listing or a price before it's saved. A withdrawn listing's sale is recorded from that listing's menu.
 - **Neighborhoods** compares advertised and true selling times and cuts, and shows how the gap changes the answer.
 - **Agents** shows who relists, and whose listings mislead.
 
-The bar on every screen sets the gap, how long badges last, and the day to look at. The top corner has Undo and Redo, backups, and the verdicts as a spreadsheet.
+The bar on every screen sets the gap, how long badges last, and the day to look at. The top corner has Undo and Redo, backups, the import of a site's export, and the verdicts as a spreadsheet, whose last column is each listing's reference.
 
 ## The rules
 
@@ -34,7 +34,7 @@ The bar on every screen sets the gap, how long badges last, and the day to look 
 8. **One sale has one price.** A sale or a correction is refused if it would leave the same house, or the same apartment, sold on one day at two prices. The message gives the price that's already recorded.
 9. **"Apartment", "Apt", "Unit" and "#" are one word,** in an address and in an apartment's name. A space beside "#" makes no difference, and "Apt #2" is "Apt 2". Nothing else is matched, so "Flat 2" and a bare "2" stay different.
 10. **A saved register that can't be read is never lost.** Every screen warns of it and offers it as a download, exactly as it was saved, until the editor discards it and confirms that.
-11. **No two listings share a reference,** which is the site's own name for a listing, such as "A1". References are compared as names are, and a listing needn't have one.
+11. **No two listings share a reference,** which is the site's own name for a listing, such as "A1". References are compared as names are, and a listing needn't have one. A backup in which two are the same is refused.
 12. **Importing the same file a second time changes nothing.**
 13. **An import never alters or removes anything on record,** and never records what the forms would refuse.
 14. **Each home gets all of its new rows from a file, or none,** since half a history can give a false New.
@@ -58,7 +58,7 @@ The brief left these open, so they're this page's choices:
 
 ## Importing
 
-The file is CSV. Row 1 names the columns, in any order and capitals: Reference, Date, Event, Price, Address, Apartment, Neighborhood, Agent and Accepted. A file without the first three is refused. Other columns, blank rows and cells that an event doesn't need are ignored. Dates are like 2027-01-15, and prices are read as in the forms. Rows are taken by date, whatever their order.
+The file is CSV in UTF-8, with commas or semicolons. Row 1 names the columns, in any order and capitals: Reference, Date, Event, Price, Address, Apartment, Neighborhood, Agent and Accepted. A file without the first three is refused. Other columns, blank rows and cells that an event doesn't need are ignored. Dates are like 2027-01-15, and prices are read as in the forms. Rows are taken by date, whatever their order.
 
 | Event | What it needs |
 |-|-|
@@ -71,6 +71,7 @@ The file is CSV. Row 1 names the columns, in any order and capitals: Reference, 
 - **A row is skipped** if it's already on record, repeats the price that was being asked, or withdraws a listing on or after the day of its sale.
 - **A row is a problem** if it can't be read, if its reference is never posted, if it contradicts the record or another row, if two agents share its agent's name, or if a form would refuse it. Posting a known reference with another place, agent, day or price is a contradiction. A problem holds back all of the file's rows for that home and its apartments, with any agent that only they needed.
 - **Nothing changes until the preview is confirmed,** which is one step of Undo. While the page calls its town made up or a sample, the import replaces that town.
+- **The held-back rows can be downloaded** from the preview, with a Problem column, to mend and import again.
 
 The ticket left these open, so they're this page's choices:
 
@@ -82,17 +83,20 @@ The ticket left these open, so they're this page's choices:
 - A new home takes the neighborhood of its earliest row that gives one. Rows that are held back have no say in how anything is spelled.
 - An address is never taken apart. So if "7 Quay St #2" comes first, it's added as a home of its own, and the other spelling leads there.
 - A place that the register has as both a home and an apartment is a problem, until the editor puts that right.
-- A file is also refused if it names one of the columns twice, or if a quotation mark leaves it unclear where a row ends.
+- A file is also refused if it names one of the columns twice, or if a quotation mark leaves it unclear where a row ends. One that isn't UTF-8 is refused with advice on saving it, since a guess at its accents could split a home in two.
+- A file with nothing to add can't be confirmed, so it never replaces the made-up town. If Undo brings that town back, it's still called made up until the page is reloaded.
+- The Problem column is empty for a row that's only held back by another.
 
 ## Limits
 
 - A house's history doesn't follow it into its apartments, since they're different things to buy. So a stale house that's relisted as its only apartment is New at once.
 - Two entries can't be merged by hand. When the page warns that an apartment is also a home, the listings have to be typed again under one of them.
+- A file of 10,000 rows takes about a second to preview, unless thousands of its apartments are in one building. With 2,500 of them, it takes about 15 seconds.
 - A saved register that can't be read shares the browser's storage of about 5 MB. If it leaves no room, the page says that changes can't be saved, until it's discarded.
 
 ## What's proved, and what's only tested
 
-The claims are in site/src/rules, and site/src/promises carries them from the register to the lists that the screens read.
+The claims are in site/src/rules and site/src/importing, and site/src/promises carries them from the register to the lists that the screens read.
 
 ### Proved
 
@@ -118,13 +122,21 @@ These hold for any register, settings and day. They say nothing of a call that p
 - Each neighborhood with a sale has one summary, made from all of its sales and no others.
 
 **The register**
-- No two homes have the same address, and no two apartments of a home have the same name. That holds after any change, and after a backup or a saved register is read. Joining two homes keeps each listing's agent, prices and dates.
+- No two homes have the same address, and no two apartments of a home have the same name. That holds after any change, and after a backup or a saved register is read. Joining two homes keeps each listing's agent, prices, dates and reference.
+- No two listings share a reference, after any change or import. A backup or a saved register is checked for this whenever it's read.
 - Every listing has an agent who is in the register, is for its home or one of that home's apartments, and has dates that agree with each other. A backup or a saved register is checked for this whenever it's read, and refused if it fails.
-- A new listing is accepted whenever its agent, home and apartment are in the register. Adding or correcting a listing, or recording an event, stores what was entered and changes no other listing. If it's refused, the register is as it was.
+- A new listing is accepted whenever its agent, home and apartment are in the register, and no other listing has its reference. Adding or correcting a listing, or recording an event, stores what was entered and changes no other listing. If it's refused, the register is as it was.
 - Removing a withdrawal from a listing leaves its sale, and removing the sale leaves the withdrawal.
 - No change to a listing adds a second sale, which is one on a listing that another sale had already ended.
 - No change to a listing gives one sale a second price.
 - The page's code for discarding a saved register that can't be read runs only after the editor has said yes. That relies on Stet's experimental model of pages.
+
+**Imports**
+- An import keeps every agent, home, apartment, listing, event and reference that was on record, just as it was.
+- It leaves a register that has all the properties above, and adds no second sale or second price. It never adds an agent whose name is taken, or a home or an apartment whose address is.
+- Rows that were found to be for one home are all taken or all held back, and the result is what the rows that are taken would give by themselves. Finding which home a row is for is only tested.
+- Every row that isn't held back is on record afterward, or is one to skip. That's checked on every import.
+- A second import of the same rows changes nothing, so long as it holds back those that the first did. That it does is only tested.
 
 ### Only tested
 
@@ -137,21 +149,23 @@ The proofs stop at the lists of efforts, verdicts and sales. These are only test
 - That a saved register which can't be read is kept and downloads exactly, and that discarding it removes nothing else.
 - That an effort's address and its reason for starting afresh reach the screens with it.
 - The medians, an effort's latest price, who gets a sale that two agents record, the totals on For sale and Agents, and the order of each list.
+- Reading a file, which of its rows are skipped or are problems, and which home, agent or typed listing a row is matched with. So are the preview's figures and downloads, and that confirming saves just what was previewed.
 - Reading prices and dates from a form, the forecasts, and refusing an event that contradicts the record.
 
-Every screen and the spreadsheet are read back against a separate model that lives through the calendar a day at a time, for twelve made-up towns with their own settings and days. Other page tests compare figures and drawings with answers worked out by hand.
+Every screen and the spreadsheet are read back against a separate model that lives through the calendar a day at a time, for twelve made-up towns with their own settings and days. Other page tests compare figures and drawings with answers worked out by hand. Made-up files that overlap are imported beside a model of an editor who types their rows into the forms.
 
 ## The code
 
 | In site/src | |
 |-|-|
 | rules/ | The register and the rules, with no state or views. Start with stint.stet, effort.stet and badges.stet. |
+| importing/ | From a file's text to the register that it would make, with no state or views. Start with plan.stet. |
 | promises/ | What's proved of the whole register. None of it runs. |
 | state/ | What's saved, any saved text that can't be read, the undo history and the day on show |
 | views/, forms/ | The screens, and the dialogs that change the register |
 | charts/, words/ | The timeline's geometry, and the page's sentences |
 | sample/ | The made-up town |
 
-A saved register is read through listing.stet, names.stet and repeats.stet, so after a change to one of them, `stet check` may ask for a `stet accept`.
+A saved register is read through listing.stet, names.stet, references.stet and repeats.stet, so after a change to one of them, `stet check` may ask for a `stet accept`.
 
 It uses Stet's look, data_table, undo, uploads, icons, dialog, toasts, menus, tooltips, shortcuts and combobox. Three parts that might have fitted are left out. The screens have addresses, so they're links and not tabs. A house has just one level of apartments, all on show, so there's no tree_view. The timeline fits its width and has a slider, so it isn't zoomable. Stet has no part for charts, so those are drawn here. The last day of a listing's gap is given only in the timeline's tooltip, which needs a pointer.
