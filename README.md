@@ -20,14 +20,14 @@ A first visit shows a made-up town. Change anything in it, or start an empty reg
 - **Neighborhoods** compares advertised and true selling times and cuts, and shows how the gap changes the answer.
 - **Agents** shows who relists, and whose listings mislead.
 
-The bar on every screen sets the gap, how long badges last, and the day to look at. The top corner has Undo and Redo, backups, the import of a site's export, and the verdicts as a spreadsheet, whose last column is each listing's reference.
+The bar on every screen sets the gap, how long badges last, the least cut that earns Reduced, and the day to look at. The top corner has Undo and Redo, backups, the import of a site's export, and the verdicts as a spreadsheet, whose last column is each listing's reference.
 
 ## The rules
 
 1. **A day on the market counts once,** however many listings were live. A listing counts from the day it's posted up to the day it ends, so Monday to Wednesday is two days. A day on which no listing was up never counts.
 2. **A listing joins an effort** if it's posted while another of that effort's listings is up, or at most the gap after one ended, whoever the agent is. The gap is 90 days at first, and can be from 0 to 365.
 3. **A completed sale always ends the effort,** for every agent, and whether or not its listing was still up. A listing that's left up stops counting and deserves no badge. One that's posted on the day of the sale, or later, starts afresh.
-4. **Reduced requires a price below the lowest earlier price in the same effort.** Matching that price isn't enough. The badge lasts 30 days at first, and is lost if another listing in the effort goes lower.
+4. **Reduced requires a price below the lowest earlier price in the same effort.** Matching that price isn't enough, and rule 15 says how large the cut has to be. The badge lasts 30 days at first, and is lost if another listing in the effort goes lower.
 5. **New is for the start of an effort,** its first 14 days unless that's changed.
 6. **The whole house and each apartment have efforts of their own,** and their prices are never compared. Selling the whole house ends its apartments' efforts. Selling an apartment ends the effort to sell the house whole, but not a neighbor's.
 7. **A withdrawn listing can complete a sale,** on the day of its withdrawal or later. Both stay on record, and removing either leaves the other. Its days stop at the withdrawal, but its effort stays open until the sale, whatever the gap, so a listing that's posted in between joins it and is ended by the sale. In every other way it's a sale like any other, dated when it completed. On a day before the sale, the listing is only withdrawn and the gap applies as usual.
@@ -38,12 +38,20 @@ The bar on every screen sets the gap, how long badges last, and the day to look 
 12. **Importing the same file a second time changes nothing.**
 13. **An import never alters or removes anything on record,** and never records what the forms would refuse.
 14. **Each home gets all of its new rows from a file, or none,** since half a history can give a false New.
+15. **A listing deserves Reduced only if it made a large enough cut within the badge's days.** The least cut is a whole percentage from 0 to 20, and is 0 at first and after a reset.
+    - Small cuts add up. A cut is measured from the price that last earned Reduced in that effort, for any agent and on an earlier day, or from the effort's first price if none has. Exactly the least cut is enough, with no rounding.
+    - A smaller cut doesn't earn Reduced or restart its days. Nor does it cost that listing its badge, which runs out when it would have.
+    - When a cut is too small, the listing's reason and the form say so, and give the highest whole-dollar price that would have been enough.
+16. **The least cut changes no count of days and no New badge.** Nor does it change what a listing advertises, the "True cut" marks or the figures in Neighborhoods.
 
 The brief left these open, so they're this page's choices:
 
 - An offer that falls through never ends an effort, and days under offer count while the listing is up. If the listing was taken down meanwhile, the gap runs from the day the offer fell through.
 - What a listing *advertises* is what it would show by itself: the days since it was posted, New if that's recent, and Reduced if its own latest change was a recent cut. An advertised selling time is that of the listing that made the sale.
 - "Earlier" means on an earlier day, so two agents who cut to the same price on the same day both earn Reduced. If two start an effort on the same day, its first price is the lower one.
+- A listing loses Reduced if it raises its price, or if another listing goes lower, even by a cut that's too small. A small cut of its own doesn't bring the badge back.
+- A large enough cut is the one that the next is measured from, even if its listing came down that same day.
+- Only a price below the lowest earlier one is called too small, and the listing says so for as long as the badge would have lasted, whether or not it advertises Reduced. If another listing went lower still on that day, the price that would have been enough is no higher than that one's.
 - An agent *relists* by posting again in an effort that they've already listed in, or by bringing back a home that's off the market within the gap. So a second agent who comes after the gap hasn't relisted, even if a later sale joins the two listings.
 - An entry that only repeats a listing's price isn't a change, so a cut is dated from the first entry.
 - A sale that two agents record on the same day counts once, for the one who posted first, or on a tie the one who asked less. A listing can't be sold once another sale has ended it, so a sale or a correction that would leave both on record is refused, whichever was entered first.
@@ -69,7 +77,7 @@ The file is CSV in UTF-8, with commas or semicolons. Row 1 names the columns, in
 
 - **Matching.** Homes, apartments and agents are found by the usual comparison, or else added as their earliest row spells them. A known home keeps its neighborhood. "7 Quay St #2" and "7 Quay Street" with the apartment "Apt 2" are one place, whichever came first. Agents are matched by name alone. A listing with no reference takes a new one from a "posted" row with the same place, agent and day, and if several fit, the first entered does.
 - **A row is skipped** if it's already on record, repeats the price that was being asked, or withdraws a listing on or after the day of its sale.
-- **A row is a problem** if it can't be read, if its reference is never posted, if it contradicts the record or another row, if two agents share its agent's name, or if a form would refuse it. Posting a known reference with another place, agent, day or price is a contradiction. A problem holds back all of the file's rows for that home and its apartments, with any agent that only they needed.
+- **A row is a problem** if it can't be read, if its reference is never posted, if it contradicts the record or another row, if two agents share its agent's name, or if a form would refuse it. Posting a known reference with another place, agent, day or price is a contradiction. A problem holds back all of the file's rows for that home and its apartments, with any agent that only they needed. A row whose reference leads to no home holds back the home in its Address cell, if it gives one.
 - **Nothing changes until the preview is confirmed,** which is one step of Undo. While the page calls its town made up or a sample, the import replaces that town.
 - **The held-back rows can be downloaded** from the preview, with a Problem column, to mend and import again.
 
@@ -78,7 +86,8 @@ The ticket left these open, so they're this page's choices:
 - On one day, a listing's posting comes first, then its price, a fallen offer, its sale and its withdrawal. Other ties go by the order of the rows.
 - Two prices for one listing on one day contradict each other, even if one only repeats the old price. A price that's dated before the posting or after the listing ended is a problem, even if it's the same price.
 - An offer is already on record if its two days are, whatever reason was typed for it.
-- A reference that's posted at two homes holds back both. A problem on a row that isn't a posting holds back the home that its reference leads to, and not one in its Address cell, which is ignored. If a row's event can't be read, both are held back.
+- A reference that's posted at two homes holds back both. A problem on a row that isn't a posting holds back the home that its reference leads to, and then its Address cell is ignored. If a row's event can't be read, both are held back.
+- A reference leads to a home if it's on record, or if a "posted" row gives it an address. A blank one leads to none. The row's Address and Apartment cells are then matched as a posting's are.
 - A posting that's on record under its reference is skipped even if another agent has that name too.
 - A new home takes the neighborhood of its earliest row that gives one. Rows that are held back have no say in how anything is spelled.
 - An address is never taken apart. So if "7 Quay St #2" comes first, it's added as a home of its own, and the other spelling leads there.
@@ -90,6 +99,7 @@ The ticket left these open, so they're this page's choices:
 ## Limits
 
 - A house's history doesn't follow it into its apartments, since they're different things to buy. So a stale house that's relisted as its only apartment is New at once.
+- A building's sale doesn't end the effort of an apartment that was entered as a home of its own.
 - Two entries can't be merged by hand. When the page warns that an apartment is also a home, the listings have to be typed again under one of them.
 - A file of 10,000 rows takes about a second to preview, unless thousands of its apartments are in one building. With 2,500 of them, it takes about 15 seconds.
 - A saved register that can't be read shares the browser's storage of about 5 MB. If it leaves no room, the page says that changes can't be saved, until it's discarded.
