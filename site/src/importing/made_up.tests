@@ -44,7 +44,8 @@ fn site_history(edit rng: Rng, place_count: Int) -> List<Line> {
       }
 
       dated = if said is :posted(_) { opening.day } else { day }
-      lines.push(Line { number: 0, reference, day: dated, said })
+      place = if rng.below(3) == 0 { some(places[rng.below(place_count)]) } else { none }
+      lines.push(Line { number: 0, reference, day: dated, said, place })
     }
   }
 
@@ -59,12 +60,13 @@ fn day_file(edit rng: Rng, history: [Line]) -> List<Line> {
 }
 
 fn row_text(line: Line) -> Text {
+  place = line.place.map(((address, apartment)) => "{address},{apartment else ""}") else ","
   rest: Text = match line.said {
-    :unreadable => "reduced"
+    :unreadable => "reduced,,{place}"
     :posted(it) => "posted,{it.opening.price},{it.address},{it.apartment else ""},Harbor,{it.agent}"
-    :later(:price(it)) => "price,{it.price}"
-    :later(:offer(it)) => "fell through,,,,,,{date_of(it.accepted)}"
-    :later(:end(it)) => it.sold_for.map(price => "sold,{price}") else "withdrawn"
+    :later(:price(it)) => "price,{it.price},{place}"
+    :later(:offer(it)) => "fell through,,{place},,,{date_of(it.accepted)}"
+    :later(:end(it)) => it.sold_for.map(price => "sold,{price},{place}") else "withdrawn,,{place}"
   }
 
   "{line.reference},{date_of(line.day)},{rest}"

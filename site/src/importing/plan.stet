@@ -21,7 +21,9 @@ pub fn plan_import(register: Register, rows: [Row]) -> Plan {
   // Rows for one home are taken together. Those go in, and the others make no difference.
   claim every a in rows {
     every b in rows {
-      if are_tied(a, b, Directory(register)) { result.takes(a) == result.takes(b) }
+      if are_tied(a, b, Directory(register), placed_references(rows)) {
+        result.takes(a) == result.takes(b)
+      }
     }
   }
 
@@ -36,7 +38,8 @@ pub fn plan_import(register: Register, rows: [Row]) -> Plan {
   }
 
   start = Directory(register)
-  ties = rows.map(row => ties_of(row, start))
+  placed = placed_references(rows)
+  ties = rows.map(row => ties_of(row, start, placed))
   var held = Set<Tie>(), outcomes = Map<Int, Outcome>()
   for row in rows { outcomes[row.number] = :held_back }
 
@@ -79,17 +82,29 @@ pub fn plan_import(register: Register, rows: [Row]) -> Plan {
 // isn't in the register yet.
 type Tie = row(Int) | reference(Text) | home(HomeId) | address(Text)
 
-spec fn are_tied(a: Row, b: Row, directory: Directory) -> Bool {
-  any tie in ties_of(a, directory) { ties_of(b, directory).has(tie) }
+// The keys of the references that these rows post with an address.
+fn placed_references(rows: [Row]) -> Set<Text> {
+  postings = rows.filter(it => it.kind == :posted and it.place is not none)
+  Set.of(postings.filter_map(it => name_key(try it.reference)))
 }
 
-fn ties_of(row: Row, directory: Directory) -> List<Tie> {
+spec fn are_tied(a: Row, b: Row, directory: Directory, placed: Set<Text>) -> Bool {
+  any tie in ties_of(a, directory, placed) { ties_of(b, directory, placed).has(tie) }
+}
+
+fn ties_of(row: Row, directory: Directory, placed: Set<Text>) -> List<Tie> {
   claim result.has(:row(row.number))
 
   var ties: List<Tie> = [:row(row.number)]
   if row.reference is some(reference) {
-    ties.push(:reference(name_key(reference)))
-    if directory.holder(reference) is some(holder) { ties.push(:home(holder.home)) }
+    (key, holder) = (name_key(reference), directory.holder(reference))
+    ties.push(:reference(key))
+    if holder is some(known) { ties.push(:home(known.home)) }
+
+    // A later event goes by its address only if its reference leads to no home. An event that
+    // can't be read may have been meant for a posting.
+    is_later = row.kind is some(kind) and kind != :posted
+    if is_later and (holder is not none or placed.has(key)) { return ties }
   }
 
   // A place that's known is in its own home, and any other goes into the house at its address.

@@ -27,9 +27,34 @@ test "a row that can't be read holds back the home that it names, or that its re
   expect plan.held() == [7, 8] and plan.register == plan_for(Register(), elm_file()).register
 }
 
-test "a row that leads to no home holds back none" {
-  row = each("Z9,2027-02-01,withdrawn,,12 Elm Street", ",2027-02-01,withdrawn", "Z9,,posted")
+test "a row that leads to no home, and gives no address that's in use, holds back none" {
+  row = each("Z9,2027-02-01,withdrawn,,9 Ash Lane", ",2027-02-01,withdrawn", "Z9,,posted")
   expect plan_for(Register(), elm_file(more: [row])).held() == [7]
+}
+
+test "a row whose reference leads to no home holds back the home in its Address cell" {
+  row = each(
+    "Z9,2027-02-01,withdrawn,,5 Oak Rd",
+    "Z9,2027-02-01,price,soon,5 Oak Rd,Attic",
+    ",2027-02-01,withdrawn,,5 Oak Rd",
+  )
+
+  var register = Register()
+  if each(false, true) { _ = register.put_home(none, "5 Oak Road", "Elmwood") }
+  plan = plan_for(register, elm_file(more: [oak, row]))
+  expect plan.held() == [7, 8] and plan.register == plan_for(register, elm_file()).register
+}
+
+test "a posting with no address leads its reference to no home" {
+  rows = [oak, "Z9,2027-01-05,posted,5,,,,Cy Dunn", "Z9,2027-02-01,withdrawn,,5 Oak Rd"]
+  expect plan_for(Register(), elm_file(more: rows)).held() == [7, 8, 9]
+}
+
+test "the Address cell is ignored if the reference leads to a home, in the file or on record" {
+  elm = plan_for(Register(), elm_file()).register
+  rows = [oak, "a1,2026-01-01,withdrawn,,5 Oak Rd"]
+  expect plan_for(Register(), elm_file(more: rows)).held() == [2, 3, 4, 5, 6, 8]
+  expect plan_for(elm, file_of(rows)).held() == [3]
 }
 
 test "a problem with a listing on record holds back its home's new listings" {

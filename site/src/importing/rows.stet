@@ -54,9 +54,7 @@ fn Cells.get(self, column: Column) -> Text { unicode.trim(@sheet.cell(@number, c
 fn read_row(cells: Cells, today: Day) -> Row {
   word = names.name_key(cells.get(:event))
   kind = Kind.all.first_where(it => it.word == word)
-
-  // An event that can't be read may have been meant for a posting.
-  place = if kind is none or kind == :posted { read_place(cells) } else { none }
+  place = read_place(cells)
   reading = Reading.entry(read_entry(cells, kind, today)) catch mistake {
     Reading.mistake(mistake.message)
   }

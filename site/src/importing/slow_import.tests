@@ -10,7 +10,8 @@ pub data Posted { address: Name, apartment: Name?, agent: Name, opening: Asking 
 
 pub type Said = posted(Posted) | later(Event) | unreadable
 
-pub data Line { number: Int, reference: Name, day: Day, said: Said }
+// A row that isn't a posting may give an address too, and an apartment with it.
+pub data Line { number: Int, reference: Name, day: Day, said: Said, place: (Name, Name?)? = none }
 
 data Found { home: HomeId, listing: Listing }
 
@@ -114,7 +115,12 @@ pub fn import_by_hand(edit register: Register, lines: [Line]) -> List<Int> {
   for line in in_order {
     enter(edit draft, line, lines) catch _ {
       held.push(line.number)
-      troubled.append(houses(line.reference, register, lines))
+      led_to = houses(line.reference, register, lines)
+      if line.place is some((address, _)) and (led_to.is_empty() or line.said == :unreadable) {
+        troubled.push(address_key(address))
+      }
+
+      troubled.append(led_to)
     }
   }
 

@@ -228,6 +228,23 @@ test "a row that can't be read holds back its home" {
   expect figures(tab) == "5 rows held back" and problems(tab).size == 2 and problems(tab)[0] == "5"
 }
 
+test "a row whose reference is never posted holds back the home at its address, if it gives one" {
+  (address, expected) = each(
+    ("12 Elm Street", "2 rows held back"),
+    ("", "1 homes, 1 agents, 1 listings, 1 rows held back"),
+  )
+
+  rows: List<Text> = [
+    "Reference,Date,Event,Price,Address,Apartment,Neighborhood,Agent",
+    "A1,2027-02-01,withdrawn,,{address},,,",
+    "B2,2027-02-24,posted,490000,12 Elm St.,,Elmwood,Bob Ray",
+  ]
+  tab = open_empty()
+  show_preview(tab, rows.join("\n"))
+  expect figures(tab) == expected and tab.is_disabled("Import") == not address.is_empty()
+  expect problems(tab) == ["2", "A1 is never posted, in this file or in the register."]
+}
+
 test "the preview follows another tab's change, and confirming keeps it" {
   tab = open_tab("/")
   show_preview(tab, elm_file())
