@@ -1,4 +1,5 @@
 // Which badges a listing would wear by itself, and which its effort's whole history supports.
+import ./cuts { earns, earns_reduced }
 import ./days { Day }
 import ./effort { Effort }
 import ./listing { Asking, Listing }
@@ -85,12 +86,58 @@ pub fn was_true_cut(asking: Asking, prices: [Asking]) -> Bool {
   prices.has(asking) and standing(asking, prices.filter(it => it.day <= asking.day)) is :true_cut(_)
 }
 
+// Whether nobody had yet asked less than this listing did, on any day from `since` up to `until`.
+fn stayed_lowest(listing: Listing, since: Day, until: Day, prices: [Asking]) -> Bool {
+  claim result == is_lowest_between(listing, since, until, prices)
+
+  for day in since..until {
+    own = listing.asking_on(day).price
+    if prices.any(it => it.day <= day and it.price < own) { return false }
+  }
+
+  true
+}
+
+pub spec fn is_lowest_between(listing: Listing, since: Day, until: Day, prices: [Asking]) -> Bool {
+  every day in since..until {
+    every other in prices {
+      other.day > day or listing.asking_on(day).price <= other.price
+    }
+  }
+}
+
+// Whether one of a listing's own prices earned Reduced within the badge's days, and the listing
+// kept the badge from then until it set its latest price.
+pub spec fn still_counts(
+  cut: Asking,
+  stint: Stint,
+  effort: Effort,
+  policy: Policy,
+  today: Day,
+) -> Bool {
+  latest = stint.asking().day
+  today - policy.reduced_days < cut.day <= latest
+    and earns(cut, effort.prices(), policy.least_cut)
+    and is_lowest_between(stint.listing, cut.day, latest, effort.prices())
+}
+
+// The cut that a listing owes Reduced to, if it deserves it. Smaller ones may have come since.
+fn earning_cut(stint: Stint, effort: Effort, policy: Policy, today: Day) -> Asking? {
+  (now, prices) = (stint.asking(), effort.prices())
+  if stint.state != :live or standing(now, prices) is not :true_cut(_) { return none }
+  stint.listing.prices().last_where(cut => {
+    today - policy.reduced_days < cut.day <= now.day
+      and earns_reduced(cut, prices, policy.least_cut)
+      and stayed_lowest(stint.listing, cut.day, now.day, prices)
+  })
+}
+
 pub fn deserves_reduced(stint: Stint, effort: Effort, policy: Policy, today: Day) -> Bool {
   spec now = stint.asking()
   claim result
     == (stint.state == :live
-      and today - now.day < policy.reduced_days
-      and is_true_cut(now, effort.prices()))
+      and is_true_cut(now, effort.prices())
+      and any cut in stint.listing.prices() { still_counts(cut, stint, effort, policy, today) })
 
   // Nobody is told of a bargain that costs more than any agent has asked during this effort.
   claim if result {
@@ -109,10 +156,7 @@ pub fn deserves_reduced(stint: Stint, effort: Effort, policy: Policy, today: Day
     }
   }
 
-  asking = stint.asking()
-  stint.state == :live
-    and today - asking.day < policy.reduced_days
-    and standing(asking, effort.prices()) is :true_cut(_)
+  earning_cut(stint, effort, policy, today) is not none
 }
 
 // A listing that's on the site today, as it presents itself and as its effort shows it to be.

@@ -1,6 +1,10 @@
+import random
 import ./builders { in_apartment, posted, repriced, sold, withdrawn }
+import ../views/slow_model { live_through }
 import ./effort { efforts_of }
-import ./listing { Part }
+import ./home { Home, HomeId }
+import ./listing { ListingId, Part }
+import ./policy { LeastCut }
 
 // Audits the listings that are up on day 100, under the usual policy.
 fn audited(listings: [Listing], part: Part = :whole) -> List<Audit> {
@@ -84,6 +88,71 @@ test "an undeserved badge is misleading even if no days are left out" {
   [found] =
     audited([posted(0, 500, [repriced(80, 550), repriced(90, 520)])]) else panic("one is up")
   expect found.hidden_days() == 0 and found.is_misleading()
+}
+
+fn with_two_percent(listings: [Listing], today: Day = 100) -> List<Verdict> {
+  efforts = efforts_of(listings, :whole, 90, today)
+  efforts.flat_map(it => audits(it, Policy { least_cut: 2 }, today)).map(it => it.reduced)
+}
+
+test "a small cut neither restarts the badge's days nor ends them" {
+  listings = [posted(0, 500, [repriced(71, 480), repriced(80, 479), repriced(90, 478)])]
+  expect with_two_percent(listings, today: 100) == [:deserved]
+  expect with_two_percent(listings, today: 101) == [:undeserved]
+}
+
+test "a small cut doesn't bring back a badge that was lost by a rise" {
+  expect with_two_percent([
+    posted(0, 500, [repriced(80, 480), repriced(85, 481), repriced(90, 479)]),
+  ]) == [:undeserved]
+}
+
+test "another listing's small cut costs the badge for good, unless it's matched that day" {
+  (rival, expected) = each(
+    (repriced(85, 479), Verdict.undeserved),
+    (repriced(90, 477), Verdict.undeserved),
+    (repriced(90, 478), Verdict.deserved),
+    (repriced(85, 480), Verdict.deserved),
+    (repriced(95, 479), Verdict.deserved),
+  )
+
+  first = posted(0, 500, [repriced(80, 480), repriced(90, 478)])
+  expect with_two_percent([first, posted(1, 500, [rival])]) == [expected, :undeserved]
+}
+
+test "a cut is measured from one that a withdrawn listing made, but not from the last owner's" {
+  cut = repriced(40, 490)
+  expect with_two_percent([posted(0, 500, [cut, withdrawn(40)]), posted(95, 481, [])]) == [:absent]
+  expect with_two_percent([posted(0, 500, [cut, withdrawn(40)]), posted(95, 480, [])]) == [:missed]
+  expect with_two_percent([posted(0, 500, [cut, sold(50)]), posted(60, 600, [repriced(90, 589)])])
+    == [:undeserved]
+}
+
+test "Reduced agrees with the model on every day" (seed: u32, least_cut: LeastCut) {
+  var rng = random.new(seed)
+  var home = Home { id: HomeId(0), address: "1 Dock Road", neighborhood: "Harbor" }
+  for id in 0..=rng.below(3) {
+    var listing = posted(rng.below(4), 100 - rng.below(3), []), price = listing.opening.price
+    end = rng.between(4, 20)
+    for day in listing.posted() + 1..=end {
+      if rng.below(2) == 0 { continue }
+      price = max(price + [-1, -1, -2, -Int(least_cut) - 1, 1][rng.below(5)], 1)
+      if price != listing.asking_on(day).price { listing.record(repriced(day, price)) }
+    }
+
+    listing.record(withdrawn(end))
+    home.listings[ListingId(id)] = Listing { ..listing, id: ListingId(id) }
+  }
+
+  policy = Policy { reduced_days: rng.between(1, 9), least_cut }
+  for today in 3..20 {
+    [effort] = home.efforts(:whole, policy.gap, today) else panic("they all overlap")
+    lived = live_through(home, :whole, policy.gap, today)[0]
+    for it in audits(effort, policy, today) {
+      expect (it.reduced is :deserved | :missed)
+        == lived.judge(it.stint.listing, policy, today).earns_reduced
+    }
+  }
 }
 
 type Few = Int where 0 <= it <= 3

@@ -99,19 +99,32 @@ pub data Judged {
   is_left_up: Bool,
 }
 
+// Each day the badge may be won, be lost or run down.
+fn Lived.holds_reduced(self, listing: Listing, policy: Policy, today: Int) -> Bool {
+  var measured_from = @prices[0].price, lowest = @prices[0].price, days_left = 0
+  for day in @prices[0].day + 1..=today {
+    best = @prices.filter(it => it.day == day).map(it => it.price).min() else lowest
+    is_won = best < lowest and 100 * (measured_from - best) >= policy.least_cut * measured_from
+    lowest = min(lowest, best)
+    if is_won { measured_from = best }
+    days_left = if is_won { policy.reduced_days } else { days_left - 1 }
+    if day < listing.opening.day or asked(listing, day)[0].price > lowest { days_left = 0 }
+  }
+
+  days_left > 0
+}
+
 pub fn Lived.judge(self, listing: Listing, policy: Policy, today: Int) -> Judged {
   own = asked(listing, today)
   now = own[0]
   is_recent = today < now.day + policy.reduced_days
-  earlier = @prices.filter(it => it.day < now.day)
-  is_lowest = earlier.all(it => now.price < it.price) and @prices.all(it => now.price <= it.price)
   is_left_up = @sale_day is not none
   Judged {
     days: today - listing.opening.day,
     shows_new: today < listing.opening.day + policy.new_days,
     shows_reduced: is_recent and own.size > 1 and now.price < own[1].price,
     earns_new: not is_left_up and today < @prices[0].day + policy.new_days,
-    earns_reduced: not is_left_up and is_recent and not earlier.is_empty() and is_lowest,
+    earns_reduced: not is_left_up and @holds_reduced(listing, policy, today),
     is_left_up,
   }
 }
