@@ -3,7 +3,7 @@ import icons { Icon }
 import time
 import widgets/menus
 import ../rules/days { date_of, day_of }
-import ../rules/policy { BadgeDays, Policy, longest_gap }
+import ../rules/policy { BadgeDays, Policy, largest_least_cut, longest_gap }
 import ../state/calendar
 import ../state/desk
 import ../words/format { day_count }
@@ -45,6 +45,20 @@ view BadgeRules() {
     >
       "It's deserved only for a price below the lowest earlier one in the same effort."
     </BadgeSlider>
+    <label>
+      <span>"“Reduced” takes a cut of at least " <strong>"{desk.policy.least_cut}%"</strong></span>
+      <input
+        type="range"
+        aria-label="Least cut"
+        min="0"
+        max={largest_least_cut}
+        value={desk.policy.least_cut}
+        on.input={desk.set_policy(Policy { ..desk.policy, least_cut: value })}
+      />
+      <small>
+        "Small cuts add up, from the price that last earned it, or else the first price."
+      </small>
+    </label>
     <button disabled={desk.policy == Policy {}} on.click={desk.set_policy(Policy {})}>
       "Reset these and the gap"
     </button>

@@ -65,7 +65,7 @@ test "today is the day where the editor is" {
   expect tab.value("As of") == date
 }
 
-const sliders: List<Text> = ["Gap in days", "Days for New", "Days for Reduced"]
+const sliders: List<Text> = ["Gap in days", "Days for New", "Days for Reduced", "Least cut"]
 
 // The badges' sliders are in a popover, which closes when the gap's is used.
 fn open_badge_rules(tab: BrowserTab) {
@@ -77,25 +77,37 @@ fn settings(tab: BrowserTab) -> List<Text> {
   sliders.map(it => tab.value(it))
 }
 
-test "the settings start at 90, 14 and 30 days, and each has its range" {
+test "the settings start at 90, 14 and 30 days and 0%, and each has its range" {
   tab = open_tab("/")
-  expect settings(tab) == ["90", "14", "30"]
-  expect sliders.filter_map(it => tab.attribute(it, "min")) == ["0", "1", "1"]
-  expect sliders.filter_map(it => tab.attribute(it, "max")) == ["365", "90", "90"]
+  expect settings(tab) == ["90", "14", "30", "0"]
+  expect sliders.filter_map(it => tab.attribute(it, "min")) == ["0", "1", "1", "0"]
+  expect sliders.filter_map(it => tab.attribute(it, "max")) == ["365", "90", "90", "20"]
 }
 
 test "changing one setting leaves the others" {
   tab = open_tab("/neighborhoods")
-  for days in ["50", "60"] {
+  for chosen in [["50", "50", "50", "5"], ["60", "60", "60", "6"]] {
     for at, slider in sliders {
       var expected = settings(tab)
-      expected[at] = days
-      tab.type(slider, days)
+      expected[at] = chosen[at]
+      tab.type(slider, chosen[at])
       expect settings(tab) == expected
     }
   }
 
   tab.press("escape")
   tab.click(css(".gap-columns > :first-child"))
-  expect settings(tab) == ["0", "60", "60"]
+  expect settings(tab) == ["0", "60", "60", "6"]
+}
+
+test "settings from before the least cut still open, and it's remembered and reset like the rest" {
+  tab = open_tab("/")
+  tab.store(:local, "policy", `{"gap":30,"new_days":14,"reduced_days":30}`)
+  tab.reload()
+  expect settings(tab) == ["30", "14", "30", "0"]
+  tab.type("Least cut", "5")
+  tab.reload()
+  expect settings(tab) == ["30", "14", "30", "5"]
+  tab.click("Reset these and the gap")
+  expect settings(tab) == ["90", "14", "30", "0"]
 }

@@ -14,7 +14,8 @@ import ./small_town { open_town, today }
 
 with test_tabs
 
-// There are few days and prices to choose from, so that ties and near misses are common.
+// There are few days and prices to choose from, so that ties and near misses are common. A step in
+// price is 1% or 2%, so that it may fall either side of the least cut.
 fn crowded_town(edit rng: Rng) -> Author {
   var town = Author(today)
   for number in 1..=6 {
@@ -29,7 +30,7 @@ fn crowded_town(edit rng: Rng) -> Author {
 }
 
 fn add_listing(edit town: Author, edit rng: Rng) {
-  (ago, opening) = (rng.between(0, 24), rng.between(400, 404))
+  (ago, opening) = (rng.between(0, 24), rng.between(100, 104))
   end = max(ago - rng.between(0, 10), 0)
   var steps = List<Step>(), price = opening
   for day in reverse end..ago {
@@ -65,6 +66,7 @@ fn visit(address: Str, seed: Int) -> Visit {
     gap: rng.below(5),
     new_days: rng.between(1, 13),
     reduced_days: rng.between(1, 9),
+    least_cut: seed % 4,
   }
 
   day = today - rng.below(8)
@@ -72,6 +74,7 @@ fn visit(address: Str, seed: Int) -> Visit {
   tab.click("Badge rules")
   tab.type("Days for New", "{policy.new_days}")
   tab.type("Days for Reduced", "{policy.reduced_days}")
+  tab.type("Least cut", "{policy.least_cut}")
   tab.press("escape")
   tab.type("Gap in days", "{policy.gap}")
   look_back_to(tab, "{date_of(day)}")
