@@ -45,7 +45,7 @@ pub view EventForm(home: Home, listing: Listing, kind: EventKind, on.close) {
     var draft = listing
     draft.record(:price(asking))
     if draft.flaw() is not none { return none }
-    price_forecast(asking, draft, home, desk.policy.gap, calendar.shown_after(asking.day))
+    price_forecast(asking, draft, home, desk.policy, calendar.shown_after(asking.day))
   }
 
   fn save() {

@@ -30,10 +30,10 @@ pub view ListingForm(home: Home, listing: read Listing? = none, on.close) {
     typed = parse_price(@price)
     opening = Asking { day, price: typed else 1 }
     draft = Listing { id: listing?.id else draft_id, agent: AgentId(0), part: @part, opening }
-    (gap, shown) = (desk.policy.gap, calendar.shown_after(day))
+    shown = calendar.shown_after(day)
     [
-      posting_forecast(draft, home, gap, shown),
-      if typed is none { none } else { price_forecast(opening, draft, home, gap, shown) },
+      posting_forecast(draft, home, desk.policy.gap, shown),
+      if typed is none { none } else { price_forecast(opening, draft, home, desk.policy, shown) },
     ]
   }
 

@@ -1,5 +1,5 @@
 // Which badges a listing would wear by itself, and which its effort's whole history supports.
-import ./cuts { earns, earns_reduced }
+import ./cuts { earns, earns_reduced, price_needed }
 import ./days { Day }
 import ./effort { Effort }
 import ./listing { Asking, Listing }
@@ -168,6 +168,10 @@ pub data Audit {
   true_days: Int,
   advertised_cut: Int?,
   standing: Standing,
+  // The cut that it owes Reduced to, if it deserves the badge.
+  earned_by: Asking?,
+  // If its latest price is a recent cut that's too small, the highest that would have been enough.
+  price_needed: Int?,
   new: Verdict,
   reduced: Verdict,
 }
@@ -187,6 +191,8 @@ pub fn audit(stint: Stint, effort: Effort, policy: Policy, today: Day) -> Audit 
 
   listing = stint.listing
   cut = advertised_cut(listing, policy, today)
+  (now, prices) = (stint.asking(), effort.prices())
+  is_recent = today - now.day < policy.reduced_days
   Audit {
     stint,
     effort,
@@ -194,7 +200,9 @@ pub fn audit(stint: Stint, effort: Effort, policy: Policy, today: Day) -> Audit 
     advertised_days: today - listing.posted(),
     true_days: effort.days_on_market(),
     advertised_cut: cut,
-    standing: standing(stint.asking(), effort.prices()),
+    standing: standing(now, prices),
+    earned_by: earning_cut(stint, effort, policy, today),
+    price_needed: if is_recent { price_needed(now, prices, policy.least_cut) } else { none },
     new: verdict(looks_new(listing, policy, today), deserves_new(stint, effort, policy, today)),
     reduced: verdict(cut is not none, deserves_reduced(stint, effort, policy, today)),
   }

@@ -10,5 +10,11 @@ pub type BadgeDays = Int where 1 <= it <= 90
 // How large a cut has to be to earn Reduced, as a percentage.
 pub type LeastCut = Int where 0 <= it <= largest_least_cut
 
-pub data Policy { gap: Gap = 90, new_days: BadgeDays = 14, reduced_days: BadgeDays = 30, least_cut: LeastCut = 0 }
+pub data Policy {
+  gap: Gap = 90,
+  new_days: BadgeDays = 14,
+  reduced_days: BadgeDays = 30,
+  least_cut: LeastCut = 0,
+}
+
 pub Policy is Json

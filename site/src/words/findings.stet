@@ -18,7 +18,13 @@ pub fn findings(audit: Audit, origin: Origin) -> List<Finding> {
     ]
   }
 
-  found = [about_new(audit, origin), about_reduced(audit), about_days(audit)].filter_map(it => it)
+  reasons = [
+    about_new(audit, origin),
+    about_reduced(audit),
+    about_small_cut(audit),
+    about_days(audit),
+  ]
+  found = reasons.filter_map(it => it)
   if found.is_empty() {
     [Finding { tone: :plain, text: "This listing is what it seems." }]
   } else {
@@ -50,6 +56,13 @@ fn about_reduced(audit: Audit) -> Finding? {
       "Not reduced: another listing went lower, to {dollars(lower.price)}, on {date(lower.day)}."
     )
     :true_cut(lowest) => {
+      earned = try audit.earned_by
+      if earned != audit.asking {
+        return good(
+          "Reduced: its cut to {dollars(earned.price)} on {date(earned.day)} still counts."
+        )
+      }
+
       cut = "{dollars(lowest.price - audit.asking.price)} below its lowest earlier price"
       good(
         if audit.reduced == :missed {
@@ -59,6 +72,19 @@ fn about_reduced(audit: Audit) -> Finding? {
         }
       )
     }
+  }
+}
+
+fn about_small_cut(audit: Audit) -> Finding? {
+  enough = "{dollars(try audit.price_needed)} or less would have been enough."
+  cut = "cut to {dollars(audit.asking.price)} is too small"
+  if audit.earned_by is not none {
+    return Finding { tone: :plain, text: "The later {cut} to restart the badge's days. {enough}" }
+  }
+
+  Finding {
+    tone: if audit.reduced == :undeserved { Tone.bad } else { :plain },
+    text: "Not reduced: the {cut}. {enough}",
   }
 }
 

@@ -1,9 +1,11 @@
 // Tells the editor what the rules will make of an entry, before it's saved.
 import ../rules/badges { standing }
+import ../rules/cuts { price_needed }
 import ../rules/days { Day, Span, count_once }
 import ../rules/effort { Effort }
 import ../rules/home { Home }
 import ../rules/listing { Asking, Listing }
+import ../rules/policy { Policy }
 import ./format { date, day_count, dollars }
 
 // The effort that this listing would be in, if it were saved as it's given here. That goes by the
@@ -24,9 +26,22 @@ pub fn posting_forecast(draft: Listing, home: Home, gap: Size, shown: Day) -> Te
   "This joins the effort that began on {date(joined.start())}, so it starts with {day_count(count_once(so_far))} on the market."
 }
 
-pub fn price_forecast(asking: Asking, draft: Listing, home: Home, gap: Size, shown: Day) -> Text? {
-  prices = (try effort_with(draft, home, gap, shown)).prices().filter(it => it.day <= asking.day)
+pub fn price_forecast(
+  asking: Asking,
+  draft: Listing,
+  home: Home,
+  policy: Policy,
+  shown: Day,
+) -> Text? {
+  joined = try effort_with(draft, home, policy.gap, shown)
+  prices = joined.prices().filter(it => it.day <= asking.day)
   if not prices.has(asking) { return none }
+  comparison = try about_standing(asking, prices)
+  needed = price_needed(asking, prices, policy.least_cut) else return comparison
+  "{comparison} The cut is too small to earn Reduced, which takes {dollars(needed)} or less."
+}
+
+fn about_standing(asking: Asking, prices: [Asking]) -> Text? {
   match standing(asking, prices) {
     :first_price => none
     :not_lower(lowest) => "It isn't a true cut unless it goes below {dollars(lowest.price)}, which was asked on {date(lowest.day)}."
