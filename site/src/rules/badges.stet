@@ -123,13 +123,25 @@ pub spec fn still_counts(
 
 // The cut that a listing owes Reduced to, if it deserves it. Smaller ones may have come since.
 fn earning_cut(stint: Stint, effort: Effort, policy: Policy, today: Day) -> Asking? {
+  claim (result is not none)
+    == (stint.state == :live
+      and is_true_cut(stint.asking(), effort.prices())
+      and any cut in stint.listing.prices() { still_counts(cut, stint, effort, policy, today) })
+  claim if result is some(cut) {
+    stint.listing.prices().has(cut) and still_counts(cut, stint, effort, policy, today)
+  }
+
   (now, prices) = (stint.asking(), effort.prices())
   if stint.state != :live or standing(now, prices) is not :true_cut(_) { return none }
-  stint.listing.prices().last_where(cut => {
-    today - policy.reduced_days < cut.day <= now.day
-      and earns_reduced(cut, prices, policy.least_cut)
-      and stayed_lowest(stint.listing, cut.day, now.day, prices)
-  })
+  for cut in reverse stint.listing.prices() {
+    if today - policy.reduced_days < cut.day <= now.day
+        and earns_reduced(cut, prices, policy.least_cut)
+        and stayed_lowest(stint.listing, cut.day, now.day, prices) {
+      return cut
+    }
+  }
+
+  none
 }
 
 pub fn deserves_reduced(stint: Stint, effort: Effort, policy: Policy, today: Day) -> Bool {
@@ -181,6 +193,19 @@ pub fn audit(stint: Stint, effort: Effort, policy: Policy, today: Day) -> Audit 
   claim (result.reduced is :deserved | :missed) == deserves_reduced(stint, effort, policy, today)
   claim result.true_days == effort.days_on_market()
   claim result.stint == stint and result.effort == effort
+
+  // Its reasons agree with the verdict.
+  claim (result.earned_by is not none) == (result.reduced is :deserved | :missed)
+  claim if result.earned_by is some(earned) {
+    stint.listing.prices().has(earned) and still_counts(earned, stint, effort, policy, today)
+  }
+
+  claim result.price_needed
+    == if today < stint.asking().day + policy.reduced_days {
+      price_needed(stint.asking(), effort.prices(), policy.least_cut)
+    } else {
+      none
+    }
 
   // What it advertises comes from this listing alone.
   spec own = stint.listing

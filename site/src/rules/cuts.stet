@@ -18,6 +18,9 @@ pub spec fn is_new_low(asking: Asking, prices: [Asking]) -> Bool {
 // Goes through the calendar a day at a time, and gives the price that last earned Reduced before
 // `day`, or else the first price.
 pub spec fn baseline(prices: [Asking], least: Int, day: Int) -> Price? {
+  claim (result is none) == prices.all(it => it.day >= day)
+  claim if result is some(from) { prices.any(it => it.day < day and it.price == from) }
+
   if day <= 0 { return none }
   before = baseline(prices, least, day - 1)
   lowest = prices.filter(it => it.day == day - 1).min_by(it => it.price) else return before
@@ -43,24 +46,48 @@ fn highest_enough(from: Price, least: LeastCut) -> Int {
 fn measured_from(prices: [Asking], least: LeastCut, day: Day) -> Price? {
   claim result == baseline(prices, least, day)
 
-  // A price that's low enough is always a new low, or an earlier one would have been enough too.
+  // So a price that's low enough is always below every earlier one.
+  claim if result is some(from) {
+    every it in prices { it.day >= day or not is_large_enough(it.price, from, least) }
+  }
+
   earlier = prices.filter(it => it.day < day).sorted_by(it => (it.day, it.price))
   var from = (try earlier.first()).price
-  for it in earlier {
+  for at, it in earlier {
+    invariant at > 0 or from == earlier[0].price
+    invariant at == 0 or baseline(prices, least, earlier[at - 1].day + 1) == from
+    invariant every done in earlier[..at] { not is_large_enough(done.price, from, least) }
+
+    proof if at > 0 and earlier[at - 1].day < it.day {
+      skip_quiet_days(prices, least, earlier[at - 1].day + 1, it.day)
+    }
+
     if it.price <= highest_enough(from, least) { from = it.price }
   }
 
+  proof skip_quiet_days(prices, least, earlier[earlier.size - 1].day + 1, day)
   from
+}
+
+proof fn skip_quiet_days(prices: [Asking], least: Int, since: Int, day: Int) {
+  require 0 <= since <= day and every it in prices { it.day < since or day <= it.day }
+  claim baseline(prices, least, day) == baseline(prices, least, since)
+
+  if since < day { skip_quiet_days(prices, least, since, day - 1) }
 }
 
 // The highest price that earns Reduced on this day, if there were any before it.
 fn highest_earning(prices: [Asking], least: LeastCut, day: Day) -> Int? {
-  var highest = highest_enough(try measured_from(prices, least, day), least)
-  for it in prices {
-    if it.day == day { highest = min(highest, it.price) }
+  claim (result is none) == (baseline(prices, least, day) is none)
+  claim if result is some(highest) {
+    every price: Price {
+      earns(Asking { day, price }, prices, least) == (price <= highest)
+    }
   }
 
-  highest
+  highest = highest_enough(try measured_from(prices, least, day), least)
+  rival = prices.filter(it => it.day == day).min_by(it => it.price) else return highest
+  min(highest, rival.price)
 }
 
 pub fn earns_reduced(asking: Asking, prices: [Asking], least: LeastCut) -> Bool {

@@ -50,6 +50,10 @@ pub fn Effort.prices(self) -> List<Asking> {
     every asked in it.listing.prices() { asked.day > it.span.end or result.has(asked) }
   }
 
+  claim every it in @stints {
+    it.listing.opening.day > it.span.end or result.has(it.listing.opening)
+  }
+
   claim every asked in result {
     any it in @stints { it.listing.prices().has(asked) and asked.day <= it.span.end }
   }
