@@ -46,7 +46,7 @@ view BadgeRules() {
       "It's deserved only for a price below the lowest earlier one in the same effort."
     </BadgeSlider>
     <label>
-      <span>"“Reduced” takes a cut of at least " <strong>"{desk.policy.least_cut}%"</strong></span>
+      <span>"The least cut for “Reduced” is " <strong>"{desk.policy.least_cut}%"</strong></span>
       <input
         type="range"
         aria-label="Least cut"
