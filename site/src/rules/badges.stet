@@ -121,14 +121,35 @@ pub spec fn still_counts(
     and is_lowest_between(stint.listing, cut.day, latest, effort.prices())
 }
 
+pub spec fn deserves_reduced(stint: Stint, effort: Effort, policy: Policy, today: Day) -> Bool {
+  stint.state == :live
+    and is_true_cut(stint.asking(), effort.prices())
+    and any cut in stint.listing.prices() { still_counts(cut, stint, effort, policy, today) }
+}
+
 // The cut that a listing owes Reduced to, if it deserves it. Smaller ones may have come since.
 fn earning_cut(stint: Stint, effort: Effort, policy: Policy, today: Day) -> Asking? {
-  claim (result is not none)
-    == (stint.state == :live
-      and is_true_cut(stint.asking(), effort.prices())
-      and any cut in stint.listing.prices() { still_counts(cut, stint, effort, policy, today) })
+  spec latest = stint.asking()
+  claim (result is not none) == deserves_reduced(stint, effort, policy, today)
   claim if result is some(cut) {
     stint.listing.prices().has(cut) and still_counts(cut, stint, effort, policy, today)
+  }
+
+  // Nobody is told of a bargain that costs more than any agent has asked during this effort.
+  claim if result is not none {
+    every other in effort.stints {
+      every asked in other.listing.prices() {
+        asked.day > other.span.end or latest.price <= asked.price
+      }
+    }
+  }
+
+  // Nor is it a bargain to match the price that one of its listings had already been posted at.
+  claim if result is not none {
+    every other in effort.stints {
+      first = other.listing.opening
+      first.day > other.span.end or first.day >= latest.day or latest.price < first.price
+    }
   }
 
   (now, prices) = (stint.asking(), effort.prices())
@@ -142,33 +163,6 @@ fn earning_cut(stint: Stint, effort: Effort, policy: Policy, today: Day) -> Aski
   }
 
   none
-}
-
-pub fn deserves_reduced(stint: Stint, effort: Effort, policy: Policy, today: Day) -> Bool {
-  spec now = stint.asking()
-  claim result
-    == (stint.state == :live
-      and is_true_cut(now, effort.prices())
-      and any cut in stint.listing.prices() { still_counts(cut, stint, effort, policy, today) })
-
-  // Nobody is told of a bargain that costs more than any agent has asked during this effort.
-  claim if result {
-    every other in effort.stints {
-      every asked in other.listing.prices() {
-        asked.day > other.span.end or now.price <= asked.price
-      }
-    }
-  }
-
-  // Nor is it a bargain to match the price that one of its listings had already been posted at.
-  claim if result {
-    every other in effort.stints {
-      first = other.listing.opening
-      first.day > other.span.end or first.day >= now.day or now.price < first.price
-    }
-  }
-
-  earning_cut(stint, effort, policy, today) is not none
 }
 
 // A listing that's on the site today, as it presents itself and as its effort shows it to be.
@@ -217,6 +211,7 @@ pub fn audit(stint: Stint, effort: Effort, policy: Policy, today: Day) -> Audit 
   listing = stint.listing
   cut = advertised_cut(listing, policy, today)
   (now, prices) = (stint.asking(), effort.prices())
+  earned_by = earning_cut(stint, effort, policy, today)
   is_recent = today - now.day < policy.reduced_days
   Audit {
     stint,
@@ -226,10 +221,10 @@ pub fn audit(stint: Stint, effort: Effort, policy: Policy, today: Day) -> Audit 
     true_days: effort.days_on_market(),
     advertised_cut: cut,
     standing: standing(now, prices),
-    earned_by: earning_cut(stint, effort, policy, today),
+    earned_by,
     price_needed: if is_recent { price_needed(now, prices, policy.least_cut) } else { none },
     new: verdict(looks_new(listing, policy, today), deserves_new(stint, effort, policy, today)),
-    reduced: verdict(cut is not none, deserves_reduced(stint, effort, policy, today)),
+    reduced: verdict(cut is not none, earned_by is not none),
   }
 }
 
