@@ -122,7 +122,10 @@ These hold for any register, settings and day. They say nothing of a call that p
 
 **Badges**
 - Each listing that's up is judged exactly once, against its own effort, and no other listing is judged.
-- A listing is judged to deserve New or Reduced exactly when rules 4 and 5 say so of its effort. A price that's judged Reduced is never above one that any agent asked during that effort.
+- A listing is judged to deserve New or Reduced exactly when rules 4, 5 and 15 say so of its effort. A price that's judged Reduced is never above one that any agent asked during that effort.
+- A listing that deserves Reduced set a price of its own, within the badge's days, that was at least the least cut below its effort's first price, and below each price that earned Reduced on an earlier day. With a least cut of 0, any recent true cut is enough while nobody has gone lower.
+- A listing's latest price is found to be too small a cut just when it's recent, below every earlier price and short of the least cut. The price that's found instead would have earned Reduced that day, and no higher one would.
+- Within its effort, a listing's advertised and true days, its New verdict and what it advertises are the same under any least cut. The code that joins efforts isn't given the least cut.
 - If a home is relisted within the gap, with no sale between, it earns New only while the earlier listing would still be new. It earns Reduced only below the price that the earlier listing was posted at, if that was on an earlier day.
 - The days and badges that a listing advertises come from its own dates and prices alone. A price is dated from the day it changed, however often it's entered again.
 
@@ -157,18 +160,19 @@ The proofs stop at the lists of efforts, verdicts and sales. These are only test
 - That the forms refuse a home whose address is an apartment's, and that the page warns of one, or of a second sale or a second price, in a backup or a saved register.
 - That a sale which breaks no rule is accepted, and which price a refusal gives.
 - That a saved register which can't be read is kept and downloads exactly, and that discarding it removes nothing else.
+- That the reasons and the forms give the price that would have been enough, that the least cut leaves Neighborhoods and the "True cut" marks alone, and that settings from before it still open.
 - That an effort's address and its reason for starting afresh reach the screens with it.
 - The medians, an effort's latest price, who gets a sale that two agents record, the totals on For sale and Agents, and the order of each list.
 - Reading a file, which of its rows are skipped or are problems, and which home, agent or typed listing a row is matched with. So are the preview's figures and downloads, and that confirming saves just what was previewed.
 - Reading prices and dates from a form, the forecasts, and refusing an event that contradicts the record.
 
-Every screen and the spreadsheet are read back against a separate model that lives through the calendar a day at a time, for twelve made-up towns with their own settings and days. Other page tests compare figures and drawings with answers worked out by hand. Made-up files that overlap are imported beside a model of an editor who types their rows into the forms.
+Every screen and the spreadsheet are read back against a separate model that lives through the calendar a day at a time, for twelve made-up towns with their own settings and days. Reduced is also compared with that model on every day of made-up efforts, under any least cut. Other page tests compare figures and drawings with answers worked out by hand. Made-up files that overlap are imported beside a model of an editor who types their rows into the forms.
 
 ## The code
 
 | In site/src | |
 |-|-|
-| rules/ | The register and the rules, with no state or views. Start with stint.stet, effort.stet and badges.stet. |
+| rules/ | The register and the rules, with no state or views. Start with stint.stet, effort.stet, badges.stet and cuts.stet. |
 | importing/ | From a file's text to the register that it would make, with no state or views. Start with plan.stet. |
 | promises/ | What's proved of the whole register. None of it runs. |
 | state/ | What's saved, any saved text that can't be read, the undo history and the day on show |
