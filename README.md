@@ -110,10 +110,10 @@ The claims are in site/src/rules and site/src/importing, and site/src/promises c
 
 ### Proved
 
-These hold for any register, settings and day. They say nothing of a call that panics or runs out of memory.
+These hold for any register, settings and day, unless a call panics or runs out of memory. They're about the register that the page is working with, and none says that the browser has saved it.
 
 **Efforts and days**
-- An effort's days equal the number of calendar days that at least one of its listings counts for, and are never fewer than one listing's own. A listing counts for just the days that it was up, until the first sale after it was posted. So a day on which no listing was up never counts, even while a sale is awaited.
+- A listing counts for just the days that it was up, until the first sale after it was posted. An effort's days are those that any of its listings counts for, each taken once. So a day on which no listing was up never counts, even while a sale is awaited.
 - Each listing in the register that has been posted is in exactly one effort, which is for its own house or apartment, and no effort has any other listing. Listings are joined just as rules 2 and 7 say, allowing for offers and sales.
 - Whatever the gap, a listing that's posted between a withdrawal and its sale is in the seller's effort once that sale has come, unless it's a second sale.
 - An effort's first price is the lowest that it was posted at on its first day.
@@ -122,34 +122,34 @@ These hold for any register, settings and day. They say nothing of a call that p
 
 **Badges**
 - Each listing that's up is judged exactly once, against its own effort, and no other listing is judged.
-- A listing is judged to deserve New or Reduced exactly when rules 4, 5 and 15 say so of its effort. A price that's judged Reduced is never above one that any agent asked during that effort.
-- A listing that deserves Reduced set a price of its own, within the badge's days, that was at least the least cut below its effort's first price, and below each price that earned Reduced on an earlier day. With a least cut of 0, any recent true cut is enough while nobody has gone lower.
-- A listing's latest price is found to be too small a cut just when it's recent, below every earlier price and short of the least cut. The price that's found instead would have earned Reduced that day, and no higher one would.
-- Within its effort, a listing's advertised and true days, its New verdict and what it advertises are the same under any least cut. The code that joins efforts isn't given the least cut.
+- A listing is judged to deserve New or Reduced exactly when rules 4, 5 and 15, and the choices below them, say so of its effort. A price that's judged Reduced is never above one that any agent asked during that effort.
+- A listing deserves Reduced only if it made a large enough cut itself, within the badge's days. That cut is large enough both from the effort's first price and from every price that earned Reduced on an earlier day. With a least cut of 0, any recent true cut is enough while nobody has gone lower.
+- A listing's latest cut is called too small just when it's recent, below every earlier price and short of the least cut. The price that would have been enough is the highest that could have earned Reduced that day.
+- The least cut changes neither a listing's days, nor its New verdict, nor what it advertises. It plays no part in joining efforts.
 - If a home is relisted within the gap, with no sale between, it earns New only while the earlier listing would still be new. It earns Reduced only below the price that the earlier listing was posted at, if that was on an earlier day.
 - The days and badges that a listing advertises come from its own dates and prices alone. A price is dated from the day it changed, however often it's entered again.
 
 **Sales**
 - A completed sale of a house or an apartment is counted exactly once, however many agents record it that day. One on a listing that an earlier sale had ended isn't counted, and nor is anything that wasn't recorded.
-- A sale has its home's neighborhood, and the price and day that were recorded. Its advertised time and cut run from the day and the price at which the selling listing was posted, and that time stops when the listing came down. The advertised time is no longer than the true time.
-- Each neighborhood with a sale has one summary, made from all of its sales and no others.
+- A sale has its home's neighborhood, and the price and day that were recorded. Its advertised price is the one that the selling listing was posted at. Its advertised time runs from that posting until the listing came down, and is no longer than the true time.
+- Each neighborhood with a sale has one summary, made from all of its sales and no others. The times and cuts in that summary are only tested.
 
 **The register**
 - No two homes have the same address, and no two apartments of a home have the same name. That holds after any change, and after a backup or a saved register is read. Joining two homes keeps each listing's agent, prices, dates and reference.
 - No two listings share a reference, after any change or import. A backup or a saved register is checked for this whenever it's read.
 - Every listing has an agent who is in the register, is for its home or one of that home's apartments, and has dates that agree with each other. A backup or a saved register is checked for this whenever it's read, and refused if it fails.
-- A new listing is accepted whenever its agent, home and apartment are in the register, and no other listing has its reference. Adding or correcting a listing, or recording an event, stores what was entered and changes no other listing. If it's refused, the register is as it was.
+- A new listing is accepted whenever its agent, home and apartment are in the register, and no other listing has its reference. Adding or correcting a listing, or recording an event, puts just that on record and changes no other listing. If it's refused, the register is as it was.
 - Removing a withdrawal from a listing leaves its sale, and removing the sale leaves the withdrawal.
 - No change to a listing adds a second sale, which is one on a listing that another sale had already ended.
 - No change to a listing gives one sale a second price.
 - The page's code for discarding a saved register that can't be read runs only after the editor has said yes. That relies on Stet's experimental model of pages.
 
 **Imports**
-- An import keeps every agent, home, apartment, listing, event and reference that was on record, just as it was.
+- An import keeps every agent, home, apartment, listing, event and reference that was on record, just as it was. The exception is the made-up town, which it replaces. Telling that town from the editor's own register is only tested.
 - It leaves a register that has all the properties above, and adds no second sale or second price. It never adds an agent whose name is taken, or a home or an apartment whose address is.
-- Rows that were found to be for one home are all taken or all held back, and the result is what the rows that are taken would give by themselves. Finding which home a row is for is only tested.
-- Every row that isn't held back is on record afterward, or is one to skip. That's checked on every import.
-- A second import of the same rows changes nothing, so long as it holds back those that the first did. That it does is only tested.
+- A home's rows are all taken or all held back, and those that are held back leave no trace. Finding which home a row is for is only tested.
+- Every row that isn't held back is on record afterward, or is one to skip. That's checked on every import. That good rows aren't held back, and that nothing else is added, is only tested.
+- A second import of the same rows changes nothing, so long as the rows that were held back are held back again. That they are is only tested.
 
 ### Only tested
 
@@ -158,11 +158,11 @@ The proofs stop at the lists of efforts, verdicts and sales. These are only test
 - That each screen and the spreadsheet ask for those lists with the editor's settings and day, and show all of them. That goes for everything else that the page draws, says and saves, and for Undo.
 - Which spellings count as the same address or name, which apartment a listing lands in when two homes are joined, and that a register with no repeats reads back unchanged.
 - That the forms refuse a home whose address is an apartment's, and that the page warns of one, or of a second sale or a second price, in a backup or a saved register.
-- That a sale which breaks no rule is accepted, and which price a refusal gives.
+- That a sale, any other event or a correction is accepted if it breaks no rule, and which price a refusal gives. Also, that a refused listing adds no new agent.
 - That a saved register which can't be read is kept and downloads exactly, and that discarding it removes nothing else.
 - That the reasons and the forms give the price that would have been enough, that the least cut leaves Neighborhoods and the "True cut" marks alone, and that settings from before it still open.
 - That an effort's address and its reason for starting afresh reach the screens with it.
-- The medians, an effort's latest price, who gets a sale that two agents record, the totals on For sale and Agents, and the order of each list.
+- The medians, each cut as a percentage, an effort's latest price, who gets a sale that two agents record, the totals on For sale and Agents, and the order of each list.
 - Reading a file, which of its rows are skipped or are problems, and which home, agent or typed listing a row is matched with. So are the preview's figures and downloads, and that confirming saves just what was previewed.
 - Reading prices and dates from a form, the forecasts, and refusing an event that contradicts the record.
 
