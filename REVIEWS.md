@@ -48,3 +48,47 @@ README.md or a ticket allows most of these, but each could hurt an editor. The w
 8. **Two stray quotation marks can hide rows.** If one row's note is `"Must see` and a later one's is `TV 55"`, that's one cell by CSV's rules. The rows between vanish with no problem shown, which gave a relisting New.
 9. **Files that come out of order can leave the wrong price.** A row that repeats $500,000 on Feb 20 is skipped. If a later file adds a cut to $480,000 on Feb 10, the listing deserves Reduced until the first file is imported again.
 10. **Small things.** The verdicts lack the byte order mark that the held-back rows have, to keep Excel from garbling accents. Correcting "elmwood" to "Elmwood" is silently ignored while another home has it. A backup that's edited to hold both spellings gives two rows in Neighborhoods.
+
+## January 9, 2027, a second look, at 7d8e0b3
+
+One new bug, in telling places apart. The bug above is still open, since no code has changed. Everything below was seen in the released site, in Chromium, with today as Jan 9, 2027 and the usual settings. Files have the same first row as above.
+
+### What was tried
+
+This review went where the first didn't, and found nothing wrong in these:
+
+- **The other screens' figures.** 240 made-up homes were imported, with 653 listings, apartments, ties, fallen offers and sales after a withdrawal. Under 20 choices of gap and day, a new model agreed with Homes' listings, days and prices, Neighborhoods' medians and gap columns, and Agents' listings, relistings, sales and "Up now".
+- **Real keys.** Dates typed a digit at a time, Enter, Tab and Escape among the neighborhood's suggestions, and Ctrl+Z after the focused button has gone.
+- **The browser.** Killing it a second after an import, storage that's blocked, coming Back to a tab after another has changed the register, four time zones from UTC−11 to UTC+14, and a screen 360 pixels wide.
+- **A long session.** In a register of 10,000 homes, 105 changes took about a second each, and the page's memory stayed under 50 MB.
+- **Odd entries.** Filters on neighborhoods with punctuation, mending a held-back file whose cells look like formulas, the forecasts when a listing is corrected, Jan 1, 1970, and the largest and smallest prices.
+
+### Bug: apartment E of 12 King Street is taken for the house at 12 King Street East
+
+**Input.** Import these two rows, in one file or in two:
+
+    A1,2026-06-01,posted,900000,12 King Street East,,Corktown,Ann Lee
+    B1,2027-01-05,posted,300000,12 King Street,E,Old Town,Bob Ray
+
+Then import `B1,2027-01-08,sold,295000`.
+
+**The right answer.** These are two places. B1 is an apartment in a building on another street, and its row gives "E" in the Apartment cell. So it deserves New and not Reduced, with 4 true days, as it does if that cell says "D". Its sale has nothing to do with A1. SPEC.md joins listings only into one home's effort, and README.md's "Matching" finds or adds the apartment that a row names. If the page can't tell the two apart, it should at least call the row a problem.
+
+**What it did.** The preview showed no problem, and added no apartment. B1 went in as a listing of the whole house at 12 King Street East, in Corktown. It lost New, was given 222 true days, and earned Reduced for being "$600,000 below its lowest earlier price". The downloaded verdicts said the same.
+
+After the sale, Ann's unsold house was marked "Already sold" and stopped counting days. Neighborhoods gave Corktown a sale that took 221 days, with a true cut of 67.2%.
+
+It happens the other way round too. With apartment "W" of 12 King Street on record, a house that's posted at 12 King Street West goes in as that apartment. The forms don't get round it. "Add a home" refuses that house with "12 King Street, W is already in the register. Add the listing there", and "Add an apartment" refuses "E" in the same way.
+
+### For the owner to decide
+
+These are new since the list above. The worst come first.
+
+1. **A row can sell a home other than the one that it names.** With A1 at 12 Elm Street and A2 at 9 Pine Road, `A1,2027-01-05,sold,290000,9 Pine Road,,Elmwood,Bob Ray` has a slip in its reference. It sells 12 Elm Street, with no problem shown. README.md says that such a row's Address cell isn't needed, but here it shows the slip.
+2. **Of two files that are dropped together, one is ignored without a word.** The preview doesn't name the file that it read. Where the first had a relisting and the second its earlier history, the page said "Imported the file", and gave New and 4 true days in place of 219.
+3. **A home that was held back is forgotten by the next file.** One file's posting in June and withdrawal on Jan 2 were held back for a misspelled date. The next file's relisting on Jan 5 went in, and earned New. That's the half a history that rule 14 guards against, and nothing recalls the missing rows.
+4. **Two homes can be joined without a word.** "5 Main Street" in Southfield goes into "5 Main Street" in Northfield, though its row gives the other neighborhood. "400 E Street" goes into "400 East Street". Each time, a new $300,000 listing lost New and earned Reduced against a $900,000 house. The preview lists only new addresses, so it names neither.
+5. **A wrong price that's removed by hand comes back** with the next export that still has its row, and earns Reduced again. The preview only counts it among the "Later events".
+6. **An apartment that's named in both cells is a new place.** "7 Quay St #2" was withdrawn on Jan 2, and came back on Jan 5 with the same Address and "Apt 2" in its Apartment cell. It was added as "7 Quay St #2, Apt 2", and earned New. The preview does list that address.
+7. **The settings can be lost, and the verdicts then change.** A backup leaves them out, as README.md says, but restoring it doesn't mention that. In a fresh browser, a least cut of 2% was 0 again, and a $1 cut earned Reduced. Killing the browser just after the gap was set lost the gap too, though the register survived.
+8. **"Replace the register" promises more than Undo keeps.** It says that Undo works "until this page is closed or reloaded". Any change to the register in another tab also ends that, and the old register is then gone. README.md says so, but the dialog doesn't.
