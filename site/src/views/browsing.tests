@@ -1,6 +1,8 @@
 // Steps that the page tests share. A test's clock starts on March 1, 2027, and the sample's dates
 // count back from there.
+import json
 import test_tabs { BrowserTab, css, open_tab }
+import ../rules/register { Register }
 
 pub fn open_home(address: Str) -> BrowserTab {
   tab = open_tab("/")
@@ -30,12 +32,54 @@ pub fn add_listing(tab: BrowserTab, posted: Str, price: Str) {
 
 pub fn restore(tab: BrowserTab, contents: [u8]) {
   tab.add_file("backup.json", "application/json", contents)
-  tab.click("Backups and files")
-  tab.click("Restore a backup")
+  choose(tab, "Restore a backup")
   tab.drop_files(css(".drop-zone"), ["backup.json"])
 }
 
 // Each row of the table on show, with bars between its cells.
 pub fn table_rows(tab: BrowserTab) -> List<Text> {
   tab.texts(css("tbody td")).chunks(tab.count(css("thead th"))).map(row => row.join(" | "))
+}
+
+pub fn open_empty() -> BrowserTab {
+  tab = open_tab("/")
+  tab.click("start your own register")
+  tab.reload()
+  tab
+}
+
+pub fn choose(tab: BrowserTab, item: Str) {
+  tab.click("Backups and files")
+  tab.click(item)
+}
+
+pub fn show_preview(tab: BrowserTab, file: [u8]) {
+  tab.add_file("export.csv", "text/csv", file)
+  choose(tab, "Import a spreadsheet (CSV)")
+  tab.drop_files(css(".drop-zone"), ["export.csv"])
+}
+
+pub fn import_file(tab: BrowserTab, file: Str) {
+  show_preview(tab, file)
+  tab.click("Import")
+}
+
+// Those of the preview's figures that aren't 0.
+pub fn figures(tab: BrowserTab) -> Text {
+  (labels, counts) = (tab.texts(css("dialog .figures dt")), tab.texts(css("dialog .figures dd")))
+  expect counts.size == 8
+  all = List.filled_by(counts.size, at => "{counts[at]} {labels[at].lower_ascii()}")
+  all.filter(it => not it.starts_with("0 ")).join(", ")
+}
+
+pub fn problems(tab: BrowserTab) -> List<Text> { tab.texts(css(".problems tbody td")) }
+
+pub fn verdicts(tab: BrowserTab) -> List<Text> {
+  choose(tab, "Download the verdicts (CSV)")
+  sheet = tab.downloads().last() else panic("it was downloaded")
+  sheet.text().lines()[1..].map(it => it.text())
+}
+
+pub fn saved(tab: BrowserTab) -> Register {
+  json.decode<Register>(tab.stored(:unsent, "register") else panic("a register is saved"))
 }

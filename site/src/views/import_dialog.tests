@@ -1,52 +1,11 @@
-import json
 import test_tabs { BrowserTab, css, open_tab, role }
 import ../importing/files { elm_file, file_of, first_row }
-import ./browsing { add_home, restore, table_rows }
+import ./browsing {
+  add_home, choose, figures, import_file, open_empty, problems, restore, saved, show_preview,
+  table_rows, verdicts,
+}
 
 with test_tabs
-
-fn open_empty() -> BrowserTab {
-  tab = open_tab("/")
-  tab.click("start your own register")
-  tab.reload()
-  tab
-}
-
-fn choose(tab: BrowserTab, item: Str) {
-  tab.click("Backups and files")
-  tab.click(item)
-}
-
-fn show_preview(tab: BrowserTab, file: [u8]) {
-  tab.add_file("export.csv", "text/csv", file)
-  choose(tab, "Import a spreadsheet (CSV)")
-  tab.drop_files(css(".drop-zone"), ["export.csv"])
-}
-
-fn import_file(tab: BrowserTab, file: Str) {
-  show_preview(tab, file)
-  tab.click("Import")
-}
-
-// Those of the preview's figures that aren't 0.
-fn figures(tab: BrowserTab) -> Text {
-  (labels, counts) = (tab.texts(css("dialog .figures dt")), tab.texts(css("dialog .figures dd")))
-  expect counts.size == 8
-  all = List.filled_by(counts.size, at => "{counts[at]} {labels[at].lower_ascii()}")
-  all.filter(it => not it.starts_with("0 ")).join(", ")
-}
-
-fn problems(tab: BrowserTab) -> List<Text> { tab.texts(css(".problems tbody td")) }
-
-fn verdicts(tab: BrowserTab) -> List<Text> {
-  choose(tab, "Download the verdicts (CSV)")
-  sheet = tab.downloads().last() else panic("it was downloaded")
-  sheet.text().lines()[1..].map(it => it.text())
-}
-
-fn saved(tab: BrowserTab) -> Register {
-  json.decode<Register>(tab.stored(:unsent, "register") else panic("a register is saved"))
-}
 
 const elm_figures = "1 homes, 2 agents, 2 listings, 3 later events"
 const elm_verdict = "12 Elm Street,Elmwood,Bob Ray,2027-02-24,490000,500000,5,66,no,no,no,B2"

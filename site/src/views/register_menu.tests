@@ -1,15 +1,10 @@
 import json
-import test_tabs { BrowserTab, css, open_tab, role }
+import test_tabs { css, open_tab, role }
 import ../sample/author { Author }
-import ./browsing { add_home, look_back_to, restore }
+import ./browsing { add_home, choose, look_back_to, restore }
 import ./small_town { open_small_town, open_town, today }
 
 with test_tabs
-
-fn choose(tab: BrowserTab, item: Str) {
-  tab.click("Backups and files")
-  tab.click(item)
-}
 
 test "the sample gives way to an empty register, in which every screen says what to do" {
   tab = open_tab("/")
