@@ -43,6 +43,7 @@ The bar on every screen sets the gap, how long badges last, the least cut that e
     - A smaller cut doesn't earn Reduced or restart its days. Nor does it cost that listing its badge, which runs out when it would have.
     - When a cut is too small, the listing's reason and the form say so, and give the highest whole-dollar price that would have been enough.
 16. **The least cut changes no count of days and no New badge.** Nor does it change what a listing advertises, the "True cut" marks or the figures in Neighborhoods.
+17. **Whenever a reload would lose a change to the register, the page is saying so.** Every screen warns that the register isn't saved, and offers it as a backup. The warning can't be dismissed, and goes once a save works. An import or a restored backup that wasn't saved says so.
 
 The brief left these open, so they're this page's choices:
 
@@ -61,6 +62,7 @@ The brief left these open, so they're this page's choices:
 - If a backup or a saved register holds a home twice, or one home's apartment twice, the two are joined as it's read. The first one's spelling and neighborhood are kept, and the listings of both.
 - If a backup or a saved register holds a second sale, one sale at two prices, or an apartment that's also a home, every screen warns of it until the editor puts it right. Meanwhile both sales end efforts, though only the earlier is counted or holds an effort open. The price is that of the agent who gets the sale, and the two entries have separate histories.
 - If there's more than one saved register that can't be read, each has its own warning. Undo doesn't bring back one that has been discarded.
+- Saving is tried again at each change, and when a register that can't be read is discarded. If another tab has changed what's saved meanwhile, this one doesn't save over it, and goes on warning. Download its backup, reload, and restore that if it's the one to keep.
 - A form's forecast is for the day that will be on show once it's saved, so it allows for a later sale just when the screens do.
 - Undo goes back 100 steps, until the page is reloaded or another tab changes the register. A backup holds the register, but not the gap or the badges' settings.
 
@@ -102,7 +104,8 @@ The ticket left these open, so they're this page's choices:
 - A building's sale doesn't end the effort of an apartment that was entered as a home of its own.
 - Two entries can't be merged by hand. When the page warns that an apartment is also a home, the listings have to be typed again under one of them.
 - A file of 10,000 rows takes about a second to preview, unless thousands of its apartments are in one building. With 2,500 of them, it takes about 15 seconds.
-- A saved register that can't be read shares the browser's storage of about 5 MB. If it leaves no room, the page says that changes can't be saved, until it's discarded.
+- About 12,000 homes fit in the browser's storage of about 5 MB, if each has two listings and four rows in all. Longer histories leave room for fewer.
+- A saved register that can't be read shares that storage. If it leaves no room, the register on show isn't saved until that one is discarded.
 
 ## What's proved, and what's only tested
 
@@ -159,6 +162,7 @@ The proofs stop at the lists of efforts, verdicts and sales. These are only test
 - Which spellings count as the same address or name, which apartment a listing lands in when two homes are joined, and that a register with no repeats reads back unchanged.
 - That the forms refuse a home whose address is an apartment's, and that the page warns of one, or of a second sale or a second price, in a backup or a saved register.
 - That a sale, any other event or a correction is accepted if it breaks no rule, and which price a refusal gives. Also, that a refused listing adds no new agent.
+- That the page warns whenever the register isn't saved. That's tried on drawn runs of changes, full storage, damage and another tab's saves.
 - That a saved register which can't be read is kept and downloads exactly, and that discarding it removes nothing else.
 - That the reasons and the forms give the price that would have been enough, that the least cut leaves Neighborhoods and the "True cut" marks alone, and that settings from before it still open.
 - That an effort's address and its reason for starting afresh reach the screens with it.

@@ -18,6 +18,7 @@ live saved_register = storage.slot(
   register_key,
   town.sample(calendar.today),
   area: :unsent,
+  shows_notice: false,
   on.outside_change: @history.clear(),
 )
 
@@ -29,6 +30,10 @@ var replaced_sample: Register? = none
 pub live register = @saved_register.value
 pub live is_sample = @saved_register.found is none or @replaced_sample == @register
 pub live is_unreadable = @saved_register.is_unreadable
+
+// Whether a reload would lose the register on show, as it also would once its saved text is damaged.
+pub live is_unsaved = @saved_register.has_failed or (@is_unreadable and not @is_sample)
+
 pub live policy = @saved_policy.value
 pub live efforts = survey.all_efforts(@register, @policy.gap, calendar.viewed_day)
 pub live on_site = survey.on_site(@efforts, @policy, calendar.viewed_day)
@@ -46,18 +51,18 @@ pub fn change<R: Owned>(make_change: pure fn(edit Register) -> R fails Refusal) 
   made
 }
 
-// Saves what an import makes of the register on show. Returns false, and changes nothing, if
+// Puts in what an import makes of the register on show. Returns false, and changes nothing, if
 // another tab has saved since that was worked out.
 pub fn put_import(imported: Register) -> Bool {
   (shown, was_sample) = (copy @register, @is_sample)
-  is_saved = change(it => {
+  is_put = change(it => {
     if it != shown { return false }
     it = imported
     true
   })
 
-  if is_saved and was_sample { @replaced_sample = shown }
-  is_saved
+  if is_put and was_sample { @replaced_sample = shown }
+  is_put
 }
 
 // Erases what's saved as the register, for when it can't be read. If the editor's own register is
@@ -69,16 +74,24 @@ pub fn erase_unreadable() {
   if own is some(shown) { @saved_register.set(shown) }
 }
 
+pub fn retry_save() {
+  if @saved_register.has_failed { @saved_register.change(_ => {}) }
+}
+
 pub fn undo_change() -> Bool {
   var restored = copy @register
   if not @history.undo(edit restored) { return false }
-  @saved_register.set(restored)
+  put_back(restored)
   true
 }
 
 pub fn redo_change() -> Bool {
   var restored = copy @register
   if not @history.redo(edit restored) { return false }
-  @saved_register.set(restored)
+  put_back(restored)
   true
 }
+
+// A slot that has failed to save hears no other tab. Its `set` would erase their work, but its
+// `change` goes on failing instead.
+fn put_back(restored: Register) { @saved_register.change(it => it = restored) }

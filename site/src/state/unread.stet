@@ -1,5 +1,7 @@
 // Saved registers that can't be read, which are kept until the editor discards them.
+import json
 import storage
+import ../rules/register { Register }
 import ./desk { register_key }
 
 // Before the slot saves over such a text, it copies it to this key, or to this key and a number.
@@ -22,8 +24,11 @@ fn copy_keys() -> List<Text> {
   Storage.keys(:unsent).filter(key => key.starts_with(copy_key))
 }
 
+// The text is read again, since a slot that has failed to save doesn't hear another tab replace it.
 fn current_text() -> Text? {
-  if desk.is_unreadable { Storage.get(:unsent, register_key) } else { none }
+  if not desk.is_unreadable { return none }
+  text = try Storage.get(:unsent, register_key)
+  if json.try_decode<Register>(text) is none { text } else { none }
 }
 
 fn look_again() {
@@ -41,5 +46,8 @@ pub fn discard(text: Str) {
     if Storage.get(:unsent, key) == text { _ = Storage.set(:unsent, key, none) }
   }
 
+  // There may be room now. But a slot that still holds this text would only set it aside again.
+  is_stale = desk.is_unreadable and current_text() is none
+  if not is_stale { desk.retry_save() }
   look_again()
 }

@@ -13,6 +13,7 @@ import ../importing/sheet { Sheet }
 import ../rules/register { Register }
 import ../state/calendar
 import ../state/desk
+import ./unsaved_notice { report }
 
 pub view ImportDialog(on.close) {
   var chosen: Sheet? = none
@@ -109,7 +110,10 @@ view Preview(sheet: Sheet, on.back, on.close) {
     on.close()
     calendar.view_today()
     if was_sample { router.push("/") }
-    toasts.show("Imported the file. Undo takes it back.", kind: :success)
+    report(
+      saved: "Imported the file. Undo takes it back.",
+      unsaved: "The import isn't saved, so a reload would lose it. Undo takes it back.",
+    )
   }
 
   if @is_empty {

@@ -10,6 +10,7 @@ import ./register_menu { RegisterMenu, SampleNotice }
 import ./rule_bar { RuleBar }
 import ./undo_buttons { UndoButtons, redo, undo }
 import ./unread_notice { UnreadNotice }
+import ./unsaved_notice { UnsavedNotice }
 
 type Shortcut = undo | redo
 
@@ -49,6 +50,7 @@ pub view Layout(children: view()) {
     </header>
     <main class="flow">
       <UnreadNotice/>
+      <UnsavedNotice/>
       <SampleNotice/>
       <ConflictNotice/>
       <RuleBar/>

@@ -6,7 +6,6 @@ import router
 import uploads
 import widgets/dialog
 import widgets/menus { Menu, MenuItem }
-import widgets/toasts
 import ../rules/days { date_of }
 import ../rules/register { Register }
 import ../sample/town
@@ -14,6 +13,7 @@ import ../state/calendar
 import ../state/desk
 import ../words/verdict_sheet { verdict_sheet }
 import ./import_dialog { ImportDialog }
+import ./unsaved_notice { download_backup, report }
 
 pub view RegisterMenu() {
   var is_importing = false
@@ -54,10 +54,6 @@ fn download_verdicts() {
   Files.download(File([sheet], "verdicts-{date_of(calendar.viewed_day)}.csv"))
 }
 
-fn download_backup() {
-  Files.download(File([json.encode(desk.register)], "register-{date_of(calendar.today)}.json"))
-}
-
 action start_over(replacement: Register, name: Text) {
   skip if running
 
@@ -74,7 +70,7 @@ action start_over(replacement: Register, name: Text) {
   desk.change(it => it = replacement)
   calendar.view_today()
   router.push("/")
-  toasts.show("Opened {name}.", kind: :success)
+  report(saved: "Opened {name}.", unsaved: "Opened {name}, but it isn't saved.")
 }
 
 view RestoreDialog(on.close) {
