@@ -44,6 +44,7 @@ The bar on every screen sets the gap, how long badges last, the least cut that e
     - When a cut is too small, the listing's reason and the form say so, and give the highest whole-dollar price that would have been enough.
 16. **The least cut changes no count of days and no New badge.** Nor does it change what a listing advertises, the "True cut" marks or the figures in Neighborhoods.
 17. **Whenever a reload would lose a change to the register, the page is saying so.** Every screen warns that the register isn't saved, and offers it as a backup. The warning can't be dismissed, and goes once a save works. An import or a restored backup that wasn't saved says so.
+18. **An apartment whose name begins with a compass point as a word is matched only within its own house.** So apartment E of 12 King Street isn't 12 King Street East. That goes for all 16 points, as initials or spelled out, such as W, NW or North-West. "Apt E", "E2", "E-1" and "Eastside" are matched as any other name is.
 
 The brief left these open, so they're this page's choices:
 
@@ -58,7 +59,7 @@ The brief left these open, so they're this page's choices:
 - A sale that two agents record on the same day counts once, for the one who posted first, or on a tie the one who asked less. A listing can't be sold once another sale has ended it, so a sale or a correction that would leave both on record is refused, whichever was entered first.
 - A withdrawal has to be entered before its sale, so to add one later, remove the sale first.
 - A sale has to come after the day of posting, even if the listing was withdrawn that day. A listing's price can change once in a day, and the forms take dates from 1970 to today. A later date in a backup counts once that day comes. Prices are whole dollars.
-- An address can be entered only once, and "12 Elm St." is taken to be "12 Elm Street". An apartment's name is compared in the same way. In any name, capitals, invisible characters and the style of a space, dash or apostrophe make no difference. The forms also refuse a home whose address is an apartment's, such as "12 Elm St, Flat 1", and the reverse.
+- An address can be entered only once, and "12 Elm St." is taken to be "12 Elm Street". An apartment's name is compared in the same way. In any name, capitals, invisible characters and the style of a space, dash or apostrophe make no difference. The forms also refuse a home whose address is an apartment's, such as "12 Elm St, Flat 1", and the reverse, except as rule 18 says.
 - If a backup or a saved register holds a home twice, or one home's apartment twice, the two are joined as it's read. The first one's spelling and neighborhood are kept, and the listings of both.
 - If a backup or a saved register holds a second sale, one sale at two prices, or an apartment that's also a home, every screen warns of it until the editor puts it right. Meanwhile both sales end efforts, though only the earlier is counted or holds an effort open. The price is that of the agent who gets the sale, and the two entries have separate histories.
 - If there's more than one saved register that can't be read, each has its own warning. Undo doesn't bring back one that has been discarded.
@@ -102,6 +103,7 @@ The ticket left these open, so they're this page's choices:
 
 - A house's history doesn't follow it into its apartments, since they're different things to buy. So a stale house that's relisted as its only apartment is New at once.
 - A building's sale doesn't end the effort of an apartment that was entered as a home of its own.
+- An apartment whose name begins with a compass point isn't recognized at the end of an address. "12 King Street, E" or "12 King Street West Wing" is a home of its own, with a separate history and no warning, so give such a name as the apartment's.
 - Two entries can't be merged by hand. When the page warns that an apartment is also a home, the listings have to be typed again under one of them.
 - A file of 10,000 rows takes about a second to preview, unless thousands of its apartments are in one building. With 2,500 of them, it takes about 15 seconds.
 - About 12,000 homes fit in the browser's storage of about 5 MB, if each has two listings and four rows in all. Longer histories leave room for fewer.
@@ -159,7 +161,7 @@ These hold for any register, settings and day, unless a call panics or runs out 
 The proofs stop at the lists of efforts, verdicts and sales. These are only tested:
 
 - That each screen and the spreadsheet ask for those lists with the editor's settings and day, and show all of them. That goes for everything else that the page draws, says and saves, and for Undo.
-- Which spellings count as the same address or name, which apartment a listing lands in when two homes are joined, and that a register with no repeats reads back unchanged.
+- Which spellings count as the same address, place or name, which apartment a listing lands in when two homes are joined, and that a register with no repeats reads back unchanged.
 - That the forms refuse a home whose address is an apartment's, and that the page warns of one, or of a second sale or a second price, in a backup or a saved register.
 - That a sale, any other event or a correction is accepted if it breaks no rule, and which price a refusal gives. Also, that a refused listing adds no new agent.
 - That the page warns whenever the register isn't saved. That's tried on drawn runs of changes, full storage, damage and another tab's saves.

@@ -4,7 +4,8 @@ import ../rules/days { date_of }
 import ../rules/growth { growth_adds_up, has_grown }
 import ../rules/home { Home }
 import ../rules/listing { Asking, Event, Flaw, Listing }
-import ../rules/names { Name, address_key, name_key }
+import ../rules/names { Name, name_key }
+import ../rules/places { PlaceKey, house_key }
 import ../rules/references { Holder, key_of }
 import ../rules/register { Agent, Refusal, Register }
 import ../words/format { dollars }
@@ -75,12 +76,12 @@ pub fn take_rows(start: Directory, rows: [Row]) -> Attempt {
 }
 
 // The earliest neighborhood that's given for each address, by its key.
-fn neighborhoods_in(rows: [Row]) -> Map<Text, Name> {
-  var found = Map<Text, Name>()
+fn neighborhoods_in(rows: [Row]) -> Map<PlaceKey, Name> {
+  var found = Map<PlaceKey, Name>()
   for row in rows {
     if row.entry()?.fact is some(:posted(posting)) and posting.neighborhood is some(name) {
-      _ = found.get_or_insert(address_key(posting.place.address), name)
-      _ = found.get_or_insert(address_key(posting.place.in_full()), name)
+      _ = found.get_or_insert(house_key(posting.place.address), name)
+      _ = found.get_or_insert(posting.place.key(), name)
     }
   }
 
@@ -91,7 +92,7 @@ fn take_row(
   edit directory: Directory,
   row: Row,
   posted: Set<Text>,
-  neighborhoods: Map<Text, Name>,
+  neighborhoods: Map<PlaceKey, Name>,
 ) -> Outcome {
   claim has_grown(directory.register, old directory.register)
   claim if is_in(row, old directory.register) { identical(directory, old directory) }
@@ -129,7 +130,7 @@ fn says(home: Home, listing: Listing, agent: Agent, fact: Fact) -> Bool {
   match fact {
     :posted(posting) => listing.opening == posting.opening
       and names.are_same(agent.name, posting.agent)
-      and address_key(home.full_address(listing.part)) == address_key(posting.place.in_full())
+      and home.place_key(listing.part) == posting.place.key()
     :later(:price(asking)) =>
       misdated(asking, listing) is none and listing.asking_on(asking.day).price == asking.price
     :later(:offer(offer)) =>
@@ -152,13 +153,12 @@ fn post(
   edit directory: Directory,
   reference: Name,
   posting: Posting,
-  neighborhoods: Map<Text, Name>,
+  neighborhoods: Map<PlaceKey, Name>,
 ) -> Outcome {
   claim has_grown(directory.register, old directory.register)
 
   Posting { place, opening, .. } = posting
-  neighborhood = neighborhoods.get(address_key(place.address))
-    else neighborhoods.get(address_key(place.in_full()))
+  neighborhood = neighborhoods.get(house_key(place.address)) else neighborhoods.get(place.key())
   site = directory.site(place, neighborhood)
   spec with_site = directory.register
   agent = directory.agent(posting.agent)

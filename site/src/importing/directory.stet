@@ -2,9 +2,10 @@
 // entry, which would take minutes for a file of thousands.
 import ../forms/entries { Mistake }
 import ../rules/growth { has_grown }
-import ../rules/home { Home, HomeId, apartment_address }
+import ../rules/home { Home, HomeId }
 import ../rules/listing { AgentId, Asking, Event, Part }
-import ../rules/names { Name, address_key, name_key }
+import ../rules/names { Name, name_key }
+import ../rules/places { PlaceKey, apartment_address, apartment_key, house_key }
 import ../rules/references { Holder, key_of }
 import ../rules/register { Refusal, Register, Terms }
 import ./rows { Spelling }
@@ -17,7 +18,7 @@ pub type Directory {
   pub readonly register: Register,
   agents: Map<Text, List<AgentId>>,
   neighborhoods: Map<Text, Name>,
-  places: Map<Text, List<Site>>,
+  places: Map<PlaceKey, List<Site>>,
   holders: Map<Text, Holder>,
 }
   // A name that isn't found here is new to the register, so the forms would accept it.
@@ -26,10 +27,9 @@ pub type Directory {
   claim references.are_indexed(@register.homes, @holders)
   claim references.are_held(@register.homes, @holders)
 
-spec fn is_listed(home: Home, places: Map<Text, List<Site>>) -> Bool {
-  places.has(address_key(home.address)) and every _, name in home.apartments {
-    places.has(address_key(apartment_address(home.address, name)))
-  }
+spec fn is_listed(home: Home, places: Map<PlaceKey, List<Site>>) -> Bool {
+  places.has(house_key(home.address))
+    and every _, name in home.apartments { places.has(apartment_key(home.address, name)) }
 }
 
 pub fn Directory.new(take register: Register) -> Directory {
@@ -38,7 +38,7 @@ pub fn Directory.new(take register: Register) -> Directory {
   var agents = Map<Text, List<AgentId>>()
   for id, agent in register.agents { agents.get_or_insert(name_key(agent.name), []).push(id) }
 
-  var neighborhoods = Map<Text, Name>(), places = Map<Text, List<Site>>()
+  var neighborhoods = Map<Text, Name>(), places = Map<PlaceKey, List<Site>>()
   for _, home in register.homes {
     invariant every done, it in register.homes { _rest.has(done) or is_listed(it, places) }
 
@@ -50,21 +50,21 @@ pub fn Directory.new(take register: Register) -> Directory {
   Directory { register, agents, neighborhoods, places, holders }
 }
 
-fn list_places(edit places: Map<Text, List<Site>>, home: Home) {
+fn list_places(edit places: Map<PlaceKey, List<Site>>, home: Home) {
   claim is_listed(home, places)
   claim every key, _ in old places { places.has(key) }
 
-  places.get_or_insert(address_key(home.address), []).push(Site { home: home.id, part: :whole })
+  places.get_or_insert(house_key(home.address), []).push(Site { home: home.id, part: :whole })
   for id, name in home.apartments {
-    key = address_key(apartment_address(home.address, name))
+    key = apartment_key(home.address, name)
     places.get_or_insert(key, []).push(Site { home: home.id, part: :apartment(id) })
   }
 }
 
 pub fn Directory.holder(self, reference: Name) -> Holder? { @holders.get(try key_of(reference)) }
 
-pub fn Directory.homes_at(self, address: Str) -> List<HomeId> {
-  sites = @places.get(address_key(address)) else return []
+pub fn Directory.homes_at(self, place: PlaceKey) -> List<HomeId> {
+  sites = @places.get(place) else return []
   sites.map(it => it.home)
 }
 
@@ -92,13 +92,14 @@ pub fn Directory.site(edit self, place: Spelling, neighborhood: Name?) -> Site {
   claim has_grown(@register, old @register)
 
   house = @house(place, neighborhood)
-  if @find(place.in_full()) is some(site) { return site }
+  if @find(place) is some(site) { return site }
 
   name = place.apartment else panic("a whole house has been found by now")
-  address = apartment_address(@register.homes[house].address, name)
-  if @places.has(address_key(address)) { fail Refusal.address_taken(address) }
+  address = @register.homes[house].address
+  key = apartment_key(address, name)
+  if @places.has(key) { fail Refusal.address_taken(apartment_address(address, name)) }
   site = Site { home: house, part: :apartment(@register.add_apartment(house, name)) }
-  @places[address_key(address)] = [site]
+  @places[key] = [site]
   site
 }
 
@@ -106,8 +107,8 @@ pub fn Directory.site(edit self, place: Spelling, neighborhood: Name?) -> Site {
 fn Directory.house(edit self, place: Spelling, neighborhood: Name?) -> HomeId {
   claim has_grown(@register, old @register)
 
-  if @find(place.in_full()) is some(site) { return site.home }
-  if @find(place.address) is some(site) {
+  if @find(place) is some(site) { return site.home }
+  if @find(place.house()) is some(site) {
     if site.part == :whole { return site.home }
     fail Refusal.address_taken(@register.homes[site.home].full_address(site.part))
   }
@@ -115,14 +116,14 @@ fn Directory.house(edit self, place: Spelling, neighborhood: Name?) -> HomeId {
   typed = neighborhood else fail Mistake { message: "Enter the neighborhood of this new home." }
   area = copy @neighborhoods.get_or_insert(name_key(typed), typed)
   added = @register.add_home(place.address, area)
-  @places[address_key(place.address)] = [Site { home: added, part: :whole }]
+  @places[house_key(place.address)] = [Site { home: added, part: :whole }]
   added
 }
 
-fn Directory.find(self, address: Str) -> Site? {
-  sites = try @places.get(address_key(address))
+fn Directory.find(self, place: Spelling) -> Site? {
+  sites = try @places.get(place.key())
   if sites.any(it => it.home != sites[0].home) {
-    fail Mistake { message: "{address} is in the register twice. Put that right first." }
+    fail Mistake { message: "{place.in_full()} is in the register twice. Put that right first." }
   }
 
   sites[0]

@@ -2,7 +2,8 @@
 // half a history can give a false New.
 import ../rules/growth { has_grown }
 import ../rules/home { HomeId }
-import ../rules/names { address_key, name_key }
+import ../rules/names { name_key }
+import ../rules/places { PlaceKey, house_key }
 import ../rules/register { Register }
 import ./attempt { Outcome, is_in, take_rows }
 import ./directory { Directory }
@@ -80,7 +81,7 @@ pub fn plan_import(register: Register, rows: [Row]) -> Plan {
 
 // Rows that share a tie are about the same home. An address stands for a home or an apartment that
 // isn't in the register yet.
-type Tie = row(Int) | reference(Text) | home(HomeId) | address(Text)
+type Tie = row(Int) | reference(Text) | home(HomeId) | address(PlaceKey)
 
 // The keys of the references that these rows post with an address.
 fn placed_references(rows: [Row]) -> Set<Text> {
@@ -109,10 +110,10 @@ fn ties_of(row: Row, directory: Directory, placed: Set<Text>) -> List<Tie> {
 
   // A place that's known is in its own home, and any other goes into the house at its address.
   place = row.place else return ties
-  for address in [place.in_full(), place.address] {
+  for address in [place.key(), house_key(place.address)] {
     homes = directory.homes_at(address)
     if not homes.is_empty() { return ties + homes.map(id => Tie.home(id)) }
-    ties.push(:address(address_key(address)))
+    ties.push(:address(address))
   }
 
   ties

@@ -3,9 +3,9 @@ import time
 import unicode
 import ../forms/entries { Mistake, read_day, read_name, read_price }
 import ../rules/days { Day }
-import ../rules/home { apartment_address }
 import ../rules/listing { Asking, Ending, Event, FallenOffer }
 import ../rules/names { Name }
+import ../rules/places { PlaceKey, apartment_address, apartment_key, house_key }
 import ./sheet { Column, Sheet }
 
 // They're in the order in which one day's rows are taken. A sale comes before a withdrawal, since
@@ -24,6 +24,13 @@ pub data Spelling { address: Name, apartment: Name? }
 pub fn Spelling.in_full(self) -> Text {
   if @apartment is some(name) { apartment_address(@address, name) } else { @address }
 }
+
+pub fn Spelling.key(self) -> PlaceKey {
+  if @apartment is some(name) { apartment_key(@address, name) } else { house_key(@address) }
+}
+
+// Just what the Address cell says.
+pub fn Spelling.house(self) -> Spelling { Spelling { address: @address, apartment: none } }
 
 pub data Posting { place: Spelling, neighborhood: Name?, agent: Name, opening: Asking }
 

@@ -3,7 +3,7 @@
 import ./days { Day }
 import ./home { Home, HomeId }
 import ./listing { Part, Price, is_second_price }
-import ./names { address_key }
+import ./places { PlaceKey }
 import ./register { Register }
 import ./stint { is_second_sale }
 
@@ -16,13 +16,13 @@ pub type Conflict =
   | entered_twice(Located, Located)
 
 pub fn conflicts_in(register: Register) -> List<Conflict> {
-  var found = List<Conflict>(), first_at = Map<Text, Located>()
+  var found = List<Conflict>(), first_at = Map<PlaceKey, Located>()
   for _, home in register.homes {
     if sold_twice(home) is some(conflict) { found.push(conflict) }
     if priced_twice(home) is some(conflict) { found.push(conflict) }
     for part in home.parts() {
       located = locate(home, part)
-      first = first_at.get_or_insert(address_key(located.address), located)
+      first = first_at.get_or_insert(home.place_key(part), located)
       if first.home != home.id { found.push(:entered_twice(first, located)) }
     }
   }

@@ -3,6 +3,7 @@ import ./days { Day }
 import ./effort { Effort }
 import ./listing { ApartmentId, Listing, ListingId, Part }
 import ./names { Name }
+import ./places { PlaceKey, apartment_address, apartment_key, house_key }
 
 pub type HomeId = distinct Int
 
@@ -40,7 +41,9 @@ pub fn Home.full_address(self, part: Part) -> Text {
   if part == :whole { @address } else { apartment_address(@address, @part_name(part)) }
 }
 
-pub fn apartment_address(house: Str, name: Str) -> Text { "{house}, {name}" }
+pub fn Home.place_key(self, part: Part) -> PlaceKey {
+  if part == :whole { house_key(@address) } else { apartment_key(@address, @part_name(part)) }
+}
 
 pub fn Home.listings_of(self, part: Part) -> List<Listing> {
   @listings.values().filter(it => it.part == part).sorted_by(it => it.posted())

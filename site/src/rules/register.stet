@@ -1,11 +1,12 @@
 // All that the editor has recorded. A change that would leave it inconsistent is refused.
 import json { Json }
 import ./growth { has_grown }
-import ./home { Home, HomeId, apartment_address }
+import ./home { Home, HomeId }
 import ./listing {
   AgentId, ApartmentId, Asking, Event, Flaw, Listing, ListingId, Part, Price, is_second_price,
 }
 import ./names { Name, address_key, name_key }
+import ./places { PlaceKey, apartment_address, apartment_key, house_key }
 import ./references { key_of }
 import ./repeats
 import ./stint { is_second_sale }
@@ -172,9 +173,9 @@ pub fn Register.put_home(edit self, id: HomeId?, address: Name, typed_area: Name
   claim if fails { identical(self, old self) } else { @homes[result].address == address }
   claim @keeps_listings_of(old self)
 
-  @refuse_taken(address, id)
+  @refuse_taken(house_key(address), id)
   if id is some(known) and @homes.get(known) is some(home) {
-    for _, name in home.apartments { @refuse_taken(apartment_address(address, name), id) }
+    for _, name in home.apartments { @refuse_taken(apartment_key(address, name), id) }
   }
 
   var neighborhood = typed_area
@@ -194,7 +195,7 @@ pub fn Register.put_home(edit self, id: HomeId?, address: Name, typed_area: Name
 }
 
 pub fn Register.add_home(edit self, address: Name, neighborhood: Name) -> HomeId {
-  proved require @is_vacant(address, none)
+  proved require @is_vacant(house_key(address), none)
 
   added = HomeId(@fresh_id())
   @homes[added] = Home { id: added, address, neighborhood }
@@ -202,25 +203,24 @@ pub fn Register.add_home(edit self, address: Name, neighborhood: Name) -> HomeId
 }
 
 // "2 Orchard Row, Upper flat" can be typed as a home's address, so apartments are compared too.
-pub spec fn Register.is_vacant(self, address: Str, own: HomeId?) -> Bool {
+pub spec fn Register.is_vacant(self, place: PlaceKey, own: HomeId?) -> Bool {
   every id, home in @homes {
     own == id
-      or (address_key(home.address) != address_key(address) and every _, name in home.apartments {
-        address_key(apartment_address(home.address, name)) != address_key(address)
-      })
+      or (house_key(home.address) != place
+        and every _, name in home.apartments { apartment_key(home.address, name) != place })
   }
 }
 
-fn Register.refuse_taken(self, address: Str, own: HomeId?) {
-  claim if succeeds { @is_vacant(address, own) }
+fn Register.refuse_taken(self, place: PlaceKey, own: HomeId?) {
+  claim if succeeds { @is_vacant(place, own) }
 
-  wanted = address_key(address)
   for id, other in @homes {
     if own == id { continue }
-    if address_key(other.address) == wanted { fail Refusal.address_taken(other.address) }
+    if house_key(other.address) == place { fail Refusal.address_taken(other.address) }
     for _, name in other.apartments {
-      taken = apartment_address(other.address, name)
-      if address_key(taken) == wanted { fail Refusal.address_taken(taken) }
+      if apartment_key(other.address, name) == place {
+        fail Refusal.address_taken(apartment_address(other.address, name))
+      }
     }
   }
 }
@@ -246,7 +246,7 @@ pub fn Register.put_apartment(
   home = @homes.get(home_id) else fail Refusal.gone
   if id is some(known) and not home.apartments.has(known) { fail Refusal.gone }
   refuse_taken_name(home, id, name)
-  @refuse_taken(apartment_address(home.address, name), home_id)
+  @refuse_taken(apartment_key(home.address, name), home_id)
   chosen = id else ApartmentId(@fresh_id())
   @homes[home_id].apartments[chosen] = name
   chosen
@@ -254,7 +254,7 @@ pub fn Register.put_apartment(
 
 pub fn Register.add_apartment(edit self, home_id: HomeId, name: Name) -> ApartmentId {
   proved require if @homes.get(home_id) is some(it) {
-    @is_vacant(apartment_address(it.address, name), home_id)
+    @is_vacant(apartment_key(it.address, name), home_id)
   }
 
   refuse_taken_name(@homes.get(home_id) else fail Refusal.gone, none, name)
