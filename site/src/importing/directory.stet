@@ -8,7 +8,7 @@ import ../rules/names { Name, name_key }
 import ../rules/places { PlaceKey, apartment_address, apartment_key, house_key }
 import ../rules/references { Holder, key_of }
 import ../rules/register { Refusal, Register, Terms }
-import ./rows { Spelling }
+import ./rows { Fact, Spelling, least_price }
 
 pub data Site { home: HomeId, part: Part }
 
@@ -136,6 +136,7 @@ pub fn Directory.add_listing(
   opening: Asking,
   reference: Name,
 ) {
+  proved require opening.price >= least_price
   require @holder(reference) is none
   claim has_grown(@register, old @register)
   claim if fails { identical(@register, old @register) }
@@ -167,6 +168,7 @@ pub fn Directory.add_reference(edit self, holder: Holder, reference: Name) {
 }
 
 pub fn Directory.record(edit self, holder: Holder, event: Event) {
+  proved require if Fact.later(event).price() is some(price) { price >= least_price }
   claim has_grown(@register, old @register)
 
   @register.record(holder.home, holder.listing, event)

@@ -1,3 +1,4 @@
+import ../rules/listing { Price }
 import ../views/small_town { today }
 import ./files { elm_file, file_of }
 import ./rows { rows_of }
@@ -109,4 +110,20 @@ test "a name that two agents share holds back a new posting, but not one that's 
   _ = register.put_agent(none, "ann lee", "Key Realty")
   plan = plan_for(register, elm_file(more: [oak.replace("Cy Dunn", "Ann Lee")]))
   expect plan.held() == [7] and plan.register == register
+}
+
+test "a price with bare commas never goes in, and the reason gives what was read" (price: Price) {
+  (event, rest) = each(
+    ("C3,2027-02-25,posted", ",5 Oak Road,,Elmwood,Cy Dunn"),
+    ("C3,2027-02-25,posted", ",12 Elm Street,,,Cy Dunn"),
+    ("B2,2027-02-25,price", ""),
+    ("B2,2027-02-25,sold", ",12 Elm Street"),
+    ("A1,2027-02-25,sold", ""),
+  )
+
+  elm = plan_for(Register(), elm_file()).register
+  written = price.with_commas()
+  plan = plan_for(elm, file_of(["{event},{each("", "$")}{written}{rest}"]))
+  expect plan.register == elm
+  expect plan.outcomes[2] is :problem(reason) and reason.contains("${written.cut(',').0},")
 }

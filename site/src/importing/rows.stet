@@ -3,7 +3,7 @@ import time
 import unicode
 import ../forms/entries { Mistake, read_day, read_name, read_price }
 import ../rules/days { Day }
-import ../rules/listing { Asking, Ending, Event, FallenOffer }
+import ../rules/listing { Asking, Ending, Event, FallenOffer, Price }
 import ../rules/names { Name }
 import ../rules/places { PlaceKey, apartment_address, apartment_key, house_key }
 import ./sheet { Column, Sheet }
@@ -35,6 +35,18 @@ pub fn Spelling.house(self) -> Spelling { Spelling { address: @address, apartmen
 pub data Posting { place: Spelling, neighborhood: Name?, agent: Name, opening: Asking }
 
 pub type Fact = posted(Posting) | later(Event)
+
+// A price that's split at its comma is always less than this.
+pub const least_price = 1000
+
+pub fn Fact.price(self) -> Price? {
+  match self {
+    :posted(posting) => posting.opening.price
+    :later(:price(asking)) => asking.price
+    :later(:offer(_)) => none
+    :later(:end(ending)) => ending.sold_for
+  }
+}
 
 pub data Entry { reference: Name, day: Day, fact: Fact }
 
