@@ -81,6 +81,7 @@ The file is CSV in UTF-8, with commas or semicolons. Row 1 names the columns, in
 - **Matching.** Homes, apartments and agents are found by the usual comparison, or else added as their earliest row spells them. A known home keeps its neighborhood. "7 Quay St #2" and "7 Quay Street" with the apartment "Apt 2" are one place, whichever came first. Agents are matched by name alone. A listing with no reference takes a new one from a "posted" row with the same place, agent and day, and if several fit, the first entered does.
 - **A row is skipped** if it's already on record, repeats the price that was being asked, or withdraws a listing on or after the day of its sale.
 - **A row is a problem** if it can't be read, if its reference is never posted, if it contradicts the record or another row, if two agents share its agent's name, or if a form would refuse it. Posting a known reference with another place, agent, day or price is a contradiction. A problem holds back all of the file's rows for that home and its apartments, with any agent that only they needed. A row whose reference leads to no home holds back the home in its Address cell, if it gives one.
+- **A row with a price below $1,000 is a problem,** unless it's already on record, since that's what a price with bare commas is read as. Its reason gives the price, and says to put quotation marks round it. The forms still take such a price.
 - **Nothing changes until the preview is confirmed,** which is one step of Undo. While the page calls its town made up or a sample, the import replaces that town.
 - **The held-back rows can be downloaded** from the preview, with a Problem column, to mend and import again.
 
@@ -88,6 +89,7 @@ The ticket left these open, so they're this page's choices:
 
 - On one day, a listing's posting comes first, then its price, a fallen offer, its sale and its withdrawal. Other ties go by the order of the rows.
 - Two prices for one listing on one day contradict each other, even if one only repeats the old price. A price that's dated before the posting or after the listing ended is a problem, even if it's the same price.
+- A price below $1,000 that only repeats the one being asked is skipped. A posting at such a price doesn't give a typed listing its reference, so type that too.
 - An offer is already on record if its two days are, whatever reason was typed for it.
 - A reference that's posted at two homes holds back both. A problem on a row that isn't a posting holds back the home that its reference leads to, and then its Address cell is ignored. If a row's event can't be read, both are held back.
 - A reference leads to a home if it's on record, or if a "posted" row gives it an address. A blank one leads to none. The row's Address and Apartment cells are then matched as a posting's are.
@@ -105,6 +107,8 @@ The ticket left these open, so they're this page's choices:
 - A building's sale doesn't end the effort of an apartment that was entered as a home of its own.
 - An apartment whose name begins with a compass point isn't recognized at the end of an address. "12 King Street, E" or "12 King Street West Wing" is a home of its own, with a separate history and no warning, so give such a name as the apartment's.
 - Two entries can't be merged by hand. When the page warns that an apartment is also a home, the listings have to be typed again under one of them.
+- Other wrong prices can't be noticed, such as 4800 for 480000 in a file that's cut short.
+- A split price moves the cells after it. If a new posting's address is one of them, that row can't hold back its home's other listings, so mend it before importing.
 - A file of 10,000 rows takes about a second to preview, unless thousands of its apartments are in one building. With 2,500 of them, it takes about 15 seconds.
 - About 12,000 homes fit in the browser's storage of about 5 MB, if each has two listings and four rows in all. Longer histories leave room for fewer.
 - A saved register that can't be read shares that storage. If it leaves no room, the register on show isn't saved until that one is discarded.
@@ -152,6 +156,7 @@ These hold for any register, settings and day, unless a call panics or runs out 
 **Imports**
 - An import keeps every agent, home, apartment, listing, event and reference that was on record, just as it was. The exception is the made-up town, which it replaces. Telling that town from the editor's own register is only tested.
 - It leaves a register that has all the properties above, and adds no second sale or second price. It never adds an agent whose name is taken, or a home or an apartment whose address is.
+- It never records a price below $1,000. The reason that's given for such a row is only tested.
 - A home's rows are all taken or all held back, and those that are held back leave no trace. Finding which home a row is for is only tested.
 - Every row that isn't held back is on record afterward, or is one to skip. That's checked on every import. That good rows aren't held back, and that nothing else is added, is only tested.
 - A second import of the same rows changes nothing, so long as the rows that were held back are held back again. That they are is only tested.

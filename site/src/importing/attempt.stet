@@ -10,7 +10,7 @@ import ../rules/references { Holder, key_of }
 import ../rules/register { Agent, Refusal, Register }
 import ../words/format { dollars }
 import ./directory { Directory }
-import ./rows { Entry, Fact, Posting, Row }
+import ./rows { Entry, Fact, Posting, Row, least_price, low_price_problem }
 
 pub type Outcome =
   | new_listing
@@ -104,6 +104,8 @@ fn take_row(
     :mistake(message) => return :problem(message)
   }
 
+  if low_price_problem(fact.price()) is some(reason) { return :problem(reason) }
+
   match (fact, directory.holder(reference)) {
     (:posted(posting), none) => post(edit directory, reference, posting, neighborhoods)
     (:posted(_), some(holder)) => :problem(already_posted(directory, holder, reference))
@@ -155,6 +157,7 @@ fn post(
   posting: Posting,
   neighborhoods: Map<PlaceKey, Name>,
 ) -> Outcome {
+  proved require posting.opening.price >= least_price
   claim has_grown(directory.register, old directory.register)
 
   Posting { place, opening, .. } = posting
@@ -193,6 +196,7 @@ fn already_posted(directory: Directory, holder: Holder, reference: Str) -> Text 
 }
 
 fn record(edit directory: Directory, holder: Holder, event: Event) -> Outcome {
+  proved require if Fact.later(event).price() is some(price) { price >= least_price }
   claim has_grown(directory.register, old directory.register)
 
   listing = directory.register.homes[holder.home].listings[holder.listing]

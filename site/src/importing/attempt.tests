@@ -1,3 +1,4 @@
+import ../rules/builders { sold }
 import ../rules/register { Register, Terms }
 import ../views/small_town { today }
 import ./files { elm_file, file_of }
@@ -95,11 +96,11 @@ test "the events of a posting that can't be read aren't problems of their own" {
 test "a new home takes the earliest neighborhood that's given" {
   var register = Register()
   _ = take_file(edit register, file_of([
-    "C,2027-02-03,posted,5,7 Quay Street,Apt 2,Hill,Ann Lee",
-    "B,2027-02-02,posted,5,7 Quay Street,Apt 2,Harbor,Ann Lee",
+    "C,2027-02-03,posted,5k,7 Quay Street,Apt 2,Hill,Ann Lee",
+    "B,2027-02-02,posted,5k,7 Quay Street,Apt 2,Harbor,Ann Lee",
     each(
-      "A,2027-02-01,posted,5,7 Quay St #2,,,Ann Lee",
-      "A,2027-02-01,posted,5,7 Quay St,,,Ann Lee",
+      "A,2027-02-01,posted,5k,7 Quay St #2,,,Ann Lee",
+      "A,2027-02-01,posted,5k,7 Quay St,,,Ann Lee",
     ),
   ]))
 
@@ -113,11 +114,11 @@ test "a reference goes to the first typed listing with the same place, agent and
     else panic("there are two")
   home = register.put_home(none, "12 Elm Street", "Old Town")
   attic = register.put_apartment(home, none, "Attic")
-  fits = Terms { agent: ann, part: :whole, opening: Asking { day: today, price: 500 } }
+  fits = Terms { agent: ann, part: :whole, opening: Asking { day: today, price: 5000 } }
   for terms in [
     Terms { ..fits, part: :apartment(attic) },
     Terms { ..fits, agent: bob },
-    Terms { ..fits, opening: Asking { day: today - 1, price: 500 } },
+    Terms { ..fits, opening: Asking { day: today - 1, price: 5000 } },
     Terms { ..fits, reference: "Z9" },
     fits,
     fits,
@@ -125,8 +126,34 @@ test "a reference goes to the first typed listing with the same place, agent and
     _ = register.put_listing(home, none, terms)
   }
 
-  expect take_file(edit register, file_of(["A1,2027-03-01,posted,500,12 Elm St,,,Ann Lee"]))
+  expect take_file(edit register, file_of(["A1,2027-03-01,posted,5000,12 Elm St,,,Ann Lee"]))
     == [:new_reference]
   expect register.homes[home].listings.map((_, it) => (it.reference else "").text())
     == ["", "", "", "Z9", "A1", ""]
+}
+
+test "a price below $1,000 is skipped if it's on record or being asked, and is otherwise a problem" {
+  var register = Register()
+  agent = register.put_agent(none, "Ann Lee", "")
+  home = register.put_home(none, "12 Elm Street", "Old Town")
+  typed = Terms { agent, part: :whole, opening: Asking { day: today - 9, price: 999 } }
+  id = register.put_listing(home, none, Terms { ..typed, reference: "A1" })
+  register.record(home, id, sold(today, 998))
+  _ = register.put_listing(home, none, typed)
+
+  (row, is_skipped) = each(
+    ("A1,2027-02-20,posted,999,12 Elm St,,,Ann Lee", true),
+    ("A1,2027-02-21,price,999", true),
+    ("A1,2027-03-01,sold,998", true),
+    ("A1,2027-03-01,withdrawn,5", true),
+    ("A1,2027-02-21,price,998", false),
+    ("B2,2027-02-20,posted,999,12 Elm St,,,Ann Lee", false),
+  )
+
+  [outcome] = take_file(edit register, file_of([row])) else panic("there's one row")
+  if is_skipped {
+    expect outcome == :skipped
+  } else {
+    expect outcome is :problem(reason) and reason.starts_with("The price was read as $99")
+  }
 }

@@ -3,7 +3,7 @@ import random { Rng }
 import ../rules/builders { offered, repriced, sold, withdrawn }
 import ../rules/days { Day, date_of }
 import ../rules/home { Home }
-import ../rules/listing { AgentId, Asking, Listing, ListingId }
+import ../rules/listing { AgentId, Asking, Listing, ListingId, Price }
 import ../rules/names { Name, address_key, are_same }
 import ../rules/register { Register, Terms }
 import ../views/small_town { today }
@@ -23,6 +23,10 @@ const places: List<(Name, Name?)> = [
 const modeled_places = 8
 const agents: List<Name> = ["Ann Lee", "ann lee", "Bob Ray", "Cy Dunn"]
 
+fn some_price(edit rng: Rng, choices: Int) -> Price {
+  if rng.below(40) == 0 { 999 } else { 1002 - rng.below(choices) }
+}
+
 // There are few days and prices to choose from, so that ties and contradictions are common.
 fn site_history(edit rng: Rng, place_count: Int) -> List<Line> {
   var lines = List<Line>()
@@ -30,16 +34,16 @@ fn site_history(edit rng: Rng, place_count: Int) -> List<Line> {
     reference: Name = if rng.below(20) == 0 { "a0" } else { "A{listing}" }
     var day: Day = today - 20 + rng.below(3)
     (address, apartment) = places[rng.below(place_count)]
-    opening = Asking { day, price: 5 + rng.below(2) }
+    opening = Asking { day, price: some_price(edit rng, 2) }
     posted = Posted { address, apartment, agent: agents[rng.below(agents.size)], opening }
     lines.push(Line { number: 0, reference, day, said: :posted(posted) })
     for _ in 0..rng.below(4) {
       day += [-1, 0, 1, 1, 1, 2, 2, 3][rng.below(8)]
       said: Said = match rng.below(16) {
-        0..=6 => :later(repriced(day, 4 + rng.below(3)))
+        0..=6 => :later(repriced(day, some_price(edit rng, 3)))
         7..=9 => :later(offered(day - rng.below(2), day))
         10..=12 => :later(withdrawn(day))
-        13..=14 => :later(sold(day, 5 + rng.below(2)))
+        13..=14 => :later(sold(day, some_price(edit rng, 2)))
         else => if rng.below(2) == 0 { Said.unreadable } else { :posted(posted) }
       }
 

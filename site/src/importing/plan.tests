@@ -20,8 +20,8 @@ test "a row that can't be read holds back the home that it names, or that its re
   row = each(
     "C3,2027-02-21,reduced",
     "D4,2027-02-21,postd,5,5 Oak Rd",
-    "D4,soon,posted,5,5 Oak Rd,Attic",
-    ",2027-02-21,posted,5,5 Oak Rd,,,Cy Dunn",
+    "D4,soon,posted,5k,5 Oak Rd,Attic",
+    ",2027-02-21,posted,5k,5 Oak Rd,,,Cy Dunn",
   )
 
   plan = plan_for(Register(), elm_file(more: [oak, row]))
@@ -47,7 +47,7 @@ test "a row whose reference leads to no home holds back the home in its Address 
 }
 
 test "a posting with no address leads its reference to no home" {
-  rows = [oak, "Z9,2027-01-05,posted,5,,,,Cy Dunn", "Z9,2027-02-01,withdrawn,,5 Oak Rd"]
+  rows = [oak, "Z9,2027-01-05,posted,5k,,,,Cy Dunn", "Z9,2027-02-01,withdrawn,,5 Oak Rd"]
   expect plan_for(Register(), elm_file(more: rows)).held() == [7, 8, 9]
 }
 
@@ -62,7 +62,7 @@ test "a problem with a listing on record holds back its home's new listings" {
   elm = plan_for(Register(), elm_file()).register
   plan = plan_for(elm, file_of([
     "A1,2027-02-01,withdrawn",
-    "D4,2027-02-21,posted,5,12 Elm St,Attic,,Di Fox",
+    "D4,2027-02-21,posted,5k,12 Elm St,Attic,,Di Fox",
     oak,
   ]))
 
@@ -73,10 +73,10 @@ test "a problem in an apartment holds back its house and its neighbors, however 
   plan = plan_for(
     Register(),
     file_of([
-      "A,2027-02-01,posted,5,7 Quay St #2,,Harbor,Ann Lee",
-      "B,2027-02-02,posted,5,7 Quay Street,Apt 2,Harbor,Ann Lee",
-      "C,2027-02-03,posted,5,7 Quay Street,Apt 3,Harbor,Ann Lee",
-      "D,2027-02-04,posted,5,7 Quay Street,,Harbor,Ann Lee",
+      "A,2027-02-01,posted,5k,7 Quay St #2,,Harbor,Ann Lee",
+      "B,2027-02-02,posted,5k,7 Quay Street,Apt 2,Harbor,Ann Lee",
+      "C,2027-02-03,posted,5k,7 Quay Street,Apt 3,Harbor,Ann Lee",
+      "D,2027-02-04,posted,5k,7 Quay Street,,Harbor,Ann Lee",
       "{each("A", "C", "D")},2027-01-01,withdrawn",
       oak,
     ]),
@@ -94,9 +94,9 @@ test "an agent who's needed elsewhere goes in, spelled as in the earliest row th
   plan = plan_for(
     Register(),
     file_of([
-      "A,2027-02-03,posted,5,1 Dock Road,,HARBOR,ANN LEE",
-      "B,2027-02-02,posted,5,2 Dock Road,,Harbor,Ann Lee",
-      "C,2027-02-01,posted,5,3 Dock Road,,harbor,ann lee",
+      "A,2027-02-03,posted,5k,1 Dock Road,,HARBOR,ANN LEE",
+      "B,2027-02-02,posted,5k,2 Dock Road,,Harbor,Ann Lee",
+      "C,2027-02-01,posted,5k,3 Dock Road,,harbor,ann lee",
       "C,2027-01-01,withdrawn",
     ]),
   )

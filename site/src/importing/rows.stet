@@ -1,11 +1,12 @@
 // What each row of a file says, read as the forms read what's typed.
 import time
 import unicode
-import ../forms/entries { Mistake, read_day, read_name, read_price }
+import ../forms/entries { Mistake, parse_price, read_day, read_name, read_price }
 import ../rules/days { Day }
 import ../rules/listing { Asking, Ending, Event, FallenOffer, Price }
 import ../rules/names { Name }
 import ../rules/places { PlaceKey, apartment_address, apartment_key, house_key }
+import ../words/format { dollars }
 import ./sheet { Column, Sheet }
 
 // They're in the order in which one day's rows are taken. A sale comes before a withdrawal, since
@@ -38,6 +39,12 @@ pub type Fact = posted(Posting) | later(Event)
 
 // A price that's split at its comma is always less than this.
 pub const least_price = 1000
+
+pub fn low_price_problem(price: Price?) -> Text? {
+  known = try price
+  if known >= least_price { return none }
+  "The price was read as {dollars(known)}, which is below {dollars(least_price)}. Put quotation marks round a price that has commas."
+}
 
 pub fn Fact.price(self) -> Price? {
   match self {
@@ -75,7 +82,14 @@ fn read_row(cells: Cells, today: Day) -> Row {
   kind = Kind.all.first_where(it => it.word == word)
   place = read_place(cells)
   reading = Reading.entry(read_entry(cells, kind, today)) catch mistake {
-    Reading.mistake(mistake.message)
+    // A split price moves the cells after it, so it's the likelier cause.
+    price = if kind is some(:fell_through | :withdrawn) {
+      none
+    } else {
+      parse_price(cells.get(:price))
+    }
+
+    Reading.mistake(low_price_problem(price) else mistake.message)
   }
 
   Row { number: cells.number, kind, reference: names.tidy(cells.get(:reference)), place, reading }

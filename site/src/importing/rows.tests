@@ -28,14 +28,14 @@ test "a row that can't be read says what to enter" {
     ("A1,1969-12-31,withdrawn", "Check the date, which has to be between 1970 and today."),
     ("A1,2027-02-01,sold", "Enter a price in whole dollars, such as 450,000."),
     ("A1,2027-02-01,fell through", "Enter the day the offer was accepted in the form 2027-01-15."),
-    ("A1,2027-02-01,posted,5,,Apt 2,Harbor,Ann Lee", "Enter the address."),
-    ("A1,2027-02-01,posted,5,1 Dock Road,,Harbor", "Enter the agent's name."),
+    ("A1,2027-02-01,posted,5k,,Apt 2,Harbor,Ann Lee", "Enter the address."),
+    ("A1,2027-02-01,posted,5k,1 Dock Road,,Harbor", "Enter the agent's name."),
   )
 
   expect reading_of(row) == :mistake(message)
 }
 
 test "postings are taken first, and then events by date, with a day's sale before its withdrawal" {
-  rows = rows_of(Sheet.read(elm_file(more: ["A1,2026-12-01,sold,1"])), today)
+  rows = rows_of(Sheet.read(elm_file(more: ["A1,2026-12-01,sold,1k"])), today)
   expect rows.map(row => row.number) == [4, 2, 5, 6, 7, 3]
 }

@@ -49,6 +49,7 @@ fn post(edit register: Register, reference: Name, row: Posted) {
     fail Problem {}
   }
 
+  if row.opening.price < 1000 { fail Problem {} }
   typed = register.homes[home].listings.values().first_where(it => {
     it.reference is none and (it.part, it.agent, it.opening.day) == (part, agent, row.opening.day)
   })
@@ -83,6 +84,11 @@ fn enter(edit register: Register, line: Line, lines: [Line]) {
 
       known = find(register, line.reference) else fail Problem {}
       if is_skipped(event, known.listing) { return }
+      if event is :price(asking) and asking.price < 1000 { fail Problem {} }
+      if event is :end(ending) and ending.sold_for is some(price) and price < 1000 {
+        fail Problem {}
+      }
+
       register.record(known.home, known.listing.id, event)
     }
   }
