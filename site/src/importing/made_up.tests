@@ -2,8 +2,8 @@
 import random { Rng }
 import ../rules/builders { offered, repriced, sold, withdrawn }
 import ../rules/days { Day, date_of }
-import ../rules/home { Home }
-import ../rules/listing { AgentId, Asking, Listing, ListingId, Price }
+import ../rules/home { Home, HomeId }
+import ../rules/listing { AgentId, Asking, Listing, ListingId, Part, Price }
 import ../rules/names { Name, address_key, are_same }
 import ../rules/register { Register, Terms }
 import ../views/small_town { today }
@@ -48,7 +48,14 @@ fn site_history(edit rng: Rng, place_count: Int) -> List<Line> {
       }
 
       dated = if said is :posted(_) { opening.day } else { day }
-      place = if rng.below(3) == 0 { some(places[rng.below(place_count)]) } else { none }
+      place: (Name, Name?)? = match rng.below(12) {
+        0 => places[rng.below(place_count)]
+        1..=2 => (address, apartment)
+        3 => (address, none)
+        4 => ("40 Nowhere Lane", none)
+        else => none
+      }
+
       lines.push(Line { number: 0, reference, day: dated, said, place })
     }
   }
@@ -157,6 +164,38 @@ test "a home that has a row held back is left as it was, or isn't added" (seed: 
     register = plan.register
     clear_references(edit rng, edit register)
   }
+}
+
+test "no row is taken for one place while it names another that's in the register" (seed: u32) {
+  var rng = random.new(seed), register = Register()
+  history = site_history(edit rng, places.size)
+  for _ in 0..3 {
+    lines = day_file(edit rng, history)
+    plan = plan_for(register, lines)
+    register = plan.register
+    for line in lines {
+      if plan.outcomes[line.number].is_held() or line.said is :posted(_) { continue }
+      (address, apartment) = line.place else continue
+      named =
+        find_place(register, "{address} {apartment else ""}") else find_place(register, address)
+      (home, part) = named else continue
+      expect register.homes[home].listings.any((_, it) => {
+        are_same(it.reference else "", line.reference) and (part == :whole or part == it.part)
+      })
+    }
+
+    clear_references(edit rng, edit register)
+  }
+}
+
+fn find_place(register: Register, address: Str) -> (HomeId, Part)? {
+  for id, home in register.homes {
+    for part in home.parts() {
+      if address_key(home.full_address(part)) == address_key(address) { return (id, part) }
+    }
+  }
+
+  none
 }
 
 fn is_for(line: Line, home: Home) -> Bool {

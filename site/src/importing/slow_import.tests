@@ -68,6 +68,32 @@ fn is_skipped(event: Event, listing: Listing) -> Bool {
   }
 }
 
+// Whether the register or the file has this house, or with a name, this apartment of it.
+fn is_known(address: Str, apartment: Name?, register: Register, lines: [Line]) -> Bool {
+  var places = lines.filter_map(it => {
+    if it.said is :posted(row) { some((copy row.address, copy row.apartment)) } else { none }
+  })
+
+  for _, home in register.homes {
+    places.push((home.address, none))
+    for _, name in home.apartments { places.push((home.address, name)) }
+  }
+
+  places.any(((house, flat)) => {
+    is_same_place(house, address)
+      and (apartment is none or is_same_place(flat else "", apartment else ""))
+  })
+}
+
+fn names_another(line: Line, own: Found, register: Register, lines: [Line]) -> Bool {
+  (address, apartment) = line.place else return false
+  home = register.homes[own.home]
+  if not is_same_place(address, home.address) { return is_known(address, none, register, lines) }
+  apartment is some(name)
+    and is_known(address, name, register, lines)
+    and not is_same_place(name, home.part_name(own.listing.part))
+}
+
 fn enter(edit register: Register, line: Line, lines: [Line]) {
   match line.said {
     :unreadable => fail Problem {}
@@ -83,6 +109,7 @@ fn enter(edit register: Register, line: Line, lines: [Line]) {
       }
 
       known = find(register, line.reference) else fail Problem {}
+      if names_another(line, known, register, lines) { fail Problem {} }
       if is_skipped(event, known.listing) { return }
       if event is :price(asking) and asking.price < 1000 { fail Problem {} }
       if event is :end(ending) and ending.sold_for is some(price) and price < 1000 {
@@ -122,7 +149,7 @@ pub fn import_by_hand(edit register: Register, lines: [Line]) -> List<Int> {
     enter(edit draft, line, lines) catch _ {
       held.push(line.number)
       led_to = houses(line.reference, register, lines)
-      if line.place is some((address, _)) and (led_to.is_empty() or line.said == :unreadable) {
+      if line.said is not :posted(_) and line.place is some((address, _)) {
         troubled.push(address_key(address))
       }
 
