@@ -45,6 +45,7 @@ The bar on every screen sets the gap, how long badges last, the least cut that e
 16. **The least cut changes no count of days and no New badge.** Nor does it change what a listing advertises, the "True cut" marks or the figures in Neighborhoods.
 17. **Whenever a reload would lose a change to the register, the page is saying so.** Every screen warns that the register isn't saved, and offers it as a backup. The warning can't be dismissed, and goes once a save works. An import or a restored backup that wasn't saved says so.
 18. **An apartment whose name begins with a compass point as a word is matched only within its own house.** So apartment E of 12 King Street isn't 12 King Street East. That goes for all 16 points, as initials or spelled out, such as W, NW or North-West. "Apt E", "E2", "E-1" and "Eastside" are matched as any other name is.
+19. **No row is recorded against one home while it names another that the page knows.**
 
 The brief left these open, so they're this page's choices:
 
@@ -69,7 +70,7 @@ The brief left these open, so they're this page's choices:
 
 ## Importing
 
-The file is CSV in UTF-8, with commas or semicolons. Row 1 names the columns, in any order and capitals: Reference, Date, Event, Price, Address, Apartment, Neighborhood, Agent and Accepted. A file without the first three is refused. Other columns, blank rows and cells that an event doesn't need are ignored. Dates are like 2027-01-15, and prices are read as in the forms. Rows are taken by date, whatever their order.
+The file is CSV in UTF-8, with commas or semicolons. Row 1 names the columns, in any order and capitals: Reference, Date, Event, Price, Address, Apartment, Neighborhood, Agent and Accepted. A file without the first three is refused. Other columns, blank rows and cells that an event doesn't need are ignored, except that an address is checked as below. Dates are like 2027-01-15, and prices are read as in the forms. Rows are taken by date, whatever their order.
 
 | Event | What it needs |
 |-|-|
@@ -82,6 +83,7 @@ The file is CSV in UTF-8, with commas or semicolons. Row 1 names the columns, in
 - **A row is skipped** if it's already on record, repeats the price that was being asked, or withdraws a listing on or after the day of its sale.
 - **A row is a problem** if it can't be read, if its reference is never posted, if it contradicts the record or another row, if two agents share its agent's name, or if a form would refuse it. Posting a known reference with another place, agent, day or price is a contradiction. A problem holds back all of the file's rows for that home and its apartments, with any agent that only they needed. A row whose reference leads to no home holds back the home in its Address cell, if it gives one.
 - **A row with a price below $1,000 is a problem,** unless it's already on record, since that's what a price with bare commas is read as. Its reason gives the price, and says to put quotation marks round it. The forms still take such a price.
+- **A row for any event but "posted" is a problem if it names another place** than its listing's, and that home or apartment is on record or posted in the file. Its reason gives both places, and both homes are held back. A blank or unknown address is ignored, and an apartment's row may give just its building.
 - **Nothing changes until the preview is confirmed,** which is one step of Undo. While the page calls its town made up or a sample, the import replaces that town.
 - **The held-back rows can be downloaded** from the preview, with a Problem column, to mend and import again.
 
@@ -91,7 +93,8 @@ The ticket left these open, so they're this page's choices:
 - Two prices for one listing on one day contradict each other, even if one only repeats the old price. A price that's dated before the posting or after the listing ended is a problem, even if it's the same price.
 - A price below $1,000 that only repeats the one being asked is skipped. A posting at such a price doesn't give a typed listing its reference, so type that too.
 - An offer is already on record if its two days are, whatever reason was typed for it.
-- A reference that's posted at two homes holds back both. A problem on a row that isn't a posting holds back the home that its reference leads to, and then its Address cell is ignored. If a row's event can't be read, both are held back.
+- A reference that's posted at two homes holds back both. If a row's event can't be read, it holds back both the home that its reference leads to and the one in its Address cell.
+- A row that names another place is a problem even if its event is already on record, and even if that place's posting is held back. An unknown apartment is taken to name just its building. An apartment that was entered as a home of its own has no building, so its rows can't give one that's a home too.
 - A reference leads to a home if it's on record, or if a "posted" row gives it an address. A blank one leads to none. The row's Address and Apartment cells are then matched as a posting's are.
 - A posting that's on record under its reference is skipped even if another agent has that name too.
 - A new home takes the neighborhood of its earliest row that gives one. Rows that are held back have no say in how anything is spelled.
@@ -174,6 +177,7 @@ The proofs stop at the lists of efforts, verdicts and sales. These are only test
 - That the reasons and the forms give the price that would have been enough, that the least cut leaves Neighborhoods and the "True cut" marks alone, and that settings from before it still open.
 - That an effort's address and its reason for starting afresh reach the screens with it.
 - The medians, each cut as a percentage, an effort's latest price, who gets a sale that two agents record, the totals on For sale and Agents, and the order of each list.
+- That no row is recorded against one home while it names another.
 - Reading a file, which of its rows are skipped or are problems, and which home, agent or typed listing a row is matched with. So are the preview's figures and downloads, and that confirming saves just what was previewed.
 - Reading prices and dates from a form, the forecasts, and refusing an event that contradicts the record.
 

@@ -51,15 +51,22 @@ pub fn take_rows(start: Directory, rows: [Row]) -> Attempt {
     Set.of(rows.filter(it => it.kind == :posted).filter_map(it => name_key(try it.reference)))
   neighborhoods = neighborhoods_in(rows)
   var directory = copy start, outcomes = List<Outcome>()
+
+  // The places of the postings that didn't go in. The directory has those of the others.
+  var unplaced = Map<PlaceKey, Text>()
   for row in rows {
     invariant has_grown(directory.register, start.register)
     invariant if rows.all(it => is_in(it, start.register)) { identical(directory, start) }
 
-    outcome = take_row(edit directory, row, posted, neighborhoods) catch failure {
+    outcome = take_row(edit directory, row, posted, unplaced, neighborhoods) catch failure {
       match failure {
         Mistake(mistake) => Outcome.problem(mistake.message)
         Refusal(refusal) => Outcome.problem(refusal.message())
       }
+    }
+
+    if row.kind == :posted and outcome.is_held() and row.place is some(place) {
+      for it in place.and_house() { unplaced[it.key()] = it.in_full() }
     }
 
     outcomes.push(outcome)
@@ -92,11 +99,13 @@ fn take_row(
   edit directory: Directory,
   row: Row,
   posted: Set<Text>,
+  unplaced: Map<PlaceKey, Text>,
   neighborhoods: Map<PlaceKey, Name>,
 ) -> Outcome {
   claim has_grown(directory.register, old directory.register)
   claim if is_in(row, old directory.register) { identical(directory, old directory) }
 
+  if other_place_problem(directory, row, unplaced) is some(reason) { return :problem(reason) }
   if is_on_record(directory, row) { return :skipped }
 
   Entry { reference, fact, .. } = match row.reading {
@@ -116,6 +125,24 @@ fn take_row(
       :problem("{reference} is never posted, in this file or in the register.")
     }
   }
+}
+
+// A later event that names a known place, which is neither its listing's nor that one's building,
+// probably has a slip in its reference.
+fn other_place_problem(directory: Directory, row: Row, unplaced: Map<PlaceKey, Text>) -> Text? {
+  if not row.is_later() { return none }
+  (reference, place) = (try row.reference, try row.place)
+  holder = try directory.holder(reference)
+  home = directory.register.homes[holder.home]
+  part = home.listings[holder.listing].part
+  for named in place.and_house() {
+    key = named.key()
+    if key == home.place_key(part) or key == home.place_key(:whole) { return none }
+    other = directory.address_at(key) else unplaced.get(key) else continue
+    return "{reference} is a listing of {home.full_address(part)}, but this row names {other}. Check its reference."
+  }
+
+  none
 }
 
 fn is_on_record(directory: Directory, row: Row) -> Bool {

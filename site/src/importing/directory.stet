@@ -68,6 +68,11 @@ pub fn Directory.homes_at(self, place: PlaceKey) -> List<HomeId> {
   sites.map(it => it.home)
 }
 
+pub fn Directory.address_at(self, place: PlaceKey) -> Text? {
+  site = (try @places.get(place))[0]
+  @register.homes[site.home].full_address(site.part)
+}
+
 // Finds the agent, or else adds them.
 pub fn Directory.agent(edit self, name: Name) -> AgentId {
   claim has_grown(@register, old @register)

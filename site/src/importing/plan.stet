@@ -3,7 +3,7 @@
 import ../rules/growth { has_grown }
 import ../rules/home { HomeId }
 import ../rules/names { name_key }
-import ../rules/places { PlaceKey, house_key }
+import ../rules/places { PlaceKey }
 import ../rules/register { Register }
 import ./attempt { Outcome, is_in, take_rows }
 import ./directory { Directory }
@@ -22,9 +22,7 @@ pub fn plan_import(register: Register, rows: [Row]) -> Plan {
   // Rows for one home are taken together. Those go in, and the others make no difference.
   claim every a in rows {
     every b in rows {
-      if are_tied(a, b, Directory(register), placed_references(rows)) {
-        result.takes(a) == result.takes(b)
-      }
+      if are_tied(a, b, Directory(register), placed_in(rows)) { result.takes(a) == result.takes(b) }
     }
   }
 
@@ -39,7 +37,7 @@ pub fn plan_import(register: Register, rows: [Row]) -> Plan {
   }
 
   start = Directory(register)
-  placed = placed_references(rows)
+  placed = placed_in(rows)
   ties = rows.map(row => ties_of(row, start, placed))
   var held = Set<Tie>(), outcomes = Map<Int, Outcome>()
   for row in rows { outcomes[row.number] = :held_back }
@@ -83,37 +81,50 @@ pub fn plan_import(register: Register, rows: [Row]) -> Plan {
 // isn't in the register yet.
 type Tie = row(Int) | reference(Text) | home(HomeId) | address(PlaceKey)
 
-// The keys of the references that these rows post with an address.
-fn placed_references(rows: [Row]) -> Set<Text> {
-  postings = rows.filter(it => it.kind == :posted and it.place is not none)
-  Set.of(postings.filter_map(it => name_key(try it.reference)))
+// The keys of the references that a file posts with an address, and of those places.
+data Placed { references: Set<Text>, places: Set<PlaceKey> }
+
+fn placed_in(rows: [Row]) -> Placed {
+  var placed = Placed { references: Set(), places: Set() }
+  for row in rows {
+    if row.kind == :posted and row.place is some(place) {
+      if row.reference is some(reference) { placed.references.add(name_key(reference)) }
+      for it in place.and_house() { placed.places.add(it.key()) }
+    }
+  }
+
+  placed
 }
 
-spec fn are_tied(a: Row, b: Row, directory: Directory, placed: Set<Text>) -> Bool {
+spec fn are_tied(a: Row, b: Row, directory: Directory, placed: Placed) -> Bool {
   any tie in ties_of(a, directory, placed) { ties_of(b, directory, placed).has(tie) }
 }
 
-fn ties_of(row: Row, directory: Directory, placed: Set<Text>) -> List<Tie> {
+fn ties_of(row: Row, directory: Directory, placed: Placed) -> List<Tie> {
   claim result.has(:row(row.number))
 
-  var ties: List<Tie> = [:row(row.number)]
+  var ties: List<Tie> = [:row(row.number)], leads_to_home = false
   if row.reference is some(reference) {
     (key, holder) = (name_key(reference), directory.holder(reference))
     ties.push(:reference(key))
     if holder is some(known) { ties.push(:home(known.home)) }
-
-    // A later event goes by its address only if its reference leads to no home. An event that
-    // can't be read may have been meant for a posting.
-    is_later = row.kind is some(kind) and kind != :posted
-    if is_later and (holder is not none or placed.has(key)) { return ties }
+    leads_to_home = holder is not none or placed.references.has(key)
   }
 
   // A place that's known is in its own home, and any other goes into the house at its address.
   place = row.place else return ties
-  for address in [place.key(), house_key(place.address)] {
+  for named in place.and_house() {
+    address = named.key()
     homes = directory.homes_at(address)
     if not homes.is_empty() { return ties + homes.map(id => Tie.home(id)) }
-    ties.push(:address(address))
+
+    // A later event that has a home ignores an address that's never posted. An event that can't be
+    // read may have been meant for a posting.
+    if not (row.is_later() and leads_to_home) {
+      ties.push(:address(address))
+    } else if placed.places.has(address) {
+      return ties + [Tie.address(address)]
+    }
   }
 
   ties

@@ -51,11 +51,65 @@ test "a posting with no address leads its reference to no home" {
   expect plan_for(Register(), elm_file(more: rows)).held() == [7, 8, 9]
 }
 
-test "the Address cell is ignored if the reference leads to a home, in the file or on record" {
-  elm = plan_for(Register(), elm_file()).register
-  rows = [oak, "a1,2026-01-01,withdrawn,,5 Oak Rd"]
+test "a row that names another home holds back both, whether they're in the file or on record" {
+  row = each(
+    "b2,2027-02-26,sold,470k,5 Oak Rd",
+    "b2,2027-02-26,sold,470k,5 Oak Rd,Attic",
+    "a1,2026-01-01,withdrawn,,5 Oak Rd",
+    "a1,soon,withdrawn,,5 Oak Rd",
+    // This one says nothing new of A1, but C3's withdrawal would be lost if it were skipped.
+    "a1,2026-12-01,withdrawn,,5 Oak Rd",
+  )
+
+  on_record = each(file_of([]), elm_file(), file_of([oak]), elm_file(more: [oak]))
+  register = plan_for(Register(), on_record).register
+  plan = plan_for(register, elm_file(more: [oak, row]))
+  expect plan.held() == [2, 3, 4, 5, 6, 7, 8] and plan.register == register
+  expect plan.outcomes[8] is :problem(reason)
+    and reason.contains("12 Elm Street, but this row names 5 Oak Road.")
+}
+
+test "a home is known from a posting that can't go in" {
+  posting = each(oak.replace("300k", "soon"), oak.replace("Elmwood", ""), oak.replace("C3", ""))
+  plan = plan_for(Register(), elm_file(more: [posting, "B2,2027-02-26,sold,470k,5 Oak Rd"]))
+  expect plan.held().size == 7 and plan.outcomes[8] is :problem(_)
+}
+
+test "an unknown address doesn't tie two homes together" {
+  rows = [oak, "a1,2026-01-01,withdrawn,,9 Ash Lane", "C3,2027-02-21,withdrawn,,9 Ash Lane"]
   expect plan_for(Register(), elm_file(more: rows)).held() == [2, 3, 4, 5, 6, 8]
-  expect plan_for(elm, file_of(rows)).held() == [3]
+}
+
+test "a row may name its apartment in either way, or just its building, but no other that's known" {
+  (reference, place, is_taken) = each(
+    ("A", "7 Quay St #1", true),
+    ("A", "7 Quay St #1,Apt 1", true),
+    ("A", "7 Quay St", true),
+    ("A", "7 Quay St,Apt 9", true),
+    ("A", ",Apt 2", true),
+    ("A", "7 Quay St #2", false),
+    ("W", "7 Quay St,Apt 9", true),
+    ("W", "7 Quay St,Apt 1", false),
+    ("W", "7 Quay St East", false),
+    ("H", "7 Quay St,E", false),
+    ("J", "9 Quay St,Apt 1", true),
+    ("K", "9 Quay St", true),
+  )
+
+  file = file_of([
+    "A,2027-02-01,posted,5k,7 Quay Street,Apt 1,Harbor,Ann Lee",
+    "B,2027-02-01,posted,5k,7 Quay Street,Apt 2,Harbor,Ann Lee",
+    "W,2027-02-01,posted,5k,7 Quay Street,,Harbor,Ann Lee",
+    "H,2027-02-01,posted,5k,7 Quay Street East,,Harbor,Ann Lee",
+    "J,2027-02-01,posted,5k,9 Quay St #1,,Harbor,Ann Lee",
+    "K,2027-02-02,posted,5k,9 Quay Street,Apt 1,Harbor,Ann Lee",
+    "{reference},2027-02-05,withdrawn,,{place}",
+  ])
+
+  first = plan_for(Register(), file)
+  second = plan_for(first.register, file)
+  expect first.held().is_empty() == is_taken
+  expect second.register == first.register and second.held() == first.held()
 }
 
 test "a problem with a listing on record holds back its home's new listings" {

@@ -33,6 +33,9 @@ pub fn Spelling.key(self) -> PlaceKey {
 // Just what the Address cell says.
 pub fn Spelling.house(self) -> Spelling { Spelling { address: @address, apartment: none } }
 
+// The place itself and then its house, which are the same unless an apartment is given.
+pub fn Spelling.and_house(self) -> List<Spelling> { [copy self, @house()] }
+
 pub data Posting { place: Spelling, neighborhood: Name?, agent: Name, opening: Asking }
 
 pub type Fact = posted(Posting) | later(Event)
@@ -61,6 +64,9 @@ pub type Reading = entry(Entry) | mistake(Text)
 
 // Even a row that can't be read may say enough to tell which home it's for.
 pub data Row { number: Int, kind: Kind?, reference: Name?, place: Spelling?, reading: Reading }
+
+// Whether it's known to be for an event that comes after a posting.
+pub fn Row.is_later(self) -> Bool { @kind is some(kind) and kind != :posted }
 
 pub fn Row.entry(self) -> read Entry? {
   if @reading is :entry(entry) { entry } else { none }
