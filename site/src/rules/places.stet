@@ -18,7 +18,8 @@ pub fn apartment_key(house: Str, name: Str) -> PlaceKey {
 }
 
 const compass_points: List<Text> = [
-  "n", "nne", "ne", "ene", "e", "ese", "se", "sse", "s", "ssw", "sw", "wsw", "w", "wnw", "nw", "nnw",
+  "n", "nne", "ne", "ene", "e", "ese", "se", "sse", "s", "ssw", "sw", "wsw", "w", "wnw", "nw",
+  "nnw",
 ]
 
 fn begins_with_compass_point(name: Str) -> Bool {

@@ -31,7 +31,8 @@ pub live register = @saved_register.value
 pub live is_sample = @saved_register.found is none or @replaced_sample == @register
 pub live is_unreadable = @saved_register.is_unreadable
 
-// Whether a reload would lose the register on show, as it also would once its saved text is damaged.
+// Whether a reload would lose the register on show, as it also would once its saved text is
+// damaged.
 pub live is_unsaved = @saved_register.has_failed or (@is_unreadable and not @is_sample)
 
 pub live policy = @saved_policy.value
@@ -75,7 +76,9 @@ pub fn erase_unreadable() {
 }
 
 pub fn retry_save() {
-  if @saved_register.has_failed { @saved_register.change(_ => {}) }
+  if @saved_register.has_failed {
+    @saved_register.change(_ => {})
+  }
 }
 
 pub fn undo_change() -> Bool {

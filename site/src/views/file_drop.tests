@@ -1,5 +1,5 @@
 import json
-import test_tabs { BrowserTab, css, role }
+import test_tabs { css, open_tab, role }
 import ../importing/files { elm_file, file_of }
 import ../rules/register { Register }
 import ./browsing { choose, figures, open_empty, saved }
@@ -24,4 +24,49 @@ test "two files that are dropped together are refused, and the preview of one gi
   tab.click("Choose another file")
   tab.drop_files(css(".drop-zone"), ["february.csv"])
   expect tab.texts(css("dialog .file-name")) == ["february.csv"]
+}
+
+test "wherever files can be dropped, several are refused, whatever is in them" {
+  set_time_limit(120s)
+  tab = open_small_town("/")
+  before = saved(tab)
+  tab.add_file("a.csv", "text/csv", elm_file())
+  tab.add_file("b.json", "application/json", json.encode(Register()))
+  tab.add_file("c.json", "application/json", json.encode(before))
+  tab.add_file("d.png", "image/png", [0xff])
+  names = ["a.csv", "b.json", "c.json", "d.png"]
+
+  // Every item of the menu is opened, so that one which is added later is tried too.
+  var zones = 0
+  tab.click("Backups and files")
+  items = tab.texts(role(:menuitem))
+  tab.press("escape")
+  for item in items {
+    for first in names {
+      choose(tab, item)
+      if tab.count(css(".drop-zone")) == 0 {
+        tab.press("escape")
+        break
+      }
+
+      zones += 1
+      others = names.filter(it => it != first)
+      tab.drop_files(css(".drop-zone"), [first] + others[..1 + zones % 3])
+      expect tab.texts(role(:alert)) == [refusal] and saved(tab) == before
+      tab.click("Cancel")
+    }
+  }
+
+  expect zones == 2 * names.size
+}
+
+test "two backups are refused, even over the sample town, which is replaced without asking" {
+  tab = open_tab("/")
+  for name in ["a.json", "b.json"] {
+    tab.add_file(name, "application/json", json.encode(Register()))
+  }
+
+  choose(tab, "Restore a backup")
+  tab.drop_files(css(".drop-zone"), ["a.json", "b.json"])
+  expect tab.texts(role(:alert)) == [refusal] and tab.stored(:unsent, "register") is none
 }

@@ -76,8 +76,14 @@ view Columns() {
     <dd>"Your site's name for the listing, such as A1. A relisting needs its own."</dd>
     <dt>"Date"</dt><dd>"The day of the event, such as 2027-01-15."</dd>
     <dt>"Event"</dt><dd>"“posted”, “price”, “fell through”, “withdrawn” or “sold”."</dd>
-    <dt>"Price"</dt><dd>"For “posted”, “price” and “sold”, such as 450000 or 450k. One with commas needs quotation marks round it."</dd>
-    <dt>"Address, Agent"</dt><dd>"For “posted”. Another event's address, if it has one, is checked against its listing's."</dd>
+    <dt>"Price"</dt>
+    <dd>
+      "For “posted”, “price” and “sold”, such as 450000 or 450k. One with commas needs quotation marks round it."
+    </dd>
+    <dt>"Address, Agent"</dt>
+    <dd>
+      "For “posted”. Another event's address, if it has one, is checked against its listing's."
+    </dd>
     <dt>"Apartment"</dt><dd>"For “posted”, unless it's the whole house."</dd>
     <dt>"Neighborhood"</dt><dd>"For “posted”, if the home is new."</dd>
     <dt>"Accepted"</dt><dd>"For “fell through”, the day that the offer was accepted."</dd>
