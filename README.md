@@ -84,6 +84,7 @@ The file is CSV in UTF-8, with commas or semicolons. Row 1 names the columns, in
 - **A row is a problem** if it can't be read, if its reference is never posted, if it contradicts the record or another row, if two agents share its agent's name, or if a form would refuse it. Posting a known reference with another place, agent, day or price is a contradiction. A problem holds back all of the file's rows for that home and its apartments, with any agent that only they needed. A row whose reference leads to no home holds back the home in its Address cell, if it gives one.
 - **A row with a price below $1,000 is a problem,** unless it's already on record, since that's what a price with bare commas is read as. Its reason gives the price, and says to put quotation marks round it. The forms still take such a price.
 - **A row for any event but "posted" is a problem if it names another place** than its listing's, and that home or apartment is on record or posted in the file. Its reason gives both places, and both homes are held back. A blank or unknown address is ignored, and an apartment's row may give just its building.
+- **Files are taken one at a time.** Several that are dropped together are refused, and so are several backups. The preview names the file that it read.
 - **Nothing changes until the preview is confirmed,** which is one step of Undo. While the page calls its town made up or a sample, the import replaces that town.
 - **The held-back rows can be downloaded** from the preview, with a Problem column, to mend and import again.
 

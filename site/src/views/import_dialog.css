@@ -2,6 +2,7 @@
 :global(dialog.import) { width: min(50rem, calc(100vw - 2rem)); max-width: none; padding-bottom: 0; white-space: normal; }
 :global(dialog.import td) { white-space: normal; overflow-wrap: anywhere; }
 :global(dialog.import .problems td:first-child) { white-space: nowrap; }
+.file-name { overflow-wrap: anywhere; }
 h3 { margin: 0; font-size: 1rem; }
 .problems, .addresses { --gap: 0.5rem; }
 

@@ -1,7 +1,6 @@
 // Imports a file of listings' events, once the editor has seen what it would do.
 import browser
 import router
-import uploads
 import extra/data_table { column }
 import widgets/dialog
 import widgets/toasts
@@ -13,16 +12,20 @@ import ../importing/sheet { Sheet }
 import ../rules/register { Register }
 import ../state/calendar
 import ../state/desk
+import ./file_drop { FileDrop }
 import ./unsaved_notice { report }
 
+data Chosen { name: Text, sheet: Sheet }
+
 pub view ImportDialog(on.close) {
-  var chosen: Sheet? = none
+  var chosen: Chosen? = none
 
   <dialog.Dialog class="import" aria-label="Import a spreadsheet" on.close={on.close()}>
     <div class="stack">
       <h2>"Import a spreadsheet"</h2>
-      if @chosen is some(sheet) {
-        <Preview sheet={sheet} on.back={@chosen = none} on.close={on.close()}/>
+      if @chosen is some(file) {
+        <p>"From " <strong class="file-name">{file.name}</strong></p>
+        <Preview sheet={file.sheet} on.back={@chosen = none} on.close={on.close()}/>
       } else {
         <Chooser on.read={@chosen = value}/>
         <Columns/>
@@ -37,13 +40,12 @@ pub view ImportDialog(on.close) {
   </dialog.Dialog>
 }
 
-view Chooser(on.read: Sheet) {
+view Chooser(on.read: Chosen) {
   var problem: Text? = none
 
-  action open(files: List<File>) {
+  action open(file: File) {
     skip if running
 
-    file = files.first() else return
     refused = "{Files.name(file)} can't be imported."
     text = await Files.read_text(file) else {
       @problem = "{refused} In your spreadsheet, save it as “CSV UTF-8”."
@@ -55,16 +57,12 @@ view Chooser(on.read: Sheet) {
       return
     }
 
-    await on.read(sheet)
+    await on.read(Chosen { name: Files.name(file), sheet })
   }
 
-  <uploads.DropZone class="empty" on.files={open(value)}>
-    <p>"Drop a CSV file here. Nothing changes until you've seen what it would add."</p>
-    <uploads.FileButton accept=".csv" multiple={false} on.files={open(value)}>
-      "Choose a file"
-    </uploads.FileButton>
-  </uploads.DropZone>
-  if @problem is some(message) { <p class="alert danger" role="alert">{message}</p> }
+  <FileDrop accept=".csv" problem={edit @problem} on.file={open(value)}>
+    "Drop a CSV file here. Nothing changes until you've seen what it would add."
+  </FileDrop>
 }
 
 view Columns() {

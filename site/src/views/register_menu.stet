@@ -3,7 +3,6 @@ import browser
 import icons { Icon }
 import json
 import router
-import uploads
 import widgets/dialog
 import widgets/menus { Menu, MenuItem }
 import ../rules/days { date_of }
@@ -12,6 +11,7 @@ import ../sample/town
 import ../state/calendar
 import ../state/desk
 import ../words/verdict_sheet { verdict_sheet }
+import ./file_drop { FileDrop }
 import ./import_dialog { ImportDialog }
 import ./unsaved_notice { download_backup, report }
 
@@ -76,10 +76,9 @@ action start_over(replacement: Register, name: Text) {
 view RestoreDialog(on.close) {
   var problem: Text? = none
 
-  action restore(files: List<File>) {
+  action restore(file: File) {
     skip if running
 
-    file = files.first() else return
     text = await Files.read_text(file)
     if json.try_decode<Register>(text else "") is some(backup) {
       start_over(backup, "the backup")
@@ -93,13 +92,9 @@ view RestoreDialog(on.close) {
   <dialog.Dialog aria-label="Restore a backup" on.close={on.close()}>
     <div class="stack">
       <h2>"Restore a backup"</h2>
-      <uploads.DropZone class="empty" on.files={restore(value)}>
-        <p>"Drop a backup here. It takes the place of the whole register."</p>
-        <uploads.FileButton accept=".json" multiple={false} on.files={restore(value)}>
-          "Choose a file"
-        </uploads.FileButton>
-      </uploads.DropZone>
-      if @problem is some(message) { <p class="alert danger" role="alert">{message}</p> }
+      <FileDrop accept=".json" problem={edit @problem} on.file={restore(value)}>
+        "Drop a backup here. It takes the place of the whole register."
+      </FileDrop>
       <button class="end" on.click={on.close()}>"Cancel"</button>
     </div>
   </dialog.Dialog>
