@@ -9,7 +9,7 @@ import ../rules/policy { Policy }
 import ../rules/register { Register }
 import ../sample/author { Author, Broker, Step }
 import ./browsing { look_back_to, table_rows }
-import ./slow_model { Judged, Lived, asked, is_up, live_through }
+import ./slow_model { Judged, Lived, asked, has_gone, is_up, live_through }
 import ./small_town { open_town, today }
 
 with test_tabs
@@ -91,7 +91,14 @@ fn visit(address: Str, seed: Int) -> Visit {
   Visit { tab, register: town.register, places, policy, day }
 }
 
-data Up { place: Modeled, effort: Lived, listing: Listing, judged: Judged, hidden_days: Int }
+data Up {
+  place: Modeled,
+  effort: Lived,
+  listing: Listing,
+  judged: Judged,
+  hidden_days: Int,
+  has_gone: Bool,
+}
 
 fn Visit.on_site(self) -> List<Up> {
   var found = List<Up>()
@@ -105,6 +112,7 @@ fn Visit.on_site(self) -> List<Up> {
           listing,
           judged,
           hidden_days: max(effort.days - judged.days, 0),
+          has_gone: has_gone(listing, @register.homes[place.home], @day),
         })
       }
     }
@@ -122,10 +130,15 @@ fn flag(name: Str, is_shown: Bool, is_earned: Bool) -> List<Text> {
   }
 }
 
-fn flags(it: Judged) -> List<Text> {
+fn flags(up: Up) -> List<Text> {
+  it = up.judged
   flag("New", it.shows_new, it.earns_new)
     + flag("Reduced", it.shows_reduced, it.earns_reduced)
-    + flag("Already sold", it.is_left_up, it.is_left_up)
+    + flag(
+      if up.has_gone { "Already sold" } else { "An apartment has sold" },
+      it.is_left_up,
+      it.is_left_up,
+    )
 }
 
 fn in_days(days: Int) -> Text { days.with_noun("day", "days") }
@@ -144,8 +157,7 @@ test "each card for sale agrees with the model" {
 
   expected = listed.map(it => {
     price = in_dollars(asked(it.listing, seen.day)[0].price)
-    [copy it.place.address, price, in_days(it.judged.days), in_days(it.effort.days)]
-      + flags(it.judged)
+    [copy it.place.address, price, in_days(it.judged.days), in_days(it.effort.days)] + flags(it)
   })
 
   expect cards.sorted() == expected.sorted()
@@ -217,7 +229,7 @@ test "a home's screen agrees with the model" {
       == newest_first.map(it => in_days(it.days))
     expect seen.tab.texts(css(".outcome")) == newest_first.map(it => it.status(seen.day).text())
     expect seen.tab.texts(css(".flag")).sorted()
-      == seen.on_site().filter(it => it.place.home == id).flat_map(it => flags(it.judged)).sorted()
+      == seen.on_site().filter(it => it.place.home == id).flat_map(it => flags(it)).sorted()
   }
 }
 

@@ -71,6 +71,16 @@ pub fn live_through(home: Home, part: Part, gap: Int, today: Int) -> List<Lived>
   efforts
 }
 
+// Whether what the listing offers has all been sold since it was posted.
+pub fn has_gone(listing: Listing, home: Home, today: Int) -> Bool {
+  sellers = home.listings.values().filter(it => it.part == listing.part or it.part == :whole)
+  for day in listing.opening.day + 1..=today {
+    if sellers.any(it => sells_on(it, day)) { return true }
+  }
+
+  false
+}
+
 fn Lived.is_open(self) -> Bool { @sale_day is none and not @is_lapsed }
 
 pub fn Lived.seller(self) -> Listing? {
