@@ -29,7 +29,7 @@ The bar on every screen sets the gap, how long badges last, the least cut that e
 3. **A completed sale always ends the effort,** for every agent, and whether or not its listing was still up. A listing that's left up stops counting and deserves no badge. One that's posted on the day of the sale, or later, starts afresh.
 4. **Reduced requires a price below the lowest earlier price in the same effort.** Matching that price isn't enough, and rule 15 says how large the cut has to be. The badge lasts 30 days at first, and is lost if another listing in the effort goes lower.
 5. **New is for the start of an effort,** its first 14 days unless that's changed.
-6. **The whole house and each apartment have efforts of their own,** and their prices are never compared. Selling the whole house ends its apartments' efforts. Selling an apartment ends the effort to sell the house whole, but not a neighbor's.
+6. **The whole house and each apartment have efforts of their own,** and their prices are never compared. Selling the whole house ends its apartments' efforts. Selling an apartment ends the effort to sell the house whole, but not a neighbor's. If the house's listing is left up, it's marked "An apartment has sold" and not "Already sold", and its reason names the apartment and the day.
 7. **A withdrawn listing can complete a sale,** on the day of its withdrawal or later. Both stay on record, and removing either leaves the other. Its days stop at the withdrawal, but its effort stays open until the sale, whatever the gap, so a listing that's posted in between joins it and is ended by the sale. In every other way it's a sale like any other, dated when it completed. On a day before the sale, the listing is only withdrawn and the gap applies as usual.
 8. **One sale has one price.** A sale or a correction is refused if it would leave the same house, or the same apartment, sold on one day at two prices. The message gives the price that's already recorded.
 9. **"Apartment", "Apt", "Unit" and "#" are one word,** in an address and in an apartment's name. A space beside "#" makes no difference, and "Apt #2" is "Apt 2". Nothing else is matched, so "Flat 2" and a bare "2" stay different.
@@ -58,6 +58,7 @@ The brief left these open, so they're this page's choices:
 - An agent *relists* by posting again in an effort that they've already listed in, or by bringing back a home that's off the market within the gap. So a second agent who comes after the gap hasn't relisted, even if a later sale joins the two listings.
 - An entry that only repeats a listing's price isn't a change, so a cut is dated from the first entry.
 - A sale that two agents record on the same day counts once, for the one who posted first, or on a tie the one who asked less. A listing can't be sold once another sale has ended it, so a sale or a correction that would leave both on record is refused, whichever was entered first.
+- "An apartment has sold" names each apartment that sold on the day that the effort ended. It gives way to "Already sold" once the whole house has sold too.
 - A withdrawal has to be entered before its sale, so to add one later, remove the sale first.
 - A sale has to come after the day of posting, even if the listing was withdrawn that day. A listing's price can change once in a day, and the forms take dates from 1970 to today. A later date in a backup counts once that day comes. Prices are whole dollars.
 - An address can be entered only once, and "12 Elm St." is taken to be "12 Elm Street". An apartment's name is compared in the same way. In any name, capitals, invisible characters and the style of a space, dash or apostrophe make no difference. The forms also refuse a home whose address is an apartment's, such as "12 Elm St, Flat 1", and the reverse, except as rule 18 says.
@@ -145,6 +146,7 @@ These hold for any register, settings and day, unless a call panics or runs out 
 **Sales**
 - A completed sale of a house or an apartment is counted exactly once, however many agents record it that day. One on a listing that an earlier sale had ended isn't counted, and nor is anything that wasn't recorded.
 - A sale has its home's neighborhood, and the price and day that were recorded. Its advertised price is the one that the selling listing was posted at. Its advertised time runs from that posting until the listing came down, and is no longer than the true time.
+- A left-up listing is found to have gone just when all that it offers has been sold since it was posted. Otherwise it's given apartments that sold on the day that its effort ended. The marks and their words are only tested.
 - Each neighborhood with a sale has one summary, made from all of its sales and no others. The times and cuts in that summary are only tested.
 
 **The register**

@@ -37,3 +37,23 @@ test "an apartment that was up when its house sold is already sold" {
   expect marks(tab)
     == ["Already sold", "A sale on Feb 1, 2027 ended this effort, but the listing is still up."]
 }
+
+test "each apartment that sold that day is named once, until the house itself has sold" {
+  var town = Author(today)
+  town.begin_home("3 Oak Road", "Elmwood")
+  town.list(:dana, 90, 500, [])
+  town.list(:wen, 20, 400, [:sold(5, 390)])
+  for (name, ago) in [("Apt 1", 28), ("Apt 2", 28), ("Apt 3", 25)] {
+    town.begin_apartment(name)
+    town.list(:tom, 90, 200, [:sold(ago, 190)])
+    town.list(:priya, 80, 200, [:sold(ago, 190)])
+  }
+
+  tab = open_town(town, "/")
+  expect marks(tab)[0] == "Already sold"
+  look_back_to(tab, "2027-02-07")
+  expect marks(tab) == [
+    "An apartment has sold",
+    "The sale of Apt 1 and Apt 2 on Feb 1, 2027 ended this effort, but the listing is still up.",
+  ]
+}

@@ -10,11 +10,12 @@ import ./facade { Facade }
 
 pub view ListingCard(listed: PlacedAudit) {
   (place, audit) = (listed.place, listed.audit)
+  home = desk.register.homes[place.home]
 
   <li class="listing">
     <div class="picture">
       <Facade home={place.home} is_divided={place.part != :whole}/>
-      <Badges audit={audit}/>
+      <Badges audit={audit} home={home}/>
     </div>
     <hgroup>
       <h2><a href="/homes/{Int(place.home)}">{place.address}</a></h2>
@@ -35,7 +36,7 @@ pub view ListingCard(listed: PlacedAudit) {
       </dl>
       <Strip audit={audit}/>
     </div>
-    <Findings audit={audit} origin={listed.origin}/>
+    <Findings audit={audit} origin={listed.origin} home={home}/>
   </li>
 }
 

@@ -19,8 +19,8 @@ pub view StintRecord(home: Home, stint: Stint, within: PlacedEffort) {
   <ListingRecord home={home} listing={stint.listing} counted_prices={within.effort.prices()}>
     <p class="standing">"{day_count(stint.span.days())}, {state_name(stint)}"</p>
     if @is_up {
-      <Badges audit={@audit}/>
-      <Findings audit={@audit} origin={within.origin}/>
+      <Badges audit={@audit} home={home}/>
+      <Findings audit={@audit} origin={within.origin} home={home}/>
     }
   </ListingRecord>
 }

@@ -1,14 +1,18 @@
 // A listing's badges, and the reasons for them.
 import icons { Icon }
 import ../rules/badges { Audit, Verdict }
+import ../rules/home { Home }
 import ../rules/survey { Origin }
-import ../words/findings { findings }
+import ../state/calendar
+import ../words/findings { findings, left_up }
 
-pub view Badges(audit: Audit) {
+pub view Badges(audit: Audit, home: Home) {
   <span class="flags">
     <Badge label="New" verdict={audit.new}/>
     <Badge label="Reduced" verdict={audit.reduced}/>
-    if audit.is_left_up() { <span class="flag left-up">"Already sold"</span> }
+    if left_up(audit, home, calendar.viewed_day) is some(found) {
+      <span class="flag left-up">{found.mark}</span>
+    }
   </span>
 }
 
@@ -25,9 +29,9 @@ view Badge(label: Str, verdict: Verdict) {
   }
 }
 
-pub view Findings(audit: Audit, origin: Origin) {
+pub view Findings(audit: Audit, origin: Origin, home: Home) {
   <ul class="findings">
-    for at, finding in findings(audit, origin) key at {
+    for at, finding in findings(audit, origin, home, calendar.viewed_day) key at {
       <li class="finding-{finding.tone.name}">{finding.text}</li>
     }
   </ul>

@@ -1,5 +1,8 @@
 // Puts the reasons for an audit's verdicts into sentences.
 import ../rules/badges { Audit }
+import ../rules/days { Day }
+import ../rules/home { Home }
+import ../rules/left_up { sold_apartments }
 import ../rules/survey { Origin }
 import ./format { date, day_count, dollars }
 
@@ -11,12 +14,22 @@ fn good(text: Str) -> Finding { Finding { tone: :good, text } }
 
 fn bad(text: Str) -> Finding { Finding { tone: :bad, text } }
 
-pub fn findings(audit: Audit, origin: Origin) -> List<Finding> {
-  if audit.is_left_up() {
-    return [
-      bad("A sale on {date(audit.stint.span.end)} ended this effort, but the listing is still up."),
-    ]
+// The mark on a listing that's left up after a sale, and the reason for it.
+pub data LeftUp { mark: Text, reason: Text }
+
+pub fn left_up(audit: Audit, home: Home, today: Day) -> LeftUp? {
+  if not audit.is_left_up() { return none }
+  sold = sold_apartments(audit.stint, home.listings.values(), today).map(it => home.part_name(it))
+  ended = "on {date(audit.stint.span.end)} ended this effort, but the listing is still up."
+  if sold.is_empty() {
+    LeftUp { mark: "Already sold", reason: "A sale {ended}" }
+  } else {
+    LeftUp { mark: "An apartment has sold", reason: "The sale of {sold.join(" and ")} {ended}" }
   }
+}
+
+pub fn findings(audit: Audit, origin: Origin, home: Home, today: Day) -> List<Finding> {
+  if left_up(audit, home, today) is some(found) { return [bad(found.reason)] }
 
   reasons = [
     about_new(audit, origin),
