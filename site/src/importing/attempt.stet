@@ -58,6 +58,7 @@ pub fn take_rows(start: Directory, rows: [Row]) -> Attempt {
     invariant has_grown(directory.register, start.register)
     invariant if rows.all(it => is_in(it, start.register)) { identical(directory, start) }
 
+    spec before = directory.register
     outcome = take_row(edit directory, row, posted, unplaced, neighborhoods) catch failure {
       match failure {
         Mistake(mistake) => Outcome.problem(mistake.message)
@@ -65,6 +66,7 @@ pub fn take_rows(start: Directory, rows: [Row]) -> Attempt {
       }
     }
 
+    proof growth_adds_up(start.register, before, directory.register)
     if row.kind == :posted and outcome.is_held() and row.place is some(place) {
       for it in place.and_house() { unplaced[it.key()] = it.in_full() }
     }

@@ -4,7 +4,7 @@ import ../forms/entries { Mistake }
 import ../rules/growth { has_grown }
 import ../rules/home { Home, HomeId }
 import ../rules/listing { AgentId, Asking, Event, Part }
-import ../rules/names { Name, name_key }
+import ../rules/names { Name, address_key, name_key }
 import ../rules/places { PlaceKey, apartment_address, apartment_key, house_key }
 import ../rules/references { Holder, key_of }
 import ../rules/register { Refusal, Register, Terms }
@@ -28,7 +28,7 @@ pub type Directory {
   claim references.are_held(@register.homes, @holders)
 
 spec fn is_listed(home: Home, places: Map<PlaceKey, List<Site>>) -> Bool {
-  places.has(house_key(home.address))
+  places.has(PlaceKey { address: address_key(home.address) })
     and every _, name in home.apartments { places.has(apartment_key(home.address, name)) }
 }
 
@@ -147,6 +147,18 @@ pub fn Directory.add_listing(
   claim if fails { identical(@register, old @register) }
 
   listing = @register.add_listing(site.home, Terms { agent, part: site.part, opening, reference })
+  prove every at, home in @register.homes {
+    every id, it in home.listings {
+      if at == site.home and id == listing {
+        key_of(it.reference) == key_of(reference)
+      } else {
+        if key_of(it.reference) is some(key) {
+          @holders.get(key) == Holder { home: at, listing: id }
+        }
+      }
+    }
+  }
+
   if key_of(reference) is some(key) { @holders[key] = Holder { home: site.home, listing } }
 }
 

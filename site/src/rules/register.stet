@@ -195,7 +195,7 @@ pub fn Register.put_home(edit self, id: HomeId?, address: Name, typed_area: Name
 }
 
 pub fn Register.add_home(edit self, address: Name, neighborhood: Name) -> HomeId {
-  proved require @is_vacant(house_key(address), none)
+  proved require @is_vacant(PlaceKey { address: address_key(address) }, none)
 
   added = HomeId(@fresh_id())
   @homes[added] = Home { id: added, address, neighborhood }
@@ -203,10 +203,11 @@ pub fn Register.add_home(edit self, address: Name, neighborhood: Name) -> HomeId
 }
 
 // "2 Orchard Row, Upper flat" can be typed as a home's address, so apartments are compared too.
+// Claims spell out `house_key`, since the prover can't tell that a call of it returns.
 pub spec fn Register.is_vacant(self, place: PlaceKey, own: HomeId?) -> Bool {
   every id, home in @homes {
     own == id
-      or (house_key(home.address) != place
+      or (PlaceKey { address: address_key(home.address) } != place
         and every _, name in home.apartments { apartment_key(home.address, name) != place })
   }
 }
@@ -256,6 +257,8 @@ pub fn Register.add_apartment(edit self, home_id: HomeId, name: Name) -> Apartme
   proved require if @homes.get(home_id) is some(it) {
     @is_vacant(apartment_key(it.address, name), home_id)
   }
+
+  claim has_grown(self, old self)
 
   refuse_taken_name(@homes.get(home_id) else fail Refusal.gone, none, name)
   added = ApartmentId(@fresh_id())
