@@ -181,3 +181,19 @@ test "a price with bare commas never goes in, and the reason gives what was read
   expect plan.register == elm
   expect plan.outcomes[2] is :problem(reason) and reason.contains("${written.cut(',').0},")
 }
+
+test "a posting whose price is split still holds back its home, in any columns" (price: Price) {
+  (first_row, cells) = each(
+    ("Price,Address,Apartment", "PRICE,5 Oak Road,"),
+    ("Address,Price,Apartment", "5 Oak Road,PRICE,Attic"),
+    ("Apartment,Price,Address", "101,PRICE,5 Oak Road"),
+  )
+
+  file = [
+    "Reference,Date,Event,{first_row},Neighborhood,Agent",
+    "C3,2026-12-01,posted,{cells.replace("PRICE", price.with_commas())},Elmwood,Cy Dunn",
+    "D4,2027-02-24,posted,{cells.replace("PRICE", "300000")},Elmwood,Cy Dunn",
+  ]
+
+  expect plan_for(Register(), file.join("\n")).held() == [2, 3]
+}
