@@ -94,6 +94,7 @@ The ticket left these open, so they're this page's choices:
 - On one day, a listing's posting comes first, then its price, a fallen offer, its sale and its withdrawal. Other ties go by the order of the rows.
 - Two prices for one listing on one day contradict each other, even if one only repeats the old price. A price that's dated before the posting or after the listing ended is a problem, even if it's the same price.
 - A price below $1,000 that only repeats the one being asked is skipped. A posting at such a price doesn't give a typed listing its reference, so type that too.
+- A split price moves the cells after it, so that posting's address is looked for past the price's other pieces, and its home is held back.
 - An offer is already on record if its two days are, whatever reason was typed for it.
 - A reference that's posted at two homes holds back both. If a row's event can't be read, it holds back both the home that its reference leads to and the one in its Address cell.
 - A row that names another place is a problem even if its event is already on record, and even if that place's posting is held back. An unknown apartment is taken to name just its building. An apartment that was entered as a home of its own has no building, so its rows can't give one that's a home too.
@@ -113,7 +114,6 @@ The ticket left these open, so they're this page's choices:
 - An apartment whose name begins with a compass point isn't recognized at the end of an address. "12 King Street, E" or "12 King Street West Wing" is a home of its own, with a separate history and no warning, so give such a name as the apartment's.
 - Two entries can't be merged by hand. When the page warns that an apartment is also a home, the listings have to be typed again under one of them.
 - Other wrong prices can't be noticed, such as 4800 for 480000 in a file that's cut short.
-- A split price moves the cells after it. If a new posting's address is one of them, that row can't hold back its home's other listings, so mend it before importing.
 - A file of 10,000 rows takes about a second to preview, unless thousands of its apartments are in one building. With 2,500 of them, it takes about 15 seconds.
 - About 12,000 homes fit in the browser's storage of about 5 MB, if each has two listings and four rows in all. Longer histories leave room for fewer.
 - A saved register that can't be read shares that storage. If it leaves no room, the register on show isn't saved until that one is discarded.

@@ -79,23 +79,23 @@ pub fn rows_of(sheet: Sheet, today: Day) -> List<Row> {
   rows.sorted_by(row => (row.kind != :posted, row.entry()?.day else 0, Int(row.kind else :posted)))
 }
 
-data Cells { sheet: read Sheet, number: Int }
+data Cells { sheet: read Sheet, number: Int, is_price_split: Bool = false }
 
-fn Cells.get(self, column: Column) -> Text { unicode.trim(@sheet.cell(@number, column)) }
+fn Cells.get(self, column: Column) -> Text {
+  unicode.trim(@sheet.cell(@number, column, is_price_split: @is_price_split))
+}
 
 fn read_row(cells: Cells, today: Day) -> Row {
   word = names.name_key(cells.get(:event))
   kind = Kind.all.first_where(it => it.word == word)
-  place = read_place(cells)
-  reading = Reading.entry(read_entry(cells, kind, today)) catch mistake {
-    // A split price moves the cells after it, so it's the likelier cause.
-    price = if kind is some(:fell_through | :withdrawn) {
-      none
-    } else {
-      parse_price(cells.get(:price))
-    }
+  has_price = kind is not some(:fell_through | :withdrawn)
+  low_price = if has_price { low_price_problem(parse_price(cells.get(:price))) } else { none }
 
-    Reading.mistake(low_price_problem(price) else mistake.message)
+  // A split price moves the cells after it. So it's the likelier cause of any mistake, and a
+  // posting's home, which has to be held back, is found further along.
+  place = read_place(Cells { ..cells, is_price_split: kind == :posted and low_price is not none })
+  reading = Reading.entry(read_entry(cells, kind, today)) catch mistake {
+    Reading.mistake(low_price else mistake.message)
   }
 
   Row { number: cells.number, kind, reference: names.tidy(cells.get(:reference)), place, reading }

@@ -71,10 +71,21 @@ fn positions_in(headings: [Text]) -> Map<Column, Size> {
 
 pub fn Sheet.numbers(self) -> List<Int> { @rows.keys() }
 
-// It's empty if the file has no such column, or the row stops short of it.
-pub fn Sheet.cell(self, number: Int, column: Column) -> Text {
-  at = @positions.get(column) else return ""
-  csv.unescape_formula(@rows[number].get(at) else "")
+// It's empty if the file has no such column, or the row stops short of it. If the row's price is
+// taken to be split at its commas, the columns after it are looked for past its other pieces.
+pub fn Sheet.cell(self, number: Int, column: Column, is_price_split: Bool = false) -> Text {
+  cells = @rows[number]
+  var at: Int = @positions.get(column) else return ""
+  if is_price_split and @positions.get(:price) is some(price_at) and price_at < at {
+    var next = price_at + 1
+    while cells.get(next) is some(piece)
+        and piece.size == 3
+        and piece.parse_digits(10) is not none {
+      (at, next) = (at + 1, next + 1)
+    }
+  }
+
+  csv.unescape_formula(cells.get(at) else "")
 }
 
 // A file of just these rows, as they were written, with each one's problem in a last column. That
