@@ -1,6 +1,6 @@
 import test_tabs { BrowserTab, css, role }
 import ../sample/author { Author }
-import ../views/browsing { look_back_to }
+import ../views/browsing { look_back_to, open_with_elm_listing }
 import ../views/small_town { open_town, today }
 
 with test_tabs
@@ -53,4 +53,15 @@ test "recording something later than the day on show comes back to today" {
   tab.type("Withdrawn on", "2027-02-25")
   tab.click("Save")
   expect tab.value("As of") == "2027-03-01" and tab.texts(css(".outcome")) == ["Withdrawn"]
+}
+
+test "a withdrawn listing's sale starts on the day on show, but not before the withdrawal" {
+  (day_on_show, completed) = each(("2027-02-01", "2027-02-01"), ("2026-12-15", "2027-01-10"))
+  tab = open_with_elm_listing(more: ["A1,2027-01-10,withdrawn"])
+  tab.click("Homes")
+  tab.click("12 Elm Street")
+  look_back_to(tab, day_on_show)
+  tab.click("More for Ann Lee's listing of Dec 1, 2026")
+  tab.click("Record the sale")
+  expect tab.value("Completed on") == completed
 }

@@ -1,6 +1,6 @@
 import test_tabs { BrowserTab, css, open_tab, role }
 import ../sample/author { Author }
-import ../views/browsing { add_home, add_listing, look_back_to, open_home }
+import ../views/browsing { add_home, add_listing, look_back_to, open_home, open_with_elm_listing }
 import ../views/small_town { open_town, today }
 
 with test_tabs
@@ -36,6 +36,17 @@ test "an apartment's listing joins that apartment's effort alone" {
   tab.type("Asking price", "300k")
   tab.click("Save listing")
   expect tab.texts(css(".sum")) == ["110 days", "60 days", "0 days", "102 days", "6 days"]
+}
+
+test "a new listing starts with the agent who listed the home last" {
+  tab = open_with_elm_listing(more: [
+    "A1,2027-01-10,withdrawn",
+    "B2,2027-02-24,posted,500000,12 Elm Street,,,Bob Ray",
+  ])
+
+  tab.click("12 Elm Street")
+  add_listing(tab, "2027-03-01", "500k")
+  expect tab.texts(css(".record h4")) == ["Bob Ray", "Bob Ray", "Ann Lee"]
 }
 
 test "a new agent is added with their listing, and Undo takes both back" {

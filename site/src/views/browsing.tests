@@ -2,6 +2,7 @@
 // count back from there.
 import json
 import test_tabs { BrowserTab, css, open_tab }
+import ../importing/files { file_of }
 import ../rules/register { Register }
 
 pub fn open_home(address: Str) -> BrowserTab {
@@ -62,6 +63,13 @@ pub fn show_preview(tab: BrowserTab, file: [u8]) {
 pub fn import_file(tab: BrowserTab, file: Str) {
   show_preview(tab, file)
   tab.click("Import")
+}
+
+// Ann Lee posted A1 for 12 Elm Street on December 1, 2026 at $500,000. Any more rows go in with it.
+pub fn open_with_elm_listing(more: [Str] = []) -> BrowserTab {
+  tab = open_empty()
+  import_file(tab, file_of(["A1,2026-12-01,posted,500000,12 Elm Street,,Elmwood,Ann Lee"] + more))
+  tab
 }
 
 // Those of the preview's figures that aren't 0.

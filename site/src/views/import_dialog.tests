@@ -1,8 +1,8 @@
 import test_tabs { BrowserTab, css, open_tab, role }
 import ../importing/files { elm_file, file_of, first_row }
 import ./browsing {
-  add_home, choose, figures, import_file, open_empty, problems, restore, saved, show_preview,
-  table_rows, verdicts,
+  add_home, choose, figures, import_file, look_back_to, open_empty, open_with_elm_listing, problems,
+  restore, saved, show_preview, table_rows, verdicts,
 }
 
 with test_tabs
@@ -41,6 +41,15 @@ test "an import replaces the made-up town, and does so again after Undo" {
     tab.click("Undo")
     expect tab.count(css(".listing")) == 12 and tab.count(css(".sample-notice")) == 1
   }
+}
+
+test "an import comes back to today, so that all it adds is on show" {
+  tab = open_with_elm_listing()
+  look_back_to(tab, "2027-01-15")
+  import_file(tab, file_of(["B2,2027-02-24,posted,300000,9 Pine Road,,Elmwood,Bob Ray"]))
+  expect tab.value("As of") == "2027-03-01"
+  expect tab.texts(css(".listing h2")) == ["9 Pine Road", "12 Elm Street"]
+  expect tab.texts(css(".listing:first-child .flag")) == ["New"]
 }
 
 test "a second import skips what's on record, even after a backup is restored" {
@@ -145,6 +154,21 @@ test "held-back rows can be downloaded, mended and imported again" {
   import_file(tab, held.lines()[..3].join("\r\n").replace("2027-03-02", "2027-02-27"))
   expect verdicts(tab)
     == [elm_verdict, "5 Oak Road,Elmwood,Cy Dunn,2027-02-20,290000,300000,9,9,yes,yes,no,C3"]
+}
+
+test "problems are listed by row and not by date, a page at a time, and all are downloaded" {
+  rows = List.filled_by(30, at => "Z{at + 2},2027-01-{(30 - at).zero_pad(2)},withdrawn")
+  reasons = List.filled_by(30, at => "Z{at + 2} is never posted, in this file or in the register.")
+  cells = List.filled_by(30, at => ["{at + 2}", copy reasons[at]].list())
+
+  tab = open_empty()
+  show_preview(tab, file_of(rows.map(it => it[..])))
+  expect problems(tab) == cells[..25].flat_map(it => copy it)
+  tab.click("Next page")
+  expect problems(tab) == cells[25..].flat_map(it => copy it)
+  tab.click("Download the held-back rows")
+  expect tab.downloads()[0].text().lines()[1..].map(it => it.text())
+    == List.filled_by(30, at => "{rows[at]},,,,,,,\"{reasons[at]}\"")
 }
 
 const quay_file = file_of([

@@ -1,7 +1,7 @@
 // The ticket's cases for the least cut, entered through the forms.
 import csv
 import test_tabs { BrowserTab, css, open_tab }
-import ./browsing { add_home, look_back_to }
+import ./browsing { add_home, look_back_to, open_with_elm_listing }
 
 with test_tabs
 
@@ -78,6 +78,28 @@ test "exactly the least cut is enough" {
   expect shown(tab) == ["Reduced", "Reduced: ${size} below its lowest earlier price."]
 }
 
+test "both forms go by the least cut that's set" {
+  tab = open_with_elm_listing()
+  set_least_cut(tab, 10)
+  tab.click("12 Elm Street")
+  too_small = "It's a true cut, $40,000 below the lowest earlier price. The cut is too small to earn Reduced, which takes $450,000 or less."
+
+  tab.click("Change price")
+  tab.type("Changed on", "2027-02-20")
+  tab.type("New price", "$460,000")
+  expect tab.texts(css(".forecast")) == [too_small]
+  tab.type("New price", "$450,000")
+  expect tab.texts(css(".forecast")) == ["It's a true cut, $50,000 below the lowest earlier price."]
+  tab.click("Cancel")
+
+  tab.click("Add a listing")
+  tab.type("Posted on", "2027-02-20")
+  tab.type("Asking price", "$460,000")
+  expect tab.texts(css(".forecast")) == [
+    "This joins the effort that began on Dec 1, 2026, so it starts with 81 days on the market. {too_small}",
+  ]
+}
+
 test "a dollar short of the least cut isn't" {
   (first, price, enough) =
     each(("500,000", "490,001", "490,000"), ("333,333", "326,667", "326,666"))
@@ -93,6 +115,13 @@ test "small cuts add up" {
   expect shown(tab)[0] == "Reduced" and verdict(tab) == "yes"
   look_back_to(tab, "2027-02-19")
   expect shown(tab) == refused("495,000", "490,000") and verdict(tab) == "no"
+}
+
+test "after two small cuts, a card gives both the whole cut and the latest one" {
+  tab = open_with_elm_listing(more: ["A1,2027-02-01,price,495000", "A1,2027-02-20,price,490000"])
+  set_least_cut(tab, 2)
+  expect tab.texts(css(".listing .price")) == ["$490,000 $10,000 below its first price"]
+  expect shown(tab) == ["Reduced", "Reduced: $5,000 below its lowest earlier price."]
 }
 
 test "after a small cut, the badge runs out when it would have" {

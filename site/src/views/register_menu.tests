@@ -1,7 +1,7 @@
 import json
 import test_tabs { css, open_tab, role }
 import ../sample/author { Author }
-import ./browsing { add_home, choose, look_back_to, restore }
+import ./browsing { add_home, choose, look_back_to, open_with_elm_listing, restore }
 import ./small_town { open_small_town, open_town, today }
 
 with test_tabs
@@ -65,6 +65,13 @@ test "a backup holds the whole register, but not the settings or the day on show
   look_back_to(other, "2026-07-01")
   restore(other, tab.downloads()[0].body)
   expect other.value("Gap in days") == "30" and other.value("As of") == "2027-03-01"
+}
+
+test "a backup is named for today, whatever day is on show" {
+  tab = open_with_elm_listing()
+  look_back_to(tab, "2027-01-15")
+  choose(tab, "Download a backup")
+  expect tab.downloads().map(it => it.name) == ["register-2027-03-01.json"]
 }
 
 test "a register with only agents isn't replaced without asking" {

@@ -1,18 +1,12 @@
 // A price that's split at its comma isn't imported.
-import test_tabs { BrowserTab, css }
+import test_tabs { css }
 import ../importing/files { file_of }
-import ./browsing { figures, import_file, open_empty, problems, show_preview, verdicts }
+import ./browsing { figures, import_file, open_with_elm_listing, problems, show_preview, verdicts }
 
 with test_tabs
 
-fn open_with_listing() -> BrowserTab {
-  tab = open_empty()
-  import_file(tab, file_of(["A1,2026-12-01,posted,500000,12 Elm Street,,Elmwood,Ann Lee"]))
-  tab
-}
-
 test "a price below $1,000 is a problem, whose reason gives it as it was read" {
-  tab = open_with_listing()
+  tab = open_with_elm_listing()
   for (row, price) in [
     ("A1,2027-02-20,price,480,000,,,,,", "$480"),
     ("A1,2027-02-20,price,480,000", "$480"),
@@ -31,14 +25,14 @@ test "a price below $1,000 is a problem, whose reason gives it as it was read" {
 
 test "a price in quotation marks goes in, and so does $1,000" {
   (cell, price) = each((`"480,000"`, 480_000), ("1000", 1000))
-  tab = open_with_listing()
+  tab = open_with_elm_listing()
   import_file(tab, file_of(["A1,2027-02-20,price,{cell}"]))
   expect verdicts(tab)
     == ["12 Elm Street,Elmwood,Ann Lee,2026-12-01,{price},500000,90,90,no,yes,no,A1"]
 }
 
 test "the form takes a price below $1,000, and its row is then skipped" {
-  tab = open_with_listing()
+  tab = open_with_elm_listing()
   tab.click(css(".listing h2 a"))
   tab.click("Change price")
   tab.type("Changed on", "2027-02-20")
