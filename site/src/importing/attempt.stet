@@ -4,12 +4,12 @@ import ../rules/days { date_of }
 import ../rules/growth { growth_adds_up, has_grown }
 import ../rules/home { Home }
 import ../rules/listing { Asking, Event, Flaw, Listing }
-import ../rules/names { Name, name_key }
-import ../rules/places { PlaceKey, house_key }
+import ../rules/names { Name }
 import ../rules/references { Holder, key_of }
 import ../rules/register { Agent, Refusal, Register }
 import ../words/format { dollars }
 import ./directory { Directory }
+import ./postings { Postings }
 import ./rows { Entry, Fact, Posting, Row, least_price, low_price_problem }
 
 pub type Outcome =
@@ -47,19 +47,13 @@ pub fn take_rows(start: Directory, rows: [Row]) -> Attempt {
     identical(result.register, start.register)
   }
 
-  posted =
-    Set.of(rows.filter(it => it.kind == :posted).filter_map(it => name_key(try it.reference)))
-  neighborhoods = neighborhoods_in(rows)
-  var directory = copy start, outcomes = List<Outcome>()
-
-  // The places of the postings that didn't go in. The directory has those of the others.
-  var unplaced = Map<PlaceKey, Text>()
+  var directory = copy start, postings = Postings(rows), outcomes = List<Outcome>()
   for row in rows {
     invariant has_grown(directory.register, start.register)
     invariant if rows.all(it => is_in(it, start.register)) { identical(directory, start) }
 
     spec before = directory.register
-    outcome = take_row(edit directory, row, posted, unplaced, neighborhoods) catch failure {
+    outcome = take_row(edit directory, row, postings) catch failure {
       match failure {
         Mistake(mistake) => Outcome.problem(mistake.message)
         Refusal(refusal) => Outcome.problem(refusal.message())
@@ -67,10 +61,7 @@ pub fn take_rows(start: Directory, rows: [Row]) -> Attempt {
     }
 
     proof growth_adds_up(start.register, before, directory.register)
-    if row.kind == :posted and outcome.is_held() and row.place is some(place) {
-      for it in place.and_house() { unplaced[it.key()] = it.in_full() }
-    }
-
+    if row.kind == :posted and not outcome.is_held() { postings.mark_taken(row) }
     outcomes.push(outcome)
   }
 
@@ -84,30 +75,11 @@ pub fn take_rows(start: Directory, rows: [Row]) -> Attempt {
   Attempt { register: directory.register, outcomes }
 }
 
-// The earliest neighborhood that's given for each address, by its key.
-fn neighborhoods_in(rows: [Row]) -> Map<PlaceKey, Name> {
-  var found = Map<PlaceKey, Name>()
-  for row in rows {
-    if row.entry()?.fact is some(:posted(posting)) and posting.neighborhood is some(name) {
-      _ = found.get_or_insert(house_key(posting.place.address), name)
-      _ = found.get_or_insert(posting.place.key(), name)
-    }
-  }
-
-  found
-}
-
-fn take_row(
-  edit directory: Directory,
-  row: Row,
-  posted: Set<Text>,
-  unplaced: Map<PlaceKey, Text>,
-  neighborhoods: Map<PlaceKey, Name>,
-) -> Outcome {
+fn take_row(edit directory: Directory, row: Row, postings: Postings) -> Outcome {
   claim has_grown(directory.register, old directory.register)
   claim if is_in(row, old directory.register) { identical(directory, old directory) }
 
-  if other_place_problem(directory, row, unplaced) is some(reason) { return :problem(reason) }
+  if other_place_problem(directory, row, postings) is some(reason) { return :problem(reason) }
   if is_on_record(directory, row) { return :skipped }
 
   Entry { reference, fact, .. } = match row.reading {
@@ -118,10 +90,10 @@ fn take_row(
   if low_price_problem(fact.price()) is some(reason) { return :problem(reason) }
 
   match (fact, directory.holder(reference)) {
-    (:posted(posting), none) => post(edit directory, reference, posting, neighborhoods)
+    (:posted(posting), none) => post(edit directory, reference, posting, postings)
     (:posted(_), some(holder)) => :problem(already_posted(directory, holder, reference))
     (:later(event), some(holder)) => record(edit directory, holder, event)
-    (:later(_), none) => if posted.has(name_key(reference)) {
+    (:later(_), none) => if postings.has(reference) {
       :held_back
     } else {
       :problem("{reference} is never posted, in this file or in the register.")
@@ -131,20 +103,15 @@ fn take_row(
 
 // A later event that names a known place, which is neither its listing's nor that one's building,
 // probably has a slip in its reference.
-fn other_place_problem(directory: Directory, row: Row, unplaced: Map<PlaceKey, Text>) -> Text? {
+fn other_place_problem(directory: Directory, row: Row, postings: Postings) -> Text? {
   if not row.is_later() { return none }
-  (reference, place) = (try row.reference, try row.place)
+  named = try postings.place_named(row, directory)
+  reference = try row.reference
   holder = try directory.holder(reference)
   home = directory.register.homes[holder.home]
   part = home.listings[holder.listing].part
-  for named in place.and_house() {
-    key = named.key()
-    if key == home.place_key(part) or key == home.place_key(:whole) { return none }
-    other = directory.address_at(key) else unplaced.get(key) else continue
-    return "{reference} is a listing of {home.full_address(part)}, but this row names {other}. Check its reference."
-  }
-
-  none
+  if named.key == home.place_key(part) or named.key == home.place_key(:whole) { return none }
+  "{reference} is a listing of {home.full_address(part)}, but this row names {named.address}. Check its reference."
 }
 
 fn is_on_record(directory: Directory, row: Row) -> Bool {
@@ -161,7 +128,7 @@ fn says(home: Home, listing: Listing, agent: Agent, fact: Fact) -> Bool {
   match fact {
     :posted(posting) => listing.opening == posting.opening
       and names.are_same(agent.name, posting.agent)
-      and home.place_key(listing.part) == posting.place.key()
+      and home.place_key(listing.part) == posting.place.key
     :later(:price(asking)) =>
       misdated(asking, listing) is none and listing.asking_on(asking.day).price == asking.price
     :later(:offer(offer)) =>
@@ -184,14 +151,13 @@ fn post(
   edit directory: Directory,
   reference: Name,
   posting: Posting,
-  neighborhoods: Map<PlaceKey, Name>,
+  postings: Postings,
 ) -> Outcome {
   proved require posting.opening.price >= least_price
   claim has_grown(directory.register, old directory.register)
 
   Posting { place, opening, .. } = posting
-  neighborhood = neighborhoods.get(house_key(place.address)) else neighborhoods.get(place.key())
-  site = directory.site(place, neighborhood)
+  site = directory.site(place, postings.neighborhood(place))
   spec with_site = directory.register
   agent = directory.agent(posting.agent)
   spec with_agent = directory.register

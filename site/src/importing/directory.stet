@@ -126,7 +126,7 @@ fn Directory.house(edit self, place: Spelling, neighborhood: Name?) -> HomeId {
 }
 
 fn Directory.find(self, place: Spelling) -> Site? {
-  sites = try @places.get(place.key())
+  sites = try @places.get(place.key)
   if sites.any(it => it.home != sites[0].home) {
     fail Mistake { message: "{place.in_full()} is in the register twice. Put that right first." }
   }

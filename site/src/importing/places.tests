@@ -9,29 +9,27 @@ import ./plan { plan_import }
 import ./rows { Spelling, rows_of }
 import ./sheet { Sheet }
 
-fn at(address: Name, apartment: Name? = none) -> Spelling { Spelling { address, apartment } }
-
 // Each inner list has the spellings of one place.
 fn places() -> List<List<Spelling>> {
   var all: List<List<Spelling>> = [
-    [at("1 King St", apartment: "E"), at("1 King Street", apartment: "east")],
-    [at("1 King St East"), at("1 King Street, E.")],
-    [at("1 King St", apartment: "West 2"), at("1 King St.", apartment: "W. 2")],
-    [at("1 King St West", apartment: "2"), at("1 King St W 2")],
-    [at("1 King St", apartment: "S Apt 2"), at("1 King St", apartment: "South #2")],
-    [at("1 King St South", apartment: "Apt 2"), at("1 King St S #2")],
-    [at("4 King St N", apartment: "E")],
-    [at("4 King St", apartment: "N.E.")],
+    [Spelling("1 King St", apartment: "E"), Spelling("1 King Street", apartment: "east")],
+    [Spelling("1 King St East"), Spelling("1 King Street, E.")],
+    [Spelling("1 King St", apartment: "West 2"), Spelling("1 King St.", apartment: "W. 2")],
+    [Spelling("1 King St West", apartment: "2"), Spelling("1 King St W 2")],
+    [Spelling("1 King St", apartment: "S Apt 2"), Spelling("1 King St", apartment: "South #2")],
+    [Spelling("1 King St South", apartment: "Apt 2"), Spelling("1 King St S #2")],
+    [Spelling("4 King St N", apartment: "E")],
+    [Spelling("4 King St", apartment: "N.E.")],
   ]
 
   points: List<Name> = ["North", "NW", "se", "Southwest", "North–East", "NNE", "west-southwest"]
   for name in points {
-    all.extend([[at("2 King St", apartment: name)], [at("2 King St {name}")]])
+    all.extend([[Spelling("2 King St", apartment: name)], [Spelling("2 King St {name}")]])
   }
 
   others: List<Name> = ["Apt E", "E2", "E-1", "Eastside", "New wing", "Flat North", "NS"]
   for name in others {
-    all.push([at("3 King St", apartment: name), at("3 King St {name}")])
+    all.push([Spelling("3 King St", apartment: name), Spelling("3 King St {name}")])
   }
 
   all

@@ -7,6 +7,7 @@ import ../rules/places { PlaceKey }
 import ../rules/register { Register }
 import ./attempt { Outcome, is_in, take_rows }
 import ./directory { Directory }
+import ./postings { Postings }
 import ./rows { Row }
 
 // There's an outcome for each row, by its number.
@@ -22,7 +23,7 @@ pub fn plan_import(register: Register, rows: [Row]) -> Plan {
   // Rows for one home are taken together. Those go in, and the others make no difference.
   claim every a in rows {
     every b in rows {
-      if are_tied(a, b, Directory(register), placed_in(rows)) { result.takes(a) == result.takes(b) }
+      if are_tied(a, b, Directory(register), Postings(rows)) { result.takes(a) == result.takes(b) }
     }
   }
 
@@ -37,8 +38,8 @@ pub fn plan_import(register: Register, rows: [Row]) -> Plan {
   }
 
   start = Directory(register)
-  placed = placed_in(rows)
-  ties = rows.map(row => ties_of(row, start, placed))
+  postings = Postings(rows)
+  ties = rows.map(row => ties_of(row, start, postings))
   var held = Set<Tie>(), outcomes = Map<Int, Outcome>()
   for row in rows { outcomes[row.number] = :held_back }
 
@@ -81,53 +82,41 @@ pub fn plan_import(register: Register, rows: [Row]) -> Plan {
 // isn't in the register yet.
 type Tie = row(Int) | reference(Text) | home(HomeId) | address(PlaceKey)
 
-// The keys of the references that a file posts with an address, and of those places.
-data Placed { references: Set<Text>, places: Set<PlaceKey> }
-
-fn placed_in(rows: [Row]) -> Placed {
-  var placed = Placed { references: Set(), places: Set() }
-  for row in rows {
-    if row.kind == :posted and row.place is some(place) {
-      if row.reference is some(reference) { placed.references.add(name_key(reference)) }
-      for it in place.and_house() { placed.places.add(it.key()) }
-    }
-  }
-
-  placed
+spec fn are_tied(a: Row, b: Row, directory: Directory, postings: Postings) -> Bool {
+  any tie in ties_of(a, directory, postings) { ties_of(b, directory, postings).has(tie) }
 }
 
-spec fn are_tied(a: Row, b: Row, directory: Directory, placed: Placed) -> Bool {
-  any tie in ties_of(a, directory, placed) { ties_of(b, directory, placed).has(tie) }
-}
-
-fn ties_of(row: Row, directory: Directory, placed: Placed) -> List<Tie> {
+fn ties_of(row: Row, directory: Directory, postings: Postings) -> List<Tie> {
   claim result.has(:row(row.number))
 
   var ties: List<Tie> = [:row(row.number)], leads_to_home = false
   if row.reference is some(reference) {
-    (key, holder) = (name_key(reference), directory.holder(reference))
-    ties.push(:reference(key))
+    holder = directory.holder(reference)
+    ties.push(:reference(name_key(reference)))
     if holder is some(known) { ties.push(:home(known.home)) }
-    leads_to_home = holder is not none or placed.references.has(key)
+    leads_to_home = holder is not none or postings.has_address_for(reference)
   }
 
-  // A place that's known is in its own home, and any other goes into the house at its address.
+  // A later event that has a home is also tied to any place that it names.
+  if row.is_later() and leads_to_home {
+    named = postings.place_named(row, directory) else return ties
+    return ties + ties_at(named.key, directory)
+  }
+
+  // Any other row is tied as a posting is, since it may have been meant for one. An apartment that
+  // isn't on record would go into the house at its address.
   place = row.place else return ties
-  for named in place.and_house() {
-    address = named.key()
-    homes = directory.homes_at(address)
-    if not homes.is_empty() { return ties + homes.map(id => Tie.home(id)) }
-
-    // A later event that has a home ignores an address that's never posted. An event that can't be
-    // read may have been meant for a posting.
-    if not (row.is_later() and leads_to_home) {
-      ties.push(:address(address))
-    } else if placed.places.has(address) {
-      return ties + [Tie.address(address)]
-    }
+  own = ties_at(place.key, directory)
+  if place.apartment is not none and own is [:address(_)] {
+    ties + own + ties_at(place.house().key, directory)
+  } else {
+    ties + own
   }
+}
 
-  ties
+fn ties_at(place: PlaceKey, directory: Directory) -> List<Tie> {
+  homes = directory.homes_at(place)
+  if homes.is_empty() { [Tie.address(place)] } else { homes.map(id => Tie.home(id)) }
 }
 
 // Whether all of a row's ties are held, or none.

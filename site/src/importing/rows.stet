@@ -4,7 +4,7 @@ import unicode
 import ../forms/entries { Mistake, parse_price, read_day, read_name, read_price }
 import ../rules/days { Day }
 import ../rules/listing { Asking, Ending, Event, FallenOffer, Price }
-import ../rules/names { Name }
+import ../rules/names { Name, address_key }
 import ../rules/places { PlaceKey, apartment_address, apartment_key, house_key }
 import ../words/format { dollars }
 import ./sheet { Column, Sheet }
@@ -19,22 +19,32 @@ pub table Kind | word: Str {
   withdrawn    | "withdrawn"
 }
 
-// A home or an apartment, as a row spells it.
-pub data Spelling { address: Name, apartment: Name? }
+// A home or an apartment, as a row spells it. Its key is slow to work out, and is often needed.
+pub type Spelling {
+  pub readonly address: Name,
+  pub readonly apartment: Name?,
+  pub readonly key: PlaceKey,
+}
+  claim if @apartment is none { @key == PlaceKey { address: address_key(@address) } }
+
+pub fn Spelling.new(address: Name, apartment: Name? = none) -> Spelling {
+  key = if apartment is some(name) { apartment_key(address, name) } else { house_key(address) }
+  Spelling { address, apartment, key }
+}
 
 pub fn Spelling.in_full(self) -> Text {
   if @apartment is some(name) { apartment_address(@address, name) } else { @address }
 }
 
-pub fn Spelling.key(self) -> PlaceKey {
-  if @apartment is some(name) { apartment_key(@address, name) } else { house_key(@address) }
+// Just what the Address cell says.
+pub fn Spelling.house(self) -> Spelling {
+  if @apartment is none { self } else { Spelling(@address) }
 }
 
-// Just what the Address cell says.
-pub fn Spelling.house(self) -> Spelling { Spelling { address: @address, apartment: none } }
-
-// The place itself and then its house, which are the same unless an apartment is given.
-pub fn Spelling.and_house(self) -> List<Spelling> { [copy self, @house()] }
+// The place itself, and then its house if it's an apartment.
+pub fn Spelling.and_house(self) -> List<Spelling> {
+  if @apartment is none { [copy self] } else { [copy self, @house()] }
+}
 
 pub data Posting { place: Spelling, neighborhood: Name?, agent: Name, opening: Asking }
 
@@ -103,7 +113,7 @@ fn read_row(cells: Cells, today: Day) -> Row {
 
 fn read_place(cells: Cells) -> Spelling? {
   address = try names.tidy(cells.get(:address))
-  Spelling { address, apartment: names.tidy(cells.get(:apartment)) }
+  Spelling(address, apartment: names.tidy(cells.get(:apartment)))
 }
 
 fn read_entry(cells: Cells, kind: Kind?, today: Day) -> Entry {
