@@ -10,7 +10,7 @@ import ../rules/register { Agent, Refusal, Register }
 import ../words/format { dollars }
 import ./directory { Directory }
 import ./postings { Postings }
-import ./rows { Entry, Fact, Posting, Row, least_price, low_price_problem }
+import ./rows { Entry, Fact, Posting, Row, least_price, price_of }
 
 pub type Outcome =
   | new_listing
@@ -28,7 +28,7 @@ pub data Attempt { register: Register, outcomes: List<Outcome> }
 
 // Whether a listing has the row's reference, and already says all that the row does.
 pub spec fn is_in(row: Row, register: Register) -> Bool {
-  row.reading is :entry(entry) and any _, home in register.homes {
+  row.as_written() is some(entry) and any _, home in register.homes {
     any _, listing in home.listings {
       key_of(listing.reference) is some(key)
         and key_of(entry.reference) == key
@@ -83,17 +83,15 @@ fn take_row(edit directory: Directory, row: Row, postings: Postings) -> Outcome 
   if is_on_record(directory, row) { return :skipped }
 
   Entry { reference, fact, .. } = match row.reading {
-    :entry(entry) => entry
-    :mistake(message) => return :problem(message)
+    :sound(entry) => entry
+    :faulty(fault) => return :problem(fault.reason)
   }
-
-  if low_price_problem(fact.price()) is some(reason) { return :problem(reason) }
 
   match (fact, directory.holder(reference)) {
     (:posted(posting), none) => post(edit directory, reference, posting, postings)
     (:posted(_), some(holder)) => :problem(already_posted(directory, holder, reference))
-    (:later(event), some(holder)) => record(edit directory, holder, event)
-    (:later(_), none) => if postings.has(reference) {
+    (:later(event, _), some(holder)) => record(edit directory, holder, event)
+    (:later(_, _), none) => if postings.has(reference) {
       :held_back
     } else {
       :problem("{reference} is never posted, in this file or in the register.")
@@ -106,7 +104,7 @@ fn take_row(edit directory: Directory, row: Row, postings: Postings) -> Outcome 
 fn other_place_problem(directory: Directory, row: Row, postings: Postings) -> Text? {
   if not row.is_later() { return none }
   named = try postings.place_named(row, directory)
-  reference = try row.reference
+  reference = try row.reference()
   holder = try directory.holder(reference)
   home = directory.register.homes[holder.home]
   part = home.listings[holder.listing].part
@@ -117,7 +115,7 @@ fn other_place_problem(directory: Directory, row: Row, postings: Postings) -> Te
 fn is_on_record(directory: Directory, row: Row) -> Bool {
   claim result == is_in(row, directory.register)
 
-  entry = row.entry() else return false
+  entry = row.as_written() else return false
   holder = directory.holder(entry.reference) else return false
   home = directory.register.homes[holder.home]
   listing = home.listings[holder.listing]
@@ -129,11 +127,11 @@ fn says(home: Home, listing: Listing, agent: Agent, fact: Fact) -> Bool {
     :posted(posting) => listing.opening == posting.opening
       and names.are_same(agent.name, posting.agent)
       and home.place_key(listing.part) == posting.place.key
-    :later(:price(asking)) =>
+    :later(:price(asking), _) =>
       misdated(asking, listing) is none and listing.asking_on(asking.day).price == asking.price
-    :later(:offer(offer)) =>
+    :later(:offer(offer), _) =>
       listing.offers.any(it => it.accepted == offer.accepted and it.fell == offer.fell)
-    :later(:end(ending)) => if ending.sold_for is some(price) {
+    :later(:end(ending), _) => if ending.sold_for is some(price) {
       listing.sale() is some(sale) and sale.day == ending.day and sale.price == price
     } else {
       listing.ending == ending or (listing.sale_day() is some(day) and day <= ending.day)
@@ -191,7 +189,7 @@ fn already_posted(directory: Directory, holder: Holder, reference: Str) -> Text 
 }
 
 fn record(edit directory: Directory, holder: Holder, event: Event) -> Outcome {
-  proved require if Fact.later(event).price() is some(price) { price >= least_price }
+  proved require if price_of(event) is some(price) { price >= least_price }
   claim has_grown(directory.register, old directory.register)
 
   listing = directory.register.homes[holder.home].listings[holder.listing]

@@ -8,7 +8,7 @@ import ../rules/names { Name, address_key, name_key }
 import ../rules/places { PlaceKey, apartment_address, apartment_key, house_key }
 import ../rules/references { Holder, key_of }
 import ../rules/register { Refusal, Register, Terms }
-import ./rows { Fact, Spelling, least_price }
+import ./rows { Spelling, least_price, price_of }
 
 pub data Site { home: HomeId, part: Part }
 
@@ -185,7 +185,7 @@ pub fn Directory.add_reference(edit self, holder: Holder, reference: Name) {
 }
 
 pub fn Directory.record(edit self, holder: Holder, event: Event) {
-  proved require if Fact.later(event).price() is some(price) { price >= least_price }
+  proved require if price_of(event) is some(price) { price >= least_price }
   claim has_grown(@register, old @register)
 
   @register.record(holder.home, holder.listing, event)

@@ -90,7 +90,7 @@ fn ties_of(row: Row, directory: Directory, postings: Postings) -> List<Tie> {
   claim result.has(:row(row.number))
 
   var ties: List<Tie> = [:row(row.number)], leads_to_home = false
-  if row.reference is some(reference) {
+  if row.reference() is some(reference) {
     holder = directory.holder(reference)
     ties.push(:reference(name_key(reference)))
     if holder is some(known) { ties.push(:home(known.home)) }
@@ -105,7 +105,7 @@ fn ties_of(row: Row, directory: Directory, postings: Postings) -> List<Tie> {
 
   // Any other row is tied as a posting is, since it may have been meant for one. An apartment that
   // isn't on record would go into the house at its address.
-  place = row.place else return ties
+  place = row.place() else return ties
   own = ties_at(place.key, directory)
   if place.apartment is not none and own is [:address(_)] {
     ties + own + ties_at(place.house().key, directory)

@@ -27,18 +27,18 @@ pub fn Postings.new(rows: [Row]) -> Postings {
 }
 
 fn Postings.add(edit self, row: Row) {
-  if row.reference is some(reference) {
+  if row.reference() is some(reference) {
     edit has_address = @references.get_or_insert(name_key(reference), false)
-    if row.place is not none { has_address = true }
+    if row.place() is not none { has_address = true }
   }
 
-  if row.place is some(place) {
+  if row.place() is some(place) {
     for it in place.and_house() {
       @mentions.get_or_insert(it.key, []).push(Mention { row: row.number, address: it.in_full() })
     }
   }
 
-  if row.entry()?.fact is some(:posted(posting)) and posting.neighborhood is some(name) {
+  if row.as_written()?.fact is some(:posted(posting)) and posting.neighborhood is some(name) {
     for it in posting.place.and_house() { _ = @neighborhoods.get_or_insert(it.key, name) }
   }
 }
@@ -63,7 +63,7 @@ pub data Known { key: PlaceKey, address: Text }
 // The place that a later event's row names: the one that it spells if that's known, and otherwise
 // its building. A place is known if it's on record, or in a posting that hasn't been taken.
 pub fn Postings.place_named(self, row: Row, directory: Directory) -> Known? {
-  for it in (try row.place).and_house() {
+  for it in (try row.place()).and_house() {
     address = directory.address_at(it.key) else @awaited_address(it.key) else continue
     return Known { key: it.key, address }
   }

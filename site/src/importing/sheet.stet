@@ -1,5 +1,6 @@
 // The cells of a file to import, found by the names of their columns.
 import csv
+import unicode
 import ../forms/entries { Mistake }
 import ../rules/names
 
@@ -71,21 +72,17 @@ fn positions_in(headings: [Text]) -> Map<Column, Size> {
 
 pub fn Sheet.numbers(self) -> List<Int> { @rows.keys() }
 
-// It's empty if the file has no such column, or the row stops short of it. If the row's price is
-// taken to be split at its commas, the columns after it are looked for past its other pieces.
-pub fn Sheet.cell(self, number: Int, column: Column, is_price_split: Bool = false) -> Text {
-  cells = @rows[number]
-  var at: Int = @positions.get(column) else return ""
-  if is_price_split and @positions.get(:price) is some(price_at) and price_at < at {
-    var next = price_at + 1
-    while cells.get(next) is some(piece)
-        and piece.size == 3
-        and piece.parse_digits(10) is not none {
-      (at, next) = (at + 1, next + 1)
-    }
-  }
+pub fn Sheet.row(self, number: Int) -> Cells {
+  Cells { positions: @positions, texts: @rows[number] }
+}
 
-  csv.unescape_formula(cells.get(at) else "")
+// One row's cells as they were written, and where to find each column among them.
+pub data Cells { positions: read Map<Column, Size>, texts: List<Text> }
+
+// It's empty if the file has no such column, or the row stops short of it.
+pub fn Cells.get(self, column: Column) -> Text {
+  at = @positions.get(column) else return ""
+  unicode.trim(csv.unescape_formula(@texts.get(at) else ""))
 }
 
 // A file of just these rows, as they were written, with each one's problem in a last column. That

@@ -2,9 +2,9 @@ import ./files { elm_file, file_of }
 
 test "columns are found in any order and capitals, and others are ignored" {
   sheet = Sheet.read(" EVENT ,Notes,reference,Notes,date\nsold,x,A1,y,2027-01-15,z\nprice\n")
-  expect [Column.reference, :date, :event, :price].map(it => sheet.cell(2, it))
+  expect [Column.reference, :date, :event, :price].map(it => sheet.row(2).get(it))
     == ["A1", "2027-01-15", "sold", ""]
-  expect sheet.cell(3, :date) == ""
+  expect sheet.row(3).get(:date) == ""
 }
 
 test "a byte order mark, the line ends and the separator make no difference" {
@@ -20,7 +20,7 @@ test "a byte order mark, the line ends and the separator make no difference" {
 
 test "rows have the numbers that a spreadsheet shows, and blank ones are left out" {
   sheet = Sheet.read(file_of(["", "A1,,,,\"12 Elm\nStreet\"", ",, ,,", ",,,,,,,,,a note", `B"2`]))
-  expect sheet.numbers() == [3, 6] and sheet.cell(6, :reference) == `B"2`
+  expect sheet.numbers() == [3, 6] and sheet.row(6).get(:reference) == `B"2`
 }
 
 test "a file is refused if its columns or its rows can't be told" {
@@ -36,7 +36,7 @@ test "a file is refused if its columns or its rows can't be told" {
 }
 
 test "an apostrophe that's part of a name is kept" {
-  expect Sheet.read(file_of(["'t Hoekje"])).cell(2, :reference) == "'t Hoekje"
+  expect Sheet.read(file_of(["'t Hoekje"])).row(2).get(:reference) == "'t Hoekje"
 }
 
 test "rows are written back with their problems, in one column however often that's done" {
@@ -54,6 +54,6 @@ test "a cell that a spreadsheet would run is written safely, and reads back as i
     file = sheet.with_problems(Map.of([2], it => (it, "".text())))
     expect file.lines()[1].starts_with(`"'=1+1"`)
     sheet = Sheet.read(file)
-    expect sheet.cell(2, :reference) == "=1+1"
+    expect sheet.row(2).get(:reference) == "=1+1"
   }
 }
