@@ -3,7 +3,7 @@ import time
 import ../rules/days { Day, day_of }
 import ../rules/listing { Price }
 import ../rules/names { Name }
-import ../rules/register { Refusal }
+import ../rules/refusal { Refusal }
 
 pub data Mistake { message: Text }
 

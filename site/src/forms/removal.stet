@@ -1,6 +1,7 @@
 // Removing something asks no question, since Undo brings it back.
 import widgets/toasts
-import ../rules/register { Refusal, Register }
+import ../rules/refusal { Refusal }
+import ../rules/register { Register }
 import ../state/desk
 
 // Returns false if the register refused.

@@ -6,7 +6,8 @@ import ../rules/home { Home }
 import ../rules/listing { Asking, Event, Flaw, Listing }
 import ../rules/names { Name }
 import ../rules/references { Holder, key_of }
-import ../rules/register { Agent, Refusal, Register }
+import ../rules/refusal { Refusal }
+import ../rules/register { Agent, Register }
 import ../words/format { dollars }
 import ./directory { Directory }
 import ./postings { Postings }

@@ -7,7 +7,8 @@ import ../rules/listing { AgentId, Asking, Event, Part }
 import ../rules/names { Name, address_key, name_key }
 import ../rules/places { PlaceKey, apartment_address, apartment_key, house_key }
 import ../rules/references { Holder, key_of }
-import ../rules/register { Refusal, Register, Terms }
+import ../rules/refusal { Refusal }
+import ../rules/register { Register, Terms }
 import ./rows { Spelling, least_price, price_of }
 
 pub data Site { home: HomeId, part: Part }

@@ -3,7 +3,8 @@ import storage
 import extra/undo
 import ../rules/listing { AgentId }
 import ../rules/policy { Policy }
-import ../rules/register { Refusal, Register }
+import ../rules/refusal { Refusal }
+import ../rules/register { Register }
 import ../rules/survey
 import ../sample/town
 import ./calendar
