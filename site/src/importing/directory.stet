@@ -8,7 +8,7 @@ import ../rules/names { Name, address_key, name_key }
 import ../rules/places { PlaceKey, apartment_address, apartment_key, house_key }
 import ../rules/references { Holder, key_of }
 import ../rules/refusal { Refusal }
-import ../rules/register { Register, Terms }
+import ../rules/register { Register, Terms, refuse_taken_name }
 import ./rows { Spelling, least_price, price_of }
 
 pub data Site { home: HomeId, part: Part }
@@ -104,6 +104,7 @@ pub fn Directory.site(edit self, place: Spelling, neighborhood: Name?) -> Site {
   address = @register.homes[house].address
   key = apartment_key(address, name)
   if @places.has(key) { fail Refusal.address_taken(apartment_address(address, name)) }
+  refuse_taken_name(@register.homes[house], none, name)
   site = Site { home: house, part: :apartment(@register.add_apartment(house, name)) }
   @places[key] = [site]
   site

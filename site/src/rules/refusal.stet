@@ -8,8 +8,10 @@ pub type Refusal =
   | reference_taken(reference: Text, address: Text)
   | has_listings(Text)
   | already_ended
-  | already_sold
-  | sold_by_another
+  // Another listing's sale had ended this one. These two differ in what the editor is told to do.
+  | second_sale_while_up
+  | second_sale_after_withdrawal
+  // This sale would make another listing's the second.
   | sold_later
   | other_price(Price)
   | same_price
@@ -24,8 +26,8 @@ pub fn Refusal.message(self) -> Text {
       "A listing of {address} already has the reference {reference}."
     :has_listings(name) => "{name} has listings, and so can't be removed."
     :already_ended => "This listing has already ended."
-    :already_sold => "Another listing's sale had already ended this one. Withdraw it, so that the home isn't sold twice."
-    :sold_by_another => "Another listing's sale had already ended this one. Leave it as only withdrawn, so that the home isn't sold twice."
+    :second_sale_while_up => "Another listing's sale had already ended this one. Withdraw it, so that the home isn't sold twice."
+    :second_sale_after_withdrawal => "Another listing's sale had already ended this one. Leave it as only withdrawn, so that the home isn't sold twice."
     :sold_later => "This sale would end another listing, which is marked sold on a later day. Remove that sale first, so that the home isn't sold twice."
     :other_price(price) => "Another listing already records this sale at ${price.with_commas()}. One sale can't have two prices, so check which is right."
     :same_price => "The listing was already asking that price."

@@ -1,4 +1,8 @@
 // All that the editor has recorded. A change that would leave it inconsistent is refused.
+//
+// Each `put_` function is for the forms, and searches the whole register for a clash before it
+// adds or corrects anything. It leaves the adding to its `add_` twin, which doesn't search, since
+// its callers have to prove that there's no clash. An import calls the twins for that reason.
 import json { Json }
 import ./growth { has_grown }
 import ./home { Home, HomeId }
@@ -10,6 +14,7 @@ import ./refusal { Refusal }
 import ./repeats
 import ./stint { is_second_sale }
 
+// The changes are in the first three of these.
 part register/agents, register/homes, register/listings, register/saved, register/specs
 
 pub data Agent { key id: AgentId, name: Name, agency: Text }

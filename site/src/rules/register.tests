@@ -132,7 +132,7 @@ test "a second agent can share a sale's day, but can't sell the home again after
   second = it.register.put_listing(it.home, none, terms(it.agent, 20))
   next_owners = it.register.put_listing(it.home, none, terms(it.agent, 30))
   it.register.record(it.home, it.listing, sold(30))
-  expect it.register.record(it.home, second, sold(31)) fails Refusal.already_sold
+  expect it.register.record(it.home, second, sold(31)) fails Refusal.second_sale_while_up
   it.register.record(it.home, second, sold(30))
   it.register.record(it.home, next_owners, sold(31))
 }
@@ -170,7 +170,7 @@ test "a neighbor's sale doesn't stop an apartment's, but it does stop the whole 
 
   it.register.record(it.home, listings[0], sold(20))
   it.register.record(it.home, listings[1], sold(30))
-  expect it.register.record(it.home, it.listing, sold(25)) fails Refusal.already_sold
+  expect it.register.record(it.home, it.listing, sold(25)) fails Refusal.second_sale_while_up
 }
 
 type Flat = Int where 0 <= it <= 2

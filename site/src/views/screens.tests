@@ -48,8 +48,8 @@ fn add_listing(edit town: Author, edit rng: Rng) {
   }
 
   // A listing whose sale clashes with another's is left as it was.
-  town.list(Broker.all[rng.below(3)], ago, opening, steps) catch :already_sold
-    | :sold_by_another
+  town.list(Broker.all[rng.below(3)], ago, opening, steps) catch :second_sale_while_up
+    | :second_sale_after_withdrawal
     | :sold_later
     | :other_price(_) {}
 }

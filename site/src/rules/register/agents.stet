@@ -9,18 +9,20 @@ pub fn Register.put_agent(edit self, id: AgentId?, name: Name, agency: Str) -> A
     if is_same and id != other.id { fail Refusal.name_taken(other.name) }
   }
 
-  chosen = id else AgentId(@fresh_id())
-  @agents[chosen] = Agent { id: chosen, name, agency }
-  chosen
+  known = id else return @add_agent(name, agency: agency)
+  @agents[known] = Agent { id: known, name, agency }
+  known
 }
 
-// This and the other `add_` functions don't search the register for a clash, since their callers
-// have proved that there's none.
-pub fn Register.add_agent(edit self, name: Name) -> AgentId {
-  proved require every _, other in @agents { name_key(other.name) != name_key(name) }
+// An import knows of no agency, and then the name alone has to be new.
+pub fn Register.add_agent(edit self, name: Name, agency: Str? = none) -> AgentId {
+  proved require every _, other in @agents {
+    name_key(other.name) != name_key(name)
+      or (agency is some(own) and name_key(other.agency) != name_key(own))
+  }
 
   added = AgentId(@fresh_id())
-  @agents[added] = Agent { id: added, name, agency: "" }
+  @agents[added] = Agent { id: added, name, agency: agency else "" }
   added
 }
 

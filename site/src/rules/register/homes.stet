@@ -72,28 +72,24 @@ pub fn Register.put_apartment(
   if id is some(known) and not home.apartments.has(known) { fail Refusal.gone }
   refuse_taken_name(home, id, name)
   @refuse_taken(apartment_key(home.address, name), home_id)
-  chosen = id else ApartmentId(@fresh_id())
-  @homes[home_id].apartments[chosen] = name
-  chosen
+  known = id else return @add_apartment(home_id, name)
+  @homes[home_id].apartments[known] = name
+  known
 }
 
 pub fn Register.add_apartment(edit self, home_id: HomeId, name: Name) -> ApartmentId {
-  proved require if @homes.get(home_id) is some(it) {
-    @is_vacant(apartment_key(it.address, name), home_id)
-  }
-
+  proved require @homes.get(home_id) is some(it)
+    and is_unused_name(it, none, name)
+    and @is_vacant(apartment_key(it.address, name), home_id)
   claim has_grown(self, old self)
 
-  refuse_taken_name(@homes.get(home_id) else fail Refusal.gone, none, name)
   added = ApartmentId(@fresh_id())
   @homes[home_id].apartments[added] = name
   added
 }
 
-fn refuse_taken_name(home: Home, own: ApartmentId?, name: Name) {
-  claim if succeeds {
-    every id, taken in home.apartments { own == id or address_key(taken) != address_key(name) }
-  }
+pub fn refuse_taken_name(home: Home, own: ApartmentId?, name: Name) {
+  claim if succeeds { is_unused_name(home, own, name) }
 
   for other, taken in home.apartments {
     if own != other and address_key(taken) == address_key(name) { fail Refusal.name_taken(taken) }

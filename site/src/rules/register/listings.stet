@@ -177,7 +177,11 @@ fn refuse_second_sale(listing: Listing, home: Home) {
   for id, other in home.listings {
     if id == listing.id { continue }
     if is_second_sale(listing, other) and not (was is some(it) and is_second_sale(it, other)) {
-      fail if listing.later_sale is none { Refusal.already_sold } else { Refusal.sold_by_another }
+      fail if listing.later_sale is none {
+        Refusal.second_sale_while_up
+      } else {
+        Refusal.second_sale_after_withdrawal
+      }
     }
 
     if is_second_sale(other, listing) and not (was is some(it) and is_second_sale(other, it)) {

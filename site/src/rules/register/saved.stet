@@ -3,8 +3,8 @@ part of register
 
 pub Register is Json
 
-// A home that a backup holds twice is joined and not refused, since such backups were once
-// restored as they stood, and a browser may still have one saved.
+// A home that a backup or a browser holds twice is joined, since refusing it would lock the editor
+// out of the whole register.
 pub Register is StandIn {
   fn stand_in(self) -> Records {
     Records { agents: @agents, homes: @homes, next_id: @next_id }

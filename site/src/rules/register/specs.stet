@@ -1,18 +1,25 @@
 // The terms that the claims about a register's changes are stated in. None of this runs.
 part of register
 
+// Whether each home that `before` had still has just the same listings.
 pub spec fn Register.keeps_listings_of(self, before: Register) -> Bool {
   every id, home in before.homes { @homes.get(id)?.listings == home.listings }
 }
 
-// "2 Orchard Row, Upper flat" can be typed as a home's address, so apartments are compared too.
-// Claims spell out `house_key`, since the prover can't tell that a call of it returns.
+// Whether no home but `own` is at this place. "2 Orchard Row, Upper flat" can be typed as a home's
+// address, so apartments are compared too. Claims spell out `house_key`, since the prover can't
+// tell that a call of it returns.
 pub spec fn Register.is_vacant(self, place: PlaceKey, own: HomeId?) -> Bool {
   every id, home in @homes {
     own == id
       or (PlaceKey { address: address_key(home.address) } != place
         and every _, name in home.apartments { apartment_key(home.address, name) != place })
   }
+}
+
+// Whether no apartment of this home has this name, unless it's the one that has this id.
+pub spec fn is_unused_name(home: Home, own: ApartmentId?, name: Name) -> Bool {
+  every id, taken in home.apartments { own == id or address_key(taken) != address_key(name) }
 }
 
 // Whether no listing has this reference, unless it's the one that has this id.
