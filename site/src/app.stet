@@ -1,7 +1,7 @@
 // A register that joins a home's listings into selling efforts. Each screen is imported here.
 import calls { CallError }
 import widgets/dialog
-import ./state/unread
+import ./state/unreadable
 import ./views/agents
 import ./views/home_screen
 import ./views/homes
@@ -10,7 +10,7 @@ import ./views/market
 import ./views/neighborhoods
 
 // A saved register that can't be read is discarded only once the editor has confirmed it.
-claim before unread.discard(_) { dialog.confirm returned true }
+claim before unreadable.discard(_) { dialog.confirm returned true }
 
 view NotFound(error: CallError) at else in Layout {
   <title>"Not found · Listing Register"</title>

@@ -1,4 +1,12 @@
 // The register and the policy, which are saved in the browser, and what follows from them.
+//
+// Two things can go wrong. The register on show is *unsaved* if a reload would lose it, and a text
+// in storage is *unreadable* if it isn't a register. unreadable.stet keeps track of those texts.
+//
+// After a save fails, the register's slot keeps the change but stops hearing other tabs, so what it
+// knows of storage may be out of date. Its `set` would then erase another tab's work, whereas its
+// `change` saves only if no other tab has, and otherwise goes on failing.
+import json
 import storage
 import extra/undo
 import ../rules/listing { AgentId }
@@ -67,21 +75,6 @@ pub fn put_import(imported: Register) -> Bool {
   is_put
 }
 
-// Erases what's saved as the register, for when it can't be read. If the editor's own register is
-// on show all the same, that's saved in its place.
-pub fn erase_unreadable() {
-  own = copy @saved_register.found
-  _ = Storage.set(:unsent, register_key, none)
-  @saved_register.read_again()
-  if own is some(shown) { @saved_register.set(shown) }
-}
-
-pub fn retry_save() {
-  if @saved_register.has_failed {
-    @saved_register.change(_ => {})
-  }
-}
-
 pub fn undo_change() -> Bool {
   var restored = copy @register
   if not @history.undo(edit restored) { return false }
@@ -96,6 +89,34 @@ pub fn redo_change() -> Bool {
   true
 }
 
-// A slot that has failed to save hears no other tab. Its `set` would erase their work, but its
-// `change` goes on failing instead.
+// This isn't a `set`, so that Undo in a tab that's unsaved can't erase another tab's work.
 fn put_back(restored: Register) { @saved_register.change(it => it = restored) }
+
+// What's saved as the register, if it can't be read. This looks in storage, since another tab may
+// have replaced it without the slot hearing.
+pub fn unreadable_text() -> Text? {
+  if not @is_unreadable { return none }
+  text = try Storage.get(:unsent, register_key)
+  if json.try_decode<Register>(text) is none { text } else { none }
+}
+
+// Erases what's saved as the register, for when it can't be read. If the editor's own register is
+// on show all the same, that's saved in its place.
+pub fn erase_unreadable() {
+  own = copy @saved_register.found
+  _ = Storage.set(:unsent, register_key, none)
+  @saved_register.read_again()
+  if own is some(shown) { @saved_register.set(shown) }
+}
+
+// Tries again to save the register on show, if the last try failed.
+pub fn retry_save() {
+  if not @saved_register.has_failed { return }
+
+  // A slot copies an unreadable text aside as it saves. If it still holds one that has gone from
+  // storage, that would bring back what the editor has just discarded.
+  if @is_unreadable and unreadable_text() is none { return }
+
+  // A slot saves after any change, and an empty one is the only way to save without a `set`.
+  @saved_register.change(_ => {})
+}

@@ -13,7 +13,7 @@ import ../rules/register { Register }
 import ../state/calendar
 import ../state/desk
 import ./file_drop { FileDrop }
-import ./unsaved_notice { report }
+import ./register_actions { report_change }
 
 data Chosen { name: Text, sheet: Sheet }
 
@@ -114,7 +114,7 @@ view Preview(sheet: Sheet, on.back, on.close) {
     on.close()
     calendar.view_today()
     if was_sample { router.push("/") }
-    report(
+    report_change(
       saved: "Imported the file. Undo takes it back.",
       unsaved: "The import isn't saved, so a reload would lose it. Undo takes it back.",
     )

@@ -6,10 +6,11 @@ import widgets/shortcuts { Command }
 import widgets/toasts
 import widgets/tooltips
 import ./conflict_notice { ConflictNotice }
-import ./register_menu { RegisterMenu, SampleNotice }
+import ./register_menu { RegisterMenu }
 import ./rule_bar { RuleBar }
+import ./sample_notice { SampleNotice }
 import ./undo_buttons { UndoButtons, redo, undo }
-import ./unread_notice { UnreadNotice }
+import ./unreadable_notice { UnreadableNotice }
 import ./unsaved_notice { UnsavedNotice }
 
 type Shortcut = undo | redo
@@ -49,7 +50,7 @@ pub view Layout(children: view()) {
       <div class="row tools"><UndoButtons/><RegisterMenu/></div>
     </header>
     <main class="flow">
-      <UnreadNotice/>
+      <UnreadableNotice/>
       <UnsavedNotice/>
       <SampleNotice/>
       <ConflictNotice/>

@@ -68,14 +68,14 @@ test "discarding an unreadable register makes room, and the one on show is saved
   tab.set_storage_full(true)
   choose(tab, "Start an empty register")
   add_home(tab, "1 Elm Street", "Elmwood")
-  expect tab.count(css(".unread")) == 1 and is_warning(tab)
+  expect tab.count(css(".unreadable")) == 1 and is_warning(tab)
 
   tab.click("Discard it")
   tab.set_storage_full(false)
   tab.click("Discard")
-  expect tab.count(css(".unread")) == 0 and not is_warning(tab)
+  expect tab.count(css(".unreadable")) == 0 and not is_warning(tab)
   tab.reload()
-  expect tab.count(css(".unread")) == 0 and on_show(tab) == ["1 Elm Street"]
+  expect tab.count(css(".unreadable")) == 0 and on_show(tab) == ["1 Elm Street"]
 }
 
 test "a backup that's restored but not saved isn't reported as a plain success" {
@@ -114,10 +114,10 @@ test "a tab that isn't saved doesn't take another's register for the one that ca
   choose(other, "Start an empty register")
   add_home(other, "3 Elm Street", "Harbor")
 
-  expect tab.count(css(".unread")) == 1
+  expect tab.count(css(".unreadable")) == 1
   tab.click("Discard it")
   tab.click("Discard")
-  expect tab.count(css(".unread")) == 0 and is_warning(tab)
+  expect tab.count(css(".unreadable")) == 0 and is_warning(tab)
   other.reload()
   expect on_show(other) == ["3 Elm Street"]
 }
@@ -160,8 +160,8 @@ fn take_step(tab: BrowserTab, step: Step, name: Name) {
     }
     :undo => if not tab.is_disabled("Undo") { tab.click("Undo") }
     :redo => if not tab.is_disabled("Redo") { tab.click("Redo") }
-    :discard => if tab.count(css(".unread")) > 0 {
-      tab.click(css(".unread:first-child button", text: "Discard it"))
+    :discard => if tab.count(css(".unreadable")) > 0 {
+      tab.click(css(".unreadable:first-child button", text: "Discard it"))
       tab.click("Discard")
     }
     :reload => tab.reload()

@@ -23,15 +23,15 @@ fn start_empty(tab: BrowserTab) {
 // What each warning's button downloads.
 fn offered(tab: BrowserTab) -> List<Text> {
   before = tab.downloads().size
-  for at in 1..=tab.count(css(".unread")) {
-    tab.click(css(".unread:nth-child({at}) button", text: "Download it"))
+  for at in 1..=tab.count(css(".unreadable")) {
+    tab.click(css(".unreadable:nth-child({at}) button", text: "Download it"))
   }
 
   tab.downloads()[before..].map(it => it.text())
 }
 
 fn discard(tab: BrowserTab) {
-  tab.click(css(".unread:first-child button", text: "Discard it"))
+  tab.click(css(".unreadable:first-child button", text: "Discard it"))
   tab.click("Discard")
 }
 
@@ -44,10 +44,10 @@ test "it's offered through changes and reloads, until it's discarded" {
   tab = open_with(damaged)
   expect tab.has_text(role(:alert), "so this is the sample town") and offered(tab) == [damaged]
   start_empty(tab)
-  expect tab.texts(css(".unread p")) == [neutral_warning]
+  expect tab.texts(css(".unreadable p")) == [neutral_warning]
   add_home(tab, "1 Elm Street", "Elmwood")
   tab.reload()
-  expect tab.texts(css(".unread p")) == [neutral_warning] and offered(tab) == [damaged]
+  expect tab.texts(css(".unreadable p")) == [neutral_warning] and offered(tab) == [damaged]
 
   tab.click("Discard it")
   tab.click("Cancel")
@@ -90,9 +90,9 @@ test "a later one doesn't take an earlier one's place, and each is discarded by 
   // Chromium drops the downloads in a burst after the tenth, so the page is reloaded for each.
   for left in reverse 0..texts.size {
     tab.reload()
-    tab.click(css(".unread:first-child button", text: "Download it"))
+    tab.click(css(".unreadable:first-child button", text: "Download it"))
     discard(tab)
-    expect tab.count(css(".unread")) == left
+    expect tab.count(css(".unreadable")) == left
   }
 
   expect tab.downloads().map(it => it.text()).sorted() == texts.sorted()
@@ -103,7 +103,7 @@ test "the editor's own register stays on show, and is saved again, if it's damag
   start_empty(tab)
   add_home(tab, "1 Elm Street", "Elmwood")
   tab.store(:unsent, "register", damaged)
-  expect tab.texts(css(".unread p")) == [neutral_warning] and offered(tab) == [damaged]
+  expect tab.texts(css(".unreadable p")) == [neutral_warning] and offered(tab) == [damaged]
   discard(tab)
   tab.reload()
   expect offered(tab).is_empty() and addresses(tab) == ["1 Elm Street"]
@@ -113,7 +113,7 @@ test "it isn't lost when there's no room to copy it" {
   tab = open_with(damaged)
   tab.set_storage_full(true)
   start_empty(tab)
-  expect tab.texts(css(".unread p")) == [neutral_warning] and offered(tab) == [damaged]
+  expect tab.texts(css(".unreadable p")) == [neutral_warning] and offered(tab) == [damaged]
   tab.reload()
   expect offered(tab) == [damaged]
 }

@@ -3,11 +3,11 @@ import browser
 import widgets/dialog
 import widgets/toasts
 import ../state/desk
-import ../state/unread
+import ../state/unreadable
 
-pub view UnreadNotice() {
-  for at, saved in unread.found key at {
-    <div class="alert danger unread" role="alert">
+pub view UnreadableNotice() {
+  for at, saved in unreadable.found key at {
+    <div class="alert danger unreadable" role="alert">
       <div class="stack">
         <p>
           if saved.is_current and desk.is_sample {
@@ -39,6 +39,6 @@ action ask_to_discard(text: Text) {
   )
   if not is_sure { return }
 
-  unread.discard(text)
+  unreadable.discard(text)
   toasts.show("Discarded the register that couldn't be read.")
 }

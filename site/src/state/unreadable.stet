@@ -1,16 +1,15 @@
 // Saved registers that can't be read, which are kept until the editor discards them.
-import json
 import storage
-import ../rules/register { Register }
 import ./desk { register_key }
 
 // Before the slot saves over such a text, it copies it to this key, or to this key and a number.
+// Stet chooses that name.
 const copy_key = "{register_key}.unread"
 
 // `is_current` says that nothing has been saved over it yet.
-pub data Unread { text: Text, is_current: Bool }
+pub data Unreadable { text: Text, is_current: Bool }
 
-pub var found: List<Unread> = []
+pub var found: List<Unreadable> = []
 
 live other_tabs = storage.watch(register_key, on.outside_change: look_again())
 
@@ -24,30 +23,22 @@ fn copy_keys() -> List<Text> {
   Storage.keys(:unsent).filter(key => key.starts_with(copy_key))
 }
 
-// The text is read again, since a slot that has failed to save doesn't hear another tab replace it.
-fn current_text() -> Text? {
-  if not desk.is_unreadable { return none }
-  text = try Storage.get(:unsent, register_key)
-  if json.try_decode<Register>(text) is none { text } else { none }
-}
-
 fn look_again() {
-  current = current_text()
+  current = desk.unreadable_text()
   texts = [copy current] + copy_keys().map(key => Storage.get(:unsent, key))
   @found = Set.of(texts.filter_map(it => it))
     .keys()
-    .map(text => Unread { text, is_current: text == current })
+    .map(text => Unreadable { text, is_current: text == current })
 }
 
 // This goes by the text and not by its key, since another tab may have saved meanwhile.
 pub fn discard(text: Str) {
-  if current_text() == text { desk.erase_unreadable() }
+  if desk.unreadable_text() == text { desk.erase_unreadable() }
   for key in copy_keys() {
     if Storage.get(:unsent, key) == text { _ = Storage.set(:unsent, key, none) }
   }
 
-  // There may be room now. But a slot that still holds this text would only set it aside again.
-  is_stale = desk.is_unreadable and current_text() is none
-  if not is_stale { desk.retry_save() }
+  // That may have made room for a register that's unsaved.
+  desk.retry_save()
   look_again()
 }
