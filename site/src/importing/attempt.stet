@@ -13,7 +13,7 @@ import ./directory { Directory }
 import ./postings { Postings }
 import ./rows { Entry, Fact, Posting, Row, least_price, price_of }
 
-pub type Outcome =
+pub type RowOutcome =
   | new_listing
   | new_reference
   | new_event
@@ -22,10 +22,10 @@ pub type Outcome =
   // Another row's problem keeps it out.
   | held_back
 
-pub fn Outcome.is_held(self) -> Bool { self is :problem(_) | :held_back }
+pub fn RowOutcome.is_held(self) -> Bool { self is :problem(_) | :held_back }
 
 // There's an outcome for each row, in the same order.
-pub data Attempt { register: Register, outcomes: List<Outcome> }
+pub data Attempt { register: Register, outcomes: List<RowOutcome> }
 
 // Whether a listing has the row's reference, and already says all that the row does.
 pub spec fn is_in(row: Row, register: Register) -> Bool {
@@ -48,7 +48,7 @@ pub fn take_rows(start: Directory, rows: [Row]) -> Attempt {
     identical(result.register, start.register)
   }
 
-  var directory = copy start, postings = Postings(rows), outcomes = List<Outcome>()
+  var directory = copy start, postings = Postings(rows), outcomes = List<RowOutcome>()
   for row in rows {
     invariant has_grown(directory.register, start.register)
     invariant if rows.all(it => is_in(it, start.register)) { identical(directory, start) }
@@ -56,8 +56,8 @@ pub fn take_rows(start: Directory, rows: [Row]) -> Attempt {
     spec before = directory.register
     outcome = take_row(edit directory, row, postings) catch failure {
       match failure {
-        Mistake(mistake) => Outcome.problem(mistake.message)
-        Refusal(refusal) => Outcome.problem(refusal.message())
+        Mistake(mistake) => RowOutcome.problem(mistake.message)
+        Refusal(refusal) => RowOutcome.problem(refusal.message())
       }
     }
 
@@ -76,7 +76,7 @@ pub fn take_rows(start: Directory, rows: [Row]) -> Attempt {
   Attempt { register: directory.register, outcomes }
 }
 
-fn take_row(edit directory: Directory, row: Row, postings: Postings) -> Outcome {
+fn take_row(edit directory: Directory, row: Row, postings: Postings) -> RowOutcome {
   claim has_grown(directory.register, old directory.register)
   claim if is_in(row, old directory.register) { identical(directory, old directory) }
 
@@ -151,26 +151,26 @@ fn post(
   reference: Name,
   posting: Posting,
   postings: Postings,
-) -> Outcome {
+) -> RowOutcome {
   proved require posting.opening.price >= least_price
   claim has_grown(directory.register, old directory.register)
 
   Posting { place, opening, .. } = posting
-  site = directory.site(place, postings.neighborhood(place))
-  spec with_site = directory.register
+  place_id = directory.place(place, postings.neighborhood(place))
+  spec with_place = directory.register
   agent = directory.agent(posting.agent)
   spec with_agent = directory.register
-  proof growth_adds_up(old directory.register, with_site, with_agent)
+  proof growth_adds_up(old directory.register, with_place, with_agent)
 
-  fitting = directory.register.homes[site.home].listings.values().filter(it => {
+  fitting = directory.register.homes[place_id.home].listings.values().filter(it => {
     it.reference is none
-      and it.part == site.part
+      and it.part == place_id.part
       and it.agent == agent
       and it.posted() == opening.day
   })
 
   typed = fitting.min_by(it => Int(it.id)) else {
-    directory.add_listing(site, agent, opening, reference)
+    directory.add_listing(place_id, agent, opening, reference)
     return :new_listing
   }
 
@@ -178,7 +178,7 @@ fn post(
     return :problem("The register has this listing as posted at {dollars(typed.opening.price)}.")
   }
 
-  directory.add_reference(Holder { home: site.home, listing: typed.id }, reference)
+  directory.add_reference(Holder { home: place_id.home, listing: typed.id }, reference)
   :new_reference
 }
 
@@ -189,7 +189,7 @@ fn already_posted(directory: Directory, holder: Holder, reference: Str) -> Text 
   "{reference} is already posted for {home.full_address(listing.part)} by {agent.name}, on {date_of(listing.posted())} at {dollars(listing.opening.price)}. A relisting needs its own reference."
 }
 
-fn record(edit directory: Directory, holder: Holder, event: Event) -> Outcome {
+fn record(edit directory: Directory, holder: Holder, event: Event) -> RowOutcome {
   proved require if price_of(event) is some(price) { price >= least_price }
   claim has_grown(directory.register, old directory.register)
 

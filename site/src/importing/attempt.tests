@@ -6,7 +6,7 @@ import ./rows { rows_of }
 import ./sheet { Sheet }
 
 // The outcomes are in the order of the file's rows.
-fn take_file(edit register: Register, file: Str) -> List<Outcome> {
+fn take_file(edit register: Register, file: Str) -> List<RowOutcome> {
   rows = rows_of(Sheet.read(file), today)
   tried = take_rows(Directory(register), rows)
   outcomes = tried.outcomes
@@ -14,7 +14,7 @@ fn take_file(edit register: Register, file: Str) -> List<Outcome> {
   List.filled_by(rows.size, at => at).sorted_by(at => rows[at].number).map(at => copy outcomes[at])
 }
 
-fn after_elm(rows: [Str]) -> List<Outcome> {
+fn after_elm(rows: [Str]) -> List<RowOutcome> {
   var register = Register()
   _ = take_file(edit register, elm_file())
   take_file(edit register, file_of(rows))
@@ -22,18 +22,18 @@ fn after_elm(rows: [Str]) -> List<Outcome> {
 
 test "a row is skipped if it's on record or repeats the price, and otherwise goes in" {
   (row, outcome) = each(
-    ("a1,2026-10-01,posted,500k,12 ELM ST,,Harbor,ann lee", Outcome.skipped),
-    ("A1,2026-10-01,price,500k", Outcome.skipped),
-    ("A1,2026-10-31,price,500k", Outcome.skipped),
-    ("A1,2026-12-01,price,480k", Outcome.skipped),
-    ("A1,2026-10-31,price,480k", Outcome.new_event),
-    ("A1,2026-11-02,price,500k", Outcome.new_event),
-    ("A1,2026-11-20,fell through,,,,,,2026-11-10", Outcome.skipped),
-    ("A1,2026-11-21,fell through,,,,,,2026-11-10", Outcome.new_event),
-    ("A1,2026-11-20,fell through,,,,,,2026-11-11", Outcome.new_event),
-    ("A1,2026-12-01,withdrawn", Outcome.skipped),
-    ("A1,2026-12-01,sold,470k", Outcome.new_event),
-    ("C3,2026-10-01,posted,500k,12 Elm Street,,,Ann Lee", Outcome.new_listing),
+    ("a1,2026-10-01,posted,500k,12 ELM ST,,Harbor,ann lee", RowOutcome.skipped),
+    ("A1,2026-10-01,price,500k", RowOutcome.skipped),
+    ("A1,2026-10-31,price,500k", RowOutcome.skipped),
+    ("A1,2026-12-01,price,480k", RowOutcome.skipped),
+    ("A1,2026-10-31,price,480k", RowOutcome.new_event),
+    ("A1,2026-11-02,price,500k", RowOutcome.new_event),
+    ("A1,2026-11-20,fell through,,,,,,2026-11-10", RowOutcome.skipped),
+    ("A1,2026-11-21,fell through,,,,,,2026-11-10", RowOutcome.new_event),
+    ("A1,2026-11-20,fell through,,,,,,2026-11-11", RowOutcome.new_event),
+    ("A1,2026-12-01,withdrawn", RowOutcome.skipped),
+    ("A1,2026-12-01,sold,470k", RowOutcome.new_event),
+    ("C3,2026-10-01,posted,500k,12 Elm Street,,,Ann Lee", RowOutcome.new_listing),
   )
 
   expect after_elm([row]) == [outcome]
@@ -76,7 +76,7 @@ test "a withdrawal is skipped from the day of its sale, and can't be added befor
   outcomes = take_file(edit register, elm_file(more: ["B2,2027-02-26,withdrawn", sale]))
   expect outcomes[5..] == [:skipped, :new_event]
 
-  sold = Outcome.problem("This listing is already sold, on 2027-02-26 for $470,000.")
+  sold = RowOutcome.problem("This listing is already sold, on 2027-02-26 for $470,000.")
   later = file_of([sale, "B2,2027-02-25,withdrawn", "B2,2027-02-26,sold,407k"])
   expect take_file(edit register, later) == [:skipped, sold, sold]
 }

@@ -3,23 +3,21 @@
 import ../forms/entries { Mistake }
 import ../rules/growth { has_grown }
 import ../rules/home { Home, HomeId }
-import ../rules/listing { AgentId, Asking, Event, Part }
+import ../rules/listing { AgentId, Asking, Event }
 import ../rules/names { Name, address_key, name_key }
-import ../rules/places { PlaceKey, apartment_address, apartment_key, house_key }
+import ../rules/places { PlaceId, PlaceKey, PlaceName, apartment_address, apartment_key, house_key }
 import ../rules/references { Holder, key_of }
 import ../rules/refusal { Refusal }
 import ../rules/register { Register, Terms, refuse_taken_name }
-import ./rows { Spelling, least_price, price_of }
+import ./rows { least_price, price_of }
 
-pub data Site { home: HomeId, part: Part }
-
-// Each Map is by the key that its names are compared by. A place has several sites only if a
+// Each Map is by the key that its names are compared by. A place has several ids only if a
 // backup entered it twice.
 pub type Directory {
   pub readonly register: Register,
   agents: Map<Text, List<AgentId>>,
   neighborhoods: Map<Text, Name>,
-  places: Map<PlaceKey, List<Site>>,
+  places: Map<PlaceKey, List<PlaceId>>,
   holders: Map<Text, Holder>,
 }
   // A name that isn't found here is new to the register, so the forms would accept it.
@@ -28,7 +26,7 @@ pub type Directory {
   claim references.are_indexed(@register.homes, @holders)
   claim references.are_held(@register.homes, @holders)
 
-spec fn is_listed(home: Home, places: Map<PlaceKey, List<Site>>) -> Bool {
+spec fn is_listed(home: Home, places: Map<PlaceKey, List<PlaceId>>) -> Bool {
   places.has(PlaceKey { address: address_key(home.address) })
     and every _, name in home.apartments { places.has(apartment_key(home.address, name)) }
 }
@@ -39,7 +37,7 @@ pub fn Directory.new(take register: Register) -> Directory {
   var agents = Map<Text, List<AgentId>>()
   for id, agent in register.agents { agents.get_or_insert(name_key(agent.name), []).push(id) }
 
-  var neighborhoods = Map<Text, Name>(), places = Map<PlaceKey, List<Site>>()
+  var neighborhoods = Map<Text, Name>(), places = Map<PlaceKey, List<PlaceId>>()
   for _, home in register.homes {
     invariant every done, it in register.homes { _rest.has(done) or is_listed(it, places) }
 
@@ -51,27 +49,27 @@ pub fn Directory.new(take register: Register) -> Directory {
   Directory { register, agents, neighborhoods, places, holders }
 }
 
-fn list_places(edit places: Map<PlaceKey, List<Site>>, home: Home) {
+fn list_places(edit places: Map<PlaceKey, List<PlaceId>>, home: Home) {
   claim is_listed(home, places)
   claim every key, _ in old places { places.has(key) }
 
-  places.get_or_insert(house_key(home.address), []).push(Site { home: home.id, part: :whole })
+  places.get_or_insert(house_key(home.address), []).push(PlaceId { home: home.id, part: :whole })
   for id, name in home.apartments {
     key = apartment_key(home.address, name)
-    places.get_or_insert(key, []).push(Site { home: home.id, part: :apartment(id) })
+    places.get_or_insert(key, []).push(PlaceId { home: home.id, part: :apartment(id) })
   }
 }
 
 pub fn Directory.holder(self, reference: Name) -> Holder? { @holders.get(try key_of(reference)) }
 
 pub fn Directory.homes_at(self, place: PlaceKey) -> List<HomeId> {
-  sites = @places.get(place) else return []
-  sites.map(it => it.home)
+  ids = @places.get(place) else return []
+  ids.map(it => it.home)
 }
 
 pub fn Directory.address_at(self, place: PlaceKey) -> Text? {
-  site = (try @places.get(place))[0]
-  @register.homes[site.home].full_address(site.part)
+  id = (try @places.get(place))[0]
+  @register.homes[id.home].full_address(id.part)
 }
 
 // Finds the agent, or else adds them.
@@ -94,51 +92,51 @@ pub fn Directory.agent(edit self, name: Name) -> AgentId {
 }
 
 // Finds the home or the apartment, or else adds it.
-pub fn Directory.site(edit self, place: Spelling, neighborhood: Name?) -> Site {
+pub fn Directory.place(edit self, place: PlaceName, neighborhood: Name?) -> PlaceId {
   claim has_grown(@register, old @register)
 
   house = @house(place, neighborhood)
-  if @find(place) is some(site) { return site }
+  if @find(place) is some(id) { return id }
 
   name = place.apartment else panic("a whole house has been found by now")
   address = @register.homes[house].address
   key = apartment_key(address, name)
   if @places.has(key) { fail Refusal.address_taken(apartment_address(address, name)) }
   refuse_taken_name(@register.homes[house], none, name)
-  site = Site { home: house, part: :apartment(@register.add_apartment(house, name)) }
-  @places[key] = [site]
-  site
+  added = PlaceId { home: house, part: :apartment(@register.add_apartment(house, name)) }
+  @places[key] = [added]
+  added
 }
 
 // The home that this place is in, which is added if need be.
-fn Directory.house(edit self, place: Spelling, neighborhood: Name?) -> HomeId {
+fn Directory.house(edit self, place: PlaceName, neighborhood: Name?) -> HomeId {
   claim has_grown(@register, old @register)
 
-  if @find(place) is some(site) { return site.home }
-  if @find(place.house()) is some(site) {
-    if site.part == :whole { return site.home }
-    fail Refusal.address_taken(@register.homes[site.home].full_address(site.part))
+  if @find(place) is some(id) { return id.home }
+  if @find(place.house()) is some(id) {
+    if id.part == :whole { return id.home }
+    fail Refusal.address_taken(@register.homes[id.home].full_address(id.part))
   }
 
   typed = neighborhood else fail Mistake { message: "Enter the neighborhood of this new home." }
   area = copy @neighborhoods.get_or_insert(name_key(typed), typed)
   added = @register.add_home(place.address, area)
-  @places[house_key(place.address)] = [Site { home: added, part: :whole }]
+  @places[house_key(place.address)] = [PlaceId { home: added, part: :whole }]
   added
 }
 
-fn Directory.find(self, place: Spelling) -> Site? {
-  sites = try @places.get(place.key)
-  if sites.any(it => it.home != sites[0].home) {
+fn Directory.find(self, place: PlaceName) -> PlaceId? {
+  ids = try @places.get(place.key)
+  if ids.any(it => it.home != ids[0].home) {
     fail Mistake { message: "{place.in_full()} is in the register twice. Put that right first." }
   }
 
-  sites[0]
+  ids[0]
 }
 
 pub fn Directory.add_listing(
   edit self,
-  site: Site,
+  place: PlaceId,
   agent: AgentId,
   opening: Asking,
   reference: Name,
@@ -148,10 +146,10 @@ pub fn Directory.add_listing(
   claim has_grown(@register, old @register)
   claim if fails { identical(@register, old @register) }
 
-  listing = @register.add_listing(site.home, Terms { agent, part: site.part, opening, reference })
+  listing = @register.add_listing(place.home, Terms { agent, part: place.part, opening, reference })
   prove every at, home in @register.homes {
     every id, it in home.listings {
-      if at == site.home and id == listing {
+      if at == place.home and id == listing {
         key_of(it.reference) == key_of(reference)
       } else {
         if key_of(it.reference) is some(key) {
@@ -161,7 +159,7 @@ pub fn Directory.add_listing(
     }
   }
 
-  if key_of(reference) is some(key) { @holders[key] = Holder { home: site.home, listing } }
+  if key_of(reference) is some(key) { @holders[key] = Holder { home: place.home, listing } }
 }
 
 pub fn Directory.add_reference(edit self, holder: Holder, reference: Name) {

@@ -13,38 +13,38 @@ test "an agent is found by name alone, unless two share it" {
 }
 
 test "the two ways to spell an apartment are one place, whichever comes first" {
-  (joined, split) = (Spelling("7 Quay St #2"), Spelling("7 Quay Street", apartment: "Apt 2"))
+  (joined, split) = (PlaceName("7 Quay St #2"), PlaceName("7 Quay Street", apartment: "Apt 2"))
   (first, second, shown) =
     each((joined, split, "7 Quay St #2"), (split, joined, "7 Quay Street, Apt 2"))
   var directory = Directory(Register())
-  site = directory.site(first, "Harbor")
+  id = directory.place(first, "Harbor")
   if each(true, false) { directory = Directory(directory.register) }
-  expect directory.site(second, none) == site
-  expect directory.register.homes.map((_, home) => home.full_address(site.part)) == [shown]
+  expect directory.place(second, none) == id
+  expect directory.register.homes.map((_, home) => home.full_address(id.part)) == [shown]
 }
 
 test "a new home needs a neighborhood, which keeps the spelling that it has" {
   var directory = Directory(Register())
-  expect problem_with(() => _ = directory.site(Spelling("1 Dock Road"), none))
+  expect problem_with(() => _ = directory.place(PlaceName("1 Dock Road"), none))
     == "Enter the neighborhood of this new home."
-  _ = directory.site(Spelling("1 Dock Road"), "Old Town")
-  _ = directory.site(Spelling("1 Dock Rd", apartment: "Attic"), "Harbor")
+  _ = directory.place(PlaceName("1 Dock Road"), "Old Town")
+  _ = directory.place(PlaceName("1 Dock Rd", apartment: "Attic"), "Harbor")
   directory = Directory(directory.register)
-  _ = directory.site(Spelling("2 Dock Road"), "old town")
+  _ = directory.place(PlaceName("2 Dock Road"), "old town")
   expect directory.register.homes.size == 2 and directory.register.neighborhoods() == ["Old Town"]
 }
 
 test "an apartment isn't made a home, and a place that's entered twice isn't guessed at" {
   var directory = Directory(Register())
-  _ = directory.site(Spelling("7 Quay Street", apartment: "Apt 2"), "Harbor")
-  _ = directory.site(Spelling("9 Quay Street"), "Harbor")
-  expect directory.site(
-    Spelling("7 Quay St #2", apartment: "Attic"),
+  _ = directory.place(PlaceName("7 Quay Street", apartment: "Apt 2"), "Harbor")
+  _ = directory.place(PlaceName("9 Quay Street"), "Harbor")
+  expect directory.place(
+    PlaceName("7 Quay St #2", apartment: "Attic"),
     "Harbor",
   ) fails Refusal.address_taken("7 Quay Street, Apt 2")
 
   twice = json.encode(directory.register).replace("9 Quay Street", "7 Quay St #2")
   directory = Directory(json.decode<Register>(twice))
-  expect problem_with(() => _ = directory.site(Spelling("7 Quay St Unit 2"), none))
+  expect problem_with(() => _ = directory.place(PlaceName("7 Quay St Unit 2"), none))
     == "7 Quay St Unit 2 is in the register twice. Put that right first."
 }

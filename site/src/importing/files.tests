@@ -1,4 +1,4 @@
-// The ticket's files, which the tests of importing share.
+// Files that the tests of importing share.
 pub const first_row = "Reference,Date,Event,Price,Address,Apartment,Neighborhood,Agent,Accepted"
 
 pub fn file_of(rows: [Str]) -> Text { "{first_row}\n{rows.join("\n")}\n" }

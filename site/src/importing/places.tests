@@ -2,40 +2,41 @@
 // out here, so that no mistake in the page's own comparison is shared.
 import ../rules/conflicts { conflicts_in }
 import ../rules/names { Name, address_key }
+import ../rules/places { PlaceName }
 import ../rules/register { Register }
 import ../views/small_town { today }
 import ./files { file_of }
 import ./plan { plan_import }
-import ./rows { Spelling, rows_of }
+import ./rows { rows_of }
 import ./sheet { Sheet }
 
 // Each inner list has the spellings of one place.
-fn places() -> List<List<Spelling>> {
-  var all: List<List<Spelling>> = [
-    [Spelling("1 King St", apartment: "E"), Spelling("1 King Street", apartment: "east")],
-    [Spelling("1 King St East"), Spelling("1 King Street, E.")],
-    [Spelling("1 King St", apartment: "West 2"), Spelling("1 King St.", apartment: "W. 2")],
-    [Spelling("1 King St West", apartment: "2"), Spelling("1 King St W 2")],
-    [Spelling("1 King St", apartment: "S Apt 2"), Spelling("1 King St", apartment: "South #2")],
-    [Spelling("1 King St South", apartment: "Apt 2"), Spelling("1 King St S #2")],
-    [Spelling("4 King St N", apartment: "E")],
-    [Spelling("4 King St", apartment: "N.E.")],
+fn places() -> List<List<PlaceName>> {
+  var all: List<List<PlaceName>> = [
+    [PlaceName("1 King St", apartment: "E"), PlaceName("1 King Street", apartment: "east")],
+    [PlaceName("1 King St East"), PlaceName("1 King Street, E.")],
+    [PlaceName("1 King St", apartment: "West 2"), PlaceName("1 King St.", apartment: "W. 2")],
+    [PlaceName("1 King St West", apartment: "2"), PlaceName("1 King St W 2")],
+    [PlaceName("1 King St", apartment: "S Apt 2"), PlaceName("1 King St", apartment: "South #2")],
+    [PlaceName("1 King St South", apartment: "Apt 2"), PlaceName("1 King St S #2")],
+    [PlaceName("4 King St N", apartment: "E")],
+    [PlaceName("4 King St", apartment: "N.E.")],
   ]
 
   points: List<Name> = ["North", "NW", "se", "Southwest", "North–East", "NNE", "west-southwest"]
   for name in points {
-    all.extend([[Spelling("2 King St", apartment: name)], [Spelling("2 King St {name}")]])
+    all.extend([[PlaceName("2 King St", apartment: name)], [PlaceName("2 King St {name}")]])
   }
 
   others: List<Name> = ["Apt E", "E2", "E-1", "Eastside", "New wing", "Flat North", "NS"]
   for name in others {
-    all.push([Spelling("3 King St", apartment: name), Spelling("3 King St {name}")])
+    all.push([PlaceName("3 King St", apartment: name), PlaceName("3 King St {name}")])
   }
 
   all
 }
 
-data Pair { first: Spelling, second: Spelling, are_one: Bool }
+data Pair { first: PlaceName, second: PlaceName, are_one: Bool }
 
 fn each_pair() -> Pair {
   all = places()
@@ -51,7 +52,7 @@ fn import_into(register: Register, rows: [Str]) -> Register {
 }
 
 // Its neighborhood is named for its reference.
-fn posting(reference: Str, place: Spelling) -> Text {
+fn posting(reference: Str, place: PlaceName) -> Text {
   "{reference},2027-02-01,posted,300k,\"{place.address}\",{place.apartment else ""},{reference},Ann"
 }
 
@@ -69,7 +70,7 @@ test "two postings share a history just when they're for one place" {
   }
 }
 
-fn type_in(edit register: Register, place: Spelling) {
+fn type_in(edit register: Register, place: PlaceName) {
   apartment = place.apartment else {
     _ = register.put_home(none, place.address, "Harbor")
     return

@@ -5,13 +5,13 @@ import ../rules/home { HomeId }
 import ../rules/names { name_key }
 import ../rules/places { PlaceKey }
 import ../rules/register { Register }
-import ./attempt { Outcome, is_in, take_rows }
+import ./attempt { RowOutcome, is_in, take_rows }
 import ./directory { Directory }
 import ./postings { Postings }
 import ./rows { Row }
 
 // There's an outcome for each row, by its number.
-pub data Plan { register: Register, outcomes: Map<Int, Outcome> }
+pub data Plan { register: Register, outcomes: Map<Int, RowOutcome> }
 
 pub spec fn Plan.takes(self, row: Row) -> Bool {
   @outcomes.get(row.number) is some(outcome) and not outcome.is_held()
@@ -40,7 +40,7 @@ pub fn plan_import(register: Register, rows: [Row]) -> Plan {
   start = Directory(register)
   postings = Postings(rows)
   ties = rows.map(row => ties_of(row, start, postings))
-  var held = Set<Tie>(), outcomes = Map<Int, Outcome>()
+  var held = Set<Tie>(), outcomes = Map<Int, RowOutcome>()
   for row in rows { outcomes[row.number] = :held_back }
 
   // An attempt that has a problem is thrown away, so what's held back leaves no trace.

@@ -1,8 +1,8 @@
 // What a file's "posted" rows say, which its other rows are matched against.
 import ../rules/names { Name, name_key }
-import ../rules/places { PlaceKey }
+import ../rules/places { PlaceKey, PlaceName }
 import ./directory { Directory }
-import ./rows { Row, Spelling }
+import ./rows { Row }
 
 // A posting of a place, or of one of its apartments.
 data Mention { row: Int, address: Text }
@@ -54,7 +54,7 @@ pub fn Postings.has_address_for(self, reference: Name) -> Bool {
 }
 
 // The neighborhood for a new home at this place.
-pub fn Postings.neighborhood(self, place: Spelling) -> Name? {
+pub fn Postings.neighborhood(self, place: PlaceName) -> Name? {
   @neighborhoods.get(place.house().key) else @neighborhoods.get(place.key)
 }
 

@@ -1,7 +1,7 @@
 // What the editor is shown of an import before confirming it.
 import fields
 import ../rules/register { Register }
-import ./attempt { Outcome }
+import ./attempt { RowOutcome }
 import ./plan { Plan }
 import ./sheet { Sheet }
 
@@ -32,7 +32,9 @@ pub fn left_out(plan: Plan) -> List<Figure> {
   ]
 }
 
-fn rows_with(outcome: Outcome, plan: Plan) -> Int { plan.outcomes.count((_, it) => it == outcome) }
+fn rows_with(outcome: RowOutcome, plan: Plan) -> Int {
+  plan.outcomes.count((_, it) => it == outcome)
+}
 
 fn apartments_in(register: Register) -> Int {
   register.homes.map((_, home) => home.apartments.size).sum()

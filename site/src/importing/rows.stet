@@ -3,8 +3,8 @@ import time
 import ../forms/entries { Mistake, parse_price, read_day, read_name, read_price }
 import ../rules/days { Day }
 import ../rules/listing { Asking, Ending, Event, FallenOffer, Price }
-import ../rules/names { Name, address_key }
-import ../rules/places { PlaceKey, apartment_address, apartment_key, house_key }
+import ../rules/names { Name }
+import ../rules/places { PlaceName }
 import ../words/format { dollars }
 import ./sheet { Cells, Sheet }
 
@@ -18,37 +18,10 @@ pub table Kind | word: Str {
   withdrawn    | "withdrawn"
 }
 
-// A home or an apartment, as a row spells it. Its key is slow to work out, and is often needed.
-pub type Spelling {
-  pub readonly address: Name,
-  pub readonly apartment: Name?,
-  pub readonly key: PlaceKey,
-}
-  claim if @apartment is none { @key == PlaceKey { address: address_key(@address) } }
-
-pub fn Spelling.new(address: Name, apartment: Name? = none) -> Spelling {
-  key = if apartment is some(name) { apartment_key(address, name) } else { house_key(address) }
-  Spelling { address, apartment, key }
-}
-
-pub fn Spelling.in_full(self) -> Text {
-  if @apartment is some(name) { apartment_address(@address, name) } else { @address }
-}
-
-// Just what the Address cell says.
-pub fn Spelling.house(self) -> Spelling {
-  if @apartment is none { self } else { Spelling(@address) }
-}
-
-// The place itself, and then its house if it's an apartment.
-pub fn Spelling.and_house(self) -> List<Spelling> {
-  if @apartment is none { [copy self] } else { [copy self, @house()] }
-}
-
-pub data Posting { place: Spelling, neighborhood: Name?, agent: Name, opening: Asking }
+pub data Posting { place: PlaceName, neighborhood: Name?, agent: Name, opening: Asking }
 
 // A later event needn't give a place. If it does, that's checked against its listing's.
-pub type Fact = posted(Posting) | later(Event, place: Spelling?)
+pub type Fact = posted(Posting) | later(Event, place: PlaceName?)
 
 pub fn Fact.price(self) -> Price? {
   match self {
@@ -71,7 +44,7 @@ pub data Entry { reference: Name, day: Day, fact: Fact }
 pub data Fault {
   reason: Text,
   reference: Name?,
-  likely_place: Spelling?,
+  likely_place: PlaceName?,
   // What the row says if a price that's too low is taken at its word. Never record it, since its
   // cells may have moved.
   as_written: Entry? = none,
@@ -93,7 +66,7 @@ pub fn Row.reference(self) -> read Name? {
 }
 
 // The place to go by in finding which home the row is for.
-pub fn Row.place(self) -> read Spelling? {
+pub fn Row.place(self) -> read PlaceName? {
   match @reading {
     :sound(entry) => match entry.fact {
       :posted(posting) => posting.place
@@ -138,9 +111,9 @@ fn fault_in(cells: Cells, reason: Str) -> Fault {
   Fault { reason, reference: names.tidy(cells.get(:reference)), likely_place: read_place(cells) }
 }
 
-fn read_place(cells: Cells) -> Spelling? {
+fn read_place(cells: Cells) -> PlaceName? {
   address = try names.tidy(cells.get(:address))
-  Spelling(address, apartment: names.tidy(cells.get(:apartment)))
+  PlaceName(address, apartment: names.tidy(cells.get(:apartment)))
 }
 
 fn read_entry(cells: Cells, kind: Kind?, today: Day) -> Entry {

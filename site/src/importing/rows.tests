@@ -5,11 +5,11 @@ import ./files { elm_file, file_of }
 fn reading_of(row: Str) -> Reading { rows_of(Sheet.read(file_of([row])), today)[0].reading }
 
 test "each event is read from the cells that it needs, and no others" {
-  (row, event, place) = each<(Str, Event, Spelling?)>(
+  (row, event, place) = each<(Str, Event, PlaceName?)>(
     (
       " A1 , 2027-03-01 ,PRICE, $480k ,x,y,z,z,z",
       repriced(today, 480_000),
-      Spelling("x", apartment: "y"),
+      PlaceName("x", apartment: "y"),
     ),
     ("A1,2027-03-01,Fell  Through,soon,,,,,2027-02-27", offered(today - 2, today), none),
     (`A1,2027-03-01,sold,"470,000"`, sold(today, 470_000), none),
@@ -43,9 +43,9 @@ test "a row that can't be read says what to enter" {
 test "a split price has the place that's past its pieces, and also what it says as written" {
   :faulty(fault) = reading_of("A1,2027-02-01,posted,500,000,5 Oak Road,,Elmwood,Cy Dunn")
     else panic("its price is too low")
-  expect fault.likely_place == Spelling("5 Oak Road")
+  expect fault.likely_place == PlaceName("5 Oak Road")
   expect fault.as_written?.fact is some(:posted(it))
-    and it.place == Spelling("000", apartment: "5 Oak Road")
+    and it.place == PlaceName("000", apartment: "5 Oak Road")
 }
 
 test "postings are taken first, and then events by date, with a day's sale before its withdrawal" {

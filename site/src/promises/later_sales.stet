@@ -1,4 +1,4 @@
-// What must hold now that a listing can sell after it's withdrawn, stated from its own dates.
+// What holds of a listing that sells after it's withdrawn, stated from its own dates.
 import ../rules/days { Day, covers }
 import ../rules/effort { efforts_of }
 import ../rules/listing { Listing, Part }

@@ -3,7 +3,8 @@ import ./days { Day }
 import ./effort { Effort }
 import ./home { HomeId }
 import ./listing { ListingId, Part, Price }
-import ./survey { Place, PlacedEffort, efforts_for }
+import ./places { Place }
+import ./survey { PlacedEffort, efforts_for }
 
 pub data Sale {
   place: Place,

@@ -1,37 +1,30 @@
-// What the forms refuse, but a backup or an older saved register can hold. Only the editor can tell
+// What the forms refuse, but a backup or a saved register can hold. Only the editor can tell
 // which entry is the wrong one, so these are reported and not put right.
 import ./days { Day }
-import ./home { Home, HomeId }
-import ./listing { Part, Price, is_second_price }
-import ./places { PlaceKey }
+import ./home { Home }
+import ./listing { Price, is_second_price }
+import ./places { Place, PlaceKey }
 import ./register { Register }
 import ./stint { is_second_sale }
 
-// A home or an apartment, by the address that it's shown with.
-pub data Located { home: HomeId, address: Text }
-
 pub type Conflict =
-  | sold_twice(Located, first: Day, again: Day)
-  | priced_twice(Located, day: Day, first: Price, again: Price)
-  | entered_twice(Located, Located)
+  | sold_twice(Place, first: Day, again: Day)
+  | priced_twice(Place, day: Day, first: Price, again: Price)
+  | entered_twice(Place, Place)
 
 pub fn conflicts_in(register: Register) -> List<Conflict> {
-  var found = List<Conflict>(), first_at = Map<PlaceKey, Located>()
+  var found = List<Conflict>(), first_at = Map<PlaceKey, Place>()
   for _, home in register.homes {
     if sold_twice(home) is some(conflict) { found.push(conflict) }
     if priced_twice(home) is some(conflict) { found.push(conflict) }
     for part in home.parts() {
-      located = locate(home, part)
-      first = first_at.get_or_insert(home.place_key(part), located)
-      if first.home != home.id { found.push(:entered_twice(first, located)) }
+      place = home.place(part)
+      first = first_at.get_or_insert(home.place_key(part), place)
+      if first.home != home.id { found.push(:entered_twice(first, place)) }
     }
   }
 
   found
-}
-
-fn locate(home: Home, part: Part) -> Located {
-  Located { home: home.id, address: home.full_address(part) }
 }
 
 // If there are several, the next is found once this one has been put right.
@@ -40,7 +33,7 @@ fn sold_twice(home: Home) -> Conflict? {
     again = later.sale_day() else continue
     for _, first in home.listings {
       if first.sale_day() is some(day) and is_second_sale(later, first) {
-        return :sold_twice(locate(home, later.part), day, again)
+        return :sold_twice(home.place(later.part), day, again)
       }
     }
   }
@@ -53,7 +46,7 @@ fn priced_twice(home: Home) -> Conflict? {
     first = one.sale() else continue
     for _, other in home.listings {
       if other.sale() is some(again) and is_second_price(one, other) {
-        return :priced_twice(locate(home, one.part), first.day, first.price, again.price)
+        return :priced_twice(home.place(one.part), first.day, first.price, again.price)
       }
     }
   }

@@ -1,6 +1,7 @@
 import json { Json }
 import ./builders { posted, sold, withdrawn }
-import ./listing { AgentId, ApartmentId, Listing, ListingId }
+import ./home { HomeId }
+import ./listing { AgentId, ApartmentId, Listing, ListingId, Part }
 import ./names { Name }
 import ./register { Agent, Terms }
 

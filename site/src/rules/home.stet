@@ -3,7 +3,7 @@ import ./days { Day }
 import ./effort { Effort }
 import ./listing { ApartmentId, Listing, ListingId, Part }
 import ./names { Name }
-import ./places { PlaceKey, apartment_address, apartment_key, house_key }
+import ./places { Place, PlaceKey, apartment_address, apartment_key, house_key }
 
 pub type HomeId = distinct Int
 
@@ -39,6 +39,10 @@ pub fn Home.part_name(self, part: Part) -> Text {
 // Such as "12 Elm Street" or "12 Elm Street, Garden flat".
 pub fn Home.full_address(self, part: Part) -> Text {
   if part == :whole { @address } else { apartment_address(@address, @part_name(part)) }
+}
+
+pub fn Home.place(self, part: Part) -> Place {
+  Place { home: @id, part, address: @full_address(part), neighborhood: @neighborhood }
 }
 
 pub fn Home.place_key(self, part: Part) -> PlaceKey {

@@ -4,12 +4,10 @@ import ./days { Day }
 import ./effort { Effort }
 import ./home { Home, HomeId }
 import ./listing { Listing, Part }
+import ./places { Place }
 import ./policy { Policy }
 import ./register { Register }
 import ./stint
-
-// A home or an apartment, with the names that it's shown by.
-pub data Place { home: HomeId, part: Part, address: Text, neighborhood: Text }
 
 // Why an effort isn't part of the one before it.
 pub type Origin = first | after_sale(Day) | after_gap(days: Int)
@@ -64,13 +62,7 @@ fn efforts_in(home: Home, part: Part, gap: Size, today: Day) -> List<PlacedEffor
       }
   }
 
-  place = Place {
-    home: home.id,
-    part,
-    address: home.full_address(part),
-    neighborhood: home.neighborhood,
-  }
-
+  place = home.place(part)
   efforts = home.efforts(part, gap, today)
   sales = stint.sale_days(home.listings.values(), part, today)
   prove every at in 1..efforts.size {

@@ -1,5 +1,6 @@
 // Warns, on every screen, of entries that can't both be true.
-import ../rules/conflicts { Located, conflicts_in }
+import ../rules/conflicts { conflicts_in }
+import ../rules/places { Place }
 import ../state/desk
 import ../words/format { date, dollars }
 
@@ -15,16 +16,16 @@ pub view ConflictNotice() {
         for at, conflict in @found key at {
           <li>
             match conflict {
-              :sold_twice(located, first, again) => {
-                <HomeLink located={located}/>
+              :sold_twice(place, first, again) => {
+                <HomeLink place={place}/>
                 " is marked sold on {date(first)}, and again on {date(again)} by a listing that the first sale had ended. Remove the wrong sale."
               }
-              :priced_twice(located, day, first, again) => {
-                <HomeLink located={located}/>
+              :priced_twice(place, day, first, again) => {
+                <HomeLink place={place}/>
                 " is marked sold on {date(day)} for both {dollars(first)} and {dollars(again)}. Remove the wrong sale."
               }
               :entered_twice(first, again) => {
-                <HomeLink located={first}/>" is also entered as "<HomeLink located={again}/>
+                <HomeLink place={first}/>" is also entered as "<HomeLink place={again}/>
                 ". Enter all its listings under one of them, and remove the other."
               }
             }
@@ -35,6 +36,6 @@ pub view ConflictNotice() {
   </div>
 }
 
-view HomeLink(located: Located) {
-  <a href="/homes/{Int(located.home)}">{located.address}</a>
+view HomeLink(place: Place) {
+  <a href="/homes/{Int(place.home)}">{place.address}</a>
 }

@@ -1,4 +1,4 @@
-// The ticket's cases for the least cut, entered through the forms.
+// The least cut, from the forms to the badges and their reasons.
 import csv
 import test_tabs { BrowserTab, css, open_tab }
 import ./browsing { add_home, look_back_to, open_with_elm_listing }
