@@ -147,19 +147,9 @@ pub fn Directory.add_listing(
   claim if fails { identical(@register, old @register) }
 
   listing = @register.add_listing(place.home, Terms { agent, part: place.part, opening, reference })
-  prove every at, home in @register.homes {
-    every id, it in home.listings {
-      if at == place.home and id == listing {
-        key_of(it.reference) == key_of(reference)
-      } else {
-        if key_of(it.reference) is some(key) {
-          @holders.get(key) == Holder { home: at, listing: id }
-        }
-      }
-    }
-  }
-
-  if key_of(reference) is some(key) { @holders[key] = Holder { home: place.home, listing } }
+  holder = Holder { home: place.home, listing }
+  prove lacks_only(@holders, holder, reference, @register.homes)
+  if key_of(reference) is some(key) { @holders[key] = holder }
 }
 
 pub fn Directory.add_reference(edit self, holder: Holder, reference: Name) {
@@ -169,19 +159,29 @@ pub fn Directory.add_reference(edit self, holder: Holder, reference: Name) {
   claim if fails { identical(@register, old @register) }
 
   @register.add_reference(holder.home, holder.listing, reference)
-  prove every at, home in @register.homes {
+  prove lacks_only(@holders, holder, reference, @register.homes)
+  if key_of(reference) is some(key) { @holders[key] = holder }
+}
+
+// Whether `holders` leads to every listing that has a reference, but for the one that has just been
+// given this reference.
+spec fn lacks_only(
+  holders: Map<Text, Holder>,
+  newest: Holder,
+  reference: Name,
+  homes: Map<HomeId, Home>,
+) -> Bool {
+  every at, home in homes {
     every id, it in home.listings {
-      if at == holder.home and id == holder.listing {
+      if at == newest.home and id == newest.listing {
         key_of(it.reference) == key_of(reference)
       } else {
         if key_of(it.reference) is some(key) {
-          @holders.get(key) == Holder { home: at, listing: id }
+          holders.get(key) == Holder { home: at, listing: id }
         }
       }
     }
   }
-
-  if key_of(reference) is some(key) { @holders[key] = holder }
 }
 
 pub fn Directory.record(edit self, holder: Holder, event: Event) {
