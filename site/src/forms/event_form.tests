@@ -1,7 +1,8 @@
 import test_tabs { BrowserTab, css, role }
+import ../rules/builders { today }
 import ../sample/author { Author }
 import ../views/browsing { look_back_to, open_with_elm_listing }
-import ../views/small_town { open_town, today }
+import ../views/small_town { open_town }
 
 with test_tabs
 

@@ -1,7 +1,8 @@
 import test_tabs { BrowserTab, css, open_tab, role }
+import ../rules/builders { today }
 import ../sample/author { Author }
 import ../views/browsing { add_home, add_listing, look_back_to, open_home, open_with_elm_listing }
-import ../views/small_town { open_town, today }
+import ../views/small_town { open_town }
 
 with test_tabs
 

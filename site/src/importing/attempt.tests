@@ -1,13 +1,10 @@
-import ../rules/builders { sold }
+import ../rules/builders { sold, today }
 import ../rules/register { Register, Terms }
-import ../views/small_town { today }
-import ./files { elm_file, file_of }
-import ./rows { rows_of }
-import ./sheet { Sheet }
+import ./files { elm_file, file_of, rows_in }
 
 // The outcomes are in the order of the file's rows.
 fn take_file(edit register: Register, file: Str) -> List<RowOutcome> {
-  rows = rows_of(Sheet.read(file), today)
+  rows = rows_in(file)
   tried = take_rows(Directory(register), rows)
   outcomes = tried.outcomes
   register = tried.register

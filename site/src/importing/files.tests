@@ -1,4 +1,10 @@
-// Files that the tests of importing share.
+// The files that the tests of importing share, and the steps from a file to its plan.
+import ../rules/builders { today }
+import ../rules/register { Register }
+import ./plan { Plan, plan_import }
+import ./rows { Row, rows_of }
+import ./sheet { Sheet }
+
 pub const first_row = "Reference,Date,Event,Price,Address,Apartment,Neighborhood,Agent,Accepted"
 
 pub fn file_of(rows: [Str]) -> Text { "{first_row}\n{rows.join("\n")}\n" }
@@ -13,4 +19,13 @@ pub fn elm_file(more: [Str] = []) -> Text {
   ])
 
   rows + more.map(row => "{row}\n").join("")
+}
+
+pub fn rows_in(file: Str) -> List<Row> { rows_of(Sheet.read(file), today) }
+
+pub fn plan_for(register: Register, file: Str) -> Plan { plan_import(register, rows_in(file)) }
+
+// The numbers of the rows that are held back.
+pub fn held_in(plan: Plan) -> List<Int> {
+  plan.outcomes.keys().filter(it => plan.outcomes[it].is_held()).sorted()
 }

@@ -1,16 +1,12 @@
 // Imports made-up files that overlap, into registers that also have typed listings.
 import random { Rng }
-import ../rules/builders { offered, repriced, sold, withdrawn }
+import ../rules/builders { offered, repriced, sold, today, withdrawn }
 import ../rules/days { Day, date_of }
 import ../rules/home { Home, HomeId }
 import ../rules/listing { AgentId, Asking, Listing, ListingId, Part, Price }
 import ../rules/names { Name, address_key, are_same }
 import ../rules/register { Register, Terms }
-import ../views/small_town { today }
-import ./files { file_of }
-import ./plan { Plan, plan_import }
-import ./rows { rows_of }
-import ./sheet { Sheet }
+import ./files { file_of, held_in, plan_for }
 import ./slow_import { Line, Posted, Said, import_by_hand }
 
 // The model doesn't know the last of these, in which an apartment is spelled as part of an address.
@@ -83,13 +79,9 @@ fn row_text(line: Line) -> Text {
   "{line.reference},{date_of(line.day)},{rest}"
 }
 
-fn plan_for(register: Register, lines: [Line]) -> Plan {
+fn file_text(lines: [Line]) -> Text {
   rows = lines.map(row_text)
-  plan_import(register, rows_of(Sheet.read(file_of(rows.map(it => it[..]))), today))
-}
-
-fn held_in(plan: Plan) -> List<Int> {
-  plan.outcomes.keys().filter(it => plan.outcomes[it].is_held()).sorted()
+  file_of(rows.map(it => it[..]))
 }
 
 // Leaves some listings as if they had been typed.
@@ -107,7 +99,7 @@ test "an import does just what an editor would do with the forms" (seed: u32) {
   history = site_history(edit rng, modeled_places)
   for _ in 0..3 {
     lines = day_file(edit rng, history)
-    plan = plan_for(register, lines)
+    plan = plan_for(register, file_text(lines))
     expect held_in(plan) == import_by_hand(edit register, lines)
     expect described(plan.register) == described(register)
     register = plan.register
@@ -141,8 +133,8 @@ test "a second import changes nothing, and holds back the same rows" (seed: u32)
   history = site_history(edit rng, places.size)
   for _ in 0..3 {
     lines = day_file(edit rng, history)
-    first = plan_for(register, lines)
-    second = plan_for(first.register, lines)
+    first = plan_for(register, file_text(lines))
+    second = plan_for(first.register, file_text(lines))
     expect second.register == first.register and held_in(second) == held_in(first)
     expect second.outcomes.all((_, it) => it.is_held() or it == :skipped)
     register = first.register
@@ -155,7 +147,7 @@ test "a home that has a row held back is left as it was, or isn't added" (seed: 
   history = site_history(edit rng, places.size)
   for _ in 0..3 {
     lines = day_file(edit rng, history)
-    plan = plan_for(register, lines)
+    plan = plan_for(register, file_text(lines))
     held = lines.filter(it => plan.outcomes[it.number].is_held())
     for id, home in plan.register.homes {
       if held.any(line => is_for(line, home)) { expect register.homes.get(id) == home }
@@ -171,7 +163,7 @@ test "no row is taken for one place while it names another that's in the registe
   history = site_history(edit rng, places.size)
   for _ in 0..3 {
     lines = day_file(edit rng, history)
-    plan = plan_for(register, lines)
+    plan = plan_for(register, file_text(lines))
     register = plan.register
     for line in lines {
       if plan.outcomes[line.number].is_held() or line.said is :posted(_) { continue }

@@ -4,11 +4,7 @@ import ../rules/conflicts { conflicts_in }
 import ../rules/names { Name, address_key }
 import ../rules/places { PlaceName }
 import ../rules/register { Register }
-import ../views/small_town { today }
-import ./files { file_of }
-import ./plan { plan_import }
-import ./rows { rows_of }
-import ./sheet { Sheet }
+import ./files { file_of, held_in, plan_for }
 
 // Each inner list has the spellings of one place.
 fn places() -> List<List<PlaceName>> {
@@ -46,8 +42,8 @@ fn each_pair() -> Pair {
 }
 
 fn import_into(register: Register, rows: [Str]) -> Register {
-  plan = plan_import(register, rows_of(Sheet.read(file_of(rows)), today))
-  expect not plan.outcomes.any((_, it) => it.is_held())
+  plan = plan_for(register, file_of(rows))
+  expect held_in(plan).is_empty()
   plan.register
 }
 

@@ -1,16 +1,5 @@
 import ../rules/listing { Price }
-import ../views/small_town { today }
-import ./files { elm_file, file_of }
-import ./rows { rows_of }
-import ./sheet { Sheet }
-
-fn plan_for(register: Register, file: Str) -> Plan {
-  plan_import(register, rows_of(Sheet.read(file), today))
-}
-
-fn Plan.held(self) -> List<Int> {
-  @outcomes.keys().filter(it => @outcomes[it].is_held()).sorted()
-}
+import ./files { elm_file, file_of, held_in, plan_for }
 
 fn Plan.addresses(self) -> List<Text> { @register.homes.map((_, home) => home.address) }
 
@@ -25,12 +14,12 @@ test "a row that can't be read holds back the home that it names, or that its re
   )
 
   plan = plan_for(Register(), elm_file(more: [oak, row]))
-  expect plan.held() == [7, 8] and plan.register == plan_for(Register(), elm_file()).register
+  expect held_in(plan) == [7, 8] and plan.register == plan_for(Register(), elm_file()).register
 }
 
 test "a row that leads to no home, and gives no address that's in use, holds back none" {
   row = each("Z9,2027-02-01,withdrawn,,9 Ash Lane", ",2027-02-01,withdrawn", "Z9,,posted")
-  expect plan_for(Register(), elm_file(more: [row])).held() == [7]
+  expect held_in(plan_for(Register(), elm_file(more: [row]))) == [7]
 }
 
 test "a row whose reference leads to no home holds back the home in its Address cell" {
@@ -43,12 +32,12 @@ test "a row whose reference leads to no home holds back the home in its Address 
   var register = Register()
   if each(false, true) { _ = register.put_home(none, "5 Oak Road", "Elmwood") }
   plan = plan_for(register, elm_file(more: [oak, row]))
-  expect plan.held() == [7, 8] and plan.register == plan_for(register, elm_file()).register
+  expect held_in(plan) == [7, 8] and plan.register == plan_for(register, elm_file()).register
 }
 
 test "a posting with no address leads its reference to no home" {
   rows = [oak, "Z9,2027-01-05,posted,5k,,,,Cy Dunn", "Z9,2027-02-01,withdrawn,,5 Oak Rd"]
-  expect plan_for(Register(), elm_file(more: rows)).held() == [7, 8, 9]
+  expect held_in(plan_for(Register(), elm_file(more: rows))) == [7, 8, 9]
 }
 
 test "a row that names another home holds back both, whether they're in the file or on record" {
@@ -64,7 +53,7 @@ test "a row that names another home holds back both, whether they're in the file
   on_record = each(file_of([]), elm_file(), file_of([oak]), elm_file(more: [oak]))
   register = plan_for(Register(), on_record).register
   plan = plan_for(register, elm_file(more: [oak, row]))
-  expect plan.held() == [2, 3, 4, 5, 6, 7, 8] and plan.register == register
+  expect held_in(plan) == [2, 3, 4, 5, 6, 7, 8] and plan.register == register
   expect plan.outcomes[8] is :problem(reason)
     and reason.contains("12 Elm Street, but this row names 5 Oak Road.")
 }
@@ -72,12 +61,12 @@ test "a row that names another home holds back both, whether they're in the file
 test "a home is known from a posting that can't go in" {
   posting = each(oak.replace("300k", "soon"), oak.replace("Elmwood", ""), oak.replace("C3", ""))
   plan = plan_for(Register(), elm_file(more: [posting, "B2,2027-02-26,sold,470k,5 Oak Rd"]))
-  expect plan.held().size == 7 and plan.outcomes[8] is :problem(_)
+  expect held_in(plan).size == 7 and plan.outcomes[8] is :problem(_)
 }
 
 test "an unknown address doesn't tie two homes together" {
   rows = [oak, "a1,2026-01-01,withdrawn,,9 Ash Lane", "C3,2027-02-21,withdrawn,,9 Ash Lane"]
-  expect plan_for(Register(), elm_file(more: rows)).held() == [2, 3, 4, 5, 6, 8]
+  expect held_in(plan_for(Register(), elm_file(more: rows))) == [2, 3, 4, 5, 6, 8]
 }
 
 test "a row may name its apartment in either way, or just its building, but no other that's known" {
@@ -108,8 +97,8 @@ test "a row may name its apartment in either way, or just its building, but no o
 
   first = plan_for(Register(), file)
   second = plan_for(first.register, file)
-  expect first.held().is_empty() == is_taken
-  expect second.register == first.register and second.held() == first.held()
+  expect held_in(first).is_empty() == is_taken
+  expect second.register == first.register and held_in(second) == held_in(first)
 }
 
 test "a problem with a listing on record holds back its home's new listings" {
@@ -120,7 +109,7 @@ test "a problem with a listing on record holds back its home's new listings" {
     oak,
   ]))
 
-  expect plan.held() == [2, 3] and plan.register == plan_for(elm, file_of([oak])).register
+  expect held_in(plan) == [2, 3] and plan.register == plan_for(elm, file_of([oak])).register
 }
 
 test "a problem in an apartment holds back its house and its neighbors, however it's spelled" {
@@ -136,12 +125,12 @@ test "a problem in an apartment holds back its house and its neighbors, however 
     ]),
   )
 
-  expect plan.held() == [2, 3, 4, 5, 6] and plan.addresses() == ["5 Oak Road"]
+  expect held_in(plan) == [2, 3, 4, 5, 6] and plan.addresses() == ["5 Oak Road"]
 }
 
 test "a reference that's posted at two homes holds back both" {
   plan = plan_for(Register(), elm_file(more: [oak, oak.replace("C3", "a1")]))
-  expect plan.held().size == 7 and plan.register.is_empty()
+  expect held_in(plan).size == 7 and plan.register.is_empty()
 }
 
 test "an agent who's needed elsewhere goes in, spelled as in the earliest row that does" {
@@ -163,7 +152,7 @@ test "a name that two agents share holds back a new posting, but not one that's 
   var register = plan_for(Register(), elm_file()).register
   _ = register.put_agent(none, "ann lee", "Key Realty")
   plan = plan_for(register, elm_file(more: [oak.replace("Cy Dunn", "Ann Lee")]))
-  expect plan.held() == [7] and plan.register == register
+  expect held_in(plan) == [7] and plan.register == register
 }
 
 test "a price with bare commas never goes in, and the reason gives what was read" (price: Price) {
@@ -195,5 +184,5 @@ test "a posting whose price is split still holds back its home, in any columns" 
     "D4,2027-02-24,posted,{cells.replace("PRICE", "300000")},Elmwood,Cy Dunn",
   ]
 
-  expect plan_for(Register(), file.join("\n")).held() == [2, 3]
+  expect held_in(plan_for(Register(), file.join("\n"))) == [2, 3]
 }

@@ -1,8 +1,7 @@
-import ../rules/builders { offered, repriced, sold, withdrawn }
-import ../views/small_town { today }
-import ./files { elm_file, file_of }
+import ../rules/builders { offered, repriced, sold, today, withdrawn }
+import ./files { elm_file, file_of, rows_in }
 
-fn reading_of(row: Str) -> Reading { rows_of(Sheet.read(file_of([row])), today)[0].reading }
+fn reading_of(row: Str) -> Reading { rows_in(file_of([row]))[0].reading }
 
 test "each event is read from the cells that it needs, and no others" {
   (row, event, place) = each<(Str, Event, PlaceName?)>(
@@ -49,6 +48,6 @@ test "a split price has the place that's past its pieces, and also what it says 
 }
 
 test "postings are taken first, and then events by date, with a day's sale before its withdrawal" {
-  rows = rows_of(Sheet.read(elm_file(more: ["A1,2026-12-01,sold,1k"])), today)
+  rows = rows_in(elm_file(more: ["A1,2026-12-01,sold,1k"]))
   expect rows.map(row => row.number) == [4, 2, 5, 6, 7, 3]
 }

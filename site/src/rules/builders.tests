@@ -1,8 +1,11 @@
-// Short ways to write a listing's history in a test.
+// Short ways to write a listing's history in a test, and the day that tests run on.
 import ./days { Day }
 import ./listing {
   AgentId, ApartmentId, Asking, Ending, Event, FallenOffer, Listing, ListingId, Price,
 }
+
+// This is March 1, 2027, when a test's clock starts.
+pub const today = 20_878
 
 pub fn posted(day: Day, price: Price, events: [Event]) -> Listing {
   opening = Asking { day, price }

@@ -1,7 +1,8 @@
 import test_tabs { role }
+import ../rules/builders { today }
 import ../sample/author { Author }
 import ./browsing { table_rows }
-import ./small_town { open_small_town, open_town, today }
+import ./small_town { open_small_town, open_town }
 
 with test_tabs
 

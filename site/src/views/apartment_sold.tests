@@ -1,8 +1,9 @@
 // A house isn't called sold when only an apartment has.
 import test_tabs { BrowserTab, css }
+import ../rules/builders { today }
 import ../sample/author { Author, Step }
 import ./browsing { look_back_to, verdicts }
-import ./small_town { open_town, today }
+import ./small_town { open_town }
 
 with test_tabs
 

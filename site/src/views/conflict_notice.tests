@@ -1,8 +1,9 @@
 import json
 import test_tabs { css, open_tab }
+import ../rules/builders { today }
 import ../sample/author { Author }
 import ./browsing { restore, table_rows }
-import ./small_town { open_town, today }
+import ./small_town { open_town }
 
 with test_tabs
 

@@ -1,7 +1,8 @@
 import test_tabs { css, open_tab }
+import ../rules/builders { today }
 import ../sample/author { Author }
 import ./browsing { look_back_to, open_home }
-import ./small_town { open_town, today }
+import ./small_town { open_town }
 
 with test_tabs
 

@@ -1,7 +1,8 @@
 import test_tabs { css, open_tab }
+import ../rules/builders { today }
 import ../sample/author { Author }
 import ./browsing { look_back_to, table_rows }
-import ./small_town { open_small_town, open_town, today }
+import ./small_town { open_small_town, open_town }
 
 with test_tabs
 

@@ -1,8 +1,9 @@
 // A sale that completes after its listing was withdrawn, from the form to every screen.
 import test_tabs { BrowserTab, css, open_tab, role }
+import ../rules/builders { today }
 import ../sample/author { Author, Step }
 import ./browsing { add_listing, look_back_to, restore, table_rows }
-import ./small_town { open_town, today }
+import ./small_town { open_town }
 
 with test_tabs
 

@@ -1,7 +1,8 @@
 import test_tabs { BrowserTab, css, open_tab, role }
+import ../rules/builders { today }
 import ../sample/author { Author }
 import ./browsing { add_home, add_listing, open_home, table_rows }
-import ./small_town { open_town, today }
+import ./small_town { open_town }
 
 with test_tabs
 

@@ -1,7 +1,8 @@
 // A test's clock starts on March 1, 2027, and the sample's dates count back from there.
 import test_tabs { css, open_tab }
+import ../rules/builders { today }
 import ../sample/author { Author }
-import ./small_town { open_town, today }
+import ./small_town { open_town }
 
 with test_tabs
 

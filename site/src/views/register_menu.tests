@@ -1,8 +1,9 @@
 import json
 import test_tabs { css, open_tab, role }
+import ../rules/builders { today }
 import ../sample/author { Author }
 import ./browsing { add_home, choose, look_back_to, open_with_elm_listing, restore }
-import ./small_town { open_small_town, open_town, today }
+import ./small_town { open_small_town, open_town }
 
 with test_tabs
 

@@ -2,6 +2,7 @@
 import csv
 import random { Rng }
 import test_tabs { BrowserTab, css }
+import ../rules/builders { today }
 import ../rules/days { date_of }
 import ../rules/home { HomeId }
 import ../rules/listing { Listing, Part }
@@ -10,7 +11,7 @@ import ../rules/register { Register }
 import ../sample/author { Author, Broker, Step }
 import ./browsing { look_back_to, table_rows }
 import ./slow_model { Judged, Lived, asked, has_gone, is_up, live_through }
-import ./small_town { open_town, today }
+import ./small_town { open_town }
 
 with test_tabs
 

@@ -1,10 +1,8 @@
 // A town that's small enough to work out by hand, for the page tests to start from.
 import json
 import test_tabs { BrowserTab, open_tab }
+import ../rules/builders { today }
 import ../sample/author { Author }
-
-// This is March 1, 2027, when a test's clock starts.
-pub const today = 20_878
 
 pub fn open_small_town(address: Str) -> BrowserTab {
   var town = Author(today)

@@ -1,4 +1,5 @@
 import test_tabs { BrowserTab, css }
+import ../rules/builders
 import ../sample/author { Author }
 import ./browsing { look_back_to, open_home }
 import ./small_town { open_town }
@@ -55,7 +56,7 @@ test "during a replay, an offer is drawn only as far as the day on show" {
 
 // The axis has 112 days, and starts 106 days ago. The sale was 50 days ago, on January 10.
 test "a replay draws nothing that was only known later" {
-  var town = Author(small_town.today)
+  var town = Author(builders.today)
   town.begin_home("1 Dock Road", "Harbor")
   town.list(:dana, 100, 300, [:withdrawn(78)])
   town.list(:tom, 90, 300, [:sold(50, 290)])

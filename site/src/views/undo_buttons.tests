@@ -1,6 +1,7 @@
 import test_tabs
+import ../rules/builders { today }
 import ../sample/author { Author }
-import ./small_town { open_town, today }
+import ./small_town { open_town }
 
 with test_tabs
 
