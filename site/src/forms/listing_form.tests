@@ -1,7 +1,9 @@
 import test_tabs { BrowserTab, css, open_tab, role }
 import ../rules/builders { today }
 import ../sample/author { Author }
-import ../views/browsing { add_home, add_listing, look_back_to, open_home, open_with_elm_listing }
+import ../views/browsing {
+  add_home, add_listing, look_back_to, open_home, open_with_elm_listing, verdicts,
+}
 import ../views/small_town { open_town }
 
 with test_tabs
@@ -165,7 +167,5 @@ test "a reference can be typed, changed and cleared, and goes wherever its listi
   expect tab.texts(css(".listing hgroup p")) == ["Harbor · Tom Brandt · B2"]
   tab.type("Search the listings", "a1")
   expect tab.is_visible("No listing matches.")
-  tab.click("Backups and files")
-  tab.click("Download the verdicts (CSV)")
-  expect tab.downloads()[0].text().lines()[1].ends_with(",no,B2")
+  expect verdicts(tab)[0].ends_with(",no,B2")
 }

@@ -2,7 +2,7 @@
 import test_tabs { BrowserTab, css }
 import ../rules/builders { today }
 import ../sample/author { Author, Step }
-import ./browsing { look_back_to, verdicts }
+import ./browsing { look_back_to, marks, verdicts }
 import ./small_town { open_town }
 
 with test_tabs
@@ -16,8 +16,6 @@ fn oak_road(house: [Step], apartment: [Step]) -> Author {
   town.list(:tom, 90, 200, apartment)
   town
 }
-
-fn marks(tab: BrowserTab) -> List<Text> { tab.texts(css(".flag, .findings li")) }
 
 test "a house that was up when its apartment sold says which sold, and when" {
   tab = open_town(oak_road([], [:sold(28, 190)]), "/")

@@ -42,6 +42,15 @@ pub fn table_rows(tab: BrowserTab) -> List<Text> {
   tab.texts(css("tbody td")).chunks(tab.count(css("thead th"))).map(row => row.join(" | "))
 }
 
+// The badges and other marks that are on show, each listing's followed by its reasons.
+pub fn marks(tab: BrowserTab) -> List<Text> { tab.texts(css(".flag, .findings li")) }
+
+// Goes to Homes, and reads its addresses.
+pub fn listed_addresses(tab: BrowserTab) -> List<Text> {
+  tab.click("Homes")
+  tab.texts(css("tbody a")).sorted()
+}
+
 pub fn open_empty() -> BrowserTab {
   tab = open_tab("/")
   tab.click("start your own register")
@@ -49,8 +58,9 @@ pub fn open_empty() -> BrowserTab {
   tab
 }
 
-pub fn choose(tab: BrowserTab, item: Str) {
-  tab.click("Backups and files")
+// Opens a menu, and chooses one of its items.
+pub fn choose(tab: BrowserTab, item: Str, from: Str = "Backups and files") {
+  tab.click(from)
   tab.click(item)
 }
 
@@ -73,7 +83,7 @@ pub fn open_with_elm_listing(more: [Str] = []) -> BrowserTab {
 }
 
 // Those of the preview's figures that aren't 0.
-pub fn figures(tab: BrowserTab) -> Text {
+pub fn preview_figures(tab: BrowserTab) -> Text {
   (labels, counts) = (tab.texts(css("dialog .figures dt")), tab.texts(css("dialog .figures dd")))
   expect counts.size == 8
   all = List.filled_by(counts.size, at => "{counts[at]} {labels[at].lower_ascii()}")
@@ -82,10 +92,15 @@ pub fn figures(tab: BrowserTab) -> Text {
 
 pub fn problems(tab: BrowserTab) -> List<Text> { tab.texts(css(".problems tbody td")) }
 
-pub fn verdicts(tab: BrowserTab) -> List<Text> {
+pub fn verdicts_file(tab: BrowserTab) -> Text {
   choose(tab, "Download the verdicts (CSV)")
   sheet = tab.downloads().last() else panic("it was downloaded")
-  sheet.text().lines()[1..].map(it => it.text())
+  sheet.text()
+}
+
+// The spreadsheet's lines, without its headings.
+pub fn verdicts(tab: BrowserTab) -> List<Text> {
+  verdicts_file(tab).lines()[1..].map(it => it.text())
 }
 
 pub fn saved(tab: BrowserTab) -> Register {

@@ -2,7 +2,7 @@
 import test_tabs { css, open_tab }
 import ../importing/files { file_of }
 import ./browsing {
-  add_home, choose, import_file, open_empty, restore, saved, table_rows, verdicts,
+  add_home, choose, import_file, listed_addresses, open_empty, restore, saved, table_rows, verdicts,
 }
 
 with test_tabs
@@ -37,8 +37,7 @@ test "the forms take both, and their backup opens with no warning" {
   is_house_first = each(true, false)
   if is_house_first { add_home(tab, "12 King Street East", "Corktown") }
   add_home(tab, "12 King Street", "Old Town")
-  tab.click("More for this home")
-  tab.click("Divide into apartments")
+  choose(tab, "Divide into apartments", from: "More for this home")
   tab.type("Name or number", "E")
   tab.click("Save apartment")
   if not is_house_first { add_home(tab, "12 King Street East", "Corktown") }
@@ -47,8 +46,7 @@ test "the forms take both, and their backup opens with no warning" {
 
   other = open_tab("/", browser: "laptop")
   restore(other, tab.downloads()[0].body)
-  other.click("Homes")
-  expect other.texts(css("tbody a")).sorted() == ["12 King Street East", "12 King Street, E"]
+  expect listed_addresses(other) == ["12 King Street East", "12 King Street, E"]
   expect other.count(css(".conflicts")) == 0
 }
 

@@ -2,7 +2,7 @@ import json
 import test_tabs { css, open_tab, role }
 import ../importing/files { elm_file, file_of }
 import ../rules/register { Register }
-import ./browsing { choose, figures, open_empty, saved }
+import ./browsing { choose, open_empty, preview_figures, saved }
 import ./small_town { open_small_town }
 
 with test_tabs
@@ -20,7 +20,7 @@ test "two files that are dropped together are refused, and the preview of one gi
 
   tab.drop_files(css(".drop-zone"), ["january.csv"])
   expect tab.texts(css("dialog .file-name")) == ["january.csv"] and tab.count(role(:alert)) == 0
-  expect figures(tab) == "1 homes, 2 agents, 2 listings, 3 later events"
+  expect preview_figures(tab) == "1 homes, 2 agents, 2 listings, 3 later events"
   tab.click("Choose another file")
   tab.drop_files(css(".drop-zone"), ["february.csv"])
   expect tab.texts(css("dialog .file-name")) == ["february.csv"]

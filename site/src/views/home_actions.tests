@@ -1,5 +1,5 @@
-import test_tabs { BrowserTab, css, open_tab, role }
-import ./browsing { add_home, open_home }
+import test_tabs { css, open_tab, role }
+import ./browsing { add_home, choose, open_home }
 
 with test_tabs
 
@@ -34,14 +34,9 @@ test "an address that's pasted from a web page isn't taken for another" {
   expect tab.texts(role(:alert)).any(it => it.contains("Street is already in the register."))
 }
 
-fn choose(tab: BrowserTab, menu: Str, item: Str) {
-  tab.click(menu)
-  tab.click(item)
-}
-
 test "an address can be corrected" {
   tab = open_home("8 Quay Street")
-  choose(tab, "More for this home", "Edit the address")
+  choose(tab, "Edit the address", from: "More for this home")
   tab.type("Address", "8a Quay Street")
   tab.click("Save home")
   expect tab.texts(css("hgroup > *")) == ["8a Quay Street", "Old Harbor"]
@@ -50,21 +45,21 @@ test "an address can be corrected" {
 
 test "a house is divided, and an apartment is renamed and removed" {
   tab = open_home("8 Quay Street")
-  choose(tab, "More for this home", "Divide into apartments")
+  choose(tab, "Divide into apartments", from: "More for this home")
   tab.type("Name or number", "Flat 1")
   tab.click("Save apartment")
-  choose(tab, "More for Flat 1", "Rename")
+  choose(tab, "Rename", from: "More for Flat 1")
   tab.type("Name or number", "Basement")
   tab.click("Save apartment")
   expect tab.texts(css(".part h2")) == ["The whole house", "Basement"]
-  choose(tab, "More for Basement", "Remove the apartment")
+  choose(tab, "Remove the apartment", from: "More for Basement")
   expect tab.texts(css(".part h2")) == ["Selling efforts"]
 }
 
 test "an apartment can't be added again with a full stop in its name" {
   tab = open_home("2 Orchard Row, Upper flat")
   for name in ["Apt 2", "Apt. 2"] {
-    choose(tab, "More for this home", "Add an apartment")
+    choose(tab, "Add an apartment", from: "More for this home")
     tab.type("Name or number", name)
     tab.click("Save apartment")
   }
@@ -74,14 +69,14 @@ test "an apartment can't be added again with a full stop in its name" {
 
 test "an apartment that has listings isn't removed" {
   tab = open_home("2 Orchard Row, Upper flat")
-  choose(tab, "More for Garden flat", "Remove the apartment")
+  choose(tab, "Remove the apartment", from: "More for Garden flat")
   expect tab.is_visible("Garden flat has listings, and so can't be removed.")
   expect tab.count(css(".part")) == 4
 }
 
 test "removing a home can be undone and redone, by button or by key" {
   tab = open_home("8 Quay Street")
-  choose(tab, "More for this home", "Remove the home and its listings")
+  choose(tab, "Remove the home and its listings", from: "More for this home")
   expect tab.address() == "/homes"
   tab.click("For sale")
   expect tab.count(css(".listing")) == 11
@@ -110,11 +105,11 @@ test "two tabs keep each other's changes, and neither can undo the other's" {
 test "Apt 2 can't be added again under another word, but Flat 2 and Apt 21 can" {
   tab = open_tab("/")
   add_home(tab, "12 Elm Street", "Harbor")
-  choose(tab, "More for this home", "Divide into apartments")
+  choose(tab, "Divide into apartments", from: "More for this home")
   tab.type("Name or number", "Apt 2")
   tab.click("Save apartment")
   for name in ["Apartment 2", "Unit 2", "#2", "# 2", "Apt. #2"] {
-    choose(tab, "More for this home", "Add an apartment")
+    choose(tab, "Add an apartment", from: "More for this home")
     tab.type("Name or number", name)
     tab.click("Save apartment")
     expect tab.texts(role(:alert)) == ["Apt 2 is already in the register."]
@@ -122,7 +117,7 @@ test "Apt 2 can't be added again under another word, but Flat 2 and Apt 21 can" 
   }
 
   for name in ["Flat 2", "Apt 21"] {
-    choose(tab, "More for this home", "Add an apartment")
+    choose(tab, "Add an apartment", from: "More for this home")
     tab.type("Name or number", name)
     tab.click("Save apartment")
   }

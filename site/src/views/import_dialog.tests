@@ -1,8 +1,8 @@
 import test_tabs { BrowserTab, css, open_tab, role }
 import ../importing/files { elm_file, file_of, first_row }
 import ./browsing {
-  add_home, choose, figures, import_file, look_back_to, open_empty, open_with_elm_listing, problems,
-  restore, saved, show_preview, table_rows, verdicts,
+  add_home, choose, import_file, look_back_to, open_empty, open_with_elm_listing, preview_figures,
+  problems, restore, saved, show_preview, table_rows, verdicts,
 }
 
 with test_tabs
@@ -15,7 +15,7 @@ test "the Elm file goes in only once it's confirmed, as one step of Undo" {
   file = each(elm_file(), "\u{feff}{elm_file().replace("\n", "\r\n")}")
   tab = open_empty()
   show_preview(tab, file)
-  expect figures(tab) == elm_figures and not tab.is_visible(replaces)
+  expect preview_figures(tab) == elm_figures and not tab.is_visible(replaces)
   expect tab.texts(css(".addresses tbody td")) == ["12 Elm Street", "Elmwood"]
   expect tab.is_focused("Cancel")
   tab.click("Cancel")
@@ -32,7 +32,7 @@ test "an import replaces the made-up town, and does so again after Undo" {
   if each(false, true) { tab.store(:unsent, "register", "damaged") }
   for _ in 0..2 {
     show_preview(tab, elm_file())
-    expect figures(tab) == elm_figures and tab.is_visible(replaces)
+    expect preview_figures(tab) == elm_figures and tab.is_visible(replaces)
     tab.click("Import")
     expect tab.texts(css(".listing h2")) == ["12 Elm Street"]
       and tab.count(css(".sample-notice")) == 0
@@ -60,10 +60,10 @@ test "a second import skips what's on record, even after a backup is restored" {
   if tab.count(css(".sample-notice")) == 1 { restore(tab, first.downloads()[0].body) }
 
   show_preview(tab, elm_file())
-  expect figures(tab) == "5 rows skipped" and tab.is_disabled("Import")
+  expect preview_figures(tab) == "5 rows skipped" and tab.is_disabled("Import")
   tab.click("Cancel")
   show_preview(tab, elm_file(more: ["b2,2027-02-26,price,490000", "b2,2027-02-27,price,475000"]))
-  expect figures(tab) == "1 later events, 6 rows skipped"
+  expect preview_figures(tab) == "1 later events, 6 rows skipped"
   tab.click("Import")
   expect verdicts(tab)
     == ["12 Elm Street,Elmwood,Bob Ray,2027-02-24,475000,500000,5,66,no,yes,no,B2"]
@@ -90,7 +90,8 @@ fn with_typed_listing(price: Str) -> BrowserTab {
 test "a typed listing takes its reference and its events from the file" {
   tab = with_typed_listing("500,000")
   show_preview(tab, elm_file())
-  expect figures(tab) == "1 agents, 1 listings, 1 references for typed listings, 3 later events"
+  expect preview_figures(tab)
+    == "1 agents, 1 listings, 1 references for typed listings, 3 later events"
   expect tab.count(css(".addresses")) == 0
   tab.click("Import")
   expect tab.texts(css(".reference")) == ["Reference B2", "Reference A1"]
@@ -100,7 +101,7 @@ test "a typed listing takes its reference and its events from the file" {
 test "a listing that was typed at another price holds back its home" {
   tab = with_typed_listing("505,000")
   show_preview(tab, elm_file())
-  expect figures(tab) == "5 rows held back" and tab.is_disabled("Import")
+  expect preview_figures(tab) == "5 rows held back" and tab.is_disabled("Import")
   expect problems(tab) == ["4", "The register has this listing as posted at $505,000."]
 }
 
@@ -109,7 +110,7 @@ test "a withdrawal after its sale is skipped, and a second agent's sale has to a
   import_file(tab, elm_file())
   tab.click("Neighborhoods")
   show_preview(tab, file_of(["B2,2027-02-28,withdrawn", "B2,2027-02-26,sold,470000"]))
-  expect figures(tab) == "1 later events, 1 rows skipped"
+  expect preview_figures(tab) == "1 later events, 1 rows skipped"
   tab.click("Import")
   expect table_rows(tab) == ["Elmwood |  | 2 | 63 | 4.1% | 6.0% | 1"]
 
@@ -120,7 +121,7 @@ test "a withdrawal after its sale is skipped, and a second agent's sale has to a
   ]
   tab.click("Cancel")
   show_preview(tab, file_of(["A1,2027-02-26,sold,470000"]))
-  expect figures(tab) == "1 later events"
+  expect preview_figures(tab) == "1 later events"
   tab.click("Import")
   expect tab.texts(css("tbody td:last-child")) == ["1"]
 }
@@ -137,7 +138,7 @@ test "held-back rows can be downloaded, mended and imported again" {
     "Check the date, which has to be between 1970 and today.",
     "Z9 is never posted, in this file or in the register.",
   )
-  expect figures(tab) == "{elm_figures}, 3 rows held back"
+  expect preview_figures(tab) == "{elm_figures}, 3 rows held back"
   expect problems(tab) == ["8", future, "9", unposted]
   tab.click("Download the held-back rows")
   held = tab.downloads()[0].body.utf8_lossy()
@@ -186,7 +187,7 @@ test "an apartment is one place however it's spelled, even if it was typed as a 
   tab = open_empty()
   if is_typed { add_home(tab, "7 Quay Street Unit 2", "Harbor") }
   show_preview(tab, quay_file)
-  expect figures(tab) == "{added}1 agents, 2 listings, 1 later events"
+  expect preview_figures(tab) == "{added}1 agents, 2 listings, 1 later events"
   expect tab.texts(css(".addresses tbody td:first-child"))
     == if is_typed { List<Text>() } else { ["7 Quay Street", "7 Quay Street, Apt 2"] }
   tab.click("Import")
@@ -208,7 +209,9 @@ test "a row that can't be read holds back its home" {
   (right, wrong) = each((",price,", ",reduced,"), ("2026-11-01", "11/01/2026"), ("480k", "soon"))
   tab = open_empty()
   show_preview(tab, elm_file().replace(right, wrong))
-  expect figures(tab) == "5 rows held back" and problems(tab).size == 2 and problems(tab)[0] == "5"
+  expect preview_figures(tab) == "5 rows held back"
+    and problems(tab).size == 2
+    and problems(tab)[0] == "5"
 }
 
 test "a row whose reference is never posted holds back the home at its address, if it gives one" {
@@ -224,7 +227,7 @@ test "a row whose reference is never posted holds back the home at its address, 
   ]
   tab = open_empty()
   show_preview(tab, rows.join("\n"))
-  expect figures(tab) == expected and tab.is_disabled("Import") == not address.is_empty()
+  expect preview_figures(tab) == expected and tab.is_disabled("Import") == not address.is_empty()
   expect problems(tab) == ["2", "A1 is never posted, in this file or in the register."]
 }
 
@@ -234,7 +237,7 @@ test "the preview follows another tab's change, and confirming keeps it" {
   expect tab.is_visible(replaces)
   other = open_tab("/")
   import_file(other, quay_file)
-  expect figures(tab) == "1 homes, 1 agents, 2 listings, 3 later events"
+  expect preview_figures(tab) == "1 homes, 1 agents, 2 listings, 3 later events"
   expect not tab.is_visible(replaces)
   tab.click("Import")
   expect other.texts(css(".listing h2")) == ["12 Elm Street", "7 Quay Street, Apt 2"]
@@ -248,7 +251,7 @@ test "the dialog explains every column, and its example imports cleanly" {
   tab.click("Download an example")
   tab.click("Cancel")
   show_preview(tab, tab.downloads()[0].body)
-  expect figures(tab) == "2 homes, 1 apartments, 2 agents, 3 listings, 4 later events"
+  expect preview_figures(tab) == "2 homes, 1 apartments, 2 agents, 3 listings, 4 later events"
 }
 
 test "the dialog fits a small phone" {

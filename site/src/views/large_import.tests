@@ -1,5 +1,6 @@
 import test_tabs { css, open_tab }
 import ../importing/files { file_of }
+import ./browsing { choose }
 
 with test_tabs
 
@@ -23,8 +24,7 @@ test "a file of 10,000 rows goes in, and is there after a reload" {
   set_time_limit(120s)
   tab = open_tab("/")
   tab.add_file("export.csv", "text/csv", large_file(2500))
-  tab.click("Backups and files")
-  tab.click("Import a spreadsheet (CSV)")
+  choose(tab, "Import a spreadsheet (CSV)")
   tab.drop_files(css(".drop-zone"), ["export.csv"])
   expect tab.texts(css("dialog .figures dd"))
     == ["2,500", "0", "2,500", "5,000", "0", "5,000", "0", "0"]

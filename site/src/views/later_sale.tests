@@ -2,7 +2,7 @@
 import test_tabs { BrowserTab, css, open_tab, role }
 import ../rules/builders { today }
 import ../sample/author { Author, Step }
-import ./browsing { add_listing, look_back_to, restore, table_rows }
+import ./browsing { add_listing, choose, look_back_to, restore, table_rows }
 import ./small_town { open_town }
 
 with test_tabs
@@ -70,8 +70,7 @@ test "the sale has its whole effort's days and cut, and a backup keeps both date
   town.list(:dana, 273, 550, [:withdrawn(212)])
   tab = open_town(town, "/")
   expect neighborhoods(tab) == ["Harbor |  | 61 | 122 | 4.0% | 12.7% | 1"]
-  tab.click("Backups and files")
-  tab.click("Download a backup")
+  choose(tab, "Download a backup")
 
   other = open_tab("/", browser: "laptop")
   restore(other, tab.downloads()[0].body)

@@ -1,7 +1,7 @@
 // The least cut, from the forms to the badges and their reasons.
 import csv
 import test_tabs { BrowserTab, css, open_tab }
-import ./browsing { add_home, look_back_to, open_with_elm_listing }
+import ./browsing { add_home, verdicts_file, look_back_to, marks, open_with_elm_listing }
 
 with test_tabs
 
@@ -39,14 +39,9 @@ fn cut(tab: BrowserTab, date: Str, price: Str) -> Text {
   forecast
 }
 
-// The listing's badges, and then the reasons for them.
-fn shown(tab: BrowserTab) -> List<Text> { tab.texts(css(".flag, .findings li")) }
-
+// One cell of the verdicts, when just one listing is up.
 fn verdict(tab: BrowserTab, column: Str = "Deserves Reduced") -> Text {
-  tab.click("Backups and files")
-  tab.click("Download the verdicts (CSV)")
-  sheet = tab.downloads().last() else panic("it was downloaded")
-  [headings, row] = csv.rows(sheet.text(), ',') else panic("one listing is up")
+  [headings, row] = csv.rows(verdicts_file(tab), ',') else panic("one listing is up")
   row[headings.find_where(it => it == column) else panic("it has that column")]
 }
 
@@ -61,12 +56,12 @@ test "a dollar off is a true cut, but earns Reduced only if the least cut is 0" 
   tab = open_posted()
   expect cut(tab, "2027-02-20", "499,999")
     == "It's a true cut, $1 below the lowest earlier price. The cut is too small to earn Reduced, which takes $490,000 or less."
-  expect shown(tab) == refused("499,999", "490,000") and verdict(tab) == "no"
+  expect marks(tab) == refused("499,999", "490,000") and verdict(tab) == "no"
   expect tab.texts(css(".events li")).has("Feb 20, 2027 Price changed to $499,999 True cut")
   tab.click("For sale")
-  expect shown(tab) == refused("499,999", "490,000")
+  expect marks(tab) == refused("499,999", "490,000")
   set_least_cut(tab, 0)
-  expect shown(tab) == ["Reduced", "Reduced: $1 below its lowest earlier price."]
+  expect marks(tab) == ["Reduced", "Reduced: $1 below its lowest earlier price."]
   expect verdict(tab) == "yes"
 }
 
@@ -75,7 +70,7 @@ test "exactly the least cut is enough" {
   tab = open_posted(price: first)
   expect cut(tab, "2027-02-20", enough)
     == "It's a true cut, ${size} below the lowest earlier price."
-  expect shown(tab) == ["Reduced", "Reduced: ${size} below its lowest earlier price."]
+  expect marks(tab) == ["Reduced", "Reduced: ${size} below its lowest earlier price."]
 }
 
 test "both forms go by the least cut that's set" {
@@ -105,23 +100,23 @@ test "a dollar short of the least cut isn't" {
     each(("500,000", "490,001", "490,000"), ("333,333", "326,667", "326,666"))
   tab = open_posted(price: first)
   _ = cut(tab, "2027-02-20", price)
-  expect shown(tab) == refused(price, enough)
+  expect marks(tab) == refused(price, enough)
 }
 
 test "small cuts add up" {
   tab = open_posted()
   _ = cut(tab, "2027-02-01", "495,000")
   _ = cut(tab, "2027-02-20", "490,000")
-  expect shown(tab)[0] == "Reduced" and verdict(tab) == "yes"
+  expect marks(tab)[0] == "Reduced" and verdict(tab) == "yes"
   look_back_to(tab, "2027-02-19")
-  expect shown(tab) == refused("495,000", "490,000") and verdict(tab) == "no"
+  expect marks(tab) == refused("495,000", "490,000") and verdict(tab) == "no"
 }
 
 test "after two small cuts, a card gives both the whole cut and the latest one" {
   tab = open_with_elm_listing(more: ["A1,2027-02-01,price,495000", "A1,2027-02-20,price,490000"])
   set_least_cut(tab, 2)
   expect tab.texts(css(".listing .price")) == ["$490,000 $10,000 below its first price"]
-  expect shown(tab) == ["Reduced", "Reduced: $5,000 below its lowest earlier price."]
+  expect marks(tab) == ["Reduced", "Reduced: $5,000 below its lowest earlier price."]
 }
 
 test "after a small cut, the badge runs out when it would have" {
@@ -129,22 +124,22 @@ test "after a small cut, the badge runs out when it would have" {
   _ = cut(tab, "2027-01-25", "480,000")
   expect cut(tab, "2027-02-15", "479,000").ends_with("which takes $470,400 or less.")
   look_back_to(tab, "2027-02-23")
-  expect shown(tab) == [
+  expect marks(tab) == [
     "Reduced",
     "Reduced: its cut to $480,000 on Jan 25, 2027 still counts.",
     "The later cut to $479,000 is too small to restart the badge's days. $470,400 or less would have been enough.",
   ]
   look_back_to(tab, "2027-02-24")
-  expect shown(tab) == refused("479,000", "470,400")
+  expect marks(tab) == refused("479,000", "470,400")
 }
 
 test "a larger least cut can give the badge, if an earlier cut then earned nothing" {
   tab = open_posted()
   _ = cut(tab, "2027-01-10", "490,000")
   _ = cut(tab, "2027-02-20", "485,000")
-  expect shown(tab) == refused("485,000", "480,200")
+  expect marks(tab) == refused("485,000", "480,200")
   set_least_cut(tab, 3)
-  expect shown(tab)[0] == "Reduced" and verdict(tab) == "yes"
+  expect marks(tab)[0] == "Reduced" and verdict(tab) == "yes"
 }
 
 test "another agent's relisting is a cut like any other" {
@@ -170,16 +165,16 @@ test "another agent's relisting is a cut like any other" {
   fill_listing(tab, "Bob Ray", "2027-02-24", price)
   expect tab.texts(css(".forecast"))[0].ends_with(forecast)
   tab.click("Save listing")
-  expect shown(tab).has(reason) and verdict(tab) == answer
+  expect marks(tab).has(reason) and verdict(tab) == answer
   expect verdict(tab, column: "True days") == "50"
 }
 
 test "a small cut is mentioned for only as long as its badge would have lasted" {
   tab = open_posted()
   _ = cut(tab, "2027-01-30", "499,000")
-  expect shown(tab) == ["This listing is what it seems."]
+  expect marks(tab) == ["This listing is what it seems."]
   look_back_to(tab, "2027-02-28")
-  expect shown(tab) == refused("499,000", "490,000")
+  expect marks(tab) == refused("499,000", "490,000")
 }
 
 test "a small cut that another listing undercuts is given both reasons" {

@@ -12,7 +12,7 @@ fn record(tab: BrowserTab, button: Str, entries: [(Str, Str)]) {
   tab.click("Save")
 }
 
-fn figures(tab: BrowserTab) -> List<Text> { tab.texts(css(".effort dd")) }
+fn effort_figures(tab: BrowserTab) -> List<Text> { tab.texts(css(".effort dd")) }
 
 test "a home is followed from its first listing, through a relisting, to its next owner" {
   tab = open_tab("/")
@@ -20,7 +20,7 @@ test "a home is followed from its first listing, through a relisting, to its nex
   add_listing(tab, "2026-09-01", "400,000")
   record(tab, "Change price", [("New price", "380k"), ("Changed on", "2026-09-20")])
   record(tab, "Withdraw", [("Withdrawn on", "2026-10-01")])
-  expect figures(tab) == ["30 days", "$380,000", "−$20,000 (5.0%)"]
+  expect effort_figures(tab) == ["30 days", "$380,000", "−$20,000 (5.0%)"]
 
   // It comes back 123 days later, which is past the gap until the fallen offer is recorded.
   add_listing(tab, "2027-02-01", "390,000")
@@ -31,10 +31,10 @@ test "a home is followed from its first listing, through a relisting, to its nex
     ("Reason, if it's known", "Cold feet"),
   ])
   expect tab.is_visible("Offer accepted, which fell through on Dec 1, 2026: Cold feet")
-  expect figures(tab) == ["58 days", "$390,000", "−$10,000 (2.5%)"]
+  expect effort_figures(tab) == ["58 days", "$390,000", "−$10,000 (2.5%)"]
 
   record(tab, "Mark sold", [("Sale price", "370k"), ("Completed on", "2027-02-21")])
-  expect figures(tab) == ["50 days", "$370,000", "−$30,000 (7.5%)"]
+  expect effort_figures(tab) == ["50 days", "$370,000", "−$30,000 (7.5%)"]
   add_listing(tab, "2027-02-21", "360,000")
   expect tab.texts(css(".sum")) == ["50 days", "8 days"]
   expect tab.texts(css(".flag")) == ["New"]
@@ -88,10 +88,10 @@ test "a listing can be corrected, keeping its events, or removed" {
   expect tab.value("Asking price") == "559,000"
   tab.type("Posted on", "2026-12-20")
   tab.click("Save listing")
-  expect figures(tab)[..2] == ["141 days", "$529,000"]
+  expect effort_figures(tab)[..2] == ["141 days", "$529,000"]
   tab.click("More for Priya Raman's listing of Oct 2, 2026")
   tab.click("Remove the listing")
-  expect figures(tab) == ["71 days", "$529,000", "−$30,000 (5.4%)"]
+  expect effort_figures(tab) == ["71 days", "$529,000", "−$30,000 (5.4%)"]
 }
 
 test "a form whose listing has ended in another tab is refused" {

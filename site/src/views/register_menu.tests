@@ -2,7 +2,9 @@ import json
 import test_tabs { css, open_tab, role }
 import ../rules/builders { today }
 import ../sample/author { Author }
-import ./browsing { add_home, choose, look_back_to, open_with_elm_listing, restore }
+import ./browsing {
+  add_home, choose, verdicts_file, look_back_to, open_with_elm_listing, restore, verdicts,
+}
 import ./small_town { open_small_town, open_town }
 
 with test_tabs
@@ -129,8 +131,7 @@ test "a file that isn't a backup changes nothing" {
 
 test "the verdicts download as a spreadsheet" {
   tab = open_tab("/")
-  choose(tab, "Download the verdicts (CSV)")
-  lines = tab.downloads()[0].text().lines().map(it => it.text())
+  lines = verdicts_file(tab).lines().map(it => it.text())
   expect lines.size == 13
   expect lines[0].ends_with(
     "Address,Neighborhood,Agent,Posted,Price,First price of effort,Advertised days,True days,Deserves New,Deserves Reduced,Left up after a sale,Reference"
@@ -151,8 +152,7 @@ test "the spreadsheet has every listing that's up, however few the screen shows"
   }
 
   tab = open_town(town, each("/", "/?show=misleading&search=7"))
-  choose(tab, "Download the verdicts (CSV)")
-  addresses = tab.downloads()[0].text().lines()[1..].map(line => line.cut(',').0.text())
+  addresses = verdicts(tab).map(line => line.cut(',').0.text())
   expect addresses == List.filled_by(120, at => "{at + 1} Long Road")
 }
 
@@ -161,8 +161,7 @@ test "the spreadsheet doesn't pass on a name as a formula" {
   town.begin_home("=1+1", "Harbor")
   town.list(:dana, 5, 300, [])
   tab = open_town(town, "/")
-  choose(tab, "Download the verdicts (CSV)")
-  expect tab.downloads()[0].text().lines()[1].cut(',').0 == `"'=1+1"`
+  expect verdicts(tab)[0].cut(',').0 == `"'=1+1"`
 }
 
 test "a saved register that can't be read isn't passed off as the editor's own" {

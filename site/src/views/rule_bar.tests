@@ -2,16 +2,16 @@ import test_tabs { BrowserTab, css, open_blank_tab, open_tab, wait }
 
 with test_tabs
 
-fn figures(tab: BrowserTab) -> List<Text> { tab.texts(css("main .figures dd")) }
+fn market_figures(tab: BrowserTab) -> List<Text> { tab.texts(css("main .figures dd")) }
 
 test "widening the gap joins the home that was off the market for 120 days, and is remembered" {
   tab = open_tab("/")
   tab.type("Gap in days", "119")
-  expect figures(tab)[0] == "3 of 7"
+  expect market_figures(tab)[0] == "3 of 7"
   tab.type("Gap in days", "120")
-  expect figures(tab)[0] == "2 of 7"
+  expect market_figures(tab)[0] == "2 of 7"
   tab.reload()
-  expect tab.value("Gap in days") == "120" and figures(tab)[0] == "2 of 7"
+  expect tab.value("Gap in days") == "120" and market_figures(tab)[0] == "2 of 7"
 }
 
 test "with no gap, only listings that overlap are joined" {
@@ -24,11 +24,11 @@ test "each badge can be made to last longer or shorter, and reset" {
   tab = open_tab("/")
   tab.click("Badge rules")
   tab.type("Days for New", "7")
-  expect figures(tab)[..2] == ["1 of 2", "1 of 3"]
+  expect market_figures(tab)[..2] == ["1 of 2", "1 of 3"]
   tab.type("Days for Reduced", "12")
-  expect figures(tab)[..2] == ["1 of 2", "0 of 2"]
+  expect market_figures(tab)[..2] == ["1 of 2", "0 of 2"]
   tab.click("Reset these and the gap")
-  expect figures(tab)[..2] == ["3 of 7", "1 of 3"]
+  expect market_figures(tab)[..2] == ["3 of 7", "1 of 3"]
 }
 
 test "the register can be seen as it stood on an earlier day" {
@@ -47,7 +47,7 @@ test "a day that hasn't come, or a half-typed year, leaves the page on today" {
   for typed in ["2031-01-01", "0020-03-01", ""] {
     tab.type("As of", typed)
     tab.focus("Gap in days")
-    expect tab.value("As of") == "2027-03-01" and figures(tab)[2] == "163 days"
+    expect tab.value("As of") == "2027-03-01" and market_figures(tab)[2] == "163 days"
   }
 }
 

@@ -9,7 +9,7 @@ import ../rules/listing { Listing, Part }
 import ../rules/policy { Policy }
 import ../rules/register { Register }
 import ../sample/author { Author, Broker, Step }
-import ./browsing { look_back_to, table_rows }
+import ./browsing { choose, look_back_to, table_rows }
 import ./slow_model { Judged, Lived, asked, has_gone, is_up, live_through }
 import ./small_town { open_town }
 
@@ -23,14 +23,14 @@ fn crowded_town(edit rng: Rng) -> Author {
     town.begin_home("{number} Dock Road", if number % 2 == 0 { "Harbor" } else { "Hill" })
     for flat in 0..=(if number > 4 { 2 } else { 0 }) {
       if flat > 0 { town.begin_apartment("Flat {flat}") }
-      for _ in 0..rng.between(1, 4) { add_listing(edit town, edit rng) }
+      for _ in 0..rng.between(1, 4) { add_drawn_listing(edit town, edit rng) }
     }
   }
 
   town
 }
 
-fn add_listing(edit town: Author, edit rng: Rng) {
+fn add_drawn_listing(edit town: Author, edit rng: Rng) {
   (ago, opening) = (rng.between(0, 24), rng.between(100, 104))
   end = max(ago - rng.between(0, 10), 0)
   var steps = List<Step>(), price = opening
@@ -177,8 +177,7 @@ test "each card for sale agrees with the model" {
 
 test "the spreadsheet agrees with the model" {
   seen = visit("/", each(0..towns))
-  seen.tab.click("Backups and files")
-  seen.tab.click("Download the verdicts (CSV)")
+  choose(seen.tab, "Download the verdicts (CSV)")
   [sheet] = seen.tab.downloads() else panic("one file was downloaded")
   expected = seen.on_site().map(it => {
     (listing, judged) = (it.listing, it.judged)

@@ -1,7 +1,7 @@
 // A row whose reference and address disagree isn't imported.
 import test_tabs { BrowserTab }
 import ../importing/files { file_of }
-import ./browsing { figures, import_file, open_empty, problems, show_preview, verdicts }
+import ./browsing { import_file, open_empty, preview_figures, problems, show_preview, verdicts }
 
 with test_tabs
 
@@ -36,7 +36,7 @@ test "a sale that names another place is a problem, and both are held back" {
 
   tab = open_with_listings(first, second)
   show_preview(tab, sale_at(second))
-  expect figures(tab) == "2 rows held back" and tab.is_disabled("Import")
+  expect preview_figures(tab) == "2 rows held back" and tab.is_disabled("Import")
   expect problems(tab) == ["2", "{reason} Check its reference."]
 }
 

@@ -1,7 +1,9 @@
 // A price that's split at its comma isn't imported.
 import test_tabs { css }
 import ../importing/files { file_of }
-import ./browsing { figures, import_file, open_with_elm_listing, problems, show_preview, verdicts }
+import ./browsing {
+  import_file, open_with_elm_listing, preview_figures, problems, show_preview, verdicts,
+}
 
 with test_tabs
 
@@ -14,7 +16,7 @@ test "a price below $1,000 is a problem, whose reason gives it as it was read" {
     ("A1,2027-02-20,price,999", "$999"),
   ] {
     show_preview(tab, file_of([row]))
-    expect figures(tab) == "1 rows held back" and tab.is_disabled("Import")
+    expect preview_figures(tab) == "1 rows held back" and tab.is_disabled("Import")
     expect problems(tab) == [
       "2",
       "The price was read as {price}, which is below $1,000. Put quotation marks round a price that has commas.",
@@ -40,5 +42,5 @@ test "the form takes a price below $1,000, and its row is then skipped" {
   tab.click("Save")
   expect tab.is_visible("Remove: Price changed to $999")
   show_preview(tab, file_of(["A1,2027-02-20,price,999"]))
-  expect figures(tab) == "1 rows skipped"
+  expect preview_figures(tab) == "1 rows skipped"
 }

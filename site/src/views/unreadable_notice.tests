@@ -1,5 +1,5 @@
 import test_tabs { BrowserTab, css, open_tab, role }
-import ./browsing { add_home }
+import ./browsing { add_home, choose, listed_addresses }
 
 with test_tabs
 
@@ -15,13 +15,8 @@ fn open_with(saved: Str) -> BrowserTab {
   tab
 }
 
-fn start_empty(tab: BrowserTab) {
-  tab.click("Backups and files")
-  tab.click("Start an empty register")
-}
-
 // What each warning's button downloads.
-fn offered(tab: BrowserTab) -> List<Text> {
+fn offered_texts(tab: BrowserTab) -> List<Text> {
   before = tab.downloads().size
   for at in 1..=tab.count(css(".unreadable")) {
     tab.click(css(".unreadable:nth-child({at}) button", text: "Download it"))
@@ -35,46 +30,42 @@ fn discard(tab: BrowserTab) {
   tab.click("Discard")
 }
 
-fn addresses(tab: BrowserTab) -> List<Text> {
-  tab.click("Homes")
-  tab.texts(css("tbody a"))
-}
-
 test "it's offered through changes and reloads, until it's discarded" {
   tab = open_with(damaged)
-  expect tab.has_text(role(:alert), "so this is the sample town") and offered(tab) == [damaged]
-  start_empty(tab)
+  expect tab.has_text(role(:alert), "so this is the sample town")
+    and offered_texts(tab) == [damaged]
+  choose(tab, "Start an empty register")
   expect tab.texts(css(".unreadable p")) == [neutral_warning]
   add_home(tab, "1 Elm Street", "Elmwood")
   tab.reload()
-  expect tab.texts(css(".unreadable p")) == [neutral_warning] and offered(tab) == [damaged]
+  expect tab.texts(css(".unreadable p")) == [neutral_warning] and offered_texts(tab) == [damaged]
 
   tab.click("Discard it")
   tab.click("Cancel")
-  expect offered(tab) == [damaged]
+  expect offered_texts(tab) == [damaged]
   discard(tab)
-  expect offered(tab).is_empty()
+  expect offered_texts(tab).is_empty()
   tab.reload()
-  expect offered(tab).is_empty() and addresses(tab) == ["1 Elm Street"]
+  expect offered_texts(tab).is_empty() and listed_addresses(tab) == ["1 Elm Street"]
   expect tab.stored_keys(:unsent) == ["register"]
 }
 
 test "the download is exactly what was saved" {
   saved = each("", "null", "\u{feff} \{\"é\":\r\n\t\"🏠\\u0041\n")
   tab = open_with(saved)
-  expect offered(tab) == [saved]
-  start_empty(tab)
-  expect offered(tab) == [saved]
+  expect offered_texts(tab) == [saved]
+  choose(tab, "Start an empty register")
+  expect offered_texts(tab) == [saved]
 }
 
 test "discarding it before any change leaves the sample, as on a first visit" {
   tab = open_with(damaged)
   expect tab.count(css(".sample-notice")) == 0
   discard(tab)
-  expect offered(tab).is_empty() and tab.count(css(".sample-notice")) == 1
-  start_empty(tab)
+  expect offered_texts(tab).is_empty() and tab.count(css(".sample-notice")) == 1
+  choose(tab, "Start an empty register")
   tab.reload()
-  expect offered(tab).is_empty()
+  expect offered_texts(tab).is_empty()
 }
 
 test "a later one doesn't take an earlier one's place, and each is discarded by itself" {
@@ -84,7 +75,7 @@ test "a later one doesn't take an earlier one's place, and each is discarded by 
   for text in texts {
     tab.store(:unsent, "register", text)
     tab.reload()
-    start_empty(tab)
+    choose(tab, "Start an empty register")
   }
 
   // Chromium drops the downloads in a burst after the tenth, so the page is reloaded for each.
@@ -100,40 +91,40 @@ test "a later one doesn't take an earlier one's place, and each is discarded by 
 
 test "the editor's own register stays on show, and is saved again, if it's damaged from outside" {
   tab = open_tab("/")
-  start_empty(tab)
+  choose(tab, "Start an empty register")
   add_home(tab, "1 Elm Street", "Elmwood")
   tab.store(:unsent, "register", damaged)
-  expect tab.texts(css(".unreadable p")) == [neutral_warning] and offered(tab) == [damaged]
+  expect tab.texts(css(".unreadable p")) == [neutral_warning] and offered_texts(tab) == [damaged]
   discard(tab)
   tab.reload()
-  expect offered(tab).is_empty() and addresses(tab) == ["1 Elm Street"]
+  expect offered_texts(tab).is_empty() and listed_addresses(tab) == ["1 Elm Street"]
 }
 
 test "it isn't lost when there's no room to copy it" {
   tab = open_with(damaged)
   tab.set_storage_full(true)
-  start_empty(tab)
-  expect tab.texts(css(".unreadable p")) == [neutral_warning] and offered(tab) == [damaged]
+  choose(tab, "Start an empty register")
+  expect tab.texts(css(".unreadable p")) == [neutral_warning] and offered_texts(tab) == [damaged]
   tab.reload()
-  expect offered(tab) == [damaged]
+  expect offered_texts(tab) == [damaged]
 }
 
 test "it's offered even if the page only meets it as it saves" {
   tab = open_tab("/")
-  start_empty(tab)
+  choose(tab, "Start an empty register")
   tab.store(:unsent, "register", damaged, is_heard: false)
   add_home(tab, "1 Elm Street", "Elmwood")
-  expect offered(tab) == [damaged]
+  expect offered_texts(tab) == [damaged]
 }
 
 test "discarding it spares what another tab has saved meanwhile, and that tab hears of it" {
   (first, second) = (open_with(damaged), open_tab("/"))
   first.click("Discard it")
-  start_empty(second)
+  choose(second, "Start an empty register")
   add_home(second, "1 Elm Street", "Elmwood")
-  expect offered(second) == [damaged]
+  expect offered_texts(second) == [damaged]
   first.click("Discard")
-  expect offered(first).is_empty() and offered(second).is_empty()
+  expect offered_texts(first).is_empty() and offered_texts(second).is_empty()
   first.reload()
-  expect addresses(first) == ["1 Elm Street"]
+  expect listed_addresses(first) == ["1 Elm Street"]
 }

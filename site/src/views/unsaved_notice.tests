@@ -4,7 +4,7 @@ import test_tabs { BrowserTab, css, open_tab, wait }
 import ../importing/files { file_of }
 import ../rules/names { Name }
 import ../rules/register { Register }
-import ./browsing { add_home, choose, import_file, open_empty, restore }
+import ./browsing { add_home, choose, import_file, listed_addresses, open_empty, restore }
 
 with test_tabs
 
@@ -15,15 +15,10 @@ fn addresses_in(register: Register) -> List<Text> {
 }
 
 // The homes in the backup that the warning offers.
-fn offered(tab: BrowserTab) -> List<Text> {
+fn offered_addresses(tab: BrowserTab) -> List<Text> {
   tab.click(css(".unsaved button"))
   backup = tab.downloads().last() else panic("it was downloaded")
   addresses_in(json.decode<Register>(backup.text()))
-}
-
-fn on_show(tab: BrowserTab) -> List<Text> {
-  tab.click("Homes")
-  tab.texts(css("tbody a")).sorted()
 }
 
 fn home_file(address: Str) -> Text {
@@ -48,7 +43,8 @@ test "every screen warns that the register isn't saved, and offers it, until a s
     expect tab.texts(css(".unsaved button")) == ["Download it as a backup"]
   }
 
-  expect offered(tab) == ["12 Elm Street", "3 Ash Lane", "9 Pine Road"] and is_warning(tab)
+  expect offered_addresses(tab) == ["12 Elm Street", "3 Ash Lane", "9 Pine Road"]
+    and is_warning(tab)
 
   tab.set_storage_full(false)
   add_home(tab, "5 Oak Road", "Elmwood")
@@ -56,7 +52,7 @@ test "every screen warns that the register isn't saved, and offers it, until a s
   import_file(tab, home_file("5 Oak Road"))
   expect tab.texts(css("[data-kind=success]")).any(it => it.contains("Imported the file"))
   tab.reload()
-  expect on_show(tab) == ["12 Elm Street", "3 Ash Lane", "5 Oak Road", "9 Pine Road"]
+  expect listed_addresses(tab) == ["12 Elm Street", "3 Ash Lane", "5 Oak Road", "9 Pine Road"]
 }
 
 test "discarding an unreadable register makes room, and the one on show is saved at once" {
@@ -75,7 +71,7 @@ test "discarding an unreadable register makes room, and the one on show is saved
   tab.click("Discard")
   expect tab.count(css(".unreadable")) == 0 and not is_warning(tab)
   tab.reload()
-  expect tab.count(css(".unreadable")) == 0 and on_show(tab) == ["1 Elm Street"]
+  expect tab.count(css(".unreadable")) == 0 and listed_addresses(tab) == ["1 Elm Street"]
 }
 
 test "a backup that's restored but not saved isn't reported as a plain success" {
@@ -98,10 +94,10 @@ test "Undo in a tab that isn't saved doesn't erase what another has saved since"
   add_home(other, "3 Elm Street", "Harbor")
   for button in ["Undo", "Redo"] {
     tab.click(button)
-    expect is_warning(tab) and on_show(other) == ["1 Elm Street", "3 Elm Street"]
+    expect is_warning(tab) and listed_addresses(other) == ["1 Elm Street", "3 Elm Street"]
   }
 
-  expect offered(tab) == ["1 Elm Street", "2 Elm Street", "4 Elm Street"]
+  expect offered_addresses(tab) == ["1 Elm Street", "2 Elm Street", "4 Elm Street"]
 }
 
 test "a tab that isn't saved doesn't take another's register for the one that can't be read" {
@@ -119,7 +115,7 @@ test "a tab that isn't saved doesn't take another's register for the one that ca
   tab.click("Discard")
   expect tab.count(css(".unreadable")) == 0 and is_warning(tab)
   other.reload()
-  expect on_show(other) == ["3 Elm Street"]
+  expect listed_addresses(other) == ["3 Elm Street"]
 }
 
 type Step =
