@@ -21,6 +21,13 @@ pub fn elm_file(more: [Str] = []) -> Text {
   rows + more.map(row => "{row}\n").join("")
 }
 
+// One apartment, which is spelled in two ways.
+pub const quay_file = file_of([
+  "E5,2027-02-24,posted,250000,7 Quay St #2,,Harbor,ann lee",
+  "D4,2027-02-04,withdrawn",
+  "D4,2027-01-05,posted,250000,7 Quay Street,Apt 2,Harbor,Ann Lee",
+])
+
 pub fn rows_in(file: Str) -> List<Row> { rows_of(Sheet.read(file), today) }
 
 pub fn plan_for(register: Register, file: Str) -> Plan { plan_import(register, rows_in(file)) }

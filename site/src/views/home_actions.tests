@@ -1,5 +1,5 @@
 import test_tabs { css, open_tab, role }
-import ./browsing { add_home, choose, open_home }
+import ./browsing { add_home, choose, listed_addresses, open_empty, open_home, restore }
 
 with test_tabs
 
@@ -125,4 +125,22 @@ test "Apt 2 can't be added again under another word, but Flat 2 and Apt 21 can" 
   expect tab.texts(css(".part h2")) == ["The whole house", "Apt 2", "Flat 2", "Apt 21"]
   add_home(tab, "12 Elm St #2", "Harbor")
   expect tab.has_text(role(:alert), "12 Elm Street, Apt 2 is already in the register.")
+}
+
+test "apartment E and a house on King Street East are both taken, and open with no warning" {
+  tab = open_empty()
+  is_house_first = each(true, false)
+  if is_house_first { add_home(tab, "12 King Street East", "Corktown") }
+  add_home(tab, "12 King Street", "Old Town")
+  choose(tab, "Divide into apartments", from: "More for this home")
+  tab.type("Name or number", "E")
+  tab.click("Save apartment")
+  if not is_house_first { add_home(tab, "12 King Street East", "Corktown") }
+  expect tab.count(css("dialog .alert")) == 0
+  choose(tab, "Download a backup")
+
+  other = open_tab("/", browser: "laptop")
+  restore(other, tab.downloads()[0].body)
+  expect listed_addresses(other) == ["12 King Street East", "12 King Street, E"]
+  expect other.count(css(".conflicts")) == 0
 }

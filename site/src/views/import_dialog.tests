@@ -1,5 +1,7 @@
+// Importing, from choosing a file to Undo. The other import_ files here test places, prices and
+// size.
 import test_tabs { BrowserTab, css, open_tab, role }
-import ../importing/files { elm_file, file_of, first_row }
+import ../importing/files { elm_file, file_of, first_row, quay_file }
 import ./browsing {
   add_home, choose, import_file, look_back_to, open_empty, open_with_elm_listing, preview_figures,
   problems, restore, saved, show_preview, table_rows, verdicts,
@@ -170,28 +172,6 @@ test "problems are listed by row and not by date, a page at a time, and all are 
   tab.click("Download the held-back rows")
   expect tab.downloads()[0].text().lines()[1..].map(it => it.text())
     == List.filled_by(30, at => "{rows[at]},,,,,,,\"{reasons[at]}\"")
-}
-
-const quay_file = file_of([
-  "E5,2027-02-24,posted,250000,7 Quay St #2,,Harbor,ann lee",
-  "D4,2027-02-04,withdrawn",
-  "D4,2027-01-05,posted,250000,7 Quay Street,Apt 2,Harbor,Ann Lee",
-])
-
-test "an apartment is one place however it's spelled, even if it was typed as a home" {
-  (is_typed, added, address) = each(
-    (false, "1 homes, 1 apartments, ", `"7 Quay Street, Apt 2"`),
-    (true, "", "7 Quay Street Unit 2"),
-  )
-
-  tab = open_empty()
-  if is_typed { add_home(tab, "7 Quay Street Unit 2", "Harbor") }
-  show_preview(tab, quay_file)
-  expect preview_figures(tab) == "{added}1 agents, 2 listings, 1 later events"
-  expect tab.texts(css(".addresses tbody td:first-child"))
-    == if is_typed { List<Text>() } else { ["7 Quay Street", "7 Quay Street, Apt 2"] }
-  tab.click("Import")
-  expect verdicts(tab) == ["{address},Harbor,Ann Lee,2027-02-24,250000,250000,5,35,no,no,no,E5"]
 }
 
 test "a file is refused if it lacks a column, or isn't UTF-8" {

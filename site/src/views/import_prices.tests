@@ -1,4 +1,4 @@
-// A price that's split at its comma isn't imported.
+// How the page reads an imported price, and refuses one that's split at its comma.
 import test_tabs { css }
 import ../importing/files { file_of }
 import ./browsing {
