@@ -1,6 +1,25 @@
 import test_tabs { css, open_tab }
+import ./views/browsing { import_file, look_back_to }
 
 with test_tabs
+
+const readme: Str = embed "../../README.md"
+
+test "README.md's example runs as shown" {
+  file = (readme.cut_text("```csv\n").1 else panic("it has a file")).cut_text("```").0
+  tab = open_tab("/")
+  import_file(tab, file)
+  look_back_to(tab, "2026-06-10")
+  expect readme.contains(`Set "As of" to June 10, 2026.`) and tab.count(css(".listing")) == 2
+
+  rows = [1, 2].map(at => {
+    card = ".listing:nth-child({at})"
+    cells = tab.texts(css("{card} h2, {card} dd")) + [tab.texts(css("{card} .flag")).join(", ")]
+    "| {cells.join(" | ")} |"
+  })
+
+  expect readme.contains("|-|\n{rows.join("\n")}\n\n")
+}
 
 test "an address that leads nowhere offers a way back" {
   tab = open_tab("/nowhere")
