@@ -147,6 +147,7 @@ pub fn Directory.add_listing(
   claim if fails { identical(@register, old @register) }
 
   listing = @register.add_listing(place.home, Terms { agent, part: place.part, opening, reference })
+  prove has_grown(@register, old @register)
   holder = Holder { home: place.home, listing }
   prove lacks_only(@holders, holder, reference, @register.homes)
   if key_of(reference) is some(key) { @holders[key] = holder }
